@@ -1,0 +1,24 @@
+# Notes
+
+## Open questions for the owner
+SPEC.md is silent on each of these. The program does what follows the question.
+
+- **What are the village's limits?** It starts with sample figures, and says so on the screen and on the application until the clerk has saved the village's own.
+- **Does a corner lot have two front yards?** Yes. Every street side has one, and all are equally deep.
+- **Which corners are kept clear?** A triangle wherever two street sides meet, and one on each side of the driveway where it meets the street. They're measured from the lot lines, not the curb. A gate across the driveway is between its triangles, so their limit doesn't apply to it.
+- **What does openness change?** Each zone has one height for a solid fence and one for an open fence. A fence is open if it's at least as open as the village's percentage.
+- **Is a fence on the edge of a zone inside it?** It's inside on a lot line or the driveway's edge. It's outside on the back line of a front yard or the long side of a triangle.
+- **Are all lots rectangles, with one driveway at most?** It assumes so.
+
+## Rules that must always hold
+1. Every stretch that's too high is on the application, with how much too high it is.
+2. Nobody is told to apply for a stretch that's allowed. A fence exactly at the allowed height needs no variance.
+3. Where zones overlap, the strictest limit applies.
+4. The pieces of a run add up to its entered length, with none counted twice.
+5. What the form says always follows from the lot, the runs and the limits as they are now, and every run is on the lot.
+6. A measurement is taken as it was typed or else refused. It's never rounded.
+7. A saved application is never overwritten, and the village's limits are never lost or replaced by samples.
+
+## Other rules
+- Measurements are whole inches, up to 99,999 feet. That bound keeps the arithmetic exact.
+- Each inch of a run is in the zones that its middle is in. That's exact for a run parallel to a lot line, and puts a slanted run's cuts at the nearest inch.
