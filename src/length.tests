@@ -1,0 +1,52 @@
+test "a length can be typed in feet, in inches or in both" {
+  expect parse(each("6.5", "6.500", "6.5'", `6'6"`, "6'6", ` 6' 6" `, "6 ft 6 in", `78"`, "78IN"))
+    == 78
+  expect parse(each("6", "6.", "6'", "6ft", `6'0"`, "006")) == 72
+  expect parse(".25") == 3 and parse("0") == 0
+}
+
+test "what isn't a length is refused" {
+  expect parse(
+    each(
+      "",
+      " ",
+      ".",
+      "'",
+      `"`,
+      "-1",
+      "+1",
+      "6 6",
+      "1e3",
+      "6m",
+      "1,000",
+      "6''",
+      `6'"`,
+      "6.5.0",
+      "６",
+    )
+  ) fails :not_a_length
+  expect parse("5'12") fails :too_many_inches
+}
+
+test "a length is never rounded" {
+  expect parse(each("6.1", "6.33", "6.501", `72.5"`, `6'0.25"`)) fails :not_whole_inches
+}
+
+test "the longest length is 99,999 feet" {
+  expect parse("99999") == max_inches
+  expect parse(
+    each("99999'1", "100000", `1199989"`, "9".repeat(17), "9".repeat(40))
+  ) fails :too_long
+}
+
+test "a length is written as on a site plan" {
+  expect [0, 6, 72, 78].map(inches => text(inches)) == ["0'", `6"`, "6'", `6'6"`]
+}
+
+test "a length reads back as it was written" (length: Inches) {
+  expect parse(text(length)) == length
+}
+
+test "any text is read or refused" (typed: Str) {
+  _ = parse(typed) catch _ { 0 }
+}
