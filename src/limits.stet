@@ -1,0 +1,88 @@
+// The village's limits: how large each zone is, and how high a fence may be in it.
+import ./length { Inches }
+
+pub type Percent = Int where 0 <= it <= 100
+
+pub table Zone    | title: Str {
+  whole_lot       | "whole lot"
+  front_yard      | "front yard"
+  street_corner   | "street corner"
+  driveway_corner | "driveway corner"
+}
+
+// The zones that one place is in.
+pub data Zones {
+  front_yard: Bool = false,
+  street_corner: Bool = false,
+  driveway_corner: Bool = false,
+}
+
+pub fn Zones.has(self, zone: Zone) -> Bool {
+  match zone {
+    :whole_lot => true
+    :front_yard => @front_yard
+    :street_corner => @street_corner
+    :driveway_corner => @driveway_corner
+  }
+}
+
+// The greatest heights that a zone allows.
+pub data Heights { solid: Inches, open: Inches }
+
+pub data Limits {
+  front_yard_depth: Inches,
+  // Each clear corner is a right triangle, whose two short sides are this long.
+  street_corner_size: Inches,
+  driveway_corner_size: Inches,
+  open_from: Percent,
+  whole_lot: Heights,
+  front_yard: Heights,
+  street_corner: Heights,
+  driveway_corner: Heights,
+}
+
+// These are typical figures, for use until the clerk has entered the village's own.
+pub const sample = Limits {
+  front_yard_depth: 25 * 12,
+  street_corner_size: 30 * 12,
+  driveway_corner_size: 10 * 12,
+  open_from: 50,
+  whole_lot: Heights { solid: 72, open: 72 },
+  front_yard: Heights { solid: 42, open: 48 },
+  street_corner: Heights { solid: 30, open: 36 },
+  driveway_corner: Heights { solid: 30, open: 36 },
+}
+
+pub fn Limits.heights(self, zone: Zone) -> Heights {
+  match zone {
+    :whole_lot => @whole_lot
+    :front_yard => @front_yard
+    :street_corner => @street_corner
+    :driveway_corner => @driveway_corner
+  }
+}
+
+pub fn Limits.is_open(self, openness: Percent) -> Bool { openness >= @open_from }
+
+// The height that one zone allows, for a fence that's this open.
+pub fn Limits.height(self, zone: Zone, openness: Percent) -> Inches {
+  heights = @heights(zone)
+  if @is_open(openness) { heights.open } else { heights.solid }
+}
+
+// The zone whose limit applies. A tie goes to the later one in Zone, which is the more specific.
+pub fn Limits.strictest(self, zones: Zones, openness: Percent) -> Zone {
+  claim zones.has(result)
+  claim every zone: Zone {
+    if zones.has(zone) { @height(result, openness) <= @height(zone, openness) }
+  }
+
+  var strictest = Zone.whole_lot
+  for zone in Zone.all {
+    if zones.has(zone) and @height(zone, openness) <= @height(strictest, openness) {
+      strictest = zone
+    }
+  }
+
+  strictest
+}
