@@ -1,0 +1,112 @@
+// A lot, its proposed fence and the limits that it's checked against.
+import ./fence { Run }
+import ./length { Inches }
+import ./limits { Limits, Zone }
+import ./lot { Lot }
+import ./pieces { Piece, Verdict, cut, judge, zones_of_inch }
+
+// Cutting a run visits every inch of it, so its pieces are kept.
+pub data CutRun { run: Run, pieces: List<Piece> }
+
+pub type Plan {
+  pub readonly site: Lot,
+  pub readonly village: Limits,
+  pub readonly runs: List<CutRun>,
+}
+  // Every run is on the lot, and its pieces are never out of date.
+  claim every entry in @runs { entry.run.is_on(@site) }
+  claim every entry in @runs { entry.pieces == cut(entry.run, @site, @village) }
+
+// Runs are numbered from 1 for the clerk, but this index is from 0.
+pub data OffTheLot { run_index: Size }
+
+// A piece that's too high.
+pub data Stretch { piece: Piece, verdict: Verdict }
+
+pub fn Plan.new(site: Lot, village: Limits) -> Plan { Plan { site, village, runs: [] } }
+
+// Replaces the run at `index`, or adds one if that's just past the last.
+pub fn Plan.put_run(edit self, index: Size, run: Run) {
+  require index <= @runs.size
+  claim fails == not run.is_on(old @site)
+  claim if fails { self == old self } else { @runs[index].run == run }
+
+  if not run.is_on(@site) { fail OffTheLot { run_index: index } }
+  entry = CutRun { run, pieces: cut(run, @site, @village) }
+  if index == @runs.size { @runs.push(entry) } else { @runs[index] = entry }
+}
+
+pub fn Plan.remove_run(edit self, index: Size) {
+  require index < @runs.size
+
+  _ = @runs.remove(index)
+}
+
+pub fn Plan.set_lot(edit self, site: Lot) {
+  claim fails == (old @runs).any(entry => not entry.run.is_on(site))
+  claim if fails { self == old self } else { @site == site and same_runs(@runs, old @runs) }
+
+  if @runs.find_where(entry => not entry.run.is_on(site)) is some(run_index) {
+    fail OffTheLot { run_index }
+  }
+
+  self = Plan { site, village: @village, runs: recut(@runs, site, @village) }
+}
+
+pub fn Plan.set_limits(edit self, village: Limits) {
+  claim @village == village and same_runs(@runs, old @runs)
+
+  self = Plan { site: @site, village, runs: recut(@runs, @site, village) }
+}
+
+spec fn same_runs(first: [CutRun], second: [CutRun]) -> Bool {
+  first.size == second.size and every at in 0..first.size { first[at].run == second[at].run }
+}
+
+fn recut(runs: [CutRun], site: Lot, village: Limits) -> List<CutRun> {
+  runs.map(entry => CutRun { run: entry.run, pieces: cut(entry.run, site, village) })
+}
+
+// The stretches of one run that need a variance, in order.
+pub fn Plan.stretches(self, index: Size) -> List<Stretch> {
+  require index < @runs.size
+  spec run = @runs[index].run
+
+  // Each inch that's too high is listed once, and no other is listed at all.
+  claim every inch in 0..run.length {
+    result.count(stretch => stretch.piece.from <= inch < stretch.piece.to)
+      == if is_too_high(run, inch, @site, @village) { 1 } else { 0 }
+  }
+
+  // A stretch is part of the run, and its verdict is right for every inch of it.
+  claim every stretch in result {
+    stretch.piece.to <= run.length and every inch in stretch.piece.from..stretch.piece.to {
+      stretch.verdict == judge(run, zones_of_inch(run, inch, @site, @village), @village)
+    }
+  }
+
+  entry = @runs[index]
+  var stretches = List<Stretch>()
+  for at, piece in entry.pieces {
+    invariant every inch in 0..run.length {
+      stretches.count(stretch => stretch.piece.from <= inch < stretch.piece.to)
+        == if is_too_high(run, inch, @site, @village) {
+          entry.pieces[..at].count(done => done.from <= inch < done.to)
+        } else {
+          0
+        }
+    }
+
+    verdict = judge(entry.run, piece.zones, @village)
+    if verdict.needs_variance() { stretches.push(Stretch { piece, verdict }) }
+  }
+
+  stretches
+}
+
+spec fn is_too_high(run: Run, inch: Inches, site: Lot, village: Limits) -> Bool {
+  any zone: Zone {
+    zones_of_inch(run, inch, site, village).has(zone)
+      and run.height > village.height(zone, run.openness)
+  }
+}
