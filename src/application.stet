@@ -1,0 +1,135 @@
+// Drafts the application, as plain text for printing.
+import ./fence { Run }
+import ./length
+import ./limits { Limits, Zone }
+import ./plan { Plan, Stretch }
+import ./wording
+
+pub data Applicant { name: Text = "", address: Text = "" }
+
+const blank = "_".repeat(40)
+
+// Says in one sentence whether the fence needs a variance.
+pub fn summary(proposal: Plan) -> Text {
+  var count = 0, total: Size = 0
+  for index in 0..proposal.runs.size {
+    for stretch in proposal.stretches(index) {
+      count += 1
+      total += stretch.piece.length()
+    }
+  }
+
+  if count == 0 {
+    return "No variance is needed: the whole fence is within the limits."
+  }
+
+  "A variance is needed for {count.with_noun("stretch", "stretches")}, {length.text(total)} in all."
+}
+
+pub fn draft(applicant: Applicant, proposal: Plan, has_sample_limits: Bool) -> Text {
+  var sections: List<Text> = ["APPLICATION FOR A FENCE VARIANCE (DRAFT)"]
+  if has_sample_limits {
+    sections.push("NOT FOR FILING: this was checked against sample limits, not the village's.")
+  }
+
+  sections.push(property(applicant, proposal))
+  sections.push(summary(proposal))
+  sections.push("Places are measured east (E) and north (N) from the lot's southwest corner.")
+  stretches = stretch_paragraphs(proposal)
+  if not stretches.is_empty() { sections.push("STRETCHES THAT NEED A VARIANCE") }
+  sections.extend(stretches)
+
+  sections.push("THE PROPOSED FENCE")
+  for index, entry in proposal.runs {
+    sections.push(run_paragraph(index + 1, entry.run, proposal.village))
+  }
+
+  sections.push("THE LIMITS THAT WERE APPLIED")
+  sections.push(limits_paragraph(proposal.village))
+  if not stretches.is_empty() {
+    sections.push("Reason for the request: {blank}")
+    sections.push("Applicant's signature:  {blank}")
+    sections.push("Date:                   {blank}")
+  }
+
+  sections.join("\n\n") + "\n"
+}
+
+fn property(applicant: Applicant, proposal: Plan) -> Text {
+  site = proposal.site
+  """
+    Applicant: {or_blank(applicant.name)}
+    Address:   {or_blank(applicant.address)}
+    Lot:       {length.text(site.width)} west to east, {length.text(site.depth)} south to north
+    Streets:   {wording.streets(site)}
+    Driveway:  {wording.driveway(site)}
+    """
+}
+
+// What the clerk left out can be filled in by hand.
+fn or_blank(text: Str) -> Str {
+  if text.is_empty() { blank } else { text }
+}
+
+fn stretch_paragraphs(proposal: Plan) -> List<Text> {
+  var paragraphs = List<Text>()
+  for index, entry in proposal.runs {
+    for stretch in proposal.stretches(index) {
+      paragraphs.push(stretch_paragraph(paragraphs.size + 1, index + 1, entry.run, stretch))
+    }
+  }
+
+  paragraphs
+}
+
+fn stretch_paragraph(number: Int, run_number: Int, run: Run, stretch: Stretch) -> Text {
+  Stretch { piece, verdict } = stretch
+  """
+    Stretch {number}: {length.text(piece.length())} of run {run_number}, {length.text(verdict.excess)} too high
+      From:    {length.text(piece.from)} along the run, at {wording.place(run, piece.from)}
+      To:      {length.text(piece.to)} along the run, at {wording.place(run, piece.to)}
+      Lies in: {wording.zones(piece.zones)}
+      Height:  {length.text(run.height)}, where the {verdict.zone.title} limit is {length.text(verdict.allowed)}
+    """
+}
+
+fn run_paragraph(number: Int, run: Run, village: Limits) -> Text {
+  kind = if village.is_open(run.openness) { "open" } else { "solid" }
+  """
+    Run {number}: {length.text(run.length)} long, {length.text(run.height)} high, {run.openness}% open (counts as {kind})
+      From {wording.place(run, 0)}, heading {wording.heading(run.bearing)}, to {wording.place(run, run.length)}
+    """
+}
+
+fn limits_paragraph(village: Limits) -> Text {
+  var lines: List<Text> = [limits_row("Zone", "Solid", "Open", "Extent")]
+  for zone in Zone.all {
+    heights = village.heights(zone)
+    lines.push(
+      limits_row(
+        zone.title,
+        length.text(heights.solid),
+        length.text(heights.open),
+        extent(zone, village),
+      )
+    )
+  }
+
+  lines.push("A fence counts as open if it's at least {village.open_from}% open.")
+  lines.push("Where zones overlap, the strictest limit applies.")
+  lines.join("\n")
+}
+
+fn limits_row(zone: Str, solid: Str, open: Str, reach: Str) -> Text {
+  "{zone.pad_end(16)} {solid.pad_end(7)} {open.pad_end(7)} {reach}"
+}
+
+fn extent(zone: Zone, village: Limits) -> Text {
+  match zone {
+    :whole_lot => "everywhere"
+    :front_yard => "{length.text(village.front_yard_depth)} in from each street side"
+    :street_corner => "{length.text(village.street_corner_size)} triangle where two streets meet"
+    :driveway_corner =>
+      "{length.text(village.driveway_corner_size)} triangle on each side of the driveway"
+  }
+}
