@@ -1,0 +1,59 @@
+// The boxes that the clerk types into, and how to read each kind of answer.
+import ./length { Inches, PositiveInches }
+import ./lot { Side }
+
+pub table Field   | label: Str              | hint: Str {
+  lot_width       | "Width, west to east"   | `In feet and inches, such as 100, 62.5 or 62'6".`
+  lot_depth       | "Depth, south to north" | "North is the top of the sketch."
+  streets         | "Street sides"          | "Any of N, E, S and W, such as S W for a corner lot, or none."
+  driveway_side   | "Driveway side"         | "The street side that it meets: N, E, S or W, or none."
+  driveway_offset | "Driveway starts at"    | "From the west or south end of that side to its nearer edge."
+  driveway_width  | "Driveway width"        | "With no driveway, this and its start are ignored."
+}
+
+pub data Entry { field: Field, text: Text }
+pub data Mistake { field: Field, message: Text }
+pub data Form { entries: List<Entry> }
+
+pub fn Form.of(answers: [(Field, Text)]) -> Form {
+  Form { entries: answers.map(((field, text)) => Entry { field, text }) }
+}
+
+pub fn Form.text(self, field: Field) -> Str {
+  entry = @entries.first_where(each => each.field == field) else panic("the form has no such field")
+  entry.text.trim()
+}
+
+pub fn Form.length(self, field: Field) -> Inches {
+  length.parse(@text(field)) catch problem { fail Mistake { field, message: problem.message } }
+}
+
+pub fn Form.positive_length(self, field: Field) -> PositiveInches {
+  PositiveInches.of(@length(field))
+    else fail Mistake { field, message: "This has to be more than 0." }
+}
+
+// Reads sides by name or by initial, such as "south, west", "S W" or "sw". A blank answer is
+// refused, since taking it for "none" would lift the limits of a front yard or a corner.
+pub fn Form.sides(self, field: Field) -> List<Side> {
+  mistake = Mistake { field, message: "Type N, E, S or W, or none." }
+  text = @text(field).lower_ascii().replace(",", " ")
+  if text.is_blank() { fail mistake }
+  if text == "none" { return [] }
+
+  var sides = List<Side>()
+  for word in text.words() {
+    if Side.from_name(word) is some(side) {
+      sides.push_unique(side)
+      continue
+    }
+
+    // A misspelled name, such as "wes", mustn't be taken for initials.
+    if word.size > 2 { fail mistake }
+    for initial in word.bytes {
+      sides.push_unique(Side.all.first_where(side => side.name[0] == initial) else fail mistake)
+    }
+  }
+
+  sides
+}

@@ -1,0 +1,49 @@
+// The questions about a lot.
+import ./form { Form, Mistake }
+import ./length
+import ./lot { Driveway, Lot }
+import ./wording
+
+pub fn fill(site: Lot?) -> Form {
+  driveway = site?.driveway
+  Form.of([
+    (:lot_width, site.map(known => length.text(known.width)) else ""),
+    (:lot_depth, site.map(known => length.text(known.depth)) else ""),
+    (:streets, site.map(known => wording.streets(known)) else ""),
+    (
+      :driveway_side,
+      driveway.map(known => Text(known.side.name)) else if site is none { "" } else { "none" },
+    ),
+    (:driveway_offset, driveway.map(known => length.text(known.offset)) else ""),
+    (:driveway_width, driveway.map(known => length.text(known.width)) else ""),
+  ])
+}
+
+pub fn read(answers: Form) -> Lot {
+  width = answers.positive_length(:lot_width)
+  depth = answers.positive_length(:lot_depth)
+  streets = answers.sides(:streets)
+  driveway = read_driveway(answers)
+  if lot.driveway_problem(width, depth, streets, driveway) is some(problem) {
+    field: form.Field = match problem {
+      :not_on_a_street => :driveway_side
+      :past_the_end => :driveway_offset
+    }
+
+    fail Mistake { field, message: problem.message }
+  }
+
+  Lot { width, depth, streets, driveway }
+}
+
+fn read_driveway(answers: Form) -> Driveway? {
+  match answers.sides(:driveway_side) {
+    [] => none
+    [side] => Driveway {
+      side,
+      offset: answers.length(:driveway_offset),
+      width: answers.positive_length(:driveway_width),
+    }
+    else => fail Mistake { field: :driveway_side, message: "Type just one side, or none." }
+  }
+}
