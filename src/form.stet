@@ -13,7 +13,14 @@ pub table Field   | label: Str              | hint: Str {
 
 pub data Entry { field: Field, text: Text }
 pub data Mistake { field: Field, message: Text }
-pub data Form { entries: List<Entry> }
+
+pub data Form {
+  entries: List<Entry>,
+  // Why the answers were last refused.
+  mistake: Mistake? = none,
+  // Typing replaces what a box holds, unless it's the one that the clerk has begun to edit.
+  being_edited: Field? = none,
+}
 
 pub fn Form.of(answers: [(Field, Text)]) -> Form {
   Form { entries: answers.map(((field, text)) => Entry { field, text }) }
