@@ -1,14 +1,21 @@
 // The boxes that the clerk types into, and how to read each kind of answer.
 import ./length { Inches, PositiveInches }
+import ./limits { Percent }
 import ./lot { Side }
 
-pub table Field   | label: Str              | hint: Str {
-  lot_width       | "Width, west to east"   | `In feet and inches, such as 100, 62.5 or 62'6".`
-  lot_depth       | "Depth, south to north" | "North is the top of the sketch."
-  streets         | "Street sides"          | "Any of N, E, S and W, such as S W for a corner lot, or none."
-  driveway_side   | "Driveway side"         | "The street side that it meets: N, E, S or W, or none."
-  driveway_offset | "Driveway starts at"    | "From the west or south end of that side to its nearer edge."
-  driveway_width  | "Driveway width"        | "With no driveway, this and its start are ignored."
+pub table Field   | label: Str                   | hint: Str {
+  lot_width       | "Width, west to east"        | `In feet and inches, such as 100, 62.5 or 62'6".`
+  lot_depth       | "Depth, south to north"      | "North is the top of the sketch."
+  streets         | "Street sides"               | "Any of N, E, S and W, such as S W for a corner lot, or none."
+  driveway_side   | "Driveway side"              | "The street side that it meets: N, E, S or W, or none."
+  driveway_offset | "Driveway starts at"         | "From the west or south end of that side to its nearer edge."
+  driveway_width  | "Driveway width"             | "With no driveway, this and its start are ignored."
+  start_east      | "Start, from west lot line"  | `In feet and inches, such as 10, 2.5 or 2'6". On the line is 0.`
+  start_north     | "Start, from south lot line" | "North is the top of the sketch."
+  heading         | "Heading"                    | "N, NE, E, SE, S, SW, W or NW, or degrees clockwise from north."
+  run_length      | "Length"                     | "A run is straight, so start another at each bend."
+  run_height      | "Height"                     | `A plain number is feet. For inches, type 42" or 42in.`
+  openness        | "Openness, %"                | "How much can be seen through: 0 is solid, and pickets are about 50."
 }
 
 pub data Entry { field: Field, text: Text }
@@ -38,6 +45,11 @@ pub fn Form.length(self, field: Field) -> Inches {
 pub fn Form.positive_length(self, field: Field) -> PositiveInches {
   PositiveInches.of(@length(field))
     else fail Mistake { field, message: "This has to be more than 0." }
+}
+
+pub fn Form.percent(self, field: Field) -> Percent {
+  mistake = Mistake { field, message: "Type a whole number from 0 to 100." }
+  Percent.of(@text(field).trim_suffix("%").trim().to_int() else fail mistake) else fail mistake
 }
 
 // Reads sides by name or by initial, such as "south, west", "S W" or "sw". A blank answer is
