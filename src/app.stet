@@ -4,9 +4,10 @@ import ./form { Form }
 import ./limits { Limits }
 import ./lot_form
 import ./plan { Plan }
+import ./run_form
 
-// What a form asks about.
-pub type Subject = lot
+// What a form asks about. A run's index is just past the last if it's a new one.
+pub type Subject = lot | run(Size)
 
 pub type Mode = browsing | filling(Subject, Form)
 
@@ -14,6 +15,7 @@ pub type App {
   pub readonly village: Limits,
   // This is none until the lot has been entered.
   pub readonly proposal: Plan? = none,
+  pub selected: Size = 0,
   pub mode: Mode = :browsing,
 }
   // The fence is always checked against the limits that the clerk sees.
@@ -21,12 +23,23 @@ pub type App {
 
 pub fn App.new() -> App { App { village: limits.sample } }
 
+pub fn App.run_count(self) -> Size {
+  if @proposal is some(current) { current.runs.size } else { 0 }
+}
+
 pub fn App.open_form(edit self, subject: Subject) {
   answers = match subject {
     :lot => lot_form.fill(@proposal?.site)
+    :run(index) => @fill_run_form(index)
   }
 
   @mode = :filling(subject, answers)
+}
+
+fn App.fill_run_form(self, index: Size) -> Form {
+  current = @proposal else panic("a run comes after its lot")
+  if current.runs.get(index) is some(entry) { return run_form.fill(entry.run) }
+  run_form.fill_next(current.runs.last()?.run)
 }
 
 // If this fails with a Mistake, nothing has changed and the form is still open.
@@ -34,6 +47,7 @@ pub fn App.accept_form(edit self) {
   :filling(subject, answers) = @mode else panic("no form is open")
   match subject {
     :lot => @accept_lot(answers)
+    :run(index) => @accept_run(index, answers)
   }
 
   @mode = :browsing
@@ -49,4 +63,11 @@ fn App.accept_lot(edit self, answers: Form) {
   } else {
     @proposal = Plan.new(site, @village)
   }
+}
+
+fn App.accept_run(edit self, index: Size, answers: Form) {
+  edit current = @proposal else panic("a run comes after its lot")
+  run = run_form.read(answers)
+  current.put_run(index, run) catch _ { fail run_form.off_the_lot(run, current.site) }
+  @selected = index
 }

@@ -104,6 +104,14 @@ pub fn Plan.stretches(self, index: Size) -> List<Stretch> {
   stretches
 }
 
+pub fn Plan.needs_variance(self) -> Bool {
+  for index in 0..@runs.size {
+    if not @stretches(index).is_empty() { return true }
+  }
+
+  false
+}
+
 spec fn is_too_high(run: Run, inch: Inches, site: Lot, village: Limits) -> Bool {
   any zone: Zone {
     zones_of_inch(run, inch, site, village).has(zone)

@@ -3,33 +3,38 @@ import extra/term_ui as ui
 import extra/tui { Style }
 import ./app { App, Subject }
 import ./form_view
-import ./length
-import ./plan { Plan }
-import ./wording
+import ./plan_view
 
 pub fn show(edit state: App) {
   ui.label("Fence Variance Application", style: Style { bold: true })
-  if state.proposal is some(proposal) { lot_lines(proposal) } else { welcome() }
-  ui.spacer()
-  if ui.is_pressed(:char('l'), help: "lot") { state.open_form(:lot) }
-  if ui.is_pressed(:char('q'), help: "quit") { ui.quit() }
+  if state.proposal is some(proposal) {
+    state.selected = plan_view.show(proposal, state.selected)
+  } else {
+    welcome()
+  }
+
+  commands(edit state)
   ui.key_help()
   form_dialog(edit state)
 }
 
 fn welcome() {
-  ui.column(
-    padding: (2, 1),
-    () => ui.text("Hold the sketch with north at the top, and press l to enter the lot."),
-  )
+  ui.column(height: :fill, padding: (2, 1), () => {
+    ui.text("Hold the sketch with north at the top, and press l to enter the lot.")
+  })
 }
 
-fn lot_lines(proposal: Plan) {
-  site = proposal.site
-  ui.label(
-    "Lot: {length.text(site.width)} by {length.text(site.depth)}   Streets: {wording.streets(site)}"
-  )
-  ui.label("Driveway: {wording.driveway(site)}")
+fn commands(edit state: App) {
+  if ui.is_pressed(:char('l'), help: "lot") { state.open_form(:lot) }
+  if state.proposal is not none and ui.is_pressed(:char('a'), help: "add") {
+    state.open_form(:run(state.run_count()))
+  }
+
+  if state.run_count() > 0 {
+    if ui.is_pressed(:char('e'), help: "edit") { state.open_form(:run(state.selected)) }
+  }
+
+  if ui.is_pressed(:char('q'), help: "quit") { ui.quit() }
 }
 
 fn form_dialog(edit state: App) {
@@ -51,5 +56,6 @@ fn form_dialog(edit state: App) {
 fn form_title(subject: Subject) -> Text {
   match subject {
     :lot => "The lot"
+    :run(index) => "Run {index + 1}"
   }
 }

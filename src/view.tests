@@ -7,6 +7,8 @@ const backspace = "\x7f"
 const done = "\x13"
 
 const corner_lot = "l100\r150\rs w\rs\r60\r12\r"
+const along_the_street = "a0\r0\re\r100\r3'6\r0\r"
+const up_the_east_side = "a\r\rn\r150\r6\r\r"
 
 type Counter { state: App, session: ui.Session }
 
@@ -55,4 +57,44 @@ test "a letter that's typed in a form isn't a command" {
   var counter = Counter.new()
   _ = counter.press("lq")
   expect not counter.session.has_quit()
+}
+
+// The rows of a screen, without borders or extra spaces.
+fn rows(screen: Str) -> List<Text> {
+  screen.replace("│", " ").lines().map(line => line.words().list().join(" "))
+}
+
+test "a run is shown piece by piece, with the excess of each" {
+  screen = screen_after([corner_lot, along_the_street])
+  expect Set.of(rows(screen)).has_all(Set.of<Text>([
+    `0' 30' 30' 2'6" 1' street corner`,
+    `30' 50' 20' 3'6" ok front yard`,
+    `50' 60' 10' 2'6" 1' driveway corner`,
+    `60' 72' 12' 3'6" ok front yard`,
+    `72' 82' 10' 2'6" 1' driveway corner`,
+    `82' 100' 18' 3'6" ok front yard`,
+    "A variance is needed for 3 stretches, 50' in all.",
+  ]))
+}
+
+test "the next run carries on from the last, and the arrows choose which is shown" {
+  keys: List<Str> = [corner_lot, along_the_street, up_the_east_side]
+  expect screen_after(keys).contains("Run 2: 100' E 0' N to 100' E 150' N")
+  expect screen_after(keys + [up]).contains("Run 1: 0' E 0' N to 100' E 0' N")
+}
+
+test "lowering a run to exactly the limit clears it" {
+  expect screen_after([corner_lot, along_the_street, "e\r\r\r\r31in{done}"]).contains("3 stretches")
+  expect screen_after([corner_lot, along_the_street, "e\r\r\r\r30in{done}"])
+    .contains("No variance is needed")
+}
+
+test "a run can't leave the lot, and the lot can't shrink away from a run" {
+  expect screen_after([corner_lot, "a0\r0\re\r101\r4\r0\r"]).contains("would leave the lot")
+  expect screen_after([corner_lot, along_the_street, "l99{done}"])
+    .contains("Run 1 would be off the lot")
+}
+
+test "there are no runs to add or edit before there's a lot" {
+  expect screen_after(["ae"]) == screen_after([""])
 }
