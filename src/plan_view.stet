@@ -5,7 +5,10 @@ import ./application
 import ./length
 import ./pieces { judge }
 import ./plan { Plan }
+import ./sketch
 import ./wording
+
+const tables_width = 55
 
 const too_high = Style { color: :red, bold: true }
 const allowed = Style { color: :green }
@@ -27,10 +30,20 @@ pub fn show(proposal: Plan, selected: Size) -> Size {
   )
   ui.label("Driveway: {wording.driveway(site)}")
   var now_selected = selected
-  ui.panel("Runs", height: :fill, () => now_selected = run_table(proposal, selected))
-  if proposal.runs.is_empty() { return now_selected }
+  ui.row(height: :fill, () => {
+    ui.column(width: :fixed(tables_width), () => {
+      ui.panel("Runs", height: :fill, () => now_selected = run_table(proposal, selected))
+      if not proposal.runs.is_empty() { piece_table(proposal, now_selected) }
+    })
 
-  piece_table(proposal, now_selected)
+    ui.panel(
+      "North ↑",
+      width: :fill,
+      () => ui.canvas((edit frame) => sketch.draw(edit frame, proposal, now_selected)),
+    )
+  })
+
+  if proposal.runs.is_empty() { return now_selected }
   ui.label(
     application.summary(proposal),
     style: if proposal.needs_variance() { too_high } else { allowed },

@@ -59,9 +59,9 @@ test "a letter that's typed in a form isn't a command" {
   expect not counter.session.has_quit()
 }
 
-// The rows of a screen, without borders or extra spaces.
+// The rows of a screen, without the sketch, borders or extra spaces.
 fn rows(screen: Str) -> List<Text> {
-  screen.replace("│", " ").lines().map(line => line.words().list().join(" "))
+  screen.lines().map(line => line.cut_text("││").0.replace("│", " ").words().list().join(" "))
 }
 
 test "a run is shown piece by piece, with the excess of each" {

@@ -1,0 +1,64 @@
+import ./limits { sample }
+import ./lot { Driveway }
+
+fn drawn(proposal: Plan, columns: Int, rows: Int) -> Text {
+  var frame = Frame.new((columns, rows))
+  draw(edit frame, proposal, 0)
+  frame.text()
+}
+
+test "the sketch shows the zones, the streets and what's too high" {
+  driveway = Driveway { side: :south, offset: 720, width: 144 }
+  var proposal =
+    Plan.new(Lot { width: 1200, depth: 1200, streets: [:south, :west], driveway }, sample)
+  proposal.put_run(0, Run {
+    east: 1200,
+    north: 0,
+    bearing: 0,
+    length: 1200,
+    height: 72,
+    openness: 0,
+  })
+
+  proposal.put_run(1, Run {
+    east: 1200,
+    north: 1200,
+    bearing: 270,
+    length: 1200,
+    height: 72,
+    openness: 0,
+  })
+
+  expect drawn(proposal, 23, 16) == """
+
+    #xxxxxx━━━━2━━━━━━━━━━
+    #░░░░░···············┃
+    #░░░░░···············┃
+    #░░░░░···············┃
+    #░░░░░···············┃
+    #░░░░░···············1
+    #░░░░░···············┃
+    #░░░░░···············x
+    #▒▒░░░░░░░░░░░░░░░░░░x
+    #▒▒▒▒░░░░░░░░░░░░░░░░x
+    #▒▒▒▒▒▒░░░░░▒▒░░▒▒░░░x
+     ############DDD######
+    ░ front yard  ▒ corner
+    D driveway    # street
+    x too high
+    """
+}
+
+test "any lot can be drawn in any space" (site: Lot, columns: u8, rows: u8) {
+  var proposal = Plan.new(site, sample)
+  proposal.put_run(0, Run {
+    east: site.width,
+    north: site.depth,
+    bearing: 225,
+    length: 1,
+    height: 99,
+    openness: 0,
+  })
+
+  expect drawn(proposal, columns, rows).lines().size <= rows
+}
