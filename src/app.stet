@@ -2,17 +2,20 @@
 // the screen.
 import ./form { Form }
 import ./limits { Limits }
+import ./limits_form
 import ./lot_form
+import ./office
 import ./plan { Plan }
 import ./run_form
 
 // What a form asks about. A run's index is just past the last if it's a new one.
-pub type Subject = lot | run(Size)
+pub type Subject = lot | run(Size) | limits
 
 pub type Mode = browsing | filling(Subject, Form)
 
 pub type App {
   pub readonly village: Limits,
+  pub readonly has_sample_limits: Bool,
   // This is none until the lot has been entered.
   pub readonly proposal: Plan? = none,
   pub selected: Size = 0,
@@ -21,7 +24,9 @@ pub type App {
   // The fence is always checked against the limits that the clerk sees.
   claim if @proposal is some(current) { current.village == @village }
 
-pub fn App.new() -> App { App { village: limits.sample } }
+pub fn App.new(saved: Limits?) -> App {
+  App { village: saved else limits.sample, has_sample_limits: saved is none }
+}
 
 pub fn App.run_count(self) -> Size {
   if @proposal is some(current) { current.runs.size } else { 0 }
@@ -31,6 +36,7 @@ pub fn App.open_form(edit self, subject: Subject) {
   answers = match subject {
     :lot => lot_form.fill(@proposal?.site)
     :run(index) => @fill_run_form(index)
+    :limits => limits_form.fill(@village)
   }
 
   @mode = :filling(subject, answers)
@@ -48,6 +54,7 @@ pub fn App.accept_form(edit self) {
   match subject {
     :lot => @accept_lot(answers)
     :run(index) => @accept_run(index, answers)
+    :limits => @accept_limits(answers)
   }
 
   @mode = :browsing
@@ -70,4 +77,16 @@ fn App.accept_run(edit self, index: Size, answers: Form) {
   run = run_form.read(answers)
   current.put_run(index, run) catch _ { fail run_form.off_the_lot(run, current.site) }
   @selected = index
+}
+
+// Limits take effect only once they're saved, so the next resident gets the same ones.
+fn App.accept_limits(edit self, answers: Form) {
+  village = limits_form.read(answers)
+  office.save_limits(village) catch e {
+    fail form.Mistake { field: :driveway_corner_open, message: "The limits can't be saved: {e}" }
+  }
+
+  if edit @proposal is some(current) { current.set_limits(village) }
+  @village = village
+  @has_sample_limits = false
 }

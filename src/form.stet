@@ -3,19 +3,33 @@ import ./length { Inches, PositiveInches }
 import ./limits { Percent }
 import ./lot { Side }
 
-pub table Field   | label: Str                   | hint: Str {
-  lot_width       | "Width, west to east"        | `In feet and inches, such as 100, 62.5 or 62'6".`
-  lot_depth       | "Depth, south to north"      | "North is the top of the sketch."
-  streets         | "Street sides"               | "Any of N, E, S and W, such as S W for a corner lot, or none."
-  driveway_side   | "Driveway side"              | "The street side that it meets: N, E, S or W, or none."
-  driveway_offset | "Driveway starts at"         | "From the west or south end of that side to its nearer edge."
-  driveway_width  | "Driveway width"             | "With no driveway, this and its start are ignored."
-  start_east      | "Start, from west lot line"  | `In feet and inches, such as 10, 2.5 or 2'6". On the line is 0.`
-  start_north     | "Start, from south lot line" | "North is the top of the sketch."
-  heading         | "Heading"                    | "N, NE, E, SE, S, SW, W or NW, or degrees clockwise from north."
-  run_length      | "Length"                     | "A run is straight, so start another at each bend."
-  run_height      | "Height"                     | `A plain number is feet. For inches, type 42" or 42in.`
-  openness        | "Openness, %"                | "How much can be seen through: 0 is solid, and pickets are about 50."
+const height_hint = `A plain number is feet. For inches, type 42" or 42in.`
+
+pub table Field         | label: Str                   | hint: Str {
+  lot_width             | "Width, west to east"        | `In feet and inches, such as 100, 62.5 or 62'6".`
+  lot_depth             | "Depth, south to north"      | "North is the top of the sketch."
+  streets               | "Street sides"               | "Any of N, E, S and W, such as S W for a corner lot, or none."
+  driveway_side         | "Driveway side"              | "The street side that it meets: N, E, S or W, or none."
+  driveway_offset       | "Driveway starts at"         | "From the west or south end of that side to its nearer edge."
+  driveway_width        | "Driveway width"             | "With no driveway, this and its start are ignored."
+  start_east            | "Start, from west lot line"  | `In feet and inches, such as 10, 2.5 or 2'6". On the line is 0.`
+  start_north           | "Start, from south lot line" | "North is the top of the sketch."
+  heading               | "Heading"                    | "N, NE, E, SE, S, SW, W or NW, or degrees clockwise from north."
+  run_length            | "Length"                     | "A run is straight, so start another at each bend."
+  run_height            | "Height"                     | height_hint
+  openness              | "Openness, %"                | "How much can be seen through: 0 is solid, and pickets are about 50."
+  open_from             | "Counts as open from, %"     | "A fence that's less open than this is solid."
+  whole_lot_solid       | "Whole lot: solid height"    | "The most that's allowed anywhere, as in a side or rear yard."
+  whole_lot_open        | "  open height"              | "The most that's allowed anywhere, as in a side or rear yard."
+  front_yard_depth      | "Front yard: depth"          | "Measured in from each street side."
+  front_yard_solid      | "  solid height"             | height_hint
+  front_yard_open       | "  open height"              | height_hint
+  street_corner_size    | "Street corner: size"        | "Measured along both streets from where their lot lines meet."
+  street_corner_solid   | "  solid height"             | height_hint
+  street_corner_open    | "  open height"              | height_hint
+  driveway_corner_size  | "Driveway corner: size"      | "Measured along the street and up the driveway, on each side of it."
+  driveway_corner_solid | "  solid height"             | height_hint
+  driveway_corner_open  | "  open height"              | height_hint
 }
 
 pub data Entry { field: Field, text: Text }

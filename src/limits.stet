@@ -1,4 +1,5 @@
 // The village's limits: how large each zone is, and how high a fence may be in it.
+import json { Json }
 import ./length { Inches }
 
 pub type Percent = Int where 0 <= it <= 100
@@ -40,6 +41,8 @@ pub data Limits {
   street_corner: Heights,
   driveway_corner: Heights,
 }
+
+pub Limits is Json { is_saved = true }
 
 // These are typical figures, for use until the clerk has entered the village's own.
 pub const sample = Limits {

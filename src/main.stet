@@ -7,6 +7,7 @@ import screen_io { ScreenIo }
 import terminal
 import extra/term_ui as ui
 import ./app { App }
+import ./office
 import ./view
 
 // Checks a proposed fence against the lot's zones, and drafts the application for a variance.
@@ -30,7 +31,11 @@ fn run_on_screen(edit app: App) -> ui.Ending {
 
 fn main() -> u8 {
   _ = cli.read<Options>("fence") catch e { return cli.report(e) }
-  var app = App.new()
+  saved = office.load_limits() catch e {
+    return io.report(1, "fence: can't read the village's limits from fence-limits.json: {e}")
+  }
+
+  var app = App.new(saved)
   ending = run_on_screen(edit app) catch e {
     return io.report(1, "fence: can't use the terminal: {e}")
   }

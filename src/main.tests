@@ -1,9 +1,10 @@
 // These tests run the real main on a fake terminal. Time is simulated, so waiting takes no time.
 import sockets { FakeSignals }
-import system { FakeEnv, FakeLog, FakeStdin, FakeStdout }
+import system { FakeDisk, FakeEnv, FakeLog, FakeStdin, FakeStdout }
 import unix { FakeTerminal }
 
 with Env = FakeEnv.new(),
+  Fs, Disk = FakeDisk.new(),
   Log = FakeLog.new(),
   Signals = FakeSignals.new(),
   Stdin = FakeStdin { input: [], stays_open: true },
@@ -34,4 +35,22 @@ test "the terminal is put back after SIGTERM" {
 test "it says so if there's no terminal" {
   Terminal.attached = false
   expect main() == 1 and Log.lines.any(line => line.contains("can't use the terminal"))
+}
+
+test "the village's limits are there the next time" {
+  run_as_written()
+  Stdin.after(1s, "v65\x13q")
+  expect main() == 0
+  Stdout.out.clear()
+  Stdin.after(1s, "v")
+  Stdin.after(2s, "\x03")
+  _ = main()
+  expect Stdout.out.contains("65%") and not Stdout.out.contains("SAMPLE")
+}
+
+test "a damaged limits file stops the program, and is left alone" {
+  damaged = each("", "\{}", `{"open_from": 101}`, "six feet")
+  Fs.files["fence-limits.json"] = copy damaged.bytes
+  expect main() == 1 and Fs.files["fence-limits.json"] == damaged
+  expect Log.lines.any(line => line.contains("can't read the village's limits"))
 }

@@ -6,7 +6,7 @@ import ./form_view
 import ./plan_view
 
 pub fn show(edit state: App) {
-  ui.label("Fence Variance Application", style: Style { bold: true })
+  title_bar(state)
   if state.proposal is some(proposal) {
     state.selected = plan_view.show(proposal, state.selected)
   } else {
@@ -16,6 +16,16 @@ pub fn show(edit state: App) {
   commands(edit state)
   ui.key_help()
   form_dialog(edit state)
+}
+
+fn title_bar(state: App) {
+  ui.row(gap: 2, () => {
+    ui.label("Fence Variance Application", style: Style { bold: true })
+    ui.spacer()
+    if state.has_sample_limits {
+      ui.label("SAMPLE LIMITS: press v", style: Style { color: :yellow, bold: true })
+    }
+  })
 }
 
 fn welcome() {
@@ -34,6 +44,7 @@ fn commands(edit state: App) {
     if ui.is_pressed(:char('e'), help: "edit") { state.open_form(:run(state.selected)) }
   }
 
+  if ui.is_pressed(:char('v'), help: "limits") { state.open_form(:limits) }
   if ui.is_pressed(:char('q'), help: "quit") { ui.quit() }
 }
 
@@ -57,5 +68,6 @@ fn form_title(subject: Subject) -> Text {
   match subject {
     :lot => "The lot"
     :run(index) => "Run {index + 1}"
+    :limits => "The village's limits"
   }
 }

@@ -1,4 +1,9 @@
 // A Session runs the view with no terminal.
+import system { FakeDisk }
+import ./limits
+import ./office
+
+with Fs, Disk = FakeDisk.new()
 
 const up = "\x1b[A"
 const left = "\x1b[D"
@@ -13,7 +18,7 @@ const up_the_east_side = "a\r\rn\r150\r6\r\r"
 type Counter { state: App, session: ui.Session }
 
 fn Counter.new() -> Counter {
-  Counter { state: App.new(), session: ui.Session.new((80, 24)) }
+  Counter { state: App.new(none), session: ui.Session.new((80, 24)) }
 }
 
 // Returns the text on the screen after these keys are typed.
@@ -97,4 +102,23 @@ test "a run can't leave the lot, and the lot can't shrink away from a run" {
 
 test "there are no runs to add or edit before there's a lot" {
   expect screen_after(["ae"]) == screen_after([""])
+}
+
+// Moves to the front yard's solid height, and makes it 3 feet.
+const lower_front_yard = "v\r\r\r\r3{done}"
+
+test "edited limits are saved, and apply to the runs that are already entered" {
+  var counter = Counter.new()
+  expect counter.press(corner_lot + along_the_street).contains("SAMPLE LIMITS")
+  screen = counter.press(lower_front_yard)
+  expect screen.contains("6 stretches, 100' in all") and not screen.contains("SAMPLE LIMITS")
+  expect office.load_limits()
+    == limits.Limits { ..limits.sample, front_yard: limits.Heights { solid: 36, open: 48 } }
+}
+
+test "limits that can't be saved don't take effect" {
+  Fs.free_bytes = 0
+  var counter = Counter.new()
+  expect counter.press(lower_front_yard).contains("can't be saved")
+  expect counter.state.village == limits.sample and counter.state.has_sample_limits
 }

@@ -1,0 +1,42 @@
+// The questions about the village's limits.
+import ./form { Field, Form }
+import ./length
+import ./limits { Heights, Limits }
+
+pub fn fill(village: Limits) -> Form {
+  Form.of([
+    (:open_from, "{village.open_from}%"),
+    (:whole_lot_solid, length.text(village.whole_lot.solid)),
+    (:whole_lot_open, length.text(village.whole_lot.open)),
+    (:front_yard_depth, length.text(village.front_yard_depth)),
+    (:front_yard_solid, length.text(village.front_yard.solid)),
+    (:front_yard_open, length.text(village.front_yard.open)),
+    (:street_corner_size, length.text(village.street_corner_size)),
+    (:street_corner_solid, length.text(village.street_corner.solid)),
+    (:street_corner_open, length.text(village.street_corner.open)),
+    (:driveway_corner_size, length.text(village.driveway_corner_size)),
+    (:driveway_corner_solid, length.text(village.driveway_corner.solid)),
+    (:driveway_corner_open, length.text(village.driveway_corner.open)),
+  ])
+}
+
+pub fn read(answers: Form) -> Limits {
+  Limits {
+    open_from: answers.percent(:open_from),
+    whole_lot: read_heights(answers, :whole_lot_solid, :whole_lot_open),
+    front_yard_depth: answers.length(:front_yard_depth),
+    front_yard: read_heights(answers, :front_yard_solid, :front_yard_open),
+    street_corner_size: answers.length(:street_corner_size),
+    street_corner: read_heights(answers, :street_corner_solid, :street_corner_open),
+    driveway_corner_size: answers.length(:driveway_corner_size),
+    driveway_corner: read_heights(answers, :driveway_corner_solid, :driveway_corner_open),
+  }
+}
+
+fn read_heights(answers: Form, solid: Field, open: Field) -> Heights {
+  Heights { solid: answers.length(solid), open: answers.length(open) }
+}
+
+test "limits that are opened and accepted are unchanged" (village: Limits) {
+  expect read(fill(village)) == village
+}
