@@ -1,5 +1,6 @@
 // The state of the counter form, and what the clerk can do to it. This module knows nothing about
 // the screen.
+import ./application { Applicant }
 import ./form { Form }
 import ./limits { Limits }
 import ./limits_form
@@ -9,13 +10,14 @@ import ./plan { Plan }
 import ./run_form
 
 // What a form asks about. A run's index is just past the last if it's a new one.
-pub type Subject = lot | run(Size) | limits
+pub type Subject = resident | lot | run(Size) | limits
 
-pub type Mode = browsing | filling(Subject, Form)
+pub type Mode = browsing | filling(Subject, Form) | reading_draft
 
 pub type App {
   pub readonly village: Limits,
   pub readonly has_sample_limits: Bool,
+  pub readonly applicant: Applicant = Applicant {},
   // This is none until the lot has been entered.
   pub readonly proposal: Plan? = none,
   pub selected: Size = 0,
@@ -32,8 +34,16 @@ pub fn App.run_count(self) -> Size {
   if @proposal is some(current) { current.runs.size } else { 0 }
 }
 
+// There's nothing to draft until a run has been entered.
+pub fn App.draft(self) -> Text? {
+  current = try @proposal
+  if current.runs.is_empty() { return none }
+  application.draft(@applicant, current, @has_sample_limits)
+}
+
 pub fn App.open_form(edit self, subject: Subject) {
   answers = match subject {
+    :resident => Form.of([(:name, @applicant.name), (:address, @applicant.address)])
     :lot => lot_form.fill(@proposal?.site)
     :run(index) => @fill_run_form(index)
     :limits => limits_form.fill(@village)
@@ -52,6 +62,10 @@ fn App.fill_run_form(self, index: Size) -> Form {
 pub fn App.accept_form(edit self) {
   :filling(subject, answers) = @mode else panic("no form is open")
   match subject {
+    :resident => @applicant = Applicant {
+      name: answers.printable(:name),
+      address: answers.printable(:address),
+    }
     :lot => @accept_lot(answers)
     :run(index) => @accept_run(index, answers)
     :limits => @accept_limits(answers)

@@ -30,6 +30,8 @@ pub table Field         | label: Str                   | hint: Str {
   driveway_corner_size  | "Driveway corner: size"      | "Measured along the street and up the driveway, on each side of it."
   driveway_corner_solid | "  solid height"             | height_hint
   driveway_corner_open  | "  open height"              | height_hint
+  name                  | "Name"                       | "Leave it blank to fill it in by hand."
+  address               | "Address of the lot"         | "Leave it blank to fill it in by hand."
 }
 
 pub data Entry { field: Field, text: Text }
@@ -50,6 +52,16 @@ pub fn Form.of(answers: [(Field, Text)]) -> Form {
 pub fn Form.text(self, field: Field) -> Str {
   entry = @entries.first_where(each => each.field == field) else panic("the form has no such field")
   entry.text.trim()
+}
+
+// A paste can bring control characters, which mustn't reach a printer.
+pub fn Form.printable(self, field: Field) -> Text {
+  text = @text(field)
+  if text.chars.any(char => char.is_unsafe_to_print()) {
+    fail Mistake { field, message: "This has a character that can't be printed. Type it again." }
+  }
+
+  text
 }
 
 pub fn Form.length(self, field: Field) -> Inches {

@@ -7,13 +7,8 @@ import ./plan_view
 
 pub fn show(edit state: App) {
   title_bar(state)
-  if state.proposal is some(proposal) {
-    state.selected = plan_view.show(proposal, state.selected)
-  } else {
-    welcome()
-  }
-
-  commands(edit state)
+  if state.mode is :reading_draft { draft_screen(edit state) } else { main_screen(edit state) }
+  if ui.is_pressed(:char('q'), help: "quit") { ui.quit() }
   ui.key_help()
   form_dialog(edit state)
 }
@@ -21,20 +16,34 @@ pub fn show(edit state: App) {
 fn title_bar(state: App) {
   ui.row(gap: 2, () => {
     ui.label("Fence Variance Application", style: Style { bold: true })
-    ui.spacer()
+    ui.label(state.applicant.name, width: :fill)
     if state.has_sample_limits {
       ui.label("SAMPLE LIMITS: press v", style: Style { color: :yellow, bold: true })
     }
   })
 }
 
+fn main_screen(edit state: App) {
+  if state.proposal is some(proposal) {
+    state.selected = plan_view.show(proposal, state.selected)
+  } else {
+    welcome()
+  }
+
+  commands(edit state)
+}
+
 fn welcome() {
   ui.column(height: :fill, padding: (2, 1), () => {
-    ui.text("Hold the sketch with north at the top, and press l to enter the lot.")
+    ui.text("1. Press r to enter the resident's name and address.")
+    ui.text("2. Hold the sketch with north at the top, and press l to enter the lot.")
+    ui.text("3. Press a to add each straight run of fence.")
+    ui.text("4. Press p to preview the application.")
   })
 }
 
 fn commands(edit state: App) {
+  if ui.is_pressed(:char('r'), help: "resident") { state.open_form(:resident) }
   if ui.is_pressed(:char('l'), help: "lot") { state.open_form(:lot) }
   if state.proposal is not none and ui.is_pressed(:char('a'), help: "add") {
     state.open_form(:run(state.run_count()))
@@ -42,10 +51,24 @@ fn commands(edit state: App) {
 
   if state.run_count() > 0 {
     if ui.is_pressed(:char('e'), help: "edit") { state.open_form(:run(state.selected)) }
+    if ui.is_pressed(:char('p'), help: "preview") { state.mode = :reading_draft }
   }
 
   if ui.is_pressed(:char('v'), help: "limits") { state.open_form(:limits) }
-  if ui.is_pressed(:char('q'), help: "quit") { ui.quit() }
+}
+
+fn draft_screen(edit state: App) {
+  draft = state.draft() else panic("there's a draft to read")
+  lines = draft.lines()
+  ui.panel("Application (↑↓ scroll)", height: :fill, () => {
+    ui.scroll_list(
+      "draft",
+      lines.size,
+      at => ui.text(if lines[at].is_empty() { " " } else { lines[at] }),
+    )
+  })
+
+  if ui.is_pressed(:escape, help: "back") { state.mode = :browsing }
 }
 
 fn form_dialog(edit state: App) {
@@ -66,6 +89,7 @@ fn form_dialog(edit state: App) {
 
 fn form_title(subject: Subject) -> Text {
   match subject {
+    :resident => "The resident"
     :lot => "The lot"
     :run(index) => "Run {index + 1}"
     :limits => "The village's limits"

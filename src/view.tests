@@ -6,6 +6,7 @@ import ./office
 with Fs, Disk = FakeDisk.new()
 
 const up = "\x1b[A"
+const page_down = "\x1b[6~"
 const left = "\x1b[D"
 const escape = "\x1b"
 const backspace = "\x7f"
@@ -100,8 +101,8 @@ test "a run can't leave the lot, and the lot can't shrink away from a run" {
     .contains("Run 1 would be off the lot")
 }
 
-test "there are no runs to add or edit before there's a lot" {
-  expect screen_after(["ae"]) == screen_after([""])
+test "there are no runs to add, edit or apply for before there's a lot" {
+  expect screen_after(["aep"]) == screen_after([""])
 }
 
 // Moves to the front yard's solid height, and makes it 3 feet.
@@ -121,4 +122,19 @@ test "limits that can't be saved don't take effect" {
   var counter = Counter.new()
   expect counter.press(lower_front_yard).contains("can't be saved")
   expect counter.state.village == limits.sample and counter.state.has_sample_limits
+}
+
+test "the application can be previewed, with the resident's name" {
+  var counter = Counter.new()
+  expect counter.press("rAnn Lee\r12 Elm Street\r" + corner_lot + along_the_street)
+    .contains("Ann Lee")
+  expect counter.press("p").contains("Address:   12 Elm Street")
+  expect counter.press(page_down).contains("Stretch 3: 10' of run 1, 1' too high")
+  expect counter.press(escape).contains("Strictest zone")
+}
+
+test "a pasted name can't put control characters or extra lines in the application" {
+  var counter = Counter.new()
+  expect counter.press("r\x1b[200~Ann\x07\x1b[2J\nLee\x1b[201~{done}").contains("can't be printed")
+  expect not counter.state.applicant.name.chars.any(char => char.is_unsafe_to_print())
 }
