@@ -14,12 +14,17 @@ pub type Subject = resident | lot | run(Size) | limits
 
 pub type Mode = browsing | filling(Subject, Form) | reading_draft
 
+// What became of the last attempt to save this draft.
+data Save { draft: Text, outcome: SaveOutcome }
+pub type SaveOutcome = saved(path: Text) | failed(reason: Text)
+
 pub type App {
   pub readonly village: Limits,
   pub readonly has_sample_limits: Bool,
   pub readonly applicant: Applicant = Applicant {},
   // This is none until the lot has been entered.
   pub readonly proposal: Plan? = none,
+  last_save: Save? = none,
   pub selected: Size = 0,
   pub mode: Mode = :browsing,
 }
@@ -39,6 +44,18 @@ pub fn App.draft(self) -> Text? {
   current = try @proposal
   if current.runs.is_empty() { return none }
   application.draft(@applicant, current, @has_sample_limits)
+}
+
+pub fn App.save_draft(edit self) {
+  draft = @draft() else panic("there's a draft to save")
+  outcome = SaveOutcome.saved(office.save_application(draft)) catch e { SaveOutcome.failed("{e}") }
+  @last_save = Save { draft, outcome }
+}
+
+// This is none if the form has changed since it was last saved.
+pub fn App.save_outcome(self) -> SaveOutcome? {
+  save = try @last_save
+  if @draft() == save.draft { save.outcome } else { none }
 }
 
 pub fn App.open_form(edit self, subject: Subject) {

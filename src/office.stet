@@ -13,3 +13,28 @@ pub fn load_limits() -> Limits? {
 pub fn save_limits(village: Limits) {
   io.save("fence-limits.json", json.pretty(json.encode(village)) + "\n")
 }
+
+// Saves it under the next number, and returns where it is.
+pub fn save_application(text: Str) -> Text {
+  // Nothing that's already there can be replaced or removed.
+  claim never uses files except [io.make_folders, io.list_names, io.save_new]
+
+  io.make_folders("fence-applications")
+  var number = io.list_names("fence-applications").filter_map(name => number_in(name)).max() else 0
+  loop {
+    number += 1
+    name = "application-{number}.txt"
+
+    // Another counter may have just taken this number.
+    io.save_new("fence-applications/{name}", text) catch io.Error { reason: :exists, .. } {
+      continue
+    }
+
+    return "fence-applications/{name}"
+  }
+}
+
+fn number_in(name: Str) -> Int? {
+  digits = try (try name.strip_prefix("application-")).strip_suffix(".txt")
+  Int(try u32.of(try digits.parse_digits(10)))
+}

@@ -8,7 +8,9 @@ import ./plan_view
 pub fn show(edit state: App) {
   title_bar(state)
   if state.mode is :reading_draft { draft_screen(edit state) } else { main_screen(edit state) }
+  if state.run_count() > 0 and ui.is_pressed(:char('s'), help: "save") { state.save_draft() }
   if ui.is_pressed(:char('q'), help: "quit") { ui.quit() }
+  save_line(state)
   ui.key_help()
   form_dialog(edit state)
 }
@@ -21,6 +23,14 @@ fn title_bar(state: App) {
       ui.label("SAMPLE LIMITS: press v", style: Style { color: :yellow, bold: true })
     }
   })
+}
+
+fn save_line(state: App) {
+  outcome = state.save_outcome() else return
+  match outcome {
+    :saved(path) => ui.label("Saved as {path}", style: Style { color: :green })
+    :failed(reason) => ui.text("NOT SAVED: {reason}", style: ui.theme().error)
+  }
 }
 
 fn main_screen(edit state: App) {
@@ -38,7 +48,7 @@ fn welcome() {
     ui.text("1. Press r to enter the resident's name and address.")
     ui.text("2. Hold the sketch with north at the top, and press l to enter the lot.")
     ui.text("3. Press a to add each straight run of fence.")
-    ui.text("4. Press p to preview the application.")
+    ui.text("4. Press p to preview the application, and s to save it.")
   })
 }
 

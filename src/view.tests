@@ -102,7 +102,7 @@ test "a run can't leave the lot, and the lot can't shrink away from a run" {
 }
 
 test "there are no runs to add, edit or apply for before there's a lot" {
-  expect screen_after(["aep"]) == screen_after([""])
+  expect screen_after(["aeps"]) == screen_after([""])
 }
 
 // Moves to the front yard's solid height, and makes it 3 feet.
@@ -137,4 +137,20 @@ test "a pasted name can't put control characters or extra lines in the applicati
   var counter = Counter.new()
   expect counter.press("r\x1b[200~Ann\x07\x1b[2J\nLee\x1b[201~{done}").contains("can't be printed")
   expect not counter.state.applicant.name.chars.any(char => char.is_unsafe_to_print())
+}
+
+test "s saves the draft, and says where until the form is changed" {
+  var counter = Counter.new()
+  path = "fence-applications/application-1.txt"
+  expect counter.press(corner_lot + along_the_street + "s").contains("Saved as {path}")
+  expect Fs.files[path].utf8() == counter.state.draft()
+  expect not counter.press(up_the_east_side).contains("Saved")
+}
+
+test "a save that fails says so, and can be tried again" {
+  var counter = Counter.new()
+  Fs.free_bytes = 0
+  expect counter.press(corner_lot + along_the_street + "ps").contains("NOT SAVED")
+  Fs.free_bytes = 100_000
+  expect counter.press("s").contains("Saved as")
 }

@@ -1,0 +1,37 @@
+import sim
+import system { FakeDisk }
+import tasks
+import ./limits { sample }
+
+with Fs, Disk, FileInfo, FileControl = FakeDisk.new()
+
+test "limits read back as they were saved" (village: Limits) {
+  save_limits(village)
+  expect load_limits() == village
+}
+
+test "a power cut while limits are saved leaves the old ones or the new" {
+  edited = Limits { ..sample, open_from: 65 }
+  save_limits(sample)
+  simulate(() => sim.with_crashes(() => save_limits(edited) catch _ {}))
+  Disk.restart(Sim.below(9))
+  expect load_limits() == sample or load_limits() == edited
+}
+
+test "applications are numbered from the highest that's there" {
+  expect save_application("first") == "fence-applications/application-1.txt"
+  Fs.files["fence-applications/application-9.txt"] = copy "ninth".bytes
+  Fs.files["fence-applications/notes.txt"] = []
+  expect save_application("tenth") == "fence-applications/application-10.txt"
+  expect Fs.files["fence-applications/application-1.txt"] == "first"
+}
+
+test "counters that save at the same time each get a file of their own" {
+  texts: List<Text> = ["Ann", "Bob", "Cy"]
+  simulate(() => {
+    paths = tasks.map(texts, text => some(save_application(text)) catch _ { none })
+    for at, path in paths {
+      if path is some(saved) { expect Fs.files[saved] == texts[at] }
+    }
+  })
+}
