@@ -12,7 +12,10 @@ import ./run_form
 // What a form asks about. A run's index is just past the last if it's a new one.
 pub type Subject = resident | lot | run(Size) | limits
 
-pub type Mode = browsing | filling(Subject, Form) | reading_draft
+// A command that throws work away.
+pub type Discard = delete_run | new_form | quit
+
+pub type Mode = browsing | filling(Subject, Form) | reading_draft | confirming(Discard)
 
 // What became of the last attempt to save this draft.
 data Save { draft: Text, outcome: SaveOutcome }
@@ -56,6 +59,21 @@ pub fn App.save_draft(edit self) {
 pub fn App.save_outcome(self) -> SaveOutcome? {
   save = try @last_save
   if @draft() == save.draft { save.outcome } else { none }
+}
+
+pub fn App.has_unsaved_work(self) -> Bool {
+  (@proposal is not none or @applicant != Applicant {}) and @save_outcome() is not some(:saved(_))
+}
+
+// Clears the form for the next resident.
+pub fn App.start_over(edit self) {
+  self = App { village: @village, has_sample_limits: @has_sample_limits }
+}
+
+pub fn App.delete_selected_run(edit self) {
+  edit current = @proposal else panic("a run comes after its lot")
+  current.remove_run(@selected)
+  if @selected > 0 and @selected == current.runs.size { @selected -= 1 }
 }
 
 pub fn App.open_form(edit self, subject: Subject) {

@@ -1,7 +1,7 @@
 // What the screen shows, and what each key does.
 import extra/term_ui as ui
 import extra/tui { Style }
-import ./app { App, Subject }
+import ./app { App, Discard, Subject }
 import ./form_view
 import ./plan_view
 
@@ -9,10 +9,11 @@ pub fn show(edit state: App) {
   title_bar(state)
   if state.mode is :reading_draft { draft_screen(edit state) } else { main_screen(edit state) }
   if state.run_count() > 0 and ui.is_pressed(:char('s'), help: "save") { state.save_draft() }
-  if ui.is_pressed(:char('q'), help: "quit") { ui.quit() }
+  if ui.is_pressed(:char('q'), help: "quit") { request(edit state, :quit) }
   save_line(state)
   ui.key_help()
   form_dialog(edit state)
+  if state.mode is :confirming(discard) { confirmation(edit state, discard) }
 }
 
 fn title_bar(state: App) {
@@ -61,10 +62,12 @@ fn commands(edit state: App) {
 
   if state.run_count() > 0 {
     if ui.is_pressed(:char('e'), help: "edit") { state.open_form(:run(state.selected)) }
+    if ui.is_pressed(:char('d'), help: "delete") { request(edit state, :delete_run) }
     if ui.is_pressed(:char('p'), help: "preview") { state.mode = :reading_draft }
   }
 
   if ui.is_pressed(:char('v'), help: "limits") { state.open_form(:limits) }
+  if ui.is_pressed(:char('n'), help: "new") { request(edit state, :new_form) }
 }
 
 fn draft_screen(edit state: App) {
@@ -104,4 +107,37 @@ fn form_title(subject: Subject) -> Text {
     :run(index) => "Run {index + 1}"
     :limits => "The village's limits"
   }
+}
+
+// Asks first, unless nothing would be lost.
+fn request(edit state: App, discard: Discard) {
+  if discard is :delete_run or state.has_unsaved_work() {
+    state.mode = :confirming(discard)
+  } else {
+    carry_out(edit state, discard)
+  }
+}
+
+fn carry_out(edit state: App, discard: Discard) {
+  state.mode = :browsing
+  match discard {
+    :delete_run => state.delete_selected_run()
+    :new_form => state.start_over()
+    :quit => ui.quit()
+  }
+}
+
+fn confirmation(edit state: App, discard: Discard) {
+  question: Text = match discard {
+    :delete_run => "Delete run {state.selected + 1}?"
+    :new_form => "This form isn't saved. Start a new one anyway?"
+    :quit => "This form isn't saved. Quit anyway?"
+  }
+
+  ui.dialog("confirmation", "Are you sure?", gap: 1, () => {
+    ui.text(question)
+    if ui.is_pressed(:char('y'), help: "yes") { carry_out(edit state, discard) }
+    if ui.is_pressed(:char('n'), help: "no") or ui.is_pressed(:escape) { state.mode = :browsing }
+    ui.key_help()
+  })
 }

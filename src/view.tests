@@ -102,7 +102,7 @@ test "a run can't leave the lot, and the lot can't shrink away from a run" {
 }
 
 test "there are no runs to add, edit or apply for before there's a lot" {
-  expect screen_after(["aeps"]) == screen_after([""])
+  expect screen_after(["aedps"]) == screen_after([""])
 }
 
 // Moves to the front yard's solid height, and makes it 3 feet.
@@ -153,4 +153,57 @@ test "a save that fails says so, and can be tried again" {
   expect counter.press(corner_lot + along_the_street + "ps").contains("NOT SAVED")
   Fs.free_bytes = 100_000
   expect counter.press("s").contains("Saved as")
+}
+
+test "a run is deleted only after y" {
+  two_runs = corner_lot + along_the_street + up_the_east_side
+  expect screen_after([two_runs, "d"]).contains("Delete run 2?")
+  expect screen_after([two_runs, "d", each("n", escape)]).contains("4 stretches")
+  expect screen_after([two_runs, "dy"]).contains("3 stretches")
+  expect screen_after([two_runs, up, "dy"]).contains("1 stretch, 25' in all")
+  expect screen_after([two_runs, "dydy"]).contains("Press a to add")
+}
+
+test "quitting asks first only if there's work that isn't saved" {
+  for (keys, has_quit) in [("q", true), ("rAnn\r\rq", false), ("rAnn\r\rqy", true)] {
+    var counter = Counter.new()
+    _ = counter.press(keys)
+    expect counter.session.has_quit() == has_quit
+  }
+
+  expect not screen_after([corner_lot, along_the_street, "sq"]).contains("Quit anyway?")
+  expect screen_after([corner_lot, along_the_street, "s", up_the_east_side, "q"])
+    .contains("Quit anyway?")
+  Fs.free_bytes = 0
+  expect screen_after([corner_lot, along_the_street, "sq"]).contains("Quit anyway?")
+}
+
+test "a new form keeps the limits, and nothing of the last resident's" {
+  var counter = Counter.new()
+  _ = counter.press(
+    lower_front_yard + "rAnn\r\r" + corner_lot + along_the_street + each("sn", "ny")
+  )
+  expect counter.state == App.new(office.load_limits())
+}
+
+test "every command fits on a screen of 80 columns" {
+  expect screen_after([corner_lot, along_the_street]).contains("q quit")
+}
+
+test "no keys or clicks leave a run selected that isn't there" (choices: List<u8>) {
+  var counter = Counter.new()
+  _ = counter.press(corner_lot + along_the_street + up_the_east_side)
+  for choice in choices.first_items(60) {
+    events = counter.session.active_events()
+    counter.session.send_event(events[choice % events.size])
+    _ = counter.press("")
+    expect counter.state.selected < max(counter.state.run_count(), 1)
+  }
+}
+
+test "a screen of any size can be drawn" (columns: u8, rows: u8) {
+  var counter = Counter.new()
+  _ = counter.press(corner_lot + along_the_street)
+  counter.session.resize((columns, rows))
+  for keys in ["", "v", escape, "p", "q"] { expect counter.press(keys).lines().size <= rows }
 }
