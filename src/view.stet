@@ -26,8 +26,9 @@ fn title_bar(state: App) {
   })
 }
 
+// This takes a row even when it's empty, so that saving doesn't move the rest.
 fn save_line(state: App) {
-  outcome = state.save_outcome() else return
+  outcome = state.save_outcome() else return ui.label("")
   match outcome {
     :saved(path) => ui.label("Saved as {path}", style: Style { color: :green })
     :failed(reason) => ui.text("NOT SAVED: {reason}", style: ui.theme().error)
@@ -49,12 +50,12 @@ fn welcome() {
     ui.text("1. Press r to enter the resident's name and address.")
     ui.text("2. Hold the sketch with north at the top, and press l to enter the lot.")
     ui.text("3. Press a to add each straight run of fence.")
-    ui.text("4. Press p to preview the application, and s to save it.")
+    ui.text("4. Press p to read the draft application, and s to save it.")
   })
 }
 
 fn commands(edit state: App) {
-  if ui.is_pressed(:char('r'), help: "resident") { state.open_form(:resident) }
+  if ui.is_pressed(:char('r'), help: "name") { state.open_form(:resident) }
   if ui.is_pressed(:char('l'), help: "lot") { state.open_form(:lot) }
   if state.proposal is not none and ui.is_pressed(:char('a'), help: "add") {
     state.open_form(:run(state.run_count()))
@@ -63,7 +64,7 @@ fn commands(edit state: App) {
   if state.run_count() > 0 {
     if ui.is_pressed(:char('e'), help: "edit") { state.open_form(:run(state.selected)) }
     if ui.is_pressed(:char('d'), help: "delete") { request(edit state, :delete_run) }
-    if ui.is_pressed(:char('p'), help: "preview") { state.mode = :reading_draft }
+    if ui.is_pressed(:char('p'), help: "draft") { state.mode = :reading_draft }
   }
 
   if ui.is_pressed(:char('v'), help: "limits") { state.open_form(:limits) }

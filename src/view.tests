@@ -186,8 +186,11 @@ test "a new form keeps the limits, and nothing of the last resident's" {
   expect counter.state == App.new(office.load_limits())
 }
 
-test "every command fits on a screen of 80 columns" {
-  expect screen_after([corner_lot, along_the_street]).contains("q quit")
+test "the commands fit on one row of 80 columns, and saving moves nothing" {
+  before = screen_after([corner_lot, along_the_street]).lines().map(line => Text(line))
+  after = screen_after([corner_lot, along_the_street, "s"]).lines().map(line => Text(line))
+  expect before[23].starts_with("r name") and before[23].ends_with("q quit")
+  expect before[..22] == after[..22]
 }
 
 test "no keys or clicks leave a run selected that isn't there" (choices: List<u8>) {
