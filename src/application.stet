@@ -11,16 +11,16 @@ const blank = "_".repeat(40)
 
 // Says in one sentence whether the fence needs a variance.
 pub fn summary(proposal: Plan) -> Text {
+  if not proposal.needs_variance() {
+    return "No variance is needed: the whole fence is within the limits."
+  }
+
   var count = 0, total: Size = 0
   for index in 0..proposal.runs.size {
     for stretch in proposal.stretches(index) {
       count += 1
       total += stretch.piece.length()
     }
-  }
-
-  if count == 0 {
-    return "No variance is needed: the whole fence is within the limits."
   }
 
   "A variance is needed for {count.with_noun("stretch", "stretches")}, {length.text(total)} in all."

@@ -105,6 +105,10 @@ pub fn Plan.stretches(self, index: Size) -> List<Stretch> {
 }
 
 pub fn Plan.needs_variance(self) -> Bool {
+  claim result == any entry in @runs {
+    any inch in 0..entry.run.length { is_too_high(entry.run, inch, @site, @village) }
+  }
+
   for index in 0..@runs.size {
     if not @stretches(index).is_empty() { return true }
   }
