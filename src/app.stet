@@ -131,7 +131,7 @@ fn App.accept_run(edit self, index: Size, answers: Form) {
 // Limits take effect only once they're saved, so the next resident gets the same ones.
 fn App.accept_limits(edit self, answers: Form) {
   village = limits_form.read(answers)
-  office.save_limits(village) catch e {
+  office.save_limits(village, if @has_sample_limits { none } else { @village }) catch e {
     fail form.Mistake { field: :driveway_corner_open, message: "The limits can't be saved: {e}" }
   }
 

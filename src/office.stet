@@ -10,8 +10,24 @@ pub fn load_limits() -> Limits? {
   json.decode_saved<Limits>(saved)
 }
 
-pub fn save_limits(village: Limits) {
-  io.save("fence-limits.json", json.pretty(json.encode(village)) + "\n")
+pub data ChangedElsewhere {}
+
+ChangedElsewhere is Shown {
+  fn text(self) -> LogLine {
+    "another counter has changed them. Start the program again to load its limits"
+  }
+}
+
+// `loaded` is what this counter believes the file holds. Replacing anything else would lose
+// another counter's edit.
+pub fn save_limits(village: Limits, loaded: Limits?) {
+  io.update("fence-limits.json", contents => {
+    if contents is some(saved) and json.decode_saved<Limits>(saved) != loaded {
+      fail ChangedElsewhere {}
+    }
+
+    (json.pretty(json.encode(village)) + "\n").into_bytes()
+  })
 }
 
 // Saves it under the next number, and returns where it is.

@@ -6,16 +6,28 @@ import ./limits { sample }
 with Fs, Disk, FileInfo, FileControl = FakeDisk.new()
 
 test "limits read back as they were saved" (village: Limits) {
-  save_limits(village)
+  save_limits(village, none)
   expect load_limits() == village
 }
 
 test "a power cut while limits are saved leaves the old ones or the new" {
   edited = Limits { ..sample, open_from: 65 }
-  save_limits(sample)
-  simulate(() => sim.with_crashes(() => save_limits(edited) catch _ {}))
+  save_limits(sample, none)
+  simulate(() => sim.with_crashes(() => save_limits(edited, sample) catch _ {}))
   Disk.restart(Sim.below(9))
   expect load_limits() == sample or load_limits() == edited
+}
+
+test "of counters that edit the limits at the same time, one succeeds and the rest are told" {
+  save_limits(sample, none)
+  edits = [60, 70, 80].map(open_from => Limits { ..sample, open_from })
+  were_saved = tasks.map(edits, edited => {
+    save_limits(edited, sample) catch ChangedElsewhere(_) { return false }
+    true
+  })
+
+  expect were_saved.count(was_saved => was_saved) == 1
+  expect load_limits() == were_saved.find(true).map(at => edits[at])
 }
 
 test "applications are numbered from the highest that's there" {

@@ -3,7 +3,7 @@ import system { FakeDisk }
 import ./limits
 import ./office
 
-with Fs, Disk = FakeDisk.new()
+with Fs, Disk, FileInfo, FileControl = FakeDisk.new()
 
 const up = "\x1b[A"
 const page_down = "\x1b[6~"
@@ -115,6 +115,14 @@ test "edited limits are saved, and apply to the runs that are already entered" {
   expect screen.contains("6 stretches, 100' in all") and not screen.contains("SAMPLE LIMITS")
   expect office.load_limits()
     == limits.Limits { ..limits.sample, front_yard: limits.Heights { solid: 36, open: 48 } }
+}
+
+test "a counter that still has sample limits can't replace the village's" {
+  var first = Counter.new(), second = Counter.new()
+  _ = first.press(lower_front_yard)
+  expect not first.press("v65{done}").contains("can't be saved")
+  expect second.press("v{done}").contains("another counter has changed them")
+  expect office.load_limits() == first.state.village and first.state.village.open_from == 65
 }
 
 test "limits that can't be saved don't take effect" {
