@@ -22,3 +22,13 @@ SPEC.md is silent on each of these. The program does what follows the question.
 ## Other rules
 - Measurements are whole inches, up to 99,999 feet. That bound keeps the arithmetic exact.
 - Each inch of a run is in the zones that its middle is in. That's exact for a run parallel to a lot line, and puts a slanted run's cuts at the nearest inch.
+- A run is on the lot if its end is, to the nearest inch. A run that isn't is refused, and so is a change to the lot that would leave one off it.
+- The whole lot's limit applies everywhere, so it also caps a front yard or a corner. If two limits tie, the more specific zone is named.
+- A run is cut where the kinds of zone that it's in change. Going from one front yard straight into another makes no cut.
+- A zone whose size is 0 doesn't exist. A height limit of 0 allows no fence.
+- Each run is judged by itself, so a fence that's entered twice is listed twice.
+- Street sides and the driveway's side can't be left blank. The clerk types "none".
+- A new run starts where the last one ended, with its height and openness, unless the clerk types over those.
+- A fence that needs no variance can be saved too, as a record with nothing to sign.
+- Only the draft is saved, so a form can't be reopened. Deleting a run always asks first, and `n` and `q` ask if the form isn't saved. Ctrl-C doesn't ask.
+- The limits are read at the start, and a damaged file stops the program. An edit takes effect once it's saved, and is refused if another counter has saved different limits since.

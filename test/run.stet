@@ -1,18 +1,51 @@
-// Types into the built program, PROGRAM, on a terminal of its own, and checks what it draws.
-//
-// Keep this to starting, a key or two and quitting. Test whole screens with a ui.Session.
+// Types into the built program, PROGRAM, on a terminal of its own, and checks what it draws and
+// saves.
 import exec
+import io
 import net
 import settings
 import tasks
 import extra/tui
 
-// Plays the program's output on `screen`, which is a terminal emulator, until that shows `text`.
-fn wait_for(terminal: net.Conn, edit screen: tui.Pane, text: Str) {
-  while not screen.frame(0).text().contains(text) {
-    output = tasks.limit_waits(10s, () => terminal.next()) catch _ { none }
-    _ = screen.push(output else panic("it didn't show {text}, but {screen.frame(0).text()}"))
+// `screen` is a terminal emulator, on which the program's output is played.
+type Counter { terminal: net.ConnId, screen: tui.Pane }
+
+fn Counter.press(edit self, keys: Str, expected: Str) {
+  @terminal.add(keys.bytes)
+  while not @screen.frame(0).text().contains(expected) {
+    output = tasks.limit_waits(30s, () => @terminal.next()) catch _ { none }
+    _ = @screen.push(output else panic("it didn't show {expected}, but {@screen.frame(0).text()}"))
   }
+}
+
+fn check_file(path: Path, expected: Str) {
+  text = io.read_text(path)
+  if not text.contains(expected) { panic("the file doesn't have {expected}, but {text}") }
+}
+
+// This is the example in README.md.
+fn serve_a_corner_lot(edit counter: Counter) {
+  counter.press("rAnn Lee\r12 Elm Street\rl100\r150\rS W\rS\r60\r12\r", "Lot: 100' by 150'")
+  counter.press("a0\r0\rE\r100\r3'6\r0\r", "3 stretches, 50' in all")
+  counter.press("s", "Saved as fence-applications/application-1.txt")
+  check_file("fence-applications/application-1.txt", "Stretch 3: 10' of run 1, 1' too high")
+}
+
+fn serve_the_largest_lot(edit counter: Counter) {
+  counter.press("nl99999\r99999\rN E S W\rS\r50000\r12\r", "Lot: 99999' by 99999'")
+  for number in 1..=20 {
+    counter.press("a0\r0\rE\r99999\r99999\r0\r", "Run {number}: 0' E")
+  }
+
+  counter.press("", "140 stretches, 1999980' in all")
+
+  // Lifting the whole lot's limit changes nothing, since these runs are all in the front yard.
+  counter.press("v\r99999\x13s", "application-2.txt")
+  check_file("fence-limits.json", "1199988")
+  check_file(
+    "fence-applications/application-2.txt",
+    "Stretch 140: 30' of run 20, 99996'6\" too high",
+  )
 }
 
 fn main() {
@@ -25,14 +58,15 @@ fn main() {
     input_permit: exec.any_input(),
   }
 
-  // To pass arguments, write "{program} ARG" in place of `program`.
   :started(child) = exec.start(program, options) else panic("it didn't start")
   terminal = Exec.stream(child, :input) else panic("it has no terminal")
-  var screen = tui.Pane.new(80, 24, 0)
-  wait_for(terminal, edit screen, "Fence Variance Application")
-  terminal.add("q".bytes)
+  var counter = Counter { terminal, screen: tui.Pane.new(80, 24, 0) }
+  counter.press("", "Fence Variance Application")
+  serve_a_corner_lot(edit counter)
+  serve_the_largest_lot(edit counter)
+  counter.terminal.add("q".bytes)
 
   // Read to the end, since it can't end while the terminal's buffer is full.
-  while tasks.limit_waits(10s, () => terminal.next()) is not none {}
+  while tasks.limit_waits(10s, () => counter.terminal.next()) is not none {}
   if not exec.wait_for_end(child) is :exited(0) { panic("it didn't end cleanly") }
 }
