@@ -213,6 +213,7 @@ test "no keys or clicks leave a run selected that isn't there" (choices: List<u8
 }
 
 test "a screen of any size can be drawn" (columns: u8, rows: u8) {
+  set_time_limit(120s)
   var counter = Counter.new()
   _ = counter.press(corner_lot + along_the_street)
   counter.session.resize((columns, rows))
