@@ -21,6 +21,9 @@ pub type Mode = browsing | filling(Subject, Form) | reading_draft | confirming(D
 data Save { draft: Text, outcome: SaveOutcome }
 pub type SaveOutcome = saved(path: Text) | failed(reason: Text)
 
+// What this counter found when it read the limits again.
+pub type LimitsNews = changed | unreadable(reason: Text)
+
 pub type App {
   pub readonly village: Limits,
   pub readonly has_sample_limits: Bool,
@@ -50,9 +53,39 @@ pub fn App.draft(self) -> Text? {
 }
 
 pub fn App.save_draft(edit self) {
+  // What's saved is the draft that the clerk saw, and the limits in the file have just been found
+  // to be the ones that it applies.
+  claim before office.save_application(text) {
+    text == (old self).draft()
+      and last office.load_limits() returned saved
+      and (saved is none or (saved == old @village and not old @has_sample_limits))
+  }
+
+  refusal = @reload_limits()
   draft = @draft() else panic("there's a draft to save")
-  outcome = SaveOutcome.saved(office.save_application(draft)) catch e { SaveOutcome.failed("{e}") }
+  outcome: SaveOutcome = match refusal {
+    some(:changed) => :failed("another counter changed the limits. Check the result, and press s.")
+    some(:unreadable(reason)) => :failed("the village's limits can't be read: {reason}")
+    none => SaveOutcome.saved(office.save_application(draft)) catch e { SaveOutcome.failed("{e}") }
+  }
+
   @last_save = Save { draft, outcome }
+}
+
+// Takes up any limits that another counter has saved. Returns none if there's nothing new. If the
+// file has gone, this counter keeps the limits that it has.
+fn App.reload_limits(edit self) -> LimitsNews? {
+  saved = office.load_limits() catch e { return :unreadable("{e}") }
+  village = try saved
+  if village == @village and not @has_sample_limits { return none }
+  @apply_limits(village)
+  :changed
+}
+
+fn App.apply_limits(edit self, village: Limits) {
+  if edit @proposal is some(current) { current.set_limits(village) }
+  @village = village
+  @has_sample_limits = false
 }
 
 // This is none if the form has changed since it was last saved.
@@ -135,7 +168,5 @@ fn App.accept_limits(edit self, answers: Form) {
     fail form.Mistake { field: :driveway_corner_open, message: "The limits can't be saved: {e}" }
   }
 
-  if edit @proposal is some(current) { current.set_limits(village) }
-  @village = village
-  @has_sample_limits = false
+  @apply_limits(village)
 }

@@ -13,6 +13,9 @@ import ./view
 // Checks a proposed fence against the lot's zones, and drafts the application for a variance.
 data Options is cli.Cli {}
 
+// No application is saved without the check of the limits that `save_draft` makes.
+claim never uses office.save_application except [App.save_draft]
+
 // How long the program has to finish after a signal such as SIGTERM.
 const time_to_stop = 5s
 

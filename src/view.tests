@@ -219,3 +219,52 @@ test "a screen of any size can be drawn" (columns: u8, rows: u8) {
   counter.session.resize((columns, rows))
   for keys in ["", "v", escape, "p", "q"] { expect counter.press(keys).lines().size <= rows }
 }
+
+const no_variance = "No variance is needed"
+
+// This is solid and 3'6" high, which is just what the sample limits allow in a front yard.
+const fence_at_the_limit = "l100\r150\rs\rnone{done}" + along_the_street
+
+fn saved_applications() -> List<Text> {
+  Fs.files.filter_map((path, contents) => {
+    if path.starts_with("fence-applications/") { Text(contents.utf8_lossy()) } else { none }
+  })
+}
+
+test "a draft isn't saved against limits that another counter has changed" {
+  var first = Counter.new(), second = Counter.new()
+  if each(false, true) {
+    _ = first.press("v{done}")
+    second.state = App.new(office.load_limits())
+  }
+
+  expect second.press(fence_at_the_limit).contains(no_variance)
+  _ = first.press(lower_front_yard)
+  screen = second.press("s")
+  expect screen.contains("NOT SAVED: another counter changed the limits")
+  expect screen.contains("1 stretch, 100' in all") and saved_applications().is_empty()
+
+  expect second.press("s").contains("Saved as")
+  [text] = saved_applications() else panic("one application is saved")
+  expect text.contains(`Stretch 1: 100' of run 1, 6" too high`)
+  expect not text.contains(no_variance) and not text.contains("NOT FOR FILING")
+}
+
+test "a draft isn't saved while the limits can't be read" {
+  var counter = Counter.new()
+  _ = counter.press(lower_front_yard + fence_at_the_limit)
+  intact = replace(edit Fs.files["fence-limits.json"], copy "six feet".bytes)
+  expect counter.press("s").contains("NOT SAVED: the village's limits can't be read")
+  expect saved_applications().is_empty()
+  Fs.files["fence-limits.json"] = intact
+  expect counter.press("s").contains("Saved as")
+}
+
+test "a counter keeps the village's limits if their file is removed" {
+  var counter = Counter.new()
+  _ = counter.press(lower_front_yard + fence_at_the_limit)
+  _ = Fs.files.swap_remove("fence-limits.json")
+  screen = counter.press("s")
+  expect screen.contains("Saved as") and screen.contains("1 stretch, 100' in all")
+  expect not screen.contains("SAMPLE LIMITS")
+}
