@@ -31,5 +31,5 @@ SPEC.md is silent on each of these. The program does what follows the question.
 - A new run starts where the last one ended, with its height and openness, unless the clerk types over those.
 - A fence that needs no variance can be saved too, as a record with nothing to sign.
 - Only the draft is saved, so a form can't be reopened. Deleting a run always asks first, and `n` and `q` ask if the form isn't saved. Ctrl-C doesn't ask.
-- The limits are read again before each save. If they've changed, the fence is checked again and nothing is saved until the clerk presses `s` once more. Nothing is saved while they can't be read. If their file is removed, a running counter keeps the limits that it has.
-- A damaged limits file stops the program from starting. An edit takes effect once it's saved, and is refused if another counter has saved different limits since.
+- The limits are read again every second, except while this counter is editing them, and the title bar says if they've changed or can't be read. They're also read before each save. If that finds a change, nothing is saved until the clerk presses `s` once more. Nothing is saved while they can't be read. If their file is removed, a running counter keeps the limits that it has.
+- A damaged limits file stops the program from starting. An edit takes effect once it's saved, and is refused if another counter has saved different limits since its dialog was opened.

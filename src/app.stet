@@ -30,12 +30,19 @@ pub type App {
   pub readonly applicant: Applicant = Applicant {},
   // This is none until the lot has been entered.
   pub readonly proposal: Plan? = none,
+  // This is shown until the clerk next saves something or starts a new form.
+  pub readonly limits_news: LimitsNews? = none,
   last_save: Save? = none,
   pub selected: Size = 0,
   pub mode: Mode = :browsing,
 }
   // The fence is always checked against the limits that the clerk sees.
   claim if @proposal is some(current) { current.village == @village }
+
+  // Once the village has limits of its own, this counter never goes back to the samples.
+  claim every method {
+    if not old @has_sample_limits { not @has_sample_limits }
+  }
 
 pub fn App.new(saved: Limits?) -> App {
   App { village: saved else limits.sample, has_sample_limits: saved is none }
@@ -70,6 +77,20 @@ pub fn App.save_draft(edit self) {
   }
 
   @last_save = Save { draft, outcome }
+  @limits_news = refusal
+}
+
+// Keeps the screen up to date with the limits in the file.
+pub fn App.watch_limits(edit self) {
+  claim if old @mode is not :filling(:limits, _) { office.load_limits called }
+  claim every office.load_limits() returned saved {
+    saved is none or (saved == @village and not @has_sample_limits)
+  }
+
+  // An edit has to be saved against the limits that it began from, or it could undo another's.
+  if @mode is :filling(:limits, _) { return }
+  news = @reload_limits()
+  if news is not none or @limits_news is some(:unreadable(_)) { @limits_news = news }
 }
 
 // Takes up any limits that another counter has saved. Returns none if there's nothing new. If the
@@ -110,6 +131,7 @@ pub fn App.delete_selected_run(edit self) {
 }
 
 pub fn App.open_form(edit self, subject: Subject) {
+  if subject is :limits { @watch_limits() }
   answers = match subject {
     :resident => Form.of([(:name, @applicant.name), (:address, @applicant.address)])
     :lot => lot_form.fill(@proposal?.site)
@@ -169,4 +191,5 @@ fn App.accept_limits(edit self, answers: Form) {
   }
 
   @apply_limits(village)
+  @limits_news = none
 }

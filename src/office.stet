@@ -14,7 +14,7 @@ pub data ChangedElsewhere {}
 
 ChangedElsewhere is Shown {
   fn text(self) -> LogLine {
-    "another counter has changed them. Start the program again to load its limits"
+    "another counter has changed them. Press Esc and then v to see them"
   }
 }
 

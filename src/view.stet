@@ -5,7 +5,11 @@ import ./app { App, Discard, Subject }
 import ./form_view
 import ./plan_view
 
+// How soon the screen follows an edit of the limits at another counter.
+const time_between_checks = 1s
+
 pub fn show(edit state: App) {
+  if ui.every("limits", time_between_checks) { state.watch_limits() }
   title_bar(state)
   if state.mode is :reading_draft { draft_screen(edit state) } else { main_screen(edit state) }
   if state.run_count() > 0 and ui.is_pressed(:char('s'), help: "save") { state.save_draft() }
@@ -20,10 +24,18 @@ fn title_bar(state: App) {
   ui.row(gap: 2, () => {
     ui.label("Fence Variance Application", style: Style { bold: true })
     ui.label(state.applicant.name, width: :fill)
-    if state.has_sample_limits {
-      ui.label("SAMPLE LIMITS: press v", style: Style { color: :yellow, bold: true })
+    if limits_warning(state) is some(warning) {
+      ui.label(warning, style: Style { color: :yellow, bold: true })
     }
   })
+}
+
+fn limits_warning(state: App) -> Text? {
+  match state.limits_news {
+    some(:changed) => "NEW LIMITS: v shows them"
+    some(:unreadable(_)) => "CAN'T READ THE LIMITS"
+    none => if state.has_sample_limits { "SAMPLE LIMITS: press v" } else { none }
+  }
 }
 
 // This takes a row even when it's empty, so that saving doesn't move the rest.

@@ -28,6 +28,11 @@ fn Counter.press(edit self, keys: Str) -> Text {
   @session.render((edit provider) => with ui.View = edit provider { show(edit @state) }).text()
 }
 
+fn Counter.wait(edit self, time: Duration) -> Text {
+  @session.advance(time)
+  @press("")
+}
+
 fn screen_after(groups: [Str]) -> Text {
   var counter = Counter.new(), screen = ""
   for keys in groups { screen = counter.press(keys) }
@@ -119,10 +124,17 @@ test "edited limits are saved, and apply to the runs that are already entered" {
 
 test "a counter that still has sample limits can't replace the village's" {
   var first = Counter.new(), second = Counter.new()
+  _ = second.press("v")
   _ = first.press(lower_front_yard)
   expect not first.press("v65{done}").contains("can't be saved")
-  expect second.press("v{done}").contains("another counter has changed them")
+  _ = second.wait(2s)
+  expect second.press(done).contains("another counter has changed them")
   expect office.load_limits() == first.state.village and first.state.village.open_from == 65
+
+  _ = second.press(escape)
+  expect second.press("v").contains("65%")
+  expect not second.press("70{done}").contains("can't be saved")
+  expect office.load_limits() == limits.Limits { ..first.state.village, open_from: 70 }
 }
 
 test "limits that can't be saved don't take effect" {
@@ -267,4 +279,26 @@ test "a counter keeps the village's limits if their file is removed" {
   screen = counter.press("s")
   expect screen.contains("Saved as") and screen.contains("1 stretch, 100' in all")
   expect not screen.contains("SAMPLE LIMITS")
+}
+
+test "the screen follows another counter's edit within a second, and says so" {
+  var first = Counter.new(), second = Counter.new()
+  expect second.press(fence_at_the_limit + each("", "p", "r")).contains(no_variance)
+  _ = first.press(lower_front_yard)
+  expect second.wait(1s).contains("1 stretch, 100' in all")
+  expect second.wait(5s).contains("NEW LIMITS") and not first.wait(5s).contains("NEW LIMITS")
+
+  _ = second.press(escape)
+  screen = second.press("s")
+  expect screen.contains("Saved as") and not screen.contains("LIMITS:")
+}
+
+test "the screen warns for as long as the limits can't be read" {
+  var counter = Counter.new()
+  _ = counter.press(lower_front_yard + fence_at_the_limit)
+  intact = replace(edit Fs.files["fence-limits.json"], [])
+  screen = counter.wait(1s)
+  expect screen.contains("CAN'T READ THE LIMITS") and screen.contains("1 stretch, 100' in all")
+  Fs.files["fence-limits.json"] = intact
+  expect not counter.wait(1s).contains("LIMITS")
 }

@@ -1,0 +1,49 @@
+import system { FakeDisk }
+import tasks
+import ./limits { Heights, sample }
+
+with Fs, Disk, FileInfo, FileControl = FakeDisk.new()
+
+// Opens a form, types over its first boxes and accepts it.
+fn App.answer(edit self, subject: Subject, texts: [Str]) {
+  @open_form(subject)
+  if edit @mode is :filling(_, answers) {
+    for at, text in texts { answers.entries[at].text = text }
+  }
+
+  @accept_form()
+}
+
+// Its fence is exactly as high as the sample limits allow in a front yard.
+fn counter_with_a_fence() -> App {
+  var counter = App.new(office.load_limits())
+  counter.answer(:lot, ["100", "150", "s", "none"])
+  counter.answer(:run(0), ["0", "0", "e", "100", "3'6", "0"])
+  counter
+}
+
+test "no save that begins after the limits are lowered uses the old ones" {
+  office.save_limits(sample, none)
+  counters = List.filled_by(3, _ => counter_with_a_fence())
+  simulate(only: [], () => {
+    _ = tasks.map([0, 1, 2], at => {
+      var counter = copy counters[at]
+      if at == 0 { counter.answer(:limits, ["50", "6", "6", "25", "3"]) }
+
+      var saves = 0
+      for _ in 0..3 {
+        is_after_the_edit = office.load_limits() != sample
+        counter.save_draft()
+        some(:saved(path)) = counter.save_outcome() else continue
+        saves += 1
+        expect Fs.files[path].utf8() == counter.draft()
+        if is_after_the_edit { expect Fs.files[path].contains(`6" too high`) }
+      }
+
+      // A counter is held up once at most, to look at the new result.
+      expect saves >= 2
+    })
+  })
+
+  expect office.load_limits() == Limits { ..sample, front_yard: Heights { solid: 36, open: 48 } }
+}
