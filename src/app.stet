@@ -1,6 +1,7 @@
 // The state of the counter form, and what the clerk can do to it. This module knows nothing about
 // the screen.
 import ./application { Applicant }
+import ./fence { Run }
 import ./form { Form }
 import ./limits { Limits }
 import ./limits_form
@@ -52,6 +53,15 @@ pub fn App.run_count(self) -> Size {
   if @proposal is some(current) { current.runs.size } else { 0 }
 }
 
+spec fn App.entered(self) -> [Run] {
+  if @proposal is some(current) { current.entered() } else { [] }
+}
+
+// Whether the lot and the runs are as they were.
+spec fn App.has_fence_of(self, before: App) -> Bool {
+  @proposal?.site == before.proposal?.site and @entered() == before.entered()
+}
+
 // There's nothing to draft until a run has been entered.
 pub fn App.draft(self) -> Text? {
   current = try @proposal
@@ -68,6 +78,8 @@ pub fn App.save_draft(edit self) {
       and (saved is none or (saved == old @village and not old @has_sample_limits))
   }
 
+  claim @has_fence_of(old self)
+
   refusal = @reload_limits()
   draft = @draft() else panic("there's a draft to save")
   outcome: SaveOutcome = match refusal {
@@ -82,6 +94,7 @@ pub fn App.save_draft(edit self) {
 
 // Keeps the screen up to date with the limits in the file.
 pub fn App.watch_limits(edit self) {
+  claim @has_fence_of(old self)
   claim if old @mode is not :filling(:limits, _) { office.load_limits called }
   claim every office.load_limits() returned saved {
     saved is none or (saved == @village and not @has_sample_limits)
@@ -121,16 +134,23 @@ pub fn App.has_unsaved_work(self) -> Bool {
 
 // Clears the form for the next resident.
 pub fn App.start_over(edit self) {
+  claim @village == old @village and @proposal is none and @applicant == Applicant {}
+
   self = App { village: @village, has_sample_limits: @has_sample_limits }
 }
 
 pub fn App.delete_selected_run(edit self) {
+  claim @entered() == (old self).entered().without(old @selected)
+  claim @proposal?.site == (old @proposal)?.site
+
   edit current = @proposal else panic("a run comes after its lot")
   current.remove_run(@selected)
   if @selected > 0 and @selected == current.runs.size { @selected -= 1 }
 }
 
 pub fn App.open_form(edit self, subject: Subject) {
+  claim @has_fence_of(old self)
+
   if subject is :limits { @watch_limits() }
   answers = match subject {
     :resident => Form.of([(:name, @applicant.name), (:address, @applicant.address)])
@@ -150,6 +170,19 @@ fn App.fill_run_form(self, index: Size) -> Form {
 
 // If this fails with a Mistake, nothing has changed and the form is still open.
 pub fn App.accept_form(edit self) {
+  claim if fails { self == old self }
+
+  // The lot's form changes no run, a run's changes just that run, and the others change neither.
+  claim if succeeds {
+    match old @mode {
+      :filling(:lot, typed) =>
+        @proposal?.site == lot_form.read(typed) and @entered() == (old self).entered()
+      :filling(:run(index), typed) => @proposal?.site == (old @proposal)?.site
+        and @entered() == plan.with_run((old self).entered(), index, run_form.read(typed))
+      else => @has_fence_of(old self)
+    }
+  }
+
   :filling(subject, answers) = @mode else panic("no form is open")
   match subject {
     :resident => @applicant = Applicant {

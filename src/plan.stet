@@ -23,7 +23,14 @@ pub data OffTheLot { run_index: Size }
 // A piece that's too high.
 pub data Stretch { piece: Piece, verdict: Verdict }
 
-pub fn Plan.new(site: Lot, village: Limits) -> Plan { Plan { site, village, runs: [] } }
+pub fn Plan.new(site: Lot, village: Limits) -> Plan {
+  claim result.site == site and result.village == village and result.runs.is_empty()
+
+  Plan { site, village, runs: [] }
+}
+
+// The runs as the clerk entered them.
+pub spec fn Plan.entered(self) -> [Run] { @runs.map(entry => entry.run) }
 
 // Replaces the run at `index`, or adds one if that's just past the last.
 pub fn Plan.put_run(edit self, index: Size, run: Run) {
@@ -31,20 +38,31 @@ pub fn Plan.put_run(edit self, index: Size, run: Run) {
   claim fails == not run.is_on(old @site)
   claim if fails { self == old self } else { @runs[index].run == run }
 
+  // Nothing else changes.
+  claim @site == old @site and @village == old @village
+  claim if succeeds { @entered() == with_run((old self).entered(), index, run) }
+
   if not run.is_on(@site) { fail OffTheLot { run_index: index } }
   entry = CutRun { run, pieces: cut(run, @site, @village) }
   if index == @runs.size { @runs.push(entry) } else { @runs[index] = entry }
 }
 
+pub spec fn with_run(runs: [Run], index: Size, run: Run) -> [Run] {
+  if index < runs.size { runs.with_item_at(index, run) } else { runs + [run] }
+}
+
 pub fn Plan.remove_run(edit self, index: Size) {
   require index < @runs.size
+  claim @entered() == (old self).entered().without(index)
+  claim @site == old @site and @village == old @village
 
   _ = @runs.remove(index)
 }
 
 pub fn Plan.set_lot(edit self, site: Lot) {
   claim fails == (old @runs).any(entry => not entry.run.is_on(site))
-  claim if fails { self == old self } else { @site == site and same_runs(@runs, old @runs) }
+  claim if fails { self == old self } else { @site == site }
+  claim @entered() == (old self).entered() and @village == old @village
 
   if @runs.find_where(entry => not entry.run.is_on(site)) is some(run_index) {
     fail OffTheLot { run_index }
@@ -54,13 +72,10 @@ pub fn Plan.set_lot(edit self, site: Lot) {
 }
 
 pub fn Plan.set_limits(edit self, village: Limits) {
-  claim @village == village and same_runs(@runs, old @runs)
+  claim @village == village
+  claim @entered() == (old self).entered() and @site == old @site
 
   self = Plan { site: @site, village, runs: recut(@runs, @site, village) }
-}
-
-spec fn same_runs(first: [CutRun], second: [CutRun]) -> Bool {
-  first.size == second.size and every at in 0..first.size { first[at].run == second[at].run }
 }
 
 fn recut(runs: [CutRun], site: Lot, village: Limits) -> List<CutRun> {
