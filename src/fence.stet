@@ -42,12 +42,25 @@ fn Run.point_after(self, half_inches: Int) -> Point {
 pub fn Run.middle_of(self, inch: Inches) -> Point {
   require inch < @length
 
+  // Parallel to a lot line, this is exact.
+  spec start = (@east * ticks_per_inch, @north * ticks_per_inch)
+  spec along = inch * ticks_per_inch + ticks_per_inch / 2
+  claim if @bearing == 0 { result.east == start.0 and result.north == start.1 + along }
+  claim if @bearing == 90 { result.east == start.0 + along and result.north == start.1 }
+  claim if @bearing == 180 { result.east == start.0 and result.north == start.1 - along }
+  claim if @bearing == 270 { result.east == start.0 - along and result.north == start.1 }
+
   @point_after(2 * inch + 1)
 }
 
 // The place that's this far along the run, as east and north to the nearest inch.
 pub fn Run.place_at(self, distance: Inches) -> (Int, Int) {
   require distance <= @length
+  claim if distance == 0 { result == (@east, @north) }
+  claim if @bearing == 0 { result == (@east, @north + distance) }
+  claim if @bearing == 90 { result == (@east + distance, @north) }
+  claim if @bearing == 180 { result == (@east, @north - distance) }
+  claim if @bearing == 270 { result == (@east - distance, @north) }
 
   point = @point_after(2 * distance)
   (nearest_inch(point.east), nearest_inch(point.north))
@@ -57,6 +70,10 @@ fn nearest_inch(position: lot.Ticks) -> Int { (position + half_inch).floor_div(t
 
 // A lot is a rectangle, so a run is on it if both of its ends are.
 pub fn Run.is_on(self, site: Lot) -> Bool {
+  claim result == every distance in 0..=@length {
+    0 <= @place_at(distance).0 <= site.width and 0 <= @place_at(distance).1 <= site.depth
+  }
+
   (east, north) = @place_at(@length)
   @east <= site.width
     and @north <= site.depth

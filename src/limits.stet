@@ -19,6 +19,12 @@ pub data Zones {
 }
 
 pub fn Zones.has(self, zone: Zone) -> Bool {
+  claim result
+    == (zone is :whole_lot
+      or (zone is :front_yard and @front_yard)
+      or (zone is :street_corner and @street_corner)
+      or (zone is :driveway_corner and @driveway_corner))
+
   match zone {
     :whole_lot => true
     :front_yard => @front_yard
@@ -69,6 +75,17 @@ pub fn Limits.is_open(self, openness: Percent) -> Bool { openness >= @open_from 
 
 // The height that one zone allows, for a fence that's this open.
 pub fn Limits.height(self, zone: Zone, openness: Percent) -> Inches {
+  claim result == match (zone, openness < @open_from) {
+    (:whole_lot, true) => @whole_lot.solid
+    (:whole_lot, false) => @whole_lot.open
+    (:front_yard, true) => @front_yard.solid
+    (:front_yard, false) => @front_yard.open
+    (:street_corner, true) => @street_corner.solid
+    (:street_corner, false) => @street_corner.open
+    (:driveway_corner, true) => @driveway_corner.solid
+    (:driveway_corner, false) => @driveway_corner.open
+  }
+
   heights = @heights(zone)
   if @is_open(openness) { heights.open } else { heights.solid }
 }

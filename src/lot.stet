@@ -48,11 +48,64 @@ pub fn driveway_problem(
 }
 
 pub fn Lot.zones_at(self, point: Point, limits: Limits) -> Zones {
+  claim result.front_yard == @front_yard_has(point, limits.front_yard_depth)
+  claim result.street_corner == @street_corner_has(point, limits.street_corner_size)
+  claim result.driveway_corner == @driveway_corner_has(point, limits.driveway_corner_size)
+
   Zones {
     front_yard: @is_in_front_yard(point, limits.front_yard_depth),
     street_corner: @is_in_street_corner(point, limits.street_corner_size),
     driveway_corner: @is_in_driveway_corner(point, limits.driveway_corner_size),
   }
+}
+
+// These say where the zones lie, a side and a corner at a time. They share no helper with the code
+// below, so that one slip can't change both.
+
+// How far a point is from the north, east, south and west lot lines. Just past a line is on it.
+spec fn Lot.margins(self, point: Point) -> (Int, Int, Int, Int) {
+  (
+    max(@depth * ticks_per_inch - point.north, 0),
+    max(@width * ticks_per_inch - point.east, 0),
+    max(point.north, 0),
+    max(point.east, 0),
+  )
+}
+
+// A right triangle has its two short sides, and not its long one.
+spec fn triangle_has(along: Int, inward: Int, size: Inches) -> Bool {
+  along >= 0 and inward >= 0 and along + inward < size * ticks_per_inch
+}
+
+pub spec fn Lot.front_yard_has(self, point: Point, depth: Inches) -> Bool {
+  (north, east, south, west) = @margins(point)
+  back_line = depth * ticks_per_inch
+  (@streets.has(:north) and north < back_line)
+    or (@streets.has(:east) and east < back_line)
+    or (@streets.has(:south) and south < back_line)
+    or (@streets.has(:west) and west < back_line)
+}
+
+pub spec fn Lot.street_corner_has(self, point: Point, size: Inches) -> Bool {
+  (north, east, south, west) = @margins(point)
+  (@streets.has(:north) and @streets.has(:east) and triangle_has(north, east, size))
+    or (@streets.has(:south) and @streets.has(:east) and triangle_has(south, east, size))
+    or (@streets.has(:south) and @streets.has(:west) and triangle_has(south, west, size))
+    or (@streets.has(:north) and @streets.has(:west) and triangle_has(north, west, size))
+}
+
+pub spec fn Lot.driveway_corner_has(self, point: Point, size: Inches) -> Bool {
+  driveway = @driveway else return false
+  (north, east, south, west) = @margins(point)
+  (along, inward) = match driveway.side {
+    :north => (point.east, north)
+    :east => (point.north, east)
+    :south => (point.east, south)
+    :west => (point.north, west)
+  }
+
+  triangle_has(driveway.offset * ticks_per_inch - along, inward, size)
+    or triangle_has(along - (driveway.offset + driveway.width) * ticks_per_inch, inward, size)
 }
 
 fn Lot.is_in_front_yard(self, point: Point, depth: Inches) -> Bool {

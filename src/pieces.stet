@@ -16,6 +16,10 @@ pub fn Verdict.needs_variance(self) -> Bool { @excess > 0 }
 
 pub fn zones_of_inch(run: Run, inch: Inches, site: Lot, village: Limits) -> Zones {
   require inch < run.length
+  spec middle = run.middle_of(inch)
+  claim result.front_yard == site.front_yard_has(middle, village.front_yard_depth)
+  claim result.street_corner == site.street_corner_has(middle, village.street_corner_size)
+  claim result.driveway_corner == site.driveway_corner_has(middle, village.driveway_corner_size)
 
   site.zones_at(run.middle_of(inch), village)
 }
