@@ -137,3 +137,53 @@ spec fn is_too_high(run: Run, inch: Inches, site: Lot, village: Limits) -> Bool 
       and run.height > village.height(zone, run.openness)
   }
 }
+
+// The rest are about harm. They're worded from the side of a resident or a neighbor, and don't say
+// where a zone lies.
+
+// A resident whose fence is as low as every limit for its kind is never told to apply.
+pub proof fn a_low_fence_is_allowed(proposal: Plan) {
+  village = proposal.village
+
+  require every entry in proposal.runs {
+    [village.whole_lot, village.front_yard, village.street_corner, village.driveway_corner].all(
+      heights => entry.run.height <= for_its_kind(entry.run, village, heights)
+    )
+  }
+
+  claim not proposal.needs_variance()
+}
+
+// There's nowhere on a lot that a fence escapes the whole lot's limit.
+pub proof fn a_towering_fence_is_caught(proposal: Plan, index: Size) {
+  require index < proposal.runs.size
+
+  (run, village) = (proposal.runs[index].run, proposal.village)
+
+  require run.height > for_its_kind(run, village, village.whole_lot)
+
+  claim proposal.needs_variance()
+  prove is_too_high(run, 0, proposal.site, village)
+}
+
+// A fence can't escape the front yard's limit by standing right on the street's lot line.
+pub proof fn a_fence_on_the_street_is_caught(proposal: Plan, index: Size) {
+  require index < proposal.runs.size
+
+  (run, site, village) = (proposal.runs[index].run, proposal.site, proposal.village)
+
+  require village.front_yard_depth > 0
+    and run.height > for_its_kind(run, village, village.front_yard)
+  require (run.bearing is 90 | 270 and run.north == 0 and site.streets.has(:south))
+    or (run.bearing is 90 | 270 and run.north == site.depth and site.streets.has(:north))
+    or (run.bearing is 0 | 180 and run.east == 0 and site.streets.has(:west))
+    or (run.bearing is 0 | 180 and run.east == site.width and site.streets.has(:east))
+
+  claim every inch in 0..run.length { is_too_high(run, inch, site, village) }
+  claim proposal.needs_variance()
+  prove is_too_high(run, 0, site, village)
+}
+
+spec fn for_its_kind(run: Run, village: Limits, heights: limits.Heights) -> Inches {
+  if run.openness < village.open_from { heights.solid } else { heights.open }
+}
