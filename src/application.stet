@@ -2,7 +2,7 @@
 import ./fence { Run }
 import ./length
 import ./limits { Limits, Zone }
-import ./plan { Plan, Stretch }
+import ./plan { Finding, Plan, Stretch }
 import ./wording
 
 pub data Applicant { name: Text = "", address: Text = "" }
@@ -11,22 +11,51 @@ const blank = "_".repeat(40)
 
 // Says in one sentence whether the fence needs a variance.
 pub fn summary(proposal: Plan) -> Text {
-  if not proposal.needs_variance() {
-    return "No variance is needed: the whole fence is within the limits."
-  }
-
-  var count = 0, total: Size = 0
-  for index in 0..proposal.runs.size {
-    for stretch in proposal.stretches(index) {
-      count += 1
-      total += stretch.piece.length()
+  // Its count and its total are those of the stretches that the application lists.
+  spec listed = proposal.findings()
+  claim result.starts_with("No variance") == not proposal.needs_variance()
+  claim if proposal.needs_variance() {
+    any total: Size {
+      total == listed.sum(found => found.stretch.piece.to - found.stretch.piece.from)
+        and result == request(listed.size, total)
     }
   }
 
+  findings = proposal.findings()
+  if findings.is_empty() {
+    return "No variance is needed: the whole fence is within the limits."
+  }
+
+  request(findings.size, findings.sum(found => found.stretch.piece.length()))
+}
+
+fn request(count: Size, total: Size) -> Text {
   "A variance is needed for {count.with_noun("stretch", "stretches")}, {length.text(total)} in all."
 }
 
 pub fn draft(applicant: Applicant, proposal: Plan, has_sample_limits: Bool) -> Text {
+  sections_of(applicant, proposal, has_sample_limits).join("\n\n") + "\n"
+}
+
+fn sections_of(applicant: Applicant, proposal: Plan, has_sample_limits: Bool) -> List<Text> {
+  claim result[1].starts_with("NOT FOR FILING") == has_sample_limits
+  spec summary_at = if has_sample_limits { 3 } else { 2 }
+  claim result[summary_at] == summary(proposal)
+
+  // Between these headings there's a numbered paragraph for each stretch, and nothing else.
+  spec listed = proposal.findings()
+  spec heading_at = summary_at + 2
+  claim if listed.is_empty() {
+    result[heading_at] == "THE PROPOSED FENCE"
+  } else {
+    result[heading_at] == "STRETCHES THAT NEED A VARIANCE"
+      and result[heading_at + listed.size + 1] == "THE PROPOSED FENCE"
+  }
+
+  claim every at, found in listed {
+    result[heading_at + at + 1] == stretch_paragraph(at + 1, found)
+  }
+
   var sections: List<Text> = ["APPLICATION FOR A FENCE VARIANCE (DRAFT)"]
   if has_sample_limits {
     sections.push("NOT FOR FILING: this was checked against sample limits, not the village's.")
@@ -35,9 +64,9 @@ pub fn draft(applicant: Applicant, proposal: Plan, has_sample_limits: Bool) -> T
   sections.push(property(applicant, proposal))
   sections.push(summary(proposal))
   sections.push("Places are measured east (E) and north (N) from the lot's southwest corner.")
-  stretches = stretch_paragraphs(proposal)
-  if not stretches.is_empty() { sections.push("STRETCHES THAT NEED A VARIANCE") }
-  sections.extend(stretches)
+  findings = proposal.findings()
+  if not findings.is_empty() { sections.push("STRETCHES THAT NEED A VARIANCE") }
+  for index, found in findings { sections.push(stretch_paragraph(index + 1, found)) }
 
   sections.push("THE PROPOSED FENCE")
   for index, entry in proposal.runs {
@@ -46,13 +75,13 @@ pub fn draft(applicant: Applicant, proposal: Plan, has_sample_limits: Bool) -> T
 
   sections.push("THE LIMITS THAT WERE APPLIED")
   sections.push(limits_paragraph(proposal.village))
-  if not stretches.is_empty() {
+  if not findings.is_empty() {
     sections.push("Reason for the request: {blank}")
     sections.push("Applicant's signature:  {blank}")
     sections.push("Date:                   {blank}")
   }
 
-  sections.join("\n\n") + "\n"
+  sections
 }
 
 fn property(applicant: Applicant, proposal: Plan) -> Text {
@@ -71,21 +100,10 @@ fn or_blank(text: Str) -> Str {
   if text.is_empty() { blank } else { text }
 }
 
-fn stretch_paragraphs(proposal: Plan) -> List<Text> {
-  var paragraphs = List<Text>()
-  for index, entry in proposal.runs {
-    for stretch in proposal.stretches(index) {
-      paragraphs.push(stretch_paragraph(paragraphs.size + 1, index + 1, entry.run, stretch))
-    }
-  }
-
-  paragraphs
-}
-
-fn stretch_paragraph(number: Int, run_number: Int, run: Run, stretch: Stretch) -> Text {
-  Stretch { piece, verdict } = stretch
+fn stretch_paragraph(number: Int, found: Finding) -> Text {
+  Finding { run_index, run, stretch: Stretch { piece, verdict } } = found
   """
-    Stretch {number}: {length.text(piece.length())} of run {run_number}, {length.text(verdict.excess)} too high
+    Stretch {number}: {length.text(piece.length())} of run {run_index + 1}, {length.text(verdict.excess)} too high
       From:    {length.text(piece.from)} along the run, at {wording.place(run, piece.from)}
       To:      {length.text(piece.to)} along the run, at {wording.place(run, piece.to)}
       Lies in: {wording.zones(piece.zones)}

@@ -23,6 +23,9 @@ pub data OffTheLot { run_index: Size }
 // A piece that's too high.
 pub data Stretch { piece: Piece, verdict: Verdict }
 
+// A stretch, and the run that it's part of.
+pub data Finding { run_index: Size, run: Run, stretch: Stretch }
+
 pub fn Plan.new(site: Lot, village: Limits) -> Plan {
   claim result.site == site and result.village == village and result.runs.is_empty()
 
@@ -100,6 +103,8 @@ pub fn Plan.stretches(self, index: Size) -> List<Stretch> {
     }
   }
 
+  claim every stretch in result { @is_stretch_of(run, stretch) }
+
   entry = @runs[index]
   var stretches = List<Stretch>()
   for at, piece in entry.pieces {
@@ -117,6 +122,78 @@ pub fn Plan.stretches(self, index: Size) -> List<Stretch> {
   }
 
   stretches
+}
+
+// The stretches of the whole fence, which are what the application lists.
+pub fn Plan.findings(self) -> List<Finding> {
+  claim result.is_empty() == not @needs_variance()
+
+  // Each inch of each run that's too high is listed once, and no other is listed at all.
+  claim every index, entry in @runs {
+    every inch in 0..entry.run.length {
+      times_listed(result, index, inch)
+        == if is_too_high(entry.run, inch, @site, @village) { 1 } else { 0 }
+    }
+  }
+
+  claim every found in result {
+    found.run_index < @runs.size
+      and found.run == @runs[found.run_index].run
+      and @is_stretch_of(found.run, found.stretch)
+  }
+
+  var findings = List<Finding>()
+  for run_index, entry in @runs {
+    invariant every found in findings {
+      found.run_index < run_index
+        and found.run == @runs[found.run_index].run
+        and @is_stretch_of(found.run, found.stretch)
+    }
+
+    invariant every index in 0..run_index {
+      every inch in 0..@runs[index].run.length {
+        times_listed(findings, index, inch)
+          == if is_too_high(@runs[index].run, inch, @site, @village) { 1 } else { 0 }
+      }
+    }
+
+    stretches = @stretches(run_index)
+    more = stretches.map(stretch => Finding { run_index, run: entry.run, stretch })
+    prove every inch in 0..entry.run.length {
+      times_listed(more, run_index, inch)
+          == stretches.count(stretch => stretch.piece.from <= inch < stretch.piece.to)
+        and times_listed(findings, run_index, inch) == 0
+    }
+
+    prove every index in 0..run_index {
+      every inch in 0..@runs[index].run.length { times_listed(more, index, inch) == 0 }
+    }
+
+    findings.append(more)
+  }
+
+  prove if findings.first() is some(found) {
+    is_too_high(found.run, found.stretch.piece.from, @site, @village)
+  }
+
+  findings
+}
+
+spec fn times_listed(findings: [Finding], run_index: Int, inch: Int) -> Int {
+  findings.count(found => {
+    found.run_index == run_index and found.stretch.piece.from <= inch < found.stretch.piece.to
+  })
+}
+
+// It's a part of the run that's too high, and its zones and verdict are right for every inch of it.
+spec fn Plan.is_stretch_of(self, run: Run, stretch: Stretch) -> Bool {
+  Stretch { piece, verdict } = stretch
+  piece.to <= run.length
+    and verdict == judge(run, piece.zones, @village)
+    and verdict.needs_variance()
+    and every inch in piece.from..piece.to {
+      piece.zones == zones_of_inch(run, inch, @site, @village)
+    }
 }
 
 pub fn Plan.needs_variance(self) -> Bool {
