@@ -1,5 +1,6 @@
-import ./limits { sample }
+import ./limits { Heights, sample }
 import ./lot { Driveway, Lot }
+import ./model { Job, feet }
 
 const corner_lot = Lot {
   width: 100 * 12,
@@ -100,4 +101,68 @@ test "a slanted run is described by its bearing" {
 test "sample limits are pointed out, and a missing name is left to fill in" {
   text = draft(Applicant {}, plan_with([picket]), true)
   expect text.contains("NOT FOR FILING") and text.contains("Applicant: ____")
+}
+
+// The paragraphs that the application should have for its stretches.
+fn surveyed_stretches(job: Job) -> List<Text> {
+  var paragraphs = List<Text>()
+  for index, run in job.runs {
+    for part in job.survey(run).filter(part => part.excess > 0) {
+      zones = if part.zones.is_empty() { "side or rear yard" } else { part.zones.join(", ") }
+      paragraphs.push("""
+        Stretch {paragraphs.size + 1}: {feet(part.to - part.from)} of run {index + 1}, {feet(part.excess)} too high
+          From:    {feet(part.from)} along the run, at {model.place(run, part.from)}
+          To:      {feet(part.to)} along the run, at {model.place(run, part.to)}
+          Lies in: {zones}
+          Height:  {feet(run.height)}, where the {part.strictest} limit is {feet(part.limit)}
+        """)
+    }
+  }
+
+  paragraphs
+}
+
+test "the application says what a survey of the fence finds" (seed: u64) {
+  job = model.any_job(seed)
+  var proposal = Plan.new(job.site, job.village)
+  for index, run in job.runs { proposal.put_run(index, run) }
+  text = draft(ann, proposal, false)
+  paragraphs = text.split_text("\n\n").map(paragraph => Text(paragraph))
+
+  stretches = surveyed_stretches(job)
+  expect paragraphs.filter(each => each.starts_with("Stretch")) == stretches
+  expect paragraphs.filter(each => each.contains("variance is needed")) == [job.summary()]
+  expect text.contains("Applicant's signature") == not stretches.is_empty()
+
+  described = paragraphs.filter(each => each.starts_with("Run "))
+  expect described.size == job.runs.size
+  for index, run in job.runs {
+    kind = if run.openness < job.village.open_from { "solid" } else { "open" }
+    expect described[index].starts_with("""
+      Run {index + 1}: {feet(run.length)} long, {feet(run.height)} high, {run.openness}% open (counts as {kind})
+        From {model.place(run, 0)}, heading
+      """)
+    expect described[index].ends_with(", to {model.place(run, run.length)}")
+  }
+}
+
+test "the application gives each of the limits that were applied" {
+  village = Limits {
+    front_yard_depth: 1,
+    street_corner_size: 2,
+    driveway_corner_size: 3,
+    open_from: 4,
+    whole_lot: Heights { solid: 5, open: 6 },
+    front_yard: Heights { solid: 7, open: 8 },
+    street_corner: Heights { solid: 9, open: 10 },
+    driveway_corner: Heights { solid: 11, open: 12 },
+  }
+
+  expect draft(ann, Plan.new(corner_lot, village), false).contains("""
+    whole lot        5"      6"      everywhere
+    front yard       7"      8"      1" in from each street side
+    street corner    9"      10"     2" triangle where two streets meet
+    driveway corner  11"     1'      3" triangle on each side of the driveway
+    A fence counts as open if it's at least 4% open.
+    """)
 }

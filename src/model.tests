@@ -148,3 +148,77 @@ fn edges(side: Int, site: Lot, village: Limits) -> List<Int> {
 fn any_of(edit rng: Rng, likely: [Int], most: Int) -> Int {
   if rng.below(2) == 0 { likely[rng.below(likely.size)] } else { rng.below(most + 1) }
 }
+
+pub data Job { site: Lot, village: Limits, runs: List<Run> }
+
+pub fn any_job(seed: u64) -> Job {
+  var rng = random.new(seed)
+  (site, village) = (any_lot(edit rng), any_limits(edit rng))
+  var runs = List<Run>()
+  for _ in 0..=rng.below(5) {
+    // A run may be entered twice, and then has to be listed twice.
+    again = if rng.below(6) == 0 { rng.choice(runs) } else { none }
+    runs.push(again else any_run(edit rng, site, village))
+  }
+
+  Job { site, village, runs }
+}
+
+// A piece as a surveyor would find it. `zones` and `strictest` are named as the clerk reads them.
+pub data Part { from: Int, to: Int, zones: List<Text>, strictest: Text, limit: Int, excess: Int }
+
+pub fn Job.survey(self, run: Run) -> List<Part> {
+  all = shapes(@site, @village)
+  var parts = List<Part>()
+  for inch in 0..run.length {
+    part = @survey_inch(run, inch, zones_by_shapes(spot_along(run, F64(inch) + 0.5), all))
+    if parts.last()?.zones == part.zones { parts[parts.size - 1].to += 1 } else { parts.push(part) }
+  }
+
+  parts
+}
+
+fn Job.survey_inch(self, run: Run, inch: Int, found: Zones) -> Part {
+  var zones = List<Text>(), strictest = "whole lot", limit = @limit_of(run, @village.whole_lot)
+  for (is_in, name, heights) in [
+    (found.front_yard, "front yard", @village.front_yard),
+    (found.street_corner, "street corner", @village.street_corner),
+    (found.driveway_corner, "driveway corner", @village.driveway_corner),
+  ] {
+    if not is_in { continue }
+    zones.push(name)
+    if @limit_of(run, heights) <= limit { (strictest, limit) = (name, @limit_of(run, heights)) }
+  }
+
+  Part { from: inch, to: inch + 1, zones, strictest, limit, excess: max(run.height - limit, 0) }
+}
+
+fn Job.limit_of(self, run: Run, heights: Heights) -> Int {
+  if run.openness < @village.open_from { heights.solid } else { heights.open }
+}
+
+pub fn Job.summary(self) -> Text {
+  too_high = @runs.flat_map(run => @survey(run)).filter(part => part.excess > 0)
+  total = feet(too_high.sum(part => part.to - part.from))
+  match too_high.size {
+    0 => "No variance is needed: the whole fence is within the limits."
+    1 => "A variance is needed for 1 stretch, {total} in all."
+    else => "A variance is needed for {too_high.size} stretches, {total} in all."
+  }
+}
+
+pub fn feet(inches: Int) -> Text {
+  var text = ""
+  if inches >= 12 or inches == 0 { text.add("{inches / 12}'") }
+  if inches % 12 > 0 { text.add("{inches % 12}\"") }
+  text
+}
+
+pub fn place(run: Run, distance: Int) -> Text {
+  (east, north) = spot_along(run, F64(distance))
+  "{feet(nearest(east))} E {feet(nearest(north))} N"
+}
+
+fn nearest(inches: F64) -> Int {
+  (inches + hair).round().to_int() else panic("it's on the lot")
+}
