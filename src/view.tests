@@ -1,11 +1,17 @@
 // A Session runs the view with no terminal.
+import random
 import system { FakeDisk }
+import ./fence { Run }
 import ./limits
+import ./lot { Driveway, Lot }
+import ./model { Job, feet }
 import ./office
 
 with Fs, Disk, FileInfo, FileControl = FakeDisk.new()
 
 const up = "\x1b[A"
+const down = "\x1b[B"
+const home = "\x1b[H"
 const page_down = "\x1b[6~"
 const left = "\x1b[D"
 const escape = "\x1b"
@@ -301,4 +307,101 @@ test "the screen warns for as long as the limits can't be read" {
   expect screen.contains("CAN'T READ THE LIMITS") and screen.contains("1 stretch, 100' in all")
   Fs.files["fence-limits.json"] = intact
   expect not counter.wait(1s).contains("LIMITS")
+}
+
+fn typed_inches(lengths: [Int]) -> Text { lengths.map(inches => "{inches}in\r").join("") }
+
+fn typed_limits(village: limits.Limits) -> Text {
+  var keys =
+    "v{village.open_from}\r" + typed_inches([village.whole_lot.solid, village.whole_lot.open])
+  for (size, heights) in [
+    (village.front_yard_depth, village.front_yard),
+    (village.street_corner_size, village.street_corner),
+    (village.driveway_corner_size, village.driveway_corner),
+  ] {
+    keys.add(typed_inches([size, heights.solid, heights.open]))
+  }
+
+  keys
+}
+
+fn typed_lot(site: Lot) -> Text {
+  streets = if site.streets.is_empty() {
+    "none"
+  } else {
+    site.streets.map(side => side.name).join(" ")
+  }
+
+  keys = "l{typed_inches([site.width, site.depth])}{streets}\r"
+  drive = site.driveway else return "{keys}none{done}"
+  "{keys}{drive.side.name}\r{typed_inches([drive.offset, drive.width])}"
+}
+
+fn typed_run(run: Run) -> Text {
+  "{typed_inches([run.east, run.north])}{run.bearing}\r"
+    + "{typed_inches([run.length, run.height])}{run.openness}\r"
+}
+
+fn Counter.enter(edit self, job: Job) {
+  _ = @press(typed_lot(job.site))
+  for run in job.runs { _ = @press("a" + typed_run(run)) }
+  _ = @press(typed_limits(job.village))
+}
+
+fn choose_run(index: Int) -> Text { home + down.repeat(index) }
+
+// Chooses each run in turn, and compares what's shown with what a survey finds.
+fn Counter.check_screens(edit self, job: Job) {
+  expect @state.run_count() == job.runs.size
+  for index, run in job.runs {
+    shown = rows(@press(choose_run(index)))
+    parts = job.survey(run)
+    heading =
+      shown.find("From To Length Limit Excess Strictest zone") else panic("there's no table")
+    expect shown[heading - 1].contains(
+      "Run {index + 1}: {model.place(run, 0)} to {model.place(run, run.length)} "
+    )
+    for at, part in parts {
+      excess = if part.excess > 0 { feet(part.excess) } else { "ok" }
+      span = "{feet(part.from)} {feet(part.to)} {feet(part.to - part.from)}"
+      expect shown[heading + 1 + at] == "{span} {feet(part.limit)} {excess} {part.strictest}"
+    }
+
+    expect shown[heading + 1 + parts.size].starts_with("╰")
+    expect shown.has(job.summary())
+
+    verdict = if parts.any(part => part.excess > 0) { "variance" } else { "ok" }
+    figures = " {feet(run.length)} {feet(run.height)} {run.openness}% {verdict}"
+    expect shown[..heading].any(row => row.starts_with("{index + 1} ") and row.contains(figures))
+  }
+}
+
+test "the screen shows what a survey finds, as runs are added, edited and deleted" (seed: u64) {
+  set_time_limit(120s)
+  var job = model.any_job(seed), rng = random.new(seed), counter = Counter.new()
+  counter.enter(job)
+  counter.check_screens(job)
+
+  edited = rng.below(job.runs.size)
+  job.runs[edited] = model.any_run(edit rng, job.site, job.village)
+  _ = counter.press(choose_run(edited) + "e" + typed_run(job.runs[edited]))
+  deleted = rng.below(job.runs.size)
+  _ = job.runs.remove(deleted)
+  _ = counter.press(choose_run(deleted) + "dy")
+  counter.check_screens(job)
+}
+
+test "a run that's cut at four triangles and two front yards fits, among many others" {
+  run = Run { east: 0, north: 12, bearing: 90, length: 1200, height: 43, openness: 0 }
+  driveway = Driveway { side: :south, offset: 540, width: 120 }
+  job = Job {
+    site: Lot { width: 1200, depth: 900, streets: [:south, :west, :east], driveway },
+    village: limits.Limits { ..limits.sample, front_yard_depth: 6 },
+    runs: List.filled_by(12, at => Run { ..run, north: 12 + at }),
+  }
+
+  expect job.survey(run).size == 9
+  var counter = Counter.new()
+  counter.enter(job)
+  counter.check_screens(job)
 }
