@@ -50,3 +50,20 @@ test "a length reads back as it was written" (length: Inches) {
 test "any text is read or refused" (typed: Str) {
   _ = parse(typed) catch _ { 0 }
 }
+
+test "every number of feet with four decimal places is exact or refused" {
+  feet = each(0, 6, 99_998)
+  for fraction in 0..10_000 {
+    typed = "{feet}.{fraction.zero_pad(4)}"
+    match [0, 2500, 5000, 7500].find(fraction) {
+      some(quarters) => expect parse(typed) == 12 * feet + 3 * quarters
+      none => expect parse(typed) fails :not_whole_inches
+    }
+  }
+}
+
+test "zeros at either end change nothing, and a digit after them isn't dropped" {
+  zeros = "0".repeat(40)
+  expect parse("{zeros}6.5{zeros}") == 78
+  expect parse("6.5{zeros}1") fails :not_whole_inches
+}
