@@ -183,6 +183,14 @@ pub fn App.accept_form(edit self) {
     }
   }
 
+  // Only the limits' form changes the limits, and only to what was typed and has been saved.
+  claim if succeeds and old @mode is :filling(:limits, typed) {
+    @village == limits_form.read(typed)
+      and any office.save_limits(saved, _) returned _ { saved == @village }
+  } else {
+    @village == old @village and @has_sample_limits == old @has_sample_limits
+  }
+
   :filling(subject, answers) = @mode else panic("no form is open")
   match subject {
     :resident => @applicant = Applicant {

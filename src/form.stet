@@ -64,7 +64,21 @@ pub fn Form.printable(self, field: Field) -> Text {
   text
 }
 
+// Whether what's typed in this box is exactly this many inches.
+pub spec fn Form.says(self, field: Field, inches: Int) -> Bool {
+  length.spells(@text(field), inches)
+}
+
+pub spec fn Form.says_percent(self, field: Field, percent: Int) -> Bool {
+  parsed_int(@text(field).trim_suffix("%").trim()) == percent
+}
+
 pub fn Form.length(self, field: Field) -> Inches {
+  claim if succeeds { @says(field, result) }
+  claim if fails {
+    every inches: Inches { not @says(field, inches) }
+  }
+
   length.parse(@text(field)) catch problem { fail Mistake { field, message: problem.message } }
 }
 
@@ -74,6 +88,8 @@ pub fn Form.positive_length(self, field: Field) -> PositiveInches {
 }
 
 pub fn Form.percent(self, field: Field) -> Percent {
+  claim if succeeds { @says_percent(field, result) }
+
   mistake = Mistake { field, message: "Type a whole number from 0 to 100." }
   Percent.of(@text(field).trim_suffix("%").trim().to_int() else fail mistake) else fail mistake
 }

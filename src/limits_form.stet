@@ -21,6 +21,21 @@ pub fn fill(village: Limits) -> Form {
 }
 
 pub fn read(answers: Form) -> Limits {
+  claim if succeeds {
+    answers.says_percent(:open_from, result.open_from)
+      and answers.says(:whole_lot_solid, result.whole_lot.solid)
+      and answers.says(:whole_lot_open, result.whole_lot.open)
+      and answers.says(:front_yard_depth, result.front_yard_depth)
+      and answers.says(:front_yard_solid, result.front_yard.solid)
+      and answers.says(:front_yard_open, result.front_yard.open)
+      and answers.says(:street_corner_size, result.street_corner_size)
+      and answers.says(:street_corner_solid, result.street_corner.solid)
+      and answers.says(:street_corner_open, result.street_corner.open)
+      and answers.says(:driveway_corner_size, result.driveway_corner_size)
+      and answers.says(:driveway_corner_solid, result.driveway_corner.solid)
+      and answers.says(:driveway_corner_open, result.driveway_corner.open)
+  }
+
   Limits {
     open_from: answers.percent(:open_from),
     whole_lot: read_heights(answers, :whole_lot_solid, :whole_lot_open),

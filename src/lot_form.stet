@@ -20,6 +20,14 @@ pub fn fill(site: Lot?) -> Form {
 }
 
 pub fn read(answers: Form) -> Lot {
+  claim if succeeds {
+    answers.says(:lot_width, result.width) and answers.says(:lot_depth, result.depth)
+  }
+
+  claim if succeeds and result.driveway is some(found) {
+    answers.says(:driveway_offset, found.offset) and answers.says(:driveway_width, found.width)
+  }
+
   width = answers.positive_length(:lot_width)
   depth = answers.positive_length(:lot_depth)
   streets = answers.sides(:streets)

@@ -30,6 +30,14 @@ pub fn fill_next(last: Run?) -> Form {
 }
 
 pub fn read(answers: Form) -> Run {
+  claim if succeeds {
+    answers.says(:start_east, result.east)
+      and answers.says(:start_north, result.north)
+      and answers.says(:run_length, result.length)
+      and answers.says(:run_height, result.height)
+      and answers.says_percent(:openness, result.openness)
+  }
+
   Run {
     east: answers.length(:start_east),
     north: answers.length(:start_north),
