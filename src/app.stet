@@ -46,6 +46,9 @@ pub type App {
   }
 
 pub fn App.new(saved: Limits?) -> App {
+  claim result.has_sample_limits == (saved is none)
+  claim if saved is some(village) { result.village == village }
+
   App { village: saved else limits.sample, has_sample_limits: saved is none }
 }
 

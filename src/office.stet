@@ -6,6 +6,8 @@ import ./limits { Limits }
 // Returns none only if they've never been saved. A file that can't be read is a failure, so that
 // sample limits never stand in for the village's.
 pub fn load_limits() -> Limits? {
+  claim if succeeds and result is none { io.read failed io.Error { reason: :missing, .. } }
+
   saved = io.read("fence-limits.json") catch io.Error { reason: :missing, .. } { return none }
   json.decode_saved<Limits>(saved)
 }
@@ -34,6 +36,9 @@ pub fn save_limits(village: Limits, loaded: Limits?) {
 pub fn save_application(text: Str) -> Text {
   // Nothing that's already there can be replaced or removed.
   claim never uses files except [io.make_folders, io.list_names, io.save_new]
+  claim if succeeds {
+    any io.save_new(_, contents, _) returned _ { contents == text }
+  }
 
   io.make_folders("fence-applications")
   var number = io.list_names("fence-applications").filter_map(name => number_in(name)).max() else 0

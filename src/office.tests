@@ -47,3 +47,18 @@ test "counters that save at the same time each get a file of their own" {
     }
   })
 }
+
+test "what's reported as saved is there after a power cut" {
+  edited = Limits { ..sample, open_from: 65 }
+  save_limits(sample, none)
+  save_limits(edited, sample)
+  path = save_application("Ann")
+  Disk.restart(each(0..9))
+  expect load_limits() == edited and Fs.files[path] == "Ann"
+}
+
+test "a limits file that's damaged while the program runs isn't overwritten" {
+  Fs.files["fence-limits.json"] = copy "six feet".bytes
+  expect save_limits(sample, each(none, some(sample))) fails _
+  expect Fs.files["fence-limits.json"] == "six feet"
+}

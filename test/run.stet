@@ -8,7 +8,7 @@ import tasks
 import extra/tui
 
 // `screen` is a terminal emulator, on which the program's output is played.
-type Counter { terminal: net.ConnId, screen: tui.Pane }
+type Counter { child: exec.Child, terminal: net.ConnId, screen: tui.Pane }
 
 fn Counter.press(edit self, keys: Str, expected: Str) {
   @terminal.add(keys.bytes)
@@ -40,15 +40,25 @@ fn serve_the_largest_lot(edit counter: Counter) {
   counter.press("", "140 stretches, 1999980' in all")
 
   // Lifting the whole lot's limit changes nothing, since these runs are all in the front yard.
-  counter.press("v\r99999\x13s", "application-2.txt")
+  counter.press("v\r99999\x13s", "application-4.txt")
   check_file("fence-limits.json", "1199988")
   check_file(
-    "fence-applications/application-2.txt",
+    "fence-applications/application-4.txt",
     "Stretch 140: 30' of run 20, 99996'6\" too high",
   )
 }
 
-fn main() {
+// The fence is within the sample limits, until the first counter lowers the front yard's.
+fn lower_a_limit_at_another_counter(edit first: Counter, edit second: Counter) {
+  second.press("nl100\r150\rS\rnone\x13a0\r0\rE\r100\r3'6\r0\r", "No variance is needed")
+  first.press("v\r\r\r\r3\x13", "6 stretches, 100' in all")
+  second.press("", "1 stretch, 100' in all")
+  second.press("s", "application-2.txt")
+  check_file("fence-applications/application-2.txt", "Stretch 1: 100' of run 1, 6\" too high")
+  first.press("s", "application-3.txt")
+}
+
+fn Counter.start() -> Counter {
   program = settings.program("PROGRAM") else panic("PROGRAM isn't set")
   options = exec.Start {
     input: :terminal,
@@ -60,13 +70,24 @@ fn main() {
 
   :started(child) = exec.start(program, options) else panic("it didn't start")
   terminal = Exec.stream(child, :input) else panic("it has no terminal")
-  var counter = Counter { terminal, screen: tui.Pane.new(80, 24, 0) }
+  var counter = Counter { child, terminal, screen: tui.Pane.new(80, 24, 0) }
   counter.press("", "Fence Variance Application")
-  serve_a_corner_lot(edit counter)
-  serve_the_largest_lot(edit counter)
-  counter.terminal.add("q".bytes)
+  counter
+}
+
+fn Counter.quit(edit self) {
+  @terminal.add("q".bytes)
 
   // Read to the end, since it can't end while the terminal's buffer is full.
-  while tasks.limit_waits(10s, () => counter.terminal.next()) is not none {}
-  if not exec.wait_for_end(child) is :exited(0) { panic("it didn't end cleanly") }
+  while tasks.limit_waits(10s, () => @terminal.next()) is not none {}
+  if not exec.wait_for_end(@child) is :exited(0) { panic("it didn't end cleanly") }
+}
+
+fn main() {
+  var first = Counter.start(), second = Counter.start()
+  serve_a_corner_lot(edit first)
+  lower_a_limit_at_another_counter(edit first, edit second)
+  second.quit()
+  serve_the_largest_lot(edit first)
+  first.quit()
 }
