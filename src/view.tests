@@ -353,6 +353,11 @@ fn choose_run(index: Int) -> Text { home + down.repeat(index) }
 // Chooses each run in turn, and compares what's shown with what a survey finds.
 fn Counter.check_screens(edit self, job: Job) {
   expect @state.run_count() == job.runs.size
+  run_figures = job.runs.map(run => {
+    verdict = if job.survey(run).any(part => part.excess > 0) { "variance" } else { "ok" }
+    " {feet(run.length)} {feet(run.height)} {run.openness}% {verdict}"
+  })
+
   for index, run in job.runs {
     shown = rows(@press(choose_run(index)))
     parts = job.survey(run)
@@ -370,9 +375,12 @@ fn Counter.check_screens(edit self, job: Job) {
     expect shown[heading + 1 + parts.size].starts_with("╰")
     expect shown.has(job.summary())
 
-    verdict = if parts.any(part => part.excess > 0) { "variance" } else { "ok" }
-    figures = " {feet(run.length)} {feet(run.height)} {run.openness}% {verdict}"
-    expect shown[..heading].any(row => row.starts_with("{index + 1} ") and row.contains(figures))
+    // The table of runs scrolls, but it always has the chosen one.
+    expect shown[..heading].any(row => row.starts_with("{index + 1} "))
+    for row in shown[..heading] {
+      number = row.cut(' ').0.to_int() else continue
+      expect row.contains(run_figures[number - 1])
+    }
   }
 }
 
