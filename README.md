@@ -4,7 +4,7 @@ A full-screen form for a village clerk's counter. Enter a lot and a proposed fen
     stet build
     tmp/main
 
-It needs a terminal of 80 by 24. Always start it in the same folder, since it keeps the village's limits there in `fence-limits.json`, and saves applications for printing in `fence-applications/`. **Press `v` and enter the village's limits first.** Until then it uses sample ones, and marks each draft "not for filing".
+It needs a terminal of 80 by 24. Always start it in the same folder, since it keeps the village's limits there in `fence-limits.json`, and saves applications for printing in `fence-applications/`. **Press `v` and enter the village's limits first.** Until then it uses sample ones, and marks each draft "not for filing". Counters that are started in the same folder share those limits, and take up each other's edits.
 
 ## Keys
 | Key | What it does |
@@ -39,15 +39,30 @@ A variance is needed for 3 stretches, 50' in all.
 ```
 
 ## What's proved
-- The pieces of a run add up to its entered length, and each inch is in exactly one of them.
-- Where zones overlap, the strictest limit applies. A stretch's excess is just what would bring it down to that limit.
-- Every inch that's higher than one of its zones allows is in exactly one of the stretches that are found, and no other inch is in any. So a fence exactly at the allowed height needs no variance.
-- The pieces are always those of the lot, the runs and the limits as they are now.
+Each proof covers the calls that return. None rules out a panic.
+
+| Proved | Where the proof stops |
+|-|-|
+| A length is exactly what its box says, and every length in feet or inches up to 99,999 feet is read. Each length and percentage goes to the part of the lot, run or limits that its box asks about. | It starts from the text in the box. Getting keys into the box, and reading sides and headings, are only tested. |
+| A run that's parallel to a lot line is placed exactly. A run is accepted just if all of it is on the lot, to the nearest inch. | The direction of a slanted run comes from a table of sines, which is only tested. |
+| Front yards, street corners and driveway corners lie where NOTES.md says, edges included. | An inch of fence counts as being where its middle is. |
+| A fence is judged by a zone's open height if it's at least as open as the village's percentage, and otherwise by its solid height. Where zones overlap, the strictest limit applies. A stretch's excess is just what would bring it down to that limit. | Which zone is named in a tie is only tested. |
+| The pieces of a run add up to its entered length, and each inch is in exactly one of them. They're always those of this counter's lot, runs and limits. | The tables and the map on the screen are only tested. |
+| Every inch that's higher than one of its zones allows is in exactly one stretch of its run, and no other inch is in any. So a fence exactly at the allowed height needs no variance, and one along a street's lot line can't escape the front yard. | Each run is judged by itself. |
+| The application has one numbered paragraph for each of those stretches. Its summary is made from their count and total, and says that no variance is needed just if there are none. | The wording inside a paragraph or the summary, writing a number as feet and inches, and joining the paragraphs are only tested. |
+| Adding, editing or deleting a run changes just that run. Changing the lot or the limits loses no run, and a form that's refused changes nothing. | Which key does which of those is only tested. |
+| An application is saved only if the limits file, read just before, holds the limits that it applies or doesn't exist. A counter that has the village's limits never goes back to the samples. | An edit that another counter saves between that reading and the write counts as coming after the application. |
+
+## What the compiler checks
+- Every application is saved through that check of the limits, and only by a call that can't replace a file.
+
+## What's checked as it runs
+- A driveway fits on a street side, and the figures in the limits file are in range.
 
 ## What's only tested
-- Which zones an inch of fence is in, and whether a run is on the lot. The zones are compared with a separate model that draws them as shapes, and their edges are tried by hand.
-- Picking a zone's solid or open height by the fence's openness.
-- Reading what the clerk types, and writing the stretches on the screen and in the application.
-- Saving: an application never replaces another, and the limits survive a full disk, a power cut and a second counter.
+- The text of the application and the tables on the screen. Both are compared with a separate model, which draws the zones as shapes and surveys a fence inch by inch. Its fences go at any bearing, and often stand on a lot line or a zone's edge.
+- The screen follows another counter's edit of the limits within a second, except while the limits' own dialog is open.
+- Counters that save at the same time each get a file of their own. The limits survive a full disk, a power cut and a second counter's edit.
+- The rest of the jobs that the table calls only tested, mostly by examples.
 
 NOTES.md has the choices that were made where the specification is silent.
