@@ -165,10 +165,6 @@ pub fn Plan.findings(self) -> List<Finding> {
         and times_listed(findings, run_index, inch) == 0
     }
 
-    prove every index in 0..run_index {
-      every inch in 0..@runs[index].run.length { times_listed(more, index, inch) == 0 }
-    }
-
     findings.append(more)
   }
 
@@ -240,7 +236,6 @@ pub proof fn a_towering_fence_is_caught(proposal: Plan, index: Size) {
   require run.height > for_its_kind(run, village, village.whole_lot)
 
   claim proposal.needs_variance()
-  prove is_too_high(run, 0, proposal.site, village)
 }
 
 // A fence can't escape the front yard's limit by standing right on the street's lot line.
@@ -258,7 +253,6 @@ pub proof fn a_fence_on_the_street_is_caught(proposal: Plan, index: Size) {
 
   claim every inch in 0..run.length { is_too_high(run, inch, site, village) }
   claim proposal.needs_variance()
-  prove is_too_high(run, 0, site, village)
 }
 
 spec fn for_its_kind(run: Run, village: Limits, heights: limits.Heights) -> Inches {

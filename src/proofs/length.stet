@@ -26,7 +26,6 @@ proof fn two_more_digits(digits: [u8], first: u8, second: u8) {
 
   one_more_digit(digits, first)
   one_more_digit(digits + [first], second)
-  prove digits + [first, second] == digits + [first] + [second]
 }
 
 // To come to whole inches, a number with three places or more has to end in 0.
@@ -45,21 +44,14 @@ proof fn two_places_are_enough(whole: [u8], fraction: [u8], unit: Int, inches: I
   claim (value_of_digits(whole + fraction, 10) * unit == inches * 10.power(fraction.size))
     == is_worth_in_hundredths(whole, fraction, unit, inches)
 
-  if fraction.size == 0 {
-    prove whole + fraction == whole
-  } else if fraction.size == 1 {
-    prove fraction == [fraction[0]] and 10.power(1) == 10
+  if fraction.size == 1 {
     one_more_digit(whole, fraction[0])
   } else if fraction.size == 2 {
-    prove fraction == [fraction[0], fraction[1]] and 10.power(2) == 100
     two_more_digits(whole, fraction[0], fraction[1])
-  } else {
+  } else if fraction.size > 2 {
+    // The last place has to be 0, and then it can be dropped.
     (shorter, last) = (fraction[..fraction.size - 1], fraction[fraction.size - 1])
     scale = 10.power(fraction.size - 3)
-    prove 10.power(fraction.size - 2) == 10 * scale
-    prove 10.power(shorter.size) == 100 * scale
-    prove 10.power(fraction.size) == 1000 * scale
-    prove whole + fraction == whole + shorter + [last]
     prove in_hundredths(whole, shorter) == in_hundredths(whole, fraction)
     one_more_digit(whole + shorter, last)
     last_place_is_zero(value_of_digits(whole + shorter, 10), digit_of(last), unit, inches, scale)
