@@ -16,6 +16,8 @@ const page_down = "\x1b[6~"
 const left = "\x1b[D"
 const escape = "\x1b"
 const backspace = "\x7f"
+const delete = "\x1b[3~"
+const redraw = "\x0c"
 const done = "\x13"
 
 const corner_lot = "l100\r150\rs w\rs\r60\r12\r"
@@ -64,6 +66,14 @@ test "typing replaces an answer, unless the clerk has begun to edit it" {
   expect screen_after([corner_lot, "l90{done}"]).contains("Lot: 90' by")
   expect screen_after([corner_lot, "l90\r{up}80{done}"]).contains("Lot: 80' by")
   expect screen_after([corner_lot, "l{left}{backspace}5{done}"]).contains("Lot: 105' by")
+}
+
+test "a height that's typed after a key that does nothing isn't added to the old one" {
+  var counter = Counter.new()
+  _ = counter.press(corner_lot + "a50\r100\re\r20\r6\r0\r")
+  screen = counter.press("e\r\r\r\r{each(delete, page_down, redraw)}4{done}")
+  expect counter.state.proposal.map(proposal => proposal.runs[0].run.height) == 48
+  expect screen.contains(no_variance)
 }
 
 test "Esc leaves the lot as it was" {
