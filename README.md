@@ -17,7 +17,7 @@ It needs a terminal of 80 by 24. Always start it in the same folder, since it ke
 | `v` | Edits the village's limits |
 | `n`, `q` | Starts a new form, or quits |
 
-In a dialog, typing replaces what a box holds. Enter goes to the next box and finishes after the last, Ctrl-S finishes at once, and Esc cancels.
+In a dialog, typing replaces what a box holds. To change just part of it, begin with Left, Right or Backspace. Enter goes to the next box and finishes after the last, Ctrl-S finishes at once, and Esc cancels.
 
 Hold the sketch with north at the top. A run starts some distance from the west and south lot lines, and heads toward a compass point, or at a bearing in degrees. Type a length as `6`, `6.5`, `6'6"` or `78"`.
 

@@ -41,8 +41,8 @@ pub data Form {
   entries: List<Entry>,
   // Why the answers were last refused.
   mistake: Mistake? = none,
-  // Typing replaces what a box holds, unless it's the one that the clerk has begun to edit.
-  being_edited: Field? = none,
+  // Typing replaces what the focused box holds, unless the clerk has begun to edit it.
+  is_editing_box: Bool = false,
 }
 
 pub fn Form.of(answers: [(Field, Text)]) -> Form {

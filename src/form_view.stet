@@ -10,6 +10,7 @@ pub fn show(title: Str, edit answers: Form) -> Outcome {
   ui.dialog(title, title, width: :fixed(72), () => {
     focused = answers.entries.find_where(entry => ui.has_focus(entry.field.name))
     if focused is some(at) {
+      follow_box(edit answers, at)
       ui.intercept_keys(event => prepare_box(edit answers, at, event))
     }
 
@@ -36,6 +37,8 @@ pub fn show(title: Str, edit answers: Form) -> Outcome {
     if ui.is_pressed(:escape) { outcome = :canceled }
   })
 
+  // If the answers are refused, the clerk types over the one that's wrong.
+  if outcome is :accepted { answers.is_editing_box = false }
   outcome
 }
 
@@ -52,21 +55,36 @@ fn show_box(edit entry: Entry, is_focused: Bool) -> Bool {
   is_entered
 }
 
+// Editing a box ends when the focus moves, and begins at the latest when its text changes.
+fn follow_box(edit answers: Form, at: Size) {
+  entry = answers.entries[at]
+  is_another_box = ui.has_changed("focused box", entry.field.name)
+  is_another_text = ui.has_changed("focused text", entry.text)
+  if is_another_box {
+    answers.is_editing_box = false
+  } else if is_another_text {
+    begin_editing(edit answers)
+  }
+}
+
 // Empties a box just before the first thing that's typed into it. The event always goes on to it.
 fn prepare_box(edit answers: Form, at: Size, event: Event) -> Bool {
-  field = answers.entries[at].field
-  match event {
-    :key(:enter | :tab | :up | :down, _) | :key(:char('s'), :ctrl) => {
-      answers.being_edited = none
-      return false
-    }
-    :key(:char(_), :plain) | :paste(_) => if answers.being_edited != field {
-      answers.entries[at].text.clear()
-    }
-    else => {}
-  }
-
-  answers.being_edited = field
-  answers.mistake = none
+  is_typing = event is :key(:char(_), :plain) | :paste(_)
+  if is_typing and not answers.is_editing_box { answers.entries[at].text.clear() }
+  if is_typing or places_cursor(event) { begin_editing(edit answers) }
   false
+}
+
+fn places_cursor(event: Event) -> Bool {
+  match event {
+    :key(key, :plain) => key is :left | :right | :home | :end
+    :key(key, :ctrl) => key is :left | :right | :char('a' | 'b' | 'e' | 'f')
+    :key(key, :alt) => key is :left | :right | :char('b' | 'f')
+    else => false
+  }
+}
+
+fn begin_editing(edit answers: Form) {
+  answers.is_editing_box = true
+  answers.mistake = none
 }

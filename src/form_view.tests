@@ -14,6 +14,9 @@ fn Dialog.press(edit self, keys: Str) -> Frame {
   @session.send_keys(keys)
   @session.render((edit provider) => with ui.View = edit provider {
     if show("Run 1", edit @answers) is not :still_open { @was_finished = true }
+
+    // The dialog sees Ctrl-Z first. It mustn't go on to suspend a Session, which can't be resumed.
+    ui.intercept_keys(event => event is :key(:char('z'), :ctrl))
   })
 }
 

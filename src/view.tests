@@ -62,6 +62,10 @@ test "a mistake keeps the form open, at the box to correct" {
   expect counter.press(done).contains("Lot: 100' by 150'")
 }
 
+test "an answer that's refused is typed over, even if its box had the focus already" {
+  expect screen_after([corner_lot, "l9x{done}", "90{done}"]).contains("Lot: 90' by")
+}
+
 test "typing replaces an answer, unless the clerk has begun to edit it" {
   expect screen_after([corner_lot, "l90{done}"]).contains("Lot: 90' by")
   expect screen_after([corner_lot, "l90\r{up}80{done}"]).contains("Lot: 80' by")
