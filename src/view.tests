@@ -126,6 +126,12 @@ test "a run can't leave the lot, and the lot can't shrink away from a run" {
     .contains("Run 1 would be off the lot")
 }
 
+test "a depth that leaves a run off the lot can be typed over" {
+  screen =
+    screen_after([corner_lot, along_the_street, up_the_east_side, "l\r15{done}", "160{done}"])
+  expect screen.contains("Lot: 100' by 160'")
+}
+
 test "there are no runs to add, edit or apply for before there's a lot" {
   expect screen_after(["aedps"]) == screen_after([""])
 }
