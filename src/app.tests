@@ -1,6 +1,8 @@
+import random
 import system { FakeDisk }
 import tasks
 import ./limits { Heights, sample }
+import ./model
 
 with Fs, Disk, FileInfo, FileControl = FakeDisk.new()
 
@@ -46,4 +48,23 @@ test "no save that begins after the limits are lowered uses the old ones" {
   })
 
   expect office.load_limits() == Limits { ..sample, front_yard: Heights { solid: 36, open: 48 } }
+}
+
+test "a lot that shrinks away from a run is blamed on a size that's too small" (seed: u64) {
+  job = model.any_job(seed)
+  var proposal = Plan.new(job.site, job.village), rng = random.new(seed)
+  for index, run in job.runs { proposal.put_run(index, run) }
+  ends = job.runs.flat_map(run => [run.place_at(0), run.place_at(run.length)])
+  (width, depth) = (1 + rng.below(100), 1 + rng.below(100))
+  var too_small = List<form.Field>()
+  if ends.any(((east, _)) => east > width) { too_small.push(:lot_width) }
+  if ends.any(((_, north)) => north > depth) { too_small.push(:lot_depth) }
+
+  var counter = App { village: job.village, has_sample_limits: false, proposal }
+  counter.answer(:lot, ["{width}in", "{depth}in", "none", "none"]) catch mistake {
+    expect too_small.has(mistake.field)
+    return
+  }
+
+  expect too_small.is_empty()
 }
