@@ -212,8 +212,7 @@ fn App.accept_lot(edit self, answers: Form) {
   site = lot_form.read(answers)
   if edit @proposal is some(current) {
     current.set_lot(site) catch e {
-      message = "Run {e.run_index + 1} would be off the lot. Change that run first."
-      fail form.Mistake { field: :lot_width, message }
+      fail lot_form.too_small(site, current.runs[e.run_index].run, e.run_index)
     }
   } else {
     @proposal = Plan.new(site, @village)

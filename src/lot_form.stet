@@ -1,4 +1,5 @@
 // The questions about a lot.
+import ./fence { Run }
 import ./form { Form, Mistake }
 import ./length
 import ./lot { Driveway, Lot }
@@ -53,5 +54,14 @@ fn read_driveway(answers: Form) -> Driveway? {
       width: answers.positive_length(:driveway_width),
     }
     else => fail Mistake { field: :driveway_side, message: "Type just one side, or none." }
+  }
+}
+
+// Says which of a lot's sizes leaves this run off it.
+pub fn too_small(site: Lot, run: Run, run_index: Size) -> Mistake {
+  (end_east, _) = run.place_at(run.length)
+  Mistake {
+    field: if max(run.east, end_east) > site.width { :lot_width } else { :lot_depth },
+    message: "Run {run_index + 1} would be off the lot. Change that run first.",
   }
 }
