@@ -62,3 +62,18 @@ test "any lot can be drawn in any space" (site: Lot, columns: u8, rows: u8) {
 
   expect drawn(proposal, columns, rows).lines().size <= rows
 }
+
+test "a gate that's too high isn't hidden by its number" {
+  var proposal = Plan.new(Lot { width: 1200, depth: 1800, streets: [:south] }, sample)
+  proposal.put_run(0, Run {
+    east: 528,
+    north: 120,
+    bearing: 90,
+    length: 36,
+    height: 72,
+    openness: 0,
+  })
+
+  (map, _legend) = drawn(proposal, 23, 16).cut_text("front yard")
+  expect map.contains("x") and map.contains("1")
+}
