@@ -1,5 +1,6 @@
 import ./limits { sample }
 import ./lot { Driveway }
+import ./model
 
 fn drawn(proposal: Plan, columns: Int, rows: Int) -> Text {
   var frame = Frame.new((columns, rows))
@@ -76,4 +77,20 @@ test "a gate that's too high isn't hidden by its number" {
 
   (map, _legend) = drawn(proposal, 23, 16).cut_text("front yard")
   expect map.contains("x") and map.contains("1")
+}
+
+test "every stretch that's too high shows on the map" (seed: u64) {
+  job = model.any_job(seed)
+  var proposal = Plan.new(job.site, job.village)
+  for index, run in job.runs { proposal.put_run(index, run) }
+  (columns, rows) = each((23, 16), (9, 9), (4, 7))
+  grid = Grid.fit(job.site, columns, rows - legend.size) else panic("there's room for a map")
+  cells = drawn(proposal, columns, rows).lines().map(line => line.char_list())
+  for run in job.runs {
+    for part in job.survey(run).filter(part => part.excess > 0) {
+      places =
+        List.filled_by(part.to - part.from + 1, at => grid.cell_along(run, Inches(part.from + at)))
+      expect places.any(((column, row)) => cells[row + 1][column + 1] == 'x')
+    }
+  }
 }
