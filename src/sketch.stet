@@ -145,25 +145,35 @@ fn draw_runs(edit frame: Frame, grid: Grid, proposal: Plan, selected: Size) {
     }
   }
 
-  for index, entry in proposal.runs {
-    for stretch in proposal.stretches(index) {
-      for distance in grid.samples(stretch.piece.from, stretch.piece.to) {
-        put(
-          edit frame,
-          grid.cell_along(entry.run, distance),
-          Mark.too_high.glyph,
-          Mark.too_high.style,
-        )
-      }
+  var marked = Set<(Int, Int)>()
+  for found in proposal.findings() {
+    for distance in grid.samples(found.stretch.piece.from, found.stretch.piece.to) {
+      marked.add(grid.cell_along(found.run, distance))
     }
+  }
+
+  for cell in marked {
+    put(edit frame, cell, Mark.too_high.glyph, Mark.too_high.style)
   }
 
   for index, entry in proposal.runs {
     number = "{index + 1}"
-    (column, row) = grid.cell_along(entry.run, entry.run.length / 2)
-    left = min(column, grid.last_column + 2 - number.size)
-    put(edit frame, (left, row), number, Style { bold: true, reverse: index == selected })
+    cell = grid.cell_for_number(entry.run, number.size, marked) else continue
+    put(edit frame, cell, number, Style { bold: true, reverse: index == selected })
   }
+}
+
+// A run's number goes on its middle, or beside that if it would hide a marked cell. Returns none if
+// there's no room there either.
+fn Grid.cell_for_number(self, run: Run, digits: Size, marked: Set<(Int, Int)>) -> (Int, Int)? {
+  (column, row) = @cell_along(run, run.length / 2)
+  for (across, down) in [(0, 0), (0, -1), (0, 1), (-digits, 0), (1, 0)] {
+    (left, top) = (min(column + across, @last_column + 2 - digits), row + down)
+    hides_a_mark = marked.any(cell => cell.1 == top and left <= cell.0 < left + digits)
+    if left >= 0 and 0 <= top <= @last_row and not hides_a_mark { return (left, top) }
+  }
+
+  none
 }
 
 table line_glyph(bearing: Bearing) -> Str {
