@@ -329,6 +329,17 @@ test "the screen warns for as long as the limits can't be read" {
   expect not counter.wait(1s).contains("LIMITS")
 }
 
+test "the notice of new limits outlasts a moment when they can't be read" {
+  var first = Counter.new(), second = Counter.new()
+  _ = second.press(fence_at_the_limit)
+  _ = first.press(lower_front_yard)
+  expect second.wait(1s).contains("NEW LIMITS")
+  intact = replace(edit Fs.files["fence-limits.json"], [])
+  expect second.wait(1s).contains("CAN'T READ THE LIMITS")
+  Fs.files["fence-limits.json"] = intact
+  expect second.wait(1s).contains("NEW LIMITS")
+}
+
 fn typed_inches(lengths: [Int]) -> Text { lengths.map(inches => "{inches}in\r").join("") }
 
 fn typed_limits(village: limits.Limits) -> Text {
