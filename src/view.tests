@@ -340,6 +340,95 @@ test "the notice of new limits outlasts a moment when they can't be read" {
   expect second.wait(1s).contains("NEW LIMITS")
 }
 
+type OfficeEvent =
+  | edit_elsewhere(open_from: limits.Percent)
+  | damage
+  | repair
+  | remove
+  | wait
+  | save
+  | save_to_full_disk
+  | new_form
+
+// What the limits file holds, and what one counter should know of it.
+type Office {
+  on_file: limits.Limits? = none,
+  is_damaged: Bool = false,
+  known: limits.Limits? = none,
+  is_news: Bool = false,
+  saw_damage: Bool = false,
+  saves: Int = 0,
+}
+
+// Returns whether the counter's limits were found to be the right ones.
+fn Office.look(edit self) -> Bool {
+  @saw_damage = @is_damaged
+  if @is_damaged { return false }
+  if @on_file is none or @on_file == @known { return true }
+  (@known, @is_news) = (@on_file, true)
+  false
+}
+
+fn Office.follow(edit self, event: OfficeEvent) {
+  match event {
+    :edit_elsewhere(open_from) => @on_file = limits.Limits { ..limits.sample, open_from }
+    :damage => @is_damaged = true
+    :repair => @is_damaged = false
+    :remove => @on_file = none
+    :wait | :save_to_full_disk => _ = @look()
+    :save => if @look() { (@is_news, @saves) = (false, @saves + 1) }
+    :new_form => @is_news = false
+  }
+}
+
+fn Office.write_file(self) {
+  _ = Fs.files.swap_remove("fence-limits.json")
+  if @on_file is some(village) { office.save_limits(village, none) }
+  if @is_damaged { Fs.files["fence-limits.json"] = [] }
+}
+
+test "whatever happens to the limits file, the screen and each application give the right warning" (
+  seed: u64,
+) {
+  set_time_limit(120s)
+  var rng = random.new(seed), counter = Counter.new(), expected = Office {}
+  _ = counter.press(fence_at_the_limit)
+  for _ in 0..20 {
+    events: List<OfficeEvent> = [
+      :edit_elsewhere(50 + rng.below(3)),
+      :damage,
+      :repair,
+      :remove,
+      :wait,
+      :save,
+      :save_to_full_disk,
+      :new_form,
+    ]
+    event = events[rng.below(events.size)]
+    expected.follow(event)
+    Fs.free_bytes = 1_000_000
+    expected.write_file()
+    if event is :save_to_full_disk { Fs.free_bytes = 0 }
+    screen = match event {
+      :wait => counter.wait(1s)
+      :save | :save_to_full_disk => counter.press("s")
+      :new_form => counter.press("ny" + fence_at_the_limit)
+      else => counter.press("")
+    }
+
+    expect screen.contains("CAN'T READ THE LIMITS") == expected.saw_damage
+    expect screen.contains("NEW LIMITS") == (expected.is_news and not expected.saw_damage)
+    expect screen.contains("SAMPLE LIMITS") == (expected.known is none and not expected.saw_damage)
+    expect saved_applications().size == expected.saves
+    if counter.state.save_outcome() is some(:saved(path)) {
+      expect Fs.files[path].contains("NOT FOR FILING") == (expected.known is none)
+      expect Fs.files[path].contains(
+        "at least {(expected.known else limits.sample).open_from}% open"
+      )
+    }
+  }
+}
+
 fn typed_inches(lengths: [Int]) -> Text { lengths.map(inches => "{inches}in\r").join("") }
 
 fn typed_limits(village: limits.Limits) -> Text {
