@@ -23,7 +23,7 @@ data Save { draft: Text, outcome: SaveOutcome }
 pub type SaveOutcome = saved(path: Text) | failed(reason: Text)
 
 // What this counter found when it read the limits again.
-pub type LimitsNews = changed | unreadable(reason: Text)
+type LimitsNews = changed | unreadable(reason: Text)
 
 pub type App {
   pub readonly village: Limits,
@@ -31,8 +31,9 @@ pub type App {
   pub readonly applicant: Applicant = Applicant {},
   // This is none until the lot has been entered.
   pub readonly proposal: Plan? = none,
-  // This is shown until the clerk next saves something or starts a new form.
-  pub readonly limits_news: LimitsNews? = none,
+  // Another counter's edit is news until the clerk next saves something or starts a new form.
+  pub readonly has_new_limits: Bool = false,
+  pub readonly can_read_limits: Bool = true,
   last_save: Save? = none,
   pub selected: Size = 0,
   pub mode: Mode = :browsing,
@@ -91,8 +92,8 @@ pub fn App.save_draft(edit self) {
     none => SaveOutcome.saved(office.save_application(draft)) catch e { SaveOutcome.failed("{e}") }
   }
 
+  if outcome is :saved(_) { @has_new_limits = false }
   @last_save = Save { draft, outcome }
-  @limits_news = refusal
 }
 
 // Keeps the screen up to date with the limits in the file.
@@ -105,17 +106,22 @@ pub fn App.watch_limits(edit self) {
 
   // An edit has to be saved against the limits that it began from, or it could undo another's.
   if @mode is :filling(:limits, _) { return }
-  news = @reload_limits()
-  if news is not none or @limits_news is some(:unreadable(_)) { @limits_news = news }
+  _ = @reload_limits()
 }
 
 // Takes up any limits that another counter has saved. Returns none if there's nothing new. If the
 // file has gone, this counter keeps the limits that it has.
 fn App.reload_limits(edit self) -> LimitsNews? {
-  saved = office.load_limits() catch e { return :unreadable("{e}") }
+  saved = office.load_limits() catch e {
+    @can_read_limits = false
+    return :unreadable("{e}")
+  }
+
+  @can_read_limits = true
   village = try saved
   if village == @village and not @has_sample_limits { return none }
   @apply_limits(village)
+  @has_new_limits = true
   :changed
 }
 
@@ -139,7 +145,11 @@ pub fn App.has_unsaved_work(self) -> Bool {
 pub fn App.start_over(edit self) {
   claim @village == old @village and @proposal is none and @applicant == Applicant {}
 
-  self = App { village: @village, has_sample_limits: @has_sample_limits }
+  self = App {
+    village: @village,
+    has_sample_limits: @has_sample_limits,
+    can_read_limits: @can_read_limits,
+  }
 }
 
 pub fn App.delete_selected_run(edit self) {
@@ -234,5 +244,5 @@ fn App.accept_limits(edit self, answers: Form) {
   }
 
   @apply_limits(village)
-  @limits_news = none
+  (@has_new_limits, @can_read_limits) = (false, true)
 }

@@ -31,11 +31,9 @@ fn title_bar(state: App) {
 }
 
 fn limits_warning(state: App) -> Text? {
-  match state.limits_news {
-    some(:changed) => "NEW LIMITS: v shows them"
-    some(:unreadable(_)) => "CAN'T READ THE LIMITS"
-    none => if state.has_sample_limits { "SAMPLE LIMITS: press v" } else { none }
-  }
+  if not state.can_read_limits { return "CAN'T READ THE LIMITS" }
+  if state.has_new_limits { return "NEW LIMITS: v shows them" }
+  if state.has_sample_limits { "SAMPLE LIMITS: press v" } else { none }
 }
 
 // This takes a row even when it's empty, so that saving doesn't move the rest.
