@@ -46,6 +46,13 @@ pub type App {
     if not old @has_sample_limits { not @has_sample_limits }
   }
 
+  // Its limits only change, or stop being marked as samples, to agree with the limits file.
+  claim every pub method {
+    (@village == old @village and @has_sample_limits == old @has_sample_limits)
+      or (any office.load_limits() returned saved { saved == @village })
+      or (any office.save_limits(saved, _) returned _ { saved == @village })
+  }
+
 pub fn App.new(saved: Limits?) -> App {
   claim result.has_sample_limits == (saved is none)
   claim if saved is some(village) { result.village == village }
@@ -68,6 +75,10 @@ spec fn App.has_fence_of(self, before: App) -> Bool {
 
 // There's nothing to draft until a run has been entered.
 pub fn App.draft(self) -> Text? {
+  claim if @proposal is some(current) and not current.runs.is_empty() {
+    result == application.draft(@applicant, current, @has_sample_limits)
+  }
+
   current = try @proposal
   if current.runs.is_empty() { return none }
   application.draft(@applicant, current, @has_sample_limits)
@@ -82,6 +93,15 @@ pub fn App.save_draft(edit self) {
       and (saved is none or (saved == old @village and not old @has_sample_limits))
   }
 
+  // It's written whenever the file agrees, and the clerk is told that it's saved just if it was.
+  claim office.load_limits called
+  claim after office.load_limits() returned saved {
+    if saved is none or (saved == old @village and not old @has_sample_limits) {
+      office.save_application called
+    }
+  }
+
+  claim (@last_save?.outcome is some(:saved(_))) == (office.save_application returned _)
   claim @has_fence_of(old self)
 
   refusal = @reload_limits()
@@ -203,6 +223,8 @@ pub fn App.accept_form(edit self) {
   } else {
     @village == old @village and @has_sample_limits == old @has_sample_limits
   }
+
+  claim if old @mode is not :filling(:limits, _) { office.save_limits never called }
 
   :filling(subject, answers) = @mode else panic("no form is open")
   match subject {
