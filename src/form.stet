@@ -50,6 +50,9 @@ pub fn Form.of(answers: [(Field, Text)]) -> Form {
 }
 
 pub fn Form.text(self, field: Field) -> Str {
+  // The claims about answers all read them through this, so it needs one of its own.
+  claim any box in @entries { box.field == field and result == box.text.trim() }
+
   entry = @entries.first_where(each => each.field == field) else panic("the form has no such field")
   entry.text.trim()
 }

@@ -468,6 +468,69 @@ fn Counter.enter(edit self, job: Job) {
   _ = @press(typed_limits(job.village))
 }
 
+// The rows of the open dialog, without extra spaces or the mark on the focused box.
+fn boxes(screen: Str) -> List<Text> {
+  screen.lines().map(line => {
+    var inside = ""
+    for column, char in line.char_list() {
+      if 8 <= column < 75 { inside.push_char(char) }
+    }
+
+    inside.words().list().join(" ")
+  })
+}
+
+test "each figure is in the box whose label asks for it" {
+  var counter = Counter.new()
+  counter.enter(Job {
+    site: Lot {
+      width: 1200,
+      depth: 1800,
+      streets: [:south, :west],
+      driveway: Driveway { side: :west, offset: 720, width: 144 },
+    },
+    village: limits.Limits {
+      ..limits.sample,
+      whole_lot: limits.Heights { solid: 72, open: 84 },
+      driveway_corner: limits.Heights { solid: 12, open: 24 },
+    },
+    runs: [Run { east: 12, north: 24, bearing: 90, length: 36, height: 48, openness: 5 }],
+  })
+
+  expect boxes(counter.press("l")).join("\n").contains("""
+    Width, west to east 100'
+    Depth, south to north 150'
+    Street sides south, west
+    Driveway side west
+    Driveway starts at 60'
+    Driveway width 12'
+    """)
+  _ = counter.press(escape)
+  expect boxes(counter.press("e")).join("\n").contains("""
+    Start, from west lot line 1'
+    Start, from south lot line 2'
+    Heading E
+    Length 3'
+    Height 4'
+    Openness, % 5%
+    """)
+  _ = counter.press(escape)
+  expect boxes(counter.press("v")).join("\n").contains("""
+    Counts as open from, % 50%
+    Whole lot: solid height 6'
+    open height 7'
+    Front yard: depth 25'
+    solid height 3'6"
+    open height 4'
+    Street corner: size 30'
+    solid height 2'6"
+    open height 3'
+    Driveway corner: size 10'
+    solid height 1'
+    open height 2'
+    """)
+}
+
 fn choose_run(index: Int) -> Text { home + down.repeat(index) }
 
 // Chooses each run in turn, and compares what's shown with what a survey finds.
