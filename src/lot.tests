@@ -58,3 +58,12 @@ test "a driveway has to fit on a street side" {
   expect driveway_problem(863, 2000, [:south], driveway) == :past_the_end
   expect driveway_problem(864, 10, [:north], driveway) == :not_on_a_street
 }
+
+test "a driveway has to fit on its own side, however long the others are" {
+  side = each(Side.all)
+  room = each(863, 864)
+  other = each(10, 2000)
+  (width, depth) = if side is :north | :south { (room, other) } else { (other, room) }
+  problem = driveway_problem(Inches(width), Inches(depth), Side.all, Driveway { ..driveway, side })
+  expect (problem is none) == (room == 864)
+}

@@ -17,6 +17,15 @@ test "a heading is a compass point or a bearing" {
   }
 }
 
+test "the compass points go clockwise from north, 45 degrees apart" {
+  for at, initials in ["N", "NE", "E", "SE", "S", "SW", "W", "NW"] {
+    name =
+      initials.replace("N", "north").replace("S", "south").replace("E", "east").replace("W", "west")
+    expect read(picket_with(:heading, initials)).bearing == 45 * at
+    expect read(picket_with(:heading, name)).bearing == 45 * at
+  }
+}
+
 test "openness is a whole percentage" {
   expect read(picket_with(:openness, each("100", "100%", "100 %"))).openness == 100
   expect read(picket_with(:openness, each("", "101", "-1", "0.5"))) fails Mistake {
