@@ -38,15 +38,30 @@ test "applications are numbered from the highest that's there" {
   expect Fs.files["fence-applications/application-1.txt"] == "first"
 }
 
-test "counters that save at the same time each get a file of their own" {
+fn save_at_the_same_time(faults: [sim.FaultKind]) {
   texts: List<Text> = ["Ann", "Bob", "Cy"]
-  simulate(() => {
+  simulate(only: faults, () => {
     paths = tasks.map(texts, text => some(save_application(text)) catch _ { none })
     for at, path in paths {
       if path is some(saved) { expect Fs.files[saved] == texts[at] }
     }
   })
 }
+
+test "counters that save at the same time each get a file of their own" {
+  save_at_the_same_time(sim.FaultKind.all)
+}
+
+// That has more faults than one test is given runs for, so these divide them by kind.
+test "they do so when the disk fails" { save_at_the_same_time([:error]) }
+test "they do so when the disk is slow" { save_at_the_same_time([:slow]) }
+
+test "they do so when a call is lost or late" {
+  save_at_the_same_time([:lost_request, :late_request])
+}
+
+test "they do so when a reply is lost" { save_at_the_same_time([:lost_reply]) }
+test "they do so when the disk is out of reach" { save_at_the_same_time([:outage]) }
 
 test "what's reported as saved is there after a power cut" {
   edited = Limits { ..sample, open_from: 65 }
