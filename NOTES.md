@@ -9,6 +9,10 @@ SPEC.md is silent on each of these. The program does what follows the question.
 - **What does openness change?** Each zone has one height for a solid fence and one for an open fence. A fence is open if it's at least as open as the village's percentage.
 - **Is a fence on the edge of a zone inside it?** It's inside on a lot line or the driveway's edge. It's outside on the back line of a front yard or the long side of a triangle.
 - **Are all lots rectangles, with one driveway at most?** It assumes so.
+- **Are whole inches and whole degrees fine enough?** It refuses anything finer, so the clerk has to round a lot of 62.37' or a fence of 42½". Half a degree moves the end of a 100' run by 10". It could take fractions, or a run's two ends.
+- **Should it take more to adopt the sample figures?** Finishing the limits' dialog, even by pressing Enter through it unchanged, makes them the village's and removes "not for filing". If the limits file has been removed, doing that at a new counter also replaces the limits at those that are running. The first dialog could start blank instead.
+- **Should saving a form again make another application?** Each `s` writes a new file, even if nothing has changed. Nothing dates a file, or marks it as replaced by a later one or by new limits. Numbers go on from the highest in the folder, so they're used again if files are moved away. A form could keep one number, with dated revisions.
+- **Should an unsaved form survive Ctrl-C or a closed terminal?** It's lost, with no question. Ctrl-C could ask as `q` does, or forms could be kept and reopened.
 
 ## Rules that must always hold
 1. Every stretch that's too high is on the application, with how much too high it is.
@@ -17,7 +21,7 @@ SPEC.md is silent on each of these. The program does what follows the question.
 4. The pieces of a run add up to its entered length, with none counted twice.
 5. What the form says always follows from the lot, the runs and the limits as they are now, and every run is on the lot.
 6. A measurement is taken as it was typed or else refused. It's never rounded.
-7. A saved application is never overwritten, and the village's limits are never lost or replaced by samples.
+7. A saved application is never overwritten, and the village's limits are only replaced by a clerk who saves others.
 
 ## Other rules
 - Measurements are whole inches, up to 99,999 feet. That bound keeps the arithmetic exact.
@@ -31,5 +35,5 @@ SPEC.md is silent on each of these. The program does what follows the question.
 - A new run starts where the last one ended, with its height and openness, unless the clerk types over those.
 - A fence that needs no variance can be saved too, as a record with nothing to sign.
 - Only the draft is saved, so a form can't be reopened. Deleting a run always asks first, and `n` and `q` ask if the form isn't saved. Ctrl-C doesn't ask.
-- The limits are read again every second, except while this counter is editing them, and the title bar says if they've changed or can't be read. They're also read before each save. If that finds a change, nothing is saved until the clerk presses `s` once more. Nothing is saved while they can't be read. If their file is removed, a running counter keeps the limits that it has.
+- The limits are read again every second, except while this counter is editing them, and the title bar says if they can't be read, or else if they've changed since the last save or new form. They're also read before each save. If that finds a change, nothing is saved until the clerk presses `s` once more. Nothing is saved while they can't be read. If their file is removed, a running counter keeps the limits that it has.
 - A damaged limits file stops the program from starting. An edit takes effect once it's saved, and is refused if another counter has saved different limits since its dialog was opened.

@@ -43,7 +43,7 @@ Each proof covers the calls that return. None rules out a panic.
 
 | Proved | Where the proof stops |
 |-|-|
-| A length is exactly what its box says, and every length in feet or inches up to 99,999 feet is read. Each length and percentage goes to the part of the lot, run or limits that its box asks about. | It starts from the text in the box. Getting keys into the box, reading sides and headings, and accepting a whole form that has no mistake are only tested. |
+| A length is exactly what its box says, and every length that comes to whole inches, up to 99,999 feet, is read. Each length and percentage goes to the part of the lot, run or limits that its box asks about. | It starts from the text in the box. The box's label, getting keys into it, reading sides and headings, and accepting a whole form that has no mistake are only tested. |
 | A run that's parallel to a lot line is placed exactly. A run is accepted just if all of it is on the lot, to the nearest inch. | A slanted run's places come from a table of sines and are rounded, which is only tested. |
 | Front yards, street corners and driveway corners lie where NOTES.md says, and have just the edges that it gives them. | An inch of fence counts as being where its middle is. |
 | A fence is judged by a zone's open height if it's at least as open as the village's percentage, and otherwise by its solid height. Where zones overlap, the strictest limit applies. A stretch's excess is just what would bring it down to that limit. | Which zone is named in a tie is only tested. |
@@ -51,10 +51,12 @@ Each proof covers the calls that return. None rules out a panic.
 | Every inch that's higher than one of its zones allows is in exactly one stretch of its run, and no other inch is in any. So a fence exactly at the allowed height needs no variance, and one along a street's lot line can't escape the front yard. | Each run is judged by itself. |
 | The application has one numbered paragraph for each of those stretches. Its summary is made from their count and total, and says that no variance is needed just if there are none. | The wording inside a paragraph or the summary, writing a number as feet and inches, and joining the paragraphs are only tested. |
 | Adding, editing or deleting a run changes just that run. Changing the lot or the limits loses no run, and a form that's refused changes nothing. | Which key does which of those is only tested. |
-| An application is saved only if the limits file, read just before, holds the limits that it applies or doesn't exist. A counter that has the village's limits never goes back to the samples. | An edit that another counter saves between that reading and the write counts as coming after the application. Decoding the file, and that a save goes through, are only tested. |
+| An application is saved only if the limits file, read just before, holds the limits that it applies or doesn't exist. Then the draft is always sent to the disk, and it counts as saved just if that succeeds. | An edit that another counter saves between that reading and the write counts as coming after the application. Decoding the file, and showing the outcome on the screen, are only tested. |
+| A draft is marked "not for filing" just if its counter is still on the samples that it started with. A counter's limits only change to ones that it has read from the limits file or saved there. | Whatever a clerk saves counts as the village's limits, even the sample figures. Encoding the file, and the warnings in the title bar, are only tested. |
 
 ## What the compiler checks
 - Every application is saved through that check of the limits, and only by a call that can't replace a file.
+- The limits are only saved by finishing a dialog.
 
 ## What's checked as it runs
 - A driveway fits on a street side, and the figures in the limits file are in range.
