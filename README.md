@@ -52,11 +52,11 @@ Each proof covers the calls that return. None rules out a panic.
 | The application has one numbered paragraph for each of those stretches. Its summary is made from their count and total, and says that no variance is needed just if there are none. | The wording inside a paragraph or the summary, writing a number as feet and inches, and joining the paragraphs are only tested. |
 | Adding, editing or deleting a run changes just that run. Changing the lot or the limits loses no run, and a form that's refused changes nothing. | Which key does which of those is only tested. |
 | An application is saved only if the limits file, read just before, holds the limits that it applies or doesn't exist. Then the draft is always sent to the disk, and it counts as saved just if that succeeds. | An edit that another counter saves between that reading and the write counts as coming after the application. Decoding the file, and showing the outcome on the screen, are only tested. |
-| A draft is marked "not for filing" just if its counter is still on the samples that it started with. A counter's limits only change to ones that it has read from the limits file or saved there. | Whatever a clerk saves counts as the village's limits, even the sample figures. Encoding the file, and the warnings in the title bar, are only tested. |
+| A counter's limits only change, or stop counting as samples, to agree with what it has read from the limits file or saved there. The paragraphs of a draft under sample limits include "not for filing". | Whatever a clerk saves counts as the village's limits, even the sample figures. Encoding the file, making the draft's text from its paragraphs, and the warnings in the title bar are only tested. |
 
 ## What the compiler checks
 - Every application is saved through that check of the limits, and only by a call that can't replace a file.
-- The limits are only saved by finishing a dialog.
+- The limits are only saved by finishing a dialog, and no key starts a counter afresh with the samples.
 
 ## What's checked as it runs
 - A driveway fits on a street side, and the figures in the limits file are in range.

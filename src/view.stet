@@ -9,6 +9,9 @@ import ./plan_view
 const time_between_checks = 1s
 
 pub fn show(edit state: App) {
+  // A new App could have other limits, which the claims on its methods wouldn't see.
+  claim never uses App.new
+
   if ui.every("limits", time_between_checks) { state.watch_limits() }
   title_bar(state)
   if state.mode is :reading_draft { draft_screen(edit state) } else { main_screen(edit state) }
