@@ -3,15 +3,7 @@
 ## Open questions for the owner
 SPEC.md is silent on each of these. The program does what follows the question.
 
-- **What are the village's limits?** It starts with sample figures, and says so on the screen and on the application until the clerk has saved the village's own.
-- **Does a corner lot have two front yards?** Yes. Every street side has one, and all are equally deep.
-- **Which corners are kept clear?** A triangle wherever two street sides meet, and one on each side of the driveway where it meets the street. They're measured from the lot lines, not the curb. A gate across the driveway is between its triangles, so their limit doesn't apply to it.
-- **What does openness change?** Each zone has one height for a solid fence and one for an open fence. A fence is open if it's at least as open as the village's percentage.
-- **Is a fence on the edge of a zone inside it?** It's inside on a lot line or the driveway's edge. It's outside on the back line of a front yard or the long side of a triangle.
-- **Are all lots rectangles, with one driveway at most?** It assumes so.
-- **Are whole inches and whole degrees fine enough?** It refuses anything finer, so the clerk has to round a lot of 62.37' or a fence of 42½". Half a degree moves the end of a 100' run by 10". It could take fractions, or a run's two ends.
 - **Should it take more to adopt the sample figures?** Finishing the limits' dialog, even by pressing Enter through it unchanged, makes them the village's and removes "not for filing". If the limits file has been removed, doing that at a new counter also replaces the limits at those that are running. The first dialog could start blank instead.
-- **Should saving a form again make another application?** Each `s` writes a new file, even if nothing has changed. Nothing dates a file, or marks it as replaced by a later one or by new limits. Numbers go on from the highest in the folder, so they're used again if files are moved away. A form could keep one number, with dated revisions.
 - **Should an unsaved form survive Ctrl-C or a closed terminal?** It's lost, with no question. Ctrl-C could ask as `q` does, or forms could be kept and reopened.
 
 ## Rules that must always hold
@@ -24,7 +16,13 @@ SPEC.md is silent on each of these. The program does what follows the question.
 7. A saved application is never overwritten, and the village's limits are only replaced by a clerk who saves others.
 
 ## Other rules
-- Measurements are whole inches, up to 99,999 feet. That bound keeps the arithmetic exact.
+- The program starts with sample limits, and says so on the screen and on the application until a clerk has saved the village's own.
+- A lot is a rectangle, with one driveway at most.
+- Every street side has a front yard, so a corner lot has two. All are equally deep.
+- A triangle is kept clear wherever two street sides meet, and on each side of the driveway where it meets the street. They're measured from the lot lines, not the curb. A gate across the driveway is between its triangles, so their limit doesn't apply to it.
+- Each zone has one height for a solid fence and one for an open fence. A fence is open if it's at least as open as the village's percentage.
+- A fence is inside a zone on a lot line or the driveway's edge. It's outside on the back line of a front yard or the long side of a triangle.
+- Measurements are whole inches, up to 99,999 feet, and bearings are whole degrees. Anything finer is refused. That bound keeps the arithmetic exact.
 - Each inch of a run is in the zones that its middle is in. That's exact for a run parallel to a lot line, and puts a slanted run's cuts at the nearest inch.
 - A run is on the lot if its end is, to the nearest inch. A run that isn't is refused, and so is a change to the lot that would leave one off it.
 - The whole lot's limit applies everywhere, so it also caps a front yard or a corner. If two limits tie, the more specific zone is named.
@@ -34,6 +32,7 @@ SPEC.md is silent on each of these. The program does what follows the question.
 - Street sides and the driveway's side can't be left blank. The clerk types "none".
 - A new run starts where the last one ended, with its height and openness, unless the clerk types over those.
 - A fence that needs no variance can be saved too, as a record with nothing to sign.
+- Each `s` writes a new file, even if nothing has changed. Nothing dates a file, or marks it as replaced by a later one or by new limits. Numbers go on from the highest in the folder, so they're used again if files are moved away.
 - Only the draft is saved, so a form can't be reopened. Deleting a run always asks first, and `n` and `q` ask if the form isn't saved. Ctrl-C doesn't ask.
 - The limits are read again every second, except while this counter is editing them, and the title bar says if they can't be read, or else if they've changed since the last save or new form. They're also read before each save. If that finds a change, nothing is saved until the clerk presses `s` once more. Nothing is saved while they can't be read. If their file is removed, a running counter keeps the limits that it has.
 - A damaged limits file stops the program from starting. An edit takes effect once it's saved, and is refused if another counter has saved different limits since its dialog was opened.
