@@ -596,3 +596,57 @@ test "a run that's cut at four triangles and two front yards fits, among many ot
   counter.enter(job)
   counter.check_screens(job)
 }
+
+// These differ from the samples in allowing only 3' in a front yard, and 2' in a corner.
+const our_limits: List<Text> = ["50", "6", "6", "25", "3", "3", "30", "2", "2", "10", "2", "2"]
+
+const our_variance = `0' 100' 100' 3' 6" front yard`
+
+// What's in each box of the open dialog.
+fn Counter.answers(self) -> List<Text> {
+  :filling(_, answers) = @state.mode else panic("no dialog is open")
+  answers.entries.map(entry => entry.text)
+}
+
+test "the samples can't be made the village's limits without typing them" {
+  var counter = Counter.new()
+  _ = counter.press(fence_at_the_limit + "v" + each(done, "\r".repeat(12)))
+  expect office.load_limits() is none
+  expect counter.answers() == List.filled(12, Text())
+  expect counter.session.focused_name() == "open_from"
+
+  expect counter.press(escape).contains("SAMPLE LIMITS")
+  _ = counter.press("s")
+  expect office.load_limits() is none and saved_applications()[0].contains("NOT FOR FILING")
+}
+
+test "limits with the last box blank are refused there, and the others are kept" {
+  var counter = Counter.new()
+  _ = counter.press(fence_at_the_limit + "v" + our_limits[..11].join("\r") + done)
+  expect office.load_limits() is none
+  expect counter.session.focused_name() == "driveway_corner_open"
+  expect counter.answers()[..11] == our_limits[..11]
+
+  screen = counter.press("2\r")
+  expect screen.contains("1 stretch, 100' in all") and rows(screen).has(our_variance)
+}
+
+test "once the limits file has gone, a new counter can't put the samples in their place" {
+  var first = Counter.new(), second = Counter.new()
+  _ = first.press(fence_at_the_limit + "v" + our_limits.join("\r") + done)
+  _ = Fs.files.swap_remove("fence-limits.json")
+  screen = second.press("v{done}")
+  expect rows(first.wait(1s)).has(our_variance)
+  expect screen.contains("Type a whole number") and office.load_limits() is none
+
+  _ = first.press("v")
+  expect first.answers().join(" ") == "50% 6' 6' 25' 3' 3' 30' 2' 2' 10' 2' 2'"
+}
+
+test "figures that a clerk types count, even if they equal the samples" {
+  var counter = Counter.new()
+  screen = counter.press(fence_at_the_limit + "v50\r6\r6\r25\r3'6\r4\r30\r2'6\r3\r10\r2'6\r3\rs")
+  expect office.load_limits() == limits.sample
+  expect screen.contains(no_variance) and not screen.contains("SAMPLE LIMITS")
+  expect not saved_applications()[0].contains("NOT FOR FILING")
+}
