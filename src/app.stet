@@ -184,6 +184,16 @@ pub fn App.delete_selected_run(edit self) {
 pub fn App.open_form(edit self, subject: Subject) {
   claim @has_fence_of(old self)
 
+  // Until the clerk types, the limits' form holds no figures but the village's own.
+  claim if subject is :limits {
+    @mode is :filling(:limits, shown)
+      and if @has_sample_limits {
+        every box in shown.entries { box.text.is_empty() }
+      } else {
+        shown == limits_form.fill(@village)
+      }
+  }
+
   if subject is :limits { @watch_limits() }
   answers = match subject {
     :resident => Form.of([(:name, @applicant.name), (:address, @applicant.address)])

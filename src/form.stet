@@ -78,6 +78,7 @@ pub spec fn Form.says_percent(self, field: Field, percent: Int) -> Bool {
 
 pub fn Form.length(self, field: Field) -> Inches {
   claim if succeeds { @says(field, result) }
+  claim if @text(field).is_empty() { fails }
   claim if fails {
     every inches: Inches { not @says(field, inches) }
   }
@@ -92,6 +93,7 @@ pub fn Form.positive_length(self, field: Field) -> PositiveInches {
 
 pub fn Form.percent(self, field: Field) -> Percent {
   claim if succeeds { @says_percent(field, result) }
+  claim if @text(field).is_empty() { fails }
 
   mistake = Mistake { field, message: "Type a whole number from 0 to 100." }
   Percent.of(@text(field).trim_suffix("%").trim().to_int() else fail mistake) else fail mistake

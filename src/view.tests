@@ -650,3 +650,55 @@ test "figures that a clerk types count, even if they equal the samples" {
   expect screen.contains(no_variance) and not screen.contains("SAMPLE LIMITS")
   expect not saved_applications()[0].contains("NOT FOR FILING")
 }
+
+// In the order of the dialog's boxes.
+fn figures(village: limits.Limits) -> List<Int> {
+  [
+    (Int(village.open_from), village.whole_lot),
+    (Int(village.front_yard_depth), village.front_yard),
+    (Int(village.street_corner_size), village.street_corner),
+    (Int(village.driveway_corner_size), village.driveway_corner),
+  ].flat_map(((first, heights)) => [first, heights.solid, heights.open])
+}
+
+test "each figure that's saved as a limit was typed, or was read from the file" (seed: u64) {
+  set_time_limit(120s)
+  var rng = random.new(seed), counters = [Counter.new(), Counter.new()]
+  var on_file: List<Int>? = none, known: List<List<Int>?> = [none, none]
+  for _ in 0..5 {
+    if rng.below(2) == 0 {
+      _ = Fs.files.swap_remove("fence-limits.json")
+      on_file = none
+    }
+
+    at = rng.below(counters.size)
+    known[at] = on_file else known[at]
+    percent_skipped = [0, 10, 50, 100][rng.below(4)]
+    var typed = List<Text>(), expected = List<Int?>()
+    for box in 0..12 {
+      if rng.below(100) < percent_skipped {
+        typed.push("")
+        expected.push(known[at].map(village => village[box]))
+      } else {
+        figure = rng.below(101)
+        typed.push(if box == 0 { "{figure}" } else { "{figure}\"" })
+        expected.push(figure)
+      }
+    }
+
+    edit counter = counters[at]
+    _ = counter.press("v" + typed.join("\r") + ["\r", done][rng.below(2)])
+    if expected.find(none) is some(blank) {
+      :filling(_, answers) = counter.state.mode else panic("box {blank + 1} wasn't typed")
+      expect counter.session.focused_name() == answers.entries[blank].field.name
+      _ = counter.press(escape)
+    } else {
+      on_file = expected.filter_map(figure => figure)
+      known[at] = on_file
+    }
+
+    expect office.load_limits().map(village => figures(village)) == on_file
+    expect counter.state.has_sample_limits == (known[at] is none)
+    expect figures(counter.state.village) == (known[at] else figures(limits.sample))
+  }
+}
