@@ -3,7 +3,6 @@
 ## Open questions for the owner
 SPEC.md is silent on each of these. The program does what follows the question.
 
-- **Should it take more to adopt the sample figures?** Finishing the limits' dialog, even by pressing Enter through it unchanged, makes them the village's and removes "not for filing". If the limits file has been removed, doing that at a new counter also replaces the limits at those that are running. The first dialog could start blank instead.
 - **Should an unsaved form survive Ctrl-C or a closed terminal?** It's lost, with no question. Ctrl-C could ask as `q` does, or forms could be kept and reopened.
 
 ## Rules that must always hold
@@ -13,10 +12,12 @@ SPEC.md is silent on each of these. The program does what follows the question.
 4. The pieces of a run add up to its entered length, with none counted twice.
 5. What the form says always follows from the lot, the runs and the limits as they are now, and every run is on the lot.
 6. A measurement is taken as it was typed or else refused. It's never rounded.
-7. A saved application is never overwritten, and the village's limits are only replaced by a clerk who saves others.
+7. A saved application is never overwritten, and the village's limits are never lost or replaced by samples.
+8. No figure becomes one of the village's limits unless a clerk typed it, or it was read from the village's limits file.
 
 ## Other rules
 - The program starts with sample limits, and says so on the screen and on the application until a clerk has saved the village's own.
+- While a counter is using the samples, the limits' dialog opens blank. Otherwise it opens with the village's limits, even if their file has gone. A blank box is refused: the cursor goes to the first box that's refused, and nothing is saved. Typed figures count even if they equal the samples.
 - A lot is a rectangle, with one driveway at most.
 - Every street side has a front yard, so a corner lot has two. All are equally deep.
 - A triangle is kept clear wherever two street sides meet, and on each side of the driveway where it meets the street. They're measured from the lot lines, not the curb. A gate across the driveway is between its triangles, so their limit doesn't apply to it.

@@ -4,7 +4,7 @@ A full-screen form for a village clerk's counter. Enter a lot and a proposed fen
     stet build
     tmp/main
 
-It needs a terminal of 80 by 24. Always start it in the same folder, since it keeps the village's limits there in `fence-limits.json`, and saves applications for printing in `fence-applications/`. **Press `v` and enter the village's limits first.** Until then it uses sample ones, and marks each draft "not for filing". Counters that are started in the same folder share those limits, and take up each other's edits.
+It needs a terminal of 80 by 24. Always start it in the same folder, since it keeps the village's limits there in `fence-limits.json`, and saves applications for printing in `fence-applications/`. **Press `v` and enter all twelve of the village's limits first.** Until then it uses sample ones, and marks each draft "not for filing". Counters that are started in the same folder share those limits, and take up each other's edits.
 
 ## Keys
 | Key | What it does |
@@ -52,7 +52,8 @@ Each proof covers the calls that return. None rules out a panic.
 | The application has one numbered paragraph for each of those stretches. Its summary is made from their count and total, and says that no variance is needed just if there are none. | The wording inside a paragraph or the summary, writing a number as feet and inches, and joining the paragraphs are only tested. |
 | Adding, editing or deleting a run changes just that run. Changing the lot or the limits loses no run, and a form that's refused changes nothing. | Which key does which of those is only tested. |
 | An application is saved only if the limits file, read just before, holds the limits that it applies or doesn't exist. Then the draft is always sent to the disk, and it counts as saved just if that succeeds. | An edit that another counter saves between that reading and the write counts as coming after the application. Decoding the file, and showing the outcome on the screen, are only tested. |
-| A counter's limits only change, or stop counting as samples, to agree with what it has read from the limits file or saved there. The paragraphs of a draft under sample limits include "not for filing". | Whatever a clerk saves counts as the village's limits, even the sample figures. Encoding the file, making the draft's text from its paragraphs, and the warnings in the title bar are only tested. |
+| A counter's limits only change, or stop counting as samples, to agree with what it has read from the limits file or saved there. The paragraphs of a draft under sample limits include "not for filing". | Encoding the file, making the draft's text from its paragraphs, and the warnings in the title bar are only tested. |
+| The limits' dialog opens blank at a counter that's using the samples, and a blank box is never read as a figure. | That it otherwise shows the village's figures, that only the clerk's typing changes a box, and where the cursor goes after a refusal are only tested. |
 
 ## What the compiler checks
 - Every application is saved through that check of the limits, and only by a call that can't replace a file.

@@ -199,7 +199,7 @@ pub fn App.open_form(edit self, subject: Subject) {
     :resident => Form.of([(:name, @applicant.name), (:address, @applicant.address)])
     :lot => lot_form.fill(@proposal?.site)
     :run(index) => @fill_run_form(index)
-    :limits => limits_form.fill(@village)
+    :limits => if @has_sample_limits { limits_form.blank() } else { limits_form.fill(@village) }
   }
 
   @mode = :filling(subject, answers)

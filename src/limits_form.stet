@@ -1,5 +1,5 @@
 // The questions about the village's limits.
-import ./form { Field, Form }
+import ./form { Entry, Field, Form }
 import ./length
 import ./limits { Heights, Limits }
 
@@ -20,6 +20,11 @@ pub fn fill(village: Limits) -> Form {
   ])
 }
 
+// The same boxes, with nothing in them.
+pub fn blank() -> Form {
+  Form { entries: fill(limits.sample).entries.map(entry => Entry { ..entry, text: "" }) }
+}
+
 pub fn read(answers: Form) -> Limits {
   claim if succeeds {
     answers.says_percent(:open_from, result.open_from)
@@ -36,6 +41,7 @@ pub fn read(answers: Form) -> Limits {
       and answers.says(:driveway_corner_open, result.driveway_corner.open)
   }
 
+  // These are in the order of the boxes, so that the first mistake is the one that's reported.
   Limits {
     open_from: answers.percent(:open_from),
     whole_lot: read_heights(answers, :whole_lot_solid, :whole_lot_open),

@@ -39,7 +39,7 @@ test "it says so if there's no terminal" {
 
 test "the village's limits are there the next time" {
   run_as_written()
-  Stdin.after(1s, "v65\x13q")
+  Stdin.after(1s, "v65\r6\r6\r25\r3\r3\r30\r2\r2\r10\r2\r2\rq")
   expect main() == 0
   Stdout.out.clear()
   Stdin.after(1s, "v")

@@ -136,8 +136,10 @@ test "there are no runs to add, edit or apply for before there's a lot" {
   expect screen_after(["aedps"]) == screen_after([""])
 }
 
-// Moves to the front yard's solid height, and makes it 3 feet.
-const lower_front_yard = "v\r\r\r\r3{done}"
+const type_the_samples = "v50\r6\r6\r25\r3'6\r4\r30\r2'6\r3\r10\r2'6\r3\r"
+
+// These are the samples too, except that the front yard's solid height is 3 feet.
+const lower_front_yard = "v50\r6\r6\r25\r3\r4\r30\r2'6\r3\r10\r2'6\r3\r"
 
 test "edited limits are saved, and apply to the runs that are already entered" {
   var counter = Counter.new()
@@ -150,7 +152,7 @@ test "edited limits are saved, and apply to the runs that are already entered" {
 
 test "a counter that still has sample limits can't replace the village's" {
   var first = Counter.new(), second = Counter.new()
-  _ = second.press("v")
+  _ = second.press(type_the_samples.trim_suffix("\r"))
   _ = first.press(lower_front_yard)
   expect not first.press("v65{done}").contains("can't be saved")
   _ = second.wait(2s)
@@ -272,7 +274,7 @@ fn saved_applications() -> List<Text> {
 test "a draft isn't saved against limits that another counter has changed" {
   var first = Counter.new(), second = Counter.new()
   if each(false, true) {
-    _ = first.press("v{done}")
+    _ = first.press(type_the_samples)
     second.state = App.new(office.load_limits())
   }
 
@@ -645,7 +647,7 @@ test "once the limits file has gone, a new counter can't put the samples in thei
 
 test "figures that a clerk types count, even if they equal the samples" {
   var counter = Counter.new()
-  screen = counter.press(fence_at_the_limit + "v50\r6\r6\r25\r3'6\r4\r30\r2'6\r3\r10\r2'6\r3\rs")
+  screen = counter.press(fence_at_the_limit + type_the_samples + "s")
   expect office.load_limits() == limits.sample
   expect screen.contains(no_variance) and not screen.contains("SAMPLE LIMITS")
   expect not saved_applications()[0].contains("NOT FOR FILING")

@@ -51,7 +51,7 @@ fn serve_the_largest_lot(edit counter: Counter) {
 // The fence is within the sample limits, until the first counter lowers the front yard's.
 fn lower_a_limit_at_another_counter(edit first: Counter, edit second: Counter) {
   second.press("nl100\r150\rS\rnone\x13a0\r0\rE\r100\r3'6\r0\r", "No variance is needed")
-  first.press("v\r\r\r\r3\x13", "6 stretches, 100' in all")
+  first.press("v50\r6\r6\r25\r3\r4\r30\r2'6\r3\r10\r2'6\r3\r", "6 stretches, 100' in all")
   second.press("", "1 stretch, 100' in all")
   second.press("s", "application-2.txt")
   check_file("fence-applications/application-2.txt", "Stretch 1: 100' of run 1, 6\" too high")
