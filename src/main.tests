@@ -25,6 +25,29 @@ test "Ctrl-C isn't a success" {
   expect main() == 130
 }
 
+const fence_keys = "l100\r150\rS\rnone\x13a0\r0\rE\r100\r3'6\r0\r"
+
+test "after Ctrl-C has asked, yes or another Ctrl-C ends the program with 130" {
+  run_as_written()
+  start = Clock.monotonic()
+  Stdin.after(1s, fence_keys + each("", "rAB", "p", "d", "n", "q") + "\x03")
+  Stdin.after(3s, each("y", "\x03"))
+  expect main() == 130 and Terminal.mode is :normal
+  expect Clock.monotonic() - start >= 3s
+}
+
+test "just after a save, one Ctrl-C ends the program" {
+  run_as_written()
+  Stdin.after(1s, fence_keys + "s\x03")
+  expect main() == 130
+}
+
+test "q is still a success after a Ctrl-C that was answered no" {
+  run_as_written()
+  Stdin.after(1s, fence_keys + "\x03nqy")
+  expect main() == 0
+}
+
 test "the terminal is put back after SIGTERM" {
   run_as_written()  // If the signal were lost, the program would rightly keep running.
   Signals.after(1s, :term)

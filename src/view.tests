@@ -19,6 +19,7 @@ const backspace = "\x7f"
 const delete = "\x1b[3~"
 const redraw = "\x0c"
 const done = "\x13"
+const ctrl_c = "\x03"
 
 const corner_lot = "l100\r150\rs w\rs\r60\r12\r"
 const along_the_street = "a0\r0\re\r100\r3'6\r0\r"
@@ -703,4 +704,14 @@ test "each figure that's saved as a limit was typed, or was read from the file" 
     expect counter.state.has_sample_limits == (known[at] is none)
     expect figures(counter.state.village) == (known[at] else figures(limits.sample))
   }
+}
+
+const quit_question = "This form isn't saved. Quit anyway?"
+
+test "Ctrl-C asks about an unsaved form, and no goes back to a half-typed box" {
+  var counter = Counter.new()
+  screen = counter.press(fence_at_the_limit + "rAB" + ctrl_c)
+  expect not counter.session.has_quit() and screen.contains(quit_question)
+  _ = counter.press("nC")
+  expect counter.answers()[0] == "ABC"
 }
