@@ -1,9 +1,7 @@
 # Notes
 
 ## Open questions for the owner
-SPEC.md is silent on each of these. The program does what follows the question.
-
-- **Should an unsaved form survive Ctrl-C or a closed terminal?** It's lost, with no question. Ctrl-C could ask as `q` does, or forms could be kept and reopened.
+None.
 
 ## Rules that must always hold
 1. Every stretch that's too high is on the application, with how much too high it is.
@@ -14,6 +12,7 @@ SPEC.md is silent on each of these. The program does what follows the question.
 6. A measurement is taken as it was typed or else refused. It's never rounded.
 7. A saved application is never overwritten, and the village's limits are never lost or replaced by samples.
 8. No figure becomes one of the village's limits unless a clerk typed it, or it was read from the village's limits file.
+9. No single key loses an unsaved form without a question.
 
 ## Other rules
 - The program starts with sample limits, and says so on the screen and on the application until a clerk has saved the village's own.
@@ -34,6 +33,7 @@ SPEC.md is silent on each of these. The program does what follows the question.
 - A new run starts where the last one ended, with its height and openness, unless the clerk types over those.
 - A fence that needs no variance can be saved too, as a record with nothing to sign.
 - Each `s` writes a new file, even if nothing has changed. Nothing dates a file, or marks it as replaced by a later one or by new limits. Numbers go on from the highest in the folder, so they're used again if files are moved away.
-- Only the draft is saved, so a form can't be reopened. Deleting a run always asks first, and `n` and `q` ask if the form isn't saved. Ctrl-C doesn't ask.
+- Only the draft is saved, so a form can't be reopened. Deleting a run always asks first, and `n` and `q` ask if the form isn't saved.
+- Ctrl-C asks `q`'s question if the form isn't saved, also over a dialog, the draft or another question. A dialog whose boxes have been changed counts as unsaved, even on a blank or a saved form. Yes, or a second Ctrl-C, ends the program with status 130, as the first does if there's nothing to lose. No, or Esc, goes back to just where the clerk was.
 - The limits are read again every second, except while this counter is editing them, and the title bar says if they can't be read, or else if they've changed since the last save or new form. They're also read before each save. If that finds a change, nothing is saved until the clerk presses `s` once more. Nothing is saved while they can't be read. If their file is removed, a running counter keeps the limits that it has.
 - A damaged limits file stops the program from starting. An edit takes effect once it's saved, and is refused if another counter has saved different limits since its dialog was opened.

@@ -15,9 +15,12 @@ It needs a terminal of 80 by 24. Always start it in the same folder, since it ke
 | `p` | Shows the draft application. Esc goes back |
 | `s` | Saves the draft, as a new numbered text file |
 | `v` | Edits the village's limits |
-| `n`, `q` | Starts a new form, or quits |
+| `n`, `q` | Starts a new form, or quits. Both ask first if the form isn't saved |
+| Ctrl-C | Quits from anywhere. If anything typed isn't saved, it asks first, and a second Ctrl-C means yes |
 
 In a dialog, typing replaces what a box holds. To change just part of it, begin with Left, Right or Backspace. Enter goes to the next box and finishes after the last, Ctrl-S finishes at once, and Esc cancels.
+
+**Closing the terminal loses an unsaved form,** with no question.
 
 Hold the sketch with north at the top. A run starts some distance from the west and south lot lines, and heads toward a compass point, or at a bearing in degrees. Type a length as `6`, `6.5`, `6'6"` or `78"`.
 
@@ -65,6 +68,7 @@ Each proof covers the calls that return. None rules out a panic.
 ## What's only tested
 - The text of the application and the tables on the screen. Both are compared with a separate model, which draws the zones as shapes and surveys a fence inch by inch. Its fences go at any bearing, and often stand on a lot line or a zone's edge.
 - The screen follows another counter's edit of the limits within a second, except while the limits' own dialog is open.
+- No single key loses an unsaved form without a question, and answering no to Ctrl-C changes nothing.
 - Counters that save at the same time each get a file of their own. The limits survive a full disk, a power cut and a second counter's edit.
 - The rest of the jobs that the table calls only tested, mostly by examples.
 

@@ -18,6 +18,9 @@ pub type Discard = delete_run | new_form | quit
 
 pub type Mode = browsing | filling(Subject, Form) | reading_draft | confirming(Discard)
 
+// How far a Ctrl-C has got. It isn't a Mode, since its question covers any of those and keeps it.
+pub type Interruption = asking | confirmed
+
 // What became of the last attempt to save this draft.
 data Save { draft: Text, outcome: SaveOutcome }
 pub type SaveOutcome = saved(path: Text) | failed(reason: Text)
@@ -37,6 +40,7 @@ pub type App {
   last_save: Save? = none,
   pub selected: Size = 0,
   pub mode: Mode = :browsing,
+  pub interruption: Interruption? = none,
 }
   // The fence is always checked against the limits that the clerk sees.
   claim if @proposal is some(current) { current.village == @village }
@@ -158,6 +162,10 @@ pub fn App.save_outcome(self) -> SaveOutcome? {
 }
 
 pub fn App.has_unsaved_work(self) -> Bool {
+  if @mode is :filling(subject, answers) and answers.entries != @fill_form(subject).entries {
+    return true
+  }
+
   (@proposal is not none or @applicant != Applicant {}) and @save_outcome() is not some(:saved(_))
 }
 
@@ -195,14 +203,17 @@ pub fn App.open_form(edit self, subject: Subject) {
   }
 
   if subject is :limits { @watch_limits() }
-  answers = match subject {
+  @mode = :filling(subject, @fill_form(subject))
+}
+
+// The boxes as they are before the clerk has typed in them.
+fn App.fill_form(self, subject: Subject) -> Form {
+  match subject {
     :resident => Form.of([(:name, @applicant.name), (:address, @applicant.address)])
     :lot => lot_form.fill(@proposal?.site)
     :run(index) => @fill_run_form(index)
     :limits => if @has_sample_limits { limits_form.blank() } else { limits_form.fill(@village) }
   }
-
-  @mode = :filling(subject, answers)
 }
 
 fn App.fill_run_form(self, index: Size) -> Form {

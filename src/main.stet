@@ -47,7 +47,7 @@ fn main() -> u8 {
   }
 
   match ending {
-    :quit => 0
-    :interrupted => 130  // as a shell reports Ctrl-C
+    :quit if app.interruption != :confirmed => 0
+    :quit | :interrupted => 130  // as a shell reports Ctrl-C
   }
 }

@@ -8,6 +8,8 @@ import ./plan_view
 // How soon the screen follows an edit of the limits at another counter.
 const time_between_checks = 1s
 
+const quit_question = "This form isn't saved. Quit anyway?"
+
 pub fn show(edit state: App) {
   // A new App could have other limits, which the claims on its methods wouldn't see.
   claim never uses App.new
@@ -21,6 +23,7 @@ pub fn show(edit state: App) {
   ui.key_help()
   form_dialog(edit state)
   if state.mode is :confirming(discard) { confirmation(edit state, discard) }
+  interruption(edit state)
 }
 
 fn title_bar(state: App) {
@@ -145,13 +148,41 @@ fn confirmation(edit state: App, discard: Discard) {
   question: Text = match discard {
     :delete_run => "Delete run {state.selected + 1}?"
     :new_form => "This form isn't saved. Start a new one anyway?"
-    :quit => "This form isn't saved. Quit anyway?"
+    :quit => quit_question
   }
 
-  ui.dialog("confirmation", "Are you sure?", gap: 1, () => {
+  is_sure = ask("confirmation", question) else return
+  if is_sure { carry_out(edit state, discard) } else { state.mode = :browsing }
+}
+
+// A Ctrl-C that isn't taken here ends the program, as a second one does.
+fn interruption(edit state: App) {
+  ui.intercept_keys(event => {
+    has_to_ask =
+      event is :key(:char('c'), :ctrl) and state.interruption is none and state.has_unsaved_work()
+    if has_to_ask { state.interruption = :asking }
+    has_to_ask
+  })
+
+  if state.interruption is none { return }
+  is_sure = ask("interruption", quit_question) else return
+  if is_sure {
+    state.interruption = :confirmed
+    ui.quit()
+  } else {
+    state.interruption = none
+  }
+}
+
+// Returns none until the clerk has answered.
+fn ask(name: Str, question: Str) -> Bool? {
+  var answer: Bool? = none
+  ui.dialog(name, "Are you sure?", gap: 1, () => {
     ui.text(question)
-    if ui.is_pressed(:char('y'), help: "yes") { carry_out(edit state, discard) }
-    if ui.is_pressed(:char('n'), help: "no") or ui.is_pressed(:escape) { state.mode = :browsing }
+    if ui.is_pressed(:char('y'), help: "yes") { answer = true }
+    if ui.is_pressed(:char('n'), help: "no") or ui.is_pressed(:escape) { answer = false }
     ui.key_help()
   })
+
+  answer
 }

@@ -706,12 +706,10 @@ test "each figure that's saved as a limit was typed, or was read from the file" 
   }
 }
 
-const quit_question = "This form isn't saved. Quit anyway?"
-
 test "Ctrl-C asks about an unsaved form, and no goes back to a half-typed box" {
   var counter = Counter.new()
   screen = counter.press(fence_at_the_limit + "rAB" + ctrl_c)
-  expect not counter.session.has_quit() and screen.contains(quit_question)
+  expect not counter.session.has_quit() and screen.contains("This form isn't saved. Quit anyway?")
   _ = counter.press("nC")
   expect counter.answers()[0] == "ABC"
 }
@@ -735,7 +733,7 @@ test "no single key loses an unsaved form, wherever the clerk is" {
     if place is "d" | "n" | "q" and key is "y" | "Y" { continue }
     var counter = copy before
     _ = counter.press(key)
-    expect not counter.session.has_quit() and counter.state.draft() == before.state.draft()
+    expect not counter.session.has_quit() and counter.state.proposal == before.state.proposal
   }
 }
 

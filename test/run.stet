@@ -58,6 +58,13 @@ fn lower_a_limit_at_another_counter(edit first: Counter, edit second: Counter) {
   first.press("s", "application-3.txt")
 }
 
+fn interrupt_a_dialog(edit counter: Counter) {
+  counter.press("rAB\x03", "This form isn't saved. Quit anyway?")
+  counter.press("nC", "ABC")
+  counter.press("\x03", "Quit anyway?")
+  counter.quit("\x03", 130)
+}
+
 fn Counter.start() -> Counter {
   program = settings.program("PROGRAM") else panic("PROGRAM isn't set")
   options = exec.Start {
@@ -75,19 +82,20 @@ fn Counter.start() -> Counter {
   counter
 }
 
-fn Counter.quit(edit self) {
-  @terminal.add("q".bytes)
+fn Counter.quit(edit self, key: Str, status: Int) {
+  @terminal.add(key.bytes)
 
   // Read to the end, since it can't end while the terminal's buffer is full.
   while tasks.limit_waits(10s, () => @terminal.next()) is not none {}
-  if not exec.wait_for_end(@child) is :exited(0) { panic("it didn't end cleanly") }
+  :exited(code) = exec.wait_for_end(@child) else panic("it didn't end cleanly")
+  if code != status { panic("it ended with {code}, not {status}") }
 }
 
 fn main() {
   var first = Counter.start(), second = Counter.start()
   serve_a_corner_lot(edit first)
   lower_a_limit_at_another_counter(edit first, edit second)
-  second.quit()
+  interrupt_a_dialog(edit second)
   serve_the_largest_lot(edit first)
-  first.quit()
+  first.quit("q", 0)
 }
