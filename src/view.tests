@@ -773,3 +773,15 @@ test "a Ctrl-C that's answered no makes no difference, whenever it comes" (seed:
     expect interrupted.state == calm.state
   }
 }
+
+test "the form works with Caps Lock on" {
+  var counter = Counter.new()
+  expect counter.press(fence_at_the_limit.upper_ascii()).contains(no_variance)
+  expect counter.press("D").contains("Delete run 1?")
+  expect not counter.press("N").contains("Delete run 1?") and counter.state.run_count() == 1
+  expect counter.press("P").contains("(DRAFT)")
+  _ = counter.press(escape)
+  expect counter.press("S").contains("Saved as")
+  expect counter.press("DY").contains("Press a to add")
+  expect counter.press("RAnn McKAY{done}").contains("Ann McKAY")
+}
