@@ -785,3 +785,26 @@ test "the form works with Caps Lock on" {
   expect counter.press("DY").contains("Press a to add")
   expect counter.press("RAnn McKAY{done}").contains("Ann McKAY")
 }
+
+test "outside a box, every letter does the same in either case" {
+  set_time_limit(120s)
+  var before = Counter.new()
+  _ = before.press(each("", fence_at_the_limit + up_the_east_side + up))
+  _ = before.press(each("", "p", "d", "n", "q", ctrl_c))
+  for letter in "abcdefghijklmnopqrstuvwxyz".chars {
+    [lower, upper] = ["{letter}", "{letter}".upper_ascii()].map(key => {
+      _ = Fs.files.swap_remove("fence-applications/application-1.txt")
+      var counter = copy before
+      screen = counter.press(key)
+      (screen, counter.session.has_quit(), counter.state)
+    }) else panic("there are two cases")
+
+    expect lower == upper
+  }
+}
+
+test "a word that's typed as an answer means the same in either case" {
+  keys = "l100ft\r1800in\rsouth, w\rnone{done}a0\r0\rnortheast\r9ft 6in\r4\r0\ra\r\rnw\r2{done}"
+  expect screen_after([keys]).contains("Run 2:")
+  expect screen_after([keys.upper_ascii()]) == screen_after([keys])
+}
