@@ -18,6 +18,8 @@ It needs a terminal of 80 by 24. Always start it in the same folder, since it ke
 | `n`, `q` | Starts a new form, or quits. Both ask first if the form isn't saved |
 | Ctrl-C | Quits from anywhere. If anything typed isn't saved, it asks first, and a second Ctrl-C means yes |
 
+Command letters, and `y` and `n` at a question, work in either case. Text in a box keeps the case that it's typed in.
+
 In a dialog, typing replaces what a box holds. To change just part of it, begin with Left, Right or Backspace. Enter goes to the next box and finishes after the last, Ctrl-S finishes at once, and Esc cancels.
 
 **Closing the terminal loses an unsaved form,** with no question.

@@ -17,8 +17,8 @@ pub fn show(edit state: App) {
   if ui.every("limits", time_between_checks) { state.watch_limits() }
   title_bar(state)
   if state.mode is :reading_draft { draft_screen(edit state) } else { main_screen(edit state) }
-  if state.run_count() > 0 and ui.is_pressed(:char('s'), help: "save") { state.save_draft() }
-  if ui.is_pressed(:char('q'), help: "quit") { request(edit state, :quit) }
+  if state.run_count() > 0 and is_letter_pressed('s', "save") { state.save_draft() }
+  if is_letter_pressed('q', "quit") { request(edit state, :quit) }
   save_line(state)
   ui.key_help()
   form_dialog(edit state)
@@ -71,20 +71,25 @@ fn welcome() {
 }
 
 fn commands(edit state: App) {
-  if ui.is_pressed(:char('r'), help: "name") { state.open_form(:resident) }
-  if ui.is_pressed(:char('l'), help: "lot") { state.open_form(:lot) }
-  if state.proposal is not none and ui.is_pressed(:char('a'), help: "add") {
+  if is_letter_pressed('r', "name") { state.open_form(:resident) }
+  if is_letter_pressed('l', "lot") { state.open_form(:lot) }
+  if state.proposal is not none and is_letter_pressed('a', "add") {
     state.open_form(:run(state.run_count()))
   }
 
   if state.run_count() > 0 {
-    if ui.is_pressed(:char('e'), help: "edit") { state.open_form(:run(state.selected)) }
-    if ui.is_pressed(:char('d'), help: "delete") { request(edit state, :delete_run) }
-    if ui.is_pressed(:char('p'), help: "draft") { state.mode = :reading_draft }
+    if is_letter_pressed('e', "edit") { state.open_form(:run(state.selected)) }
+    if is_letter_pressed('d', "delete") { request(edit state, :delete_run) }
+    if is_letter_pressed('p', "draft") { state.mode = :reading_draft }
   }
 
-  if ui.is_pressed(:char('v'), help: "limits") { state.open_form(:limits) }
-  if ui.is_pressed(:char('n'), help: "new") { request(edit state, :new_form) }
+  if is_letter_pressed('v', "limits") { state.open_form(:limits) }
+  if is_letter_pressed('n', "new") { request(edit state, :new_form) }
+}
+
+// A letter counts in either case, since clerks often have Caps Lock on.
+fn is_letter_pressed(letter: Char, help: Str) -> Bool {
+  ui.is_pressed(:char(letter), help: help) or ui.is_pressed(:char(letter.upper_ascii()))
 }
 
 fn draft_screen(edit state: App) {
@@ -179,8 +184,8 @@ fn ask(name: Str, question: Str) -> Bool? {
   var answer: Bool? = none
   ui.dialog(name, "Are you sure?", gap: 1, () => {
     ui.text(question)
-    if ui.is_pressed(:char('y'), help: "yes") { answer = true }
-    if ui.is_pressed(:char('n'), help: "no") or ui.is_pressed(:escape) { answer = false }
+    if is_letter_pressed('y', "yes") { answer = true }
+    if is_letter_pressed('n', "no") or ui.is_pressed(:escape) { answer = false }
     ui.key_help()
   })
 
