@@ -808,3 +808,31 @@ test "a word that's typed as an answer means the same in either case" {
   expect screen_after([keys]).contains("Run 2:")
   expect screen_after([keys.upper_ascii()]) == screen_after([keys])
 }
+
+// The columns at which the first five words of a line end, inside its left border.
+fn word_ends(line: Str) -> List<Int> {
+  cells = line.char_list()
+  var ends = List<Int>()
+  for at in 2..cells.size {
+    if cells[at - 1] != ' ' and cells[at] == ' ' and ends.size < 5 { ends.push(at) }
+  }
+
+  ends
+}
+
+// Returns the rows of the table of pieces, having checked that each figure ends under its heading.
+fn lined_up_rows(screen: Str) -> List<Text> {
+  (lines, shown) = (screen.lines(), rows(screen))
+  heading = shown.find_where(row => row.starts_with("From To Length Limit Excess "))
+    else panic("there's no table")
+  end = shown.find_last_where(row => row.starts_with("╰")) else panic("the table has no end")
+  for line in lines[heading + 1..end] { expect word_ends(line) == word_ends(lines[heading]) }
+  shown[heading + 1..end]
+}
+
+test "a long run's figures are under their headings, and its zones aren't cut off" {
+  screen = screen_after(["l2000\r1500\rS W\rS\r1200'10\r12'1\r", "a0\r0\rE\r2000\r13'5\r0\r"])
+  shown = lined_up_rows(screen)
+  expect shown.size == 6 and not screen.contains("…")
+  expect shown[2] == `1190'10" 1200'10" 10' 2'6" 10'11" driveway`
+}
