@@ -6,6 +6,7 @@ import ./limits
 import ./lot { Driveway, Lot }
 import ./model { Job, feet }
 import ./office
+import ./pieces
 
 with Fs, Disk, FileInfo, FileControl = FakeDisk.new()
 
@@ -835,4 +836,65 @@ test "a long run's figures are under their headings, and its zones aren't cut of
   shown = lined_up_rows(screen)
   expect shown.size == 6 and not screen.contains("…")
   expect shown[2] == `1190'10" 1200'10" 10' 2'6" 10'11" driveway`
+}
+
+// Its feet have at most this many digits. Half the time, it takes all the room that it can to
+// write.
+fn any_length(edit rng: random.Rng, digits: Size) -> Int {
+  if rng.below(2) == 0 { return 12 * (10.pow(digits) - rng.below(80)) - 1 }
+  1 + rng.below(12 * 10.pow(rng.below(digits + 1)) - 1)
+}
+
+// One run under 10,000 feet that ends in a street corner, with heights under 100 feet.
+fn any_long_job(seed: u64) -> Job {
+  var rng = random.new(seed)
+  span = any_length(edit rng, 4)
+  (width, depth) = (max(span, any_length(edit rng, 5)), any_length(edit rng, 5))
+  heights = List.filled_by(4, _ => limits.Heights { solid: any_length(edit rng, 2), open: 0 })
+  driveway = Driveway { side: :north, offset: width - 1 - rng.below(span), width: 1 }
+  Job {
+    site: Lot { width, depth, streets: [:north, :east], driveway },
+    village: limits.Limits {
+      ..limits.sample,
+      whole_lot: heights[0],
+      front_yard: heights[1],
+      street_corner: heights[2],
+      driveway_corner: heights[3],
+    },
+    runs: [
+      Run {
+        east: width - span,
+        north: depth,
+        bearing: 90,
+        length: span,
+        height: any_length(edit rng, 2),
+        openness: 0,
+      },
+    ],
+  }
+}
+
+test "under 10,000 feet, columns line up, and every figure and word is whole" (seed: u64) {
+  set_time_limit(120s)
+  job = any_long_job(seed)
+  run = job.runs[0]
+  var counter = Counter.new()
+  counter.state = App.new(job.village)
+  screen = counter.press(typed_lot(job.site) + "a" + typed_run(run))
+  shown = lined_up_rows(screen)
+  expect not screen.contains("…")
+  expect screen.contains("{model.place(run, 0)} to {model.place(run, run.length)}")
+  expect rows(screen).any(row => row.starts_with("1 E {feet(run.length)} {feet(run.height)} 0% "))
+
+  // A survey of so many inches would be slow, so this takes the pieces from the plan.
+  proposal = counter.state.proposal else panic("the lot was entered")
+  expect shown.size == proposal.runs[0].pieces.size
+  for at, piece in proposal.runs[0].pieces {
+    verdict = pieces.judge(run, piece.zones, job.village)
+    span = "{feet(piece.from)} {feet(piece.to)} {feet(piece.to - piece.from)}"
+    excess = if verdict.excess > 0 { feet(verdict.excess) } else { "ok" }
+    zone = shown[at].strip_prefix("{span} {feet(verdict.allowed)} {excess} ")
+      else panic("a figure is wrong in {shown[at]}")
+    expect "{verdict.zone.title} ".starts_with("{zone} ")
+  }
 }
