@@ -31,6 +31,7 @@ None.
 - Each run is judged by itself, so a fence that's entered twice is listed twice.
 - Street sides and the driveway's side can't be left blank. The clerk types "none".
 - A new run starts where the last one ended, with its height and openness, unless the clerk types over those.
+- At 80 by 24, for runs under 10,000' and heights under 100', the columns line up and every figure is whole. Where room is short, a corner is just "street" or "driveway", its heading is "Zone", and a run's ends go below the table's title.
 - A fence that needs no variance can be saved too, as a record with nothing to sign.
 - Each `s` writes a new file, even if nothing has changed. Nothing dates a file, or marks it as replaced by a later one or by new limits. Numbers go on from the highest in the folder, so they're used again if files are moved away.
 - Only the draft is saved, so a form can't be reopened. Deleting a run always asks first, and `n` and `q` ask if the form isn't saved.

@@ -4,11 +4,11 @@ import ./length { Inches }
 
 pub type Percent = Int where 0 <= it <= 100
 
-pub table Zone    | title: Str {
-  whole_lot       | "whole lot"
-  front_yard      | "front yard"
-  street_corner   | "street corner"
-  driveway_corner | "driveway corner"
+pub table Zone    | title: Str        | short_title: Str {
+  whole_lot       | "whole lot"       | "whole lot"
+  front_yard      | "front yard"      | "front yard"
+  street_corner   | "street corner"   | "street"
+  driveway_corner | "driveway corner" | "driveway"
 }
 
 // The zones that one place is in.

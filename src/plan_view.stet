@@ -2,13 +2,19 @@
 import extra/term_ui as ui
 import extra/tui { Style }
 import ./application
+import ./fence { Run }
 import ./length
-import ./pieces { judge }
+import ./limits { Limits }
+import ./pieces { Piece, judge }
 import ./plan { Plan }
 import ./sketch
 import ./wording
 
 const tables_width = 55
+
+// A panel has a border on each side, and its title has a space on each side too.
+const room_for_row = tables_width - 2
+const room_for_title = tables_width - 4
 
 const too_high = Style { color: :red, bold: true }
 const allowed = Style { color: :green }
@@ -74,31 +80,57 @@ fn run_table(proposal: Plan, selected: Size) -> Size {
   })
 }
 
+// A row of the table of pieces. `short_zone` stands in for `zone` if there's no room for that.
+type PieceRow { figures: [Text; 5], zone: Text, short_zone: Text, style: Style }
+
+// A column is only wider than this if a figure needs it, so most runs' tables have the same layout.
+const least_figure_widths = [7, 7, 7, 5, 6]
+
 fn piece_table(proposal: Plan, index: Size) {
   entry = proposal.runs[index]
   run = entry.run
-  title = "Run {index + 1}: {wording.place(run, 0)} to {wording.place(run, run.length)}"
-  ui.panel(title, height: :fit, () => {
-    ui.label(piece_row("From", "To", "Length", "Limit", "Excess", "Strictest zone"), style: Style {
-      bold: true,
-    })
+  rows = [heading_row()] + entry.pieces.map(piece => piece_row(run, piece, proposal.village))
+  var widths = least_figure_widths
+  for row in rows {
+    for column, figure in row.figures { widths[column] = max(widths[column], figure.size) }
+  }
 
-    for piece in entry.pieces {
-      verdict = judge(run, piece.zones, proposal.village)
-      row = piece_row(
-        length.text(piece.from),
-        length.text(piece.to),
-        length.text(piece.length()),
-        length.text(verdict.allowed),
-        if verdict.needs_variance() { length.text(verdict.excess) } else { "ok" },
-        verdict.zone.title,
-      )
-
-      ui.label(row, style: if verdict.needs_variance() { too_high } else { Style {} })
-    }
+  ends = "{wording.place(run, 0)} to {wording.place(run, run.length)}"
+  title = "Run {index + 1}: {ends}"
+  title_fits = title.size <= room_for_title
+  ui.panel(if title_fits { title } else { "Run {index + 1}" }, height: :fit, () => {
+    if not title_fits { ui.label(ends) }
+    for row in rows { ui.label(row.line(widths), style: row.style) }
   })
 }
 
-fn piece_row(from: Str, to: Str, span: Str, limit: Str, excess: Str, zone: Str) -> Text {
-  "{from.pad_start(7)} {to.pad_start(7)} {span.pad_start(7)} {limit.pad_start(5)} {excess.pad_start(6)} {zone}"
+fn heading_row() -> PieceRow {
+  PieceRow {
+    figures: ["From", "To", "Length", "Limit", "Excess"],
+    zone: "Strictest zone",
+    short_zone: "Zone",
+    style: Style { bold: true },
+  }
+}
+
+fn piece_row(run: Run, piece: Piece, village: Limits) -> PieceRow {
+  verdict = judge(run, piece.zones, village)
+  PieceRow {
+    figures: [
+      length.text(piece.from),
+      length.text(piece.to),
+      length.text(piece.length()),
+      length.text(verdict.allowed),
+      if verdict.needs_variance() { length.text(verdict.excess) } else { "ok" },
+    ],
+    zone: verdict.zone.title,
+    short_zone: verdict.zone.short_title,
+    style: if verdict.needs_variance() { too_high } else { Style {} },
+  }
+}
+
+fn PieceRow.line(self, widths: [Int]) -> Text {
+  var line = ""
+  for column, figure in @figures { line.add("{figure.pad_start(widths[column])} ") }
+  line + if line.size + @zone.size <= room_for_row { @zone } else { @short_zone }
 }

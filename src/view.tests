@@ -898,3 +898,15 @@ test "under 10,000 feet, columns line up, and every figure and word is whole" (s
     expect "{verdict.zone.title} ".starts_with("{zone} ")
   }
 }
+
+test "nine pieces fit, even if the run's ends are too long for the table's title" {
+  screen = screen_after([
+    "v50\r99'10\r0\r1'2\r99'10\r0\r1001'10\r10'11\r0\r1001'10\r10'11\r0\r",
+    "l9999'11\r99999\rn w e\rn\r5000\r12\r",
+    "a1'1\r99997'10\re\r9998'10\r99'10\r0\r".repeat(10),
+  ])
+
+  expect lined_up_rows(screen).size == 9 and not screen.contains("…")
+  expect rows(screen).has(`1'1" E 99997'10" N to 9999'11" E 99997'10" N`)
+  expect rows(screen).any(row => row.starts_with(`10 E 9998'10" 99'10" 0% variance`))
+}
