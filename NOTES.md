@@ -22,7 +22,7 @@ None.
 - A triangle is kept clear wherever two street sides meet, and on each side of the driveway where it meets the street. They're measured from the lot lines, not the curb. A gate across the driveway is between its triangles, so their limit doesn't apply to it.
 - Each zone has one height for a solid fence and one for an open fence. A fence is open if it's at least as open as the village's percentage.
 - A fence is inside a zone on a lot line or the driveway's edge. It's outside on the back line of a front yard or the long side of a triangle.
-- Measurements are whole inches, up to 99,999 feet, and bearings are whole degrees. Anything finer is refused. That bound keeps the arithmetic exact.
+- Measurements are whole inches, and bearings are whole degrees. Anything finer is refused. So is anything over 99,999 feet, which keeps the arithmetic exact.
 - Each inch of a run is in the zones that its middle is in. That's exact for a run parallel to a lot line, and puts a slanted run's cuts at the nearest inch.
 - A run is on the lot if its end is, to the nearest inch. A run that isn't is refused, and so is a change to the lot that would leave one off it.
 - The whole lot's limit applies everywhere, so it also caps a front yard or a corner. If two limits tie, the more specific zone is named.
@@ -31,7 +31,7 @@ None.
 - Each run is judged by itself, so a fence that's entered twice is listed twice.
 - Street sides and the driveway's side can't be left blank. The clerk types "none".
 - A new run starts where the last one ended, with its height and openness, unless the clerk types over those.
-- At 80 by 24, for runs under 10,000' and heights under 100', the columns line up and every figure is whole. Where room is short, a corner is just "street" or "driveway", its heading is "Zone", and a run's ends go below the table's title.
+- At 80 by 24, for runs under 10,000' and heights under 100', the columns line up and every figure is whole. Where room is short, a corner is just "street" or "driveway", the zones' heading is "Zone", and a run's ends go below the table's title.
 - A fence that needs no variance can be saved too, as a record with nothing to sign.
 - Each `s` writes a new file, even if nothing has changed. Nothing dates a file, or marks it as replaced by a later one or by new limits. Numbers go on from the highest in the folder, so they're used again if files are moved away.
 - Only the draft is saved, so a form can't be reopened. Deleting a run always asks first, and `n` and `q` ask if the form isn't saved.

@@ -69,6 +69,7 @@ Each proof covers the calls that return. None rules out a panic.
 
 ## What's only tested
 - The text of the application and the tables on the screen. Both are compared with a separate model, which draws the zones as shapes and surveys a fence inch by inch. Its fences go at any bearing, and often stand on a lot line or a zone's edge.
+- At 80 by 24, the table's columns line up and every figure is whole, for runs under 10,000' and heights under 100'. Beyond those, a zone's name may be cut off.
 - The screen follows another counter's edit of the limits within a second, except while the limits' own dialog is open.
 - No single key loses an unsaved form without a question, and answering no to Ctrl-C changes nothing.
 - Counters that save at the same time each get a file of their own. The limits survive a full disk, a power cut and a second counter's edit.
