@@ -13,6 +13,9 @@ None.
 7. A saved application is never overwritten, and the village's limits are never lost or replaced by samples.
 8. No figure becomes one of the village's limits unless a clerk typed it, or it was read from the village's limits file.
 9. No single key loses an unsaved form without a question.
+10. A reopened form has exactly the resident, lot and runs that were saved, and is judged by today's limits. An application never opens in part, or as an earlier revision.
+11. An application's revisions go 1, 2, 3, each made from the one before, and none ever changes. No two applications share a number. Both hold with counters saving at once.
+12. A full disk or a power cut during a save leaves the application at its previous revision or at the whole new one. One that the screen called saved is never lost.
 
 ## Other rules
 - The program starts with sample limits, and says so on the screen and on the application until a clerk has saved the village's own.
@@ -33,8 +36,14 @@ None.
 - A new run starts where the last one ended, with its height and openness, unless the clerk types over those.
 - At 80 by 24, for runs under 10,000' and heights under 100', the columns line up and every figure is whole. Where room is short, a corner is just "street" or "driveway", the zones' heading is "Zone", and a run's ends go below the table's title.
 - A fence that needs no variance can be saved too, as a record with nothing to sign.
-- Each `s` writes a new file, even if nothing has changed. Nothing dates a file, or marks it as replaced by a later one or by new limits. Numbers go on from the highest in the folder, so they're used again if files are moved away.
-- Only the draft is saved, so a form can't be reopened. Deleting a run always asks first, and `n` and `q` ask if the form isn't saved.
+- A form's first save is revision 1 of the next application number, which is one past the highest of any record or text. A save after a change is the next revision. If nothing has changed, `s` makes no revision, and writes the text again only if it has gone.
+- Under its title, a saved text gives its number, its revision and the office's local date. From revision 2 on it also gives the revision that it replaces, which of the resident, lot, fence and limits differ, and the summary that was saved before. The draft of a form that has changed says "Not yet saved" there.
+- Going from the samples to the village's limits is a change, even with equal figures. Naming the same street sides in another order isn't one.
+- A form whose limits differ from its revision's says so, and counts as unsaved. Opening changes no limits and no file. A counter that's using the samples can open an application that was last saved under the village's limits, but can't save it.
+- If a later revision has been saved than the one that a form came from, `s` saves nothing and names it, and the form counts as unsaved.
+- The list of applications is read when `o` is pressed, highest number first, and gives each one's result as it was saved. It fits 80 by 24, and 2,000 applications take under a second. Enter opens whichever revision is the latest by then.
+- A text with no record, from before records were kept, is listed as "text only", and holds its number while it's in the folder. An application whose latest revision can't be read is listed as "damaged", and keeps its number. Neither can be opened.
+- Deleting a run always asks first. `n`, `q` and opening an application ask if the form isn't saved, and No goes back to the form.
 - Ctrl-C asks `q`'s question if the form isn't saved, also over a dialog, the draft or another question. A dialog whose boxes have been changed counts as unsaved, even on a blank or a saved form. Yes, or a second Ctrl-C, ends the program with status 130, as the first does if there's nothing to lose. No, or Esc, goes back to just where the clerk was.
 - The limits are read again every second, except while this counter is editing them, and the title bar says if they can't be read, or else if they've changed since the last save or new form. They're also read before each save. If that finds a change, nothing is saved until the clerk presses `s` once more. Nothing is saved while they can't be read. If their file is removed, a running counter keeps the limits that it has.
 - A damaged limits file stops the program from starting. An edit takes effect once it's saved, and is refused if another counter has saved different limits since its dialog was opened.
