@@ -8,6 +8,7 @@ import ./limits_form
 import ./lot_form
 import ./office
 import ./plan { Plan }
+import ./revision { Contents, Draft, Revision }
 import ./run_form
 
 // What a form asks about. A run's index is just past the last if it's a new one.
@@ -22,8 +23,8 @@ pub type Mode = browsing | filling(Subject, Form) | reading_draft | confirming(D
 pub type Interruption = asking | confirmed
 
 // What became of the last attempt to save this draft.
-data Save { draft: Text, outcome: SaveOutcome }
-pub type SaveOutcome = saved(path: Text) | failed(reason: Text)
+data Save { contents: Contents, outcome: SaveOutcome }
+pub type SaveOutcome = saved(path: Text) | without_text(reason: Text) | failed(reason: Text)
 
 // What this counter found when it read the limits again.
 type LimitsNews = changed | unreadable(reason: Text)
@@ -34,6 +35,8 @@ pub type App {
   pub readonly applicant: Applicant = Applicant {},
   // This is none until the lot has been entered.
   pub readonly proposal: Plan? = none,
+  // The revision that this form was last saved as.
+  pub readonly base: Revision? = none,
   // Another counter's edit is news until the clerk next saves something or starts a new form.
   pub readonly has_new_limits: Bool = false,
   pub readonly can_read_limits: Bool = true,
@@ -78,21 +81,23 @@ spec fn App.has_fence_of(self, before: App) -> Bool {
 }
 
 // There's nothing to draft until a run has been entered.
-pub fn App.draft(self) -> Text? {
-  claim if @proposal is some(current) and not current.runs.is_empty() {
-    result == application.draft(@applicant, current, @has_sample_limits)
-  }
-
+fn App.draft(self) -> Draft? {
   current = try @proposal
   if current.runs.is_empty() { return none }
-  application.draft(@applicant, current, @has_sample_limits)
+  Draft { applicant: @applicant, proposal: current, has_sample_limits: @has_sample_limits }
+}
+
+pub fn App.draft_text(self) -> Text? {
+  draft = try @draft()
+  if @base is some(saved) and saved.contents == draft.contents() { return saved.text }
+  draft.unsaved_text()
 }
 
 pub fn App.save_draft(edit self) {
   // What's saved is the draft that the clerk saw, and the limits in the file have just been found
   // to be the ones that it applies.
-  claim before office.save_application(text) {
-    text == (old self).draft()
+  claim before office.save_application(draft) {
+    draft == (old self).draft()
       and last office.load_limits() returned saved
       and (saved is none or (saved == old @village and not old @has_sample_limits))
   }
@@ -105,7 +110,7 @@ pub fn App.save_draft(edit self) {
     }
   }
 
-  claim (@last_save?.outcome is some(:saved(_))) == (office.save_application returned _)
+  claim (@last_save?.outcome is some(:saved(_))) == (office.write_text returned _)
   claim @has_fence_of(old self)
 
   refusal = @reload_limits()
@@ -113,11 +118,17 @@ pub fn App.save_draft(edit self) {
   outcome: SaveOutcome = match refusal {
     some(:changed) => :failed("another counter changed the limits. Check the result, and press s.")
     some(:unreadable(reason)) => :failed("the village's limits can't be read: {reason}")
-    none => SaveOutcome.saved(office.save_application(draft)) catch e { SaveOutcome.failed("{e}") }
+    none => @file(draft)
   }
 
-  if outcome is :saved(_) { @has_new_limits = false }
-  @last_save = Save { draft, outcome }
+  @last_save = Save { contents: draft.contents(), outcome }
+}
+
+fn App.file(edit self, draft: Draft) -> SaveOutcome {
+  saved = office.save_application(draft) catch e { return :failed("{e}") }
+  (@base, @has_new_limits) = (saved, false)
+  office.write_text(saved) catch e { return :without_text("{e}") }
+  :saved(office.text_path(saved.id))
 }
 
 // Keeps the screen up to date with the limits in the file.
@@ -158,7 +169,7 @@ fn App.apply_limits(edit self, village: Limits) {
 // This is none if the form has changed since it was last saved.
 pub fn App.save_outcome(self) -> SaveOutcome? {
   save = try @last_save
-  if @draft() == save.draft { save.outcome } else { none }
+  if (try @draft()).contents() == save.contents { save.outcome } else { none }
 }
 
 pub fn App.has_unsaved_work(self) -> Bool {

@@ -1,10 +1,10 @@
 import random
-import system { FakeDisk }
+import system { FakeDisk, FakeEnv }
 import tasks
 import ./limits { Heights, sample }
 import ./model
 
-with Fs, Disk, FileInfo, FileControl = FakeDisk.new()
+with Env = FakeEnv.new(), Fs, Disk, FileInfo, FileControl = FakeDisk.new()
 
 // Opens a form, types over its first boxes and accepts it.
 fn App.answer(edit self, subject: Subject, texts: [Str]) {
@@ -38,7 +38,7 @@ test "no save that begins after the limits are lowered uses the old ones" {
         counter.save_draft()
         some(:saved(path)) = counter.save_outcome() else continue
         saves += 1
-        expect Fs.files[path].utf8() == counter.draft()
+        expect Fs.files[path].utf8() == counter.draft_text()
         if is_after_the_edit { expect Fs.files[path].contains(`6" too high`) }
       }
 

@@ -33,11 +33,17 @@ fn request(count: Size, total: Size) -> Text {
   "A variance is needed for {count.with_noun("stretch", "stretches")}, {length.text(total)} in all."
 }
 
-pub fn draft(applicant: Applicant, proposal: Plan, has_sample_limits: Bool) -> Text {
-  sections_of(applicant, proposal, has_sample_limits).join("\n\n") + "\n"
+// `stamp` goes under the title, and says which revision this is.
+pub fn draft(stamp: Str, applicant: Applicant, proposal: Plan, has_sample_limits: Bool) -> Text {
+  sections_of(stamp, applicant, proposal, has_sample_limits).join("\n\n") + "\n"
 }
 
-fn sections_of(applicant: Applicant, proposal: Plan, has_sample_limits: Bool) -> List<Text> {
+fn sections_of(
+  stamp: Str,
+  applicant: Applicant,
+  proposal: Plan,
+  has_sample_limits: Bool,
+) -> List<Text> {
   claim result[1].starts_with("NOT FOR FILING") == has_sample_limits
   spec summary_at = if has_sample_limits { 3 } else { 2 }
   claim result[summary_at] == summary(proposal)
@@ -56,7 +62,7 @@ fn sections_of(applicant: Applicant, proposal: Plan, has_sample_limits: Bool) ->
     result[heading_at + at + 1] == stretch_paragraph(at + 1, found)
   }
 
-  var sections: List<Text> = ["APPLICATION FOR A FENCE VARIANCE (DRAFT)"]
+  var sections: List<Text> = ["APPLICATION FOR A FENCE VARIANCE (DRAFT)\n{stamp}"]
   if has_sample_limits {
     sections.push("NOT FOR FILING: this was checked against sample limits, not the village's.")
   }

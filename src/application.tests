@@ -9,6 +9,7 @@ const corner_lot = Lot {
   driveway: Driveway { side: :south, offset: 60 * 12, width: 12 * 12 },
 }
 
+const stamp = "Not yet saved"
 const ann = Applicant { name: "Ann Lee", address: "12 Elm Street" }
 const picket = Run { east: 0, north: 0, bearing: 90, length: 480, height: 48, openness: 50 }
 const privacy = Run { east: 1200, north: 1800, bearing: 180, length: 1566, height: 72, openness: 0 }
@@ -20,8 +21,9 @@ fn plan_with(runs: [Run]) -> Plan {
 }
 
 test "the application lists each offending stretch and its excess height" {
-  expect draft(ann, plan_with([picket, privacy]), false) == """
+  expect draft(stamp, ann, plan_with([picket, privacy]), false) == """
     APPLICATION FOR A FENCE VARIANCE (DRAFT)
+    Not yet saved
 
     Applicant: Ann Lee
     Address:   12 Elm Street
@@ -75,13 +77,13 @@ test "the application lists each offending stretch and its excess height" {
 }
 
 test "a fence that's within the limits has nothing to apply for" {
-  text = draft(ann, plan_with([Run { ..picket, height: 36 }]), false)
+  text = draft(stamp, ann, plan_with([Run { ..picket, height: 36 }]), false)
   expect text.contains("No variance is needed")
   expect not text.contains("Stretch") and not text.contains("signature")
 }
 
 test "every stretch of a run that has several is listed" {
-  text = draft(ann, plan_with([Run { ..picket, length: 1200, height: 49 }]), false)
+  text = draft(stamp, ann, plan_with([Run { ..picket, length: 1200, height: 49 }]), false)
   expect text.lines().filter(line => line.starts_with("Stretch")) == [
     `Stretch 1: 30' of run 1, 1'1" too high`,
     `Stretch 2: 20' of run 1, 1" too high`,
@@ -94,12 +96,12 @@ test "every stretch of a run that has several is listed" {
 }
 
 test "a slanted run is described by its bearing" {
-  text = draft(ann, plan_with([Run { ..picket, bearing: 30 }]), false)
+  text = draft(stamp, ann, plan_with([Run { ..picket, bearing: 30 }]), false)
   expect text.contains(`From 0' E 0' N, heading 30°, to 20' E 34'8" N`)
 }
 
 test "sample limits are pointed out, and a missing name is left to fill in" {
-  text = draft(Applicant {}, plan_with([picket]), true)
+  text = draft(stamp, Applicant {}, plan_with([picket]), true)
   expect text.contains("NOT FOR FILING") and text.contains("Applicant: ____")
 }
 
@@ -126,7 +128,7 @@ test "the application says what a survey of the fence finds" (seed: u64) {
   job = model.any_job(seed)
   var proposal = Plan.new(job.site, job.village)
   for index, run in job.runs { proposal.put_run(index, run) }
-  text = draft(ann, proposal, false)
+  text = draft(stamp, ann, proposal, false)
   paragraphs = text.split_text("\n\n").map(paragraph => Text(paragraph))
 
   stretches = surveyed_stretches(job)
@@ -158,7 +160,7 @@ test "the application gives each of the limits that were applied" {
     driveway_corner: Heights { solid: 11, open: 12 },
   }
 
-  expect draft(ann, Plan.new(corner_lot, village), false).contains("""
+  expect draft(stamp, ann, Plan.new(corner_lot, village), false).contains("""
     whole lot        5"      6"      everywhere
     front yard       7"      8"      1" in from each street side
     street corner    9"      10"     2" triangle where two streets meet

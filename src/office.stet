@@ -1,7 +1,13 @@
 // The files that the village office keeps, in the folder that the program is started in.
+import codec
 import io
 import json
+import sha256
+import system
+import time { Date }
+import zone
 import ./limits { Limits }
+import ./revision { Draft, Id, Ordinal, Revision }
 
 // Returns none only if they've never been saved. A file that can't be read is a failure, so that
 // sample limits never stand in for the village's.
@@ -32,30 +38,89 @@ pub fn save_limits(village: Limits, loaded: Limits?) {
   })
 }
 
-// Saves it under the next number, and returns where it is.
-pub fn save_application(text: Str) -> Text {
-  // Nothing that's already there can be replaced or removed.
-  claim never uses files except [io.make_folders, io.list_names, io.save_new]
-  claim if succeeds {
-    any io.save_new(_, contents, _) returned _ { contents == text }
+// Each revision has a record and a text. It exists from the moment that its record does, which is
+// written whole or not at all, and only if no other counter has taken its name. The text is a copy
+// for printing, which clerks move away.
+table Kind | folder: Path         | suffix: Str {
+  text     | "fence-applications" | ".txt"
+  record   | "fence-records"      | ".record"
+}
+
+fn Kind.path(self, id: Id) -> Path {
+  revision = if id.revision == 1 { "" } else { "-rev-{id.revision}" }
+  name = "application-{id.number}{revision}{@suffix}"
+  "{@folder}/{name}"
+}
+
+fn Kind.id_in(self, name: Str) -> Id? {
+  stem = try (try name.strip_prefix("application-")).strip_suffix(@suffix)
+  (number, revision) = stem.cut_text("-rev-")
+  id = Id { number: try ordinal_in(number), revision: try ordinal_in(revision else "1") }
+
+  // A text that someone has renamed, as with a date and time, mustn't set the next number.
+  if self is :text and u32.of(id.number) is none { none } else { id }
+}
+
+fn ordinal_in(digits: Str) -> Ordinal? { Ordinal.of(try digits.parse_digits(10)) }
+
+// Where the clerk can find a revision's text.
+pub fn text_path(id: Id) -> Text { Kind.text.path(id).display() }
+
+// The latest revision of each application, going by the names of its records and its texts.
+fn latest_revisions() -> Map<Ordinal, Ordinal> {
+  var latest = Map<Ordinal, Ordinal>()
+  for kind in Kind.all {
+    names = io.list_names(kind.folder) catch io.Error { reason: :missing, .. } { continue }
+    for name in names {
+      id = kind.id_in(name) else continue
+      latest[id.number] = max(id.revision, latest.get(id.number) else 1)
+    }
   }
 
-  io.make_folders("fence-applications")
-  var number = io.list_names("fence-applications").filter_map(name => number_in(name)).max() else 0
+  latest
+}
+
+// Records the draft under the next number. `write_text` then makes the copy for printing.
+pub fn save_application(draft: Draft) -> Revision {
+  // Nothing that's already there can be replaced or removed.
+  claim never uses files except [files.read, io.make_folders, io.save_new]
+  claim if succeeds {
+    any io.save_new(_, contents, _) returned _ { contents == encode(result) }
+  }
+
+  date = today()
+  io.make_folders(Kind.record.folder)
+  var number = latest_revisions().keys().max() else 0
   loop {
     number += 1
-    name = "application-{number}.txt"
-
-    // Another counter may have just taken this number.
-    io.save_new("fence-applications/{name}", text) catch io.Error { reason: :exists, .. } {
-      continue
-    }
-
-    return "fence-applications/{name}"
+    first = draft.first_revision(number, date)
+    if add_record(first) { return first }
   }
 }
 
-fn number_in(name: Str) -> Int? {
-  digits = try (try name.strip_prefix("application-")).strip_suffix(".txt")
-  Int(try u32.of(try digits.parse_digits(10)))
+fn today() -> Date { zone.local(system.time_zone()).to_local(Clock.now()).date }
+
+// Returns false if another counter has just taken its name.
+fn add_record(saved: Revision) -> Bool {
+  path = Kind.record.path(saved.id)
+  io.save_new(path, encode(saved)) catch io.Error { reason: :exists, .. } { return false }
+  true
 }
+
+pub fn write_text(saved: Revision) {
+  claim never uses files except [io.make_folders, io.save_new]
+  claim if succeeds {
+    any io.save_new(_, contents, _) returned _ { contents == saved.text }
+  }
+
+  io.make_folders(Kind.text.folder)
+  io.save_new(Kind.text.path(saved.id), saved.text)
+}
+
+// A record is a line with a checksum, and then JSON. A damaged figure could still be good JSON.
+fn encode(saved: Revision) -> Text {
+  body = json.encode(saved) + "\n"
+  "{checksum(body)}\n{body}"
+}
+
+fn checksum(body: [u8]) -> Text { codec.hex(sha256.sha256(body)) }

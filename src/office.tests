@@ -1,9 +1,10 @@
 import sim
-import system { FakeDisk }
+import system { FakeDisk, FakeEnv }
 import tasks
 import ./limits { sample }
+import ./samples { draft_for }
 
-with Fs, Disk, FileInfo, FileControl = FakeDisk.new()
+with Env = FakeEnv.new(), Fs, Disk, FileInfo, FileControl = FakeDisk.new()
 
 test "limits read back as they were saved" (village: Limits) {
   save_limits(village, none)
@@ -30,20 +31,50 @@ test "of counters that edit the limits at the same time, one succeeds and the re
   expect load_limits() == were_saved.find(true).map(at => edits[at])
 }
 
+// Saves a new application for this resident, and returns where its text is.
+fn save_for(name: Str) -> Text {
+  saved = save_application(draft_for(name))
+  write_text(saved)
+  text_path(saved.id)
+}
+
+fn is_text_for(path: Str, name: Str) -> Bool { Fs.files[path].contains("Applicant: {name}\n") }
+
 test "applications are numbered from the highest that's there" {
-  expect save_application("first") == "fence-applications/application-1.txt"
+  expect save_for("first") == "fence-applications/application-1.txt"
   Fs.files["fence-applications/application-9.txt"] = copy "ninth".bytes
   Fs.files["fence-applications/notes.txt"] = []
-  expect save_application("tenth") == "fence-applications/application-10.txt"
-  expect Fs.files["fence-applications/application-1.txt"] == "first"
+  Fs.files["fence-applications/application-202701071530.txt"] = []
+  expect save_for("tenth") == "fence-applications/application-10.txt"
+  expect is_text_for("fence-applications/application-1.txt", "first")
+}
+
+test "moving a text away doesn't free its number" {
+  _ = Fs.files.swap_remove(save_for("Ann"))
+  expect save_for("Bob") == "fence-applications/application-2.txt"
+}
+
+// The simulated clock starts on 2027-03-01, just after 09:00 UTC.
+test "a text is dated by the office's own time zone" {
+  (time_zone, date) = each(("UTC", "2027-03-01"), ("HST10", "2027-02-28"))
+  Env.vars["TZ"] = time_zone
+  expect Fs.files[save_for("Ann")].starts_with(
+    "APPLICATION FOR A FENCE VARIANCE (DRAFT)\nApplication 1, revision 1, saved {date}\n\n"
+  )
+}
+
+test "nothing is saved under a date that can't be worked out" {
+  Env.vars["TZ"] = "Nowhere/Special"
+  expect save_for("Ann") fails zone.UnknownZone { .. }
+  expect Fs.files.is_empty()
 }
 
 fn save_at_the_same_time(faults: [sim.FaultKind]) {
-  texts: List<Text> = ["Ann", "Bob", "Cy"]
+  names: List<Text> = ["Ann", "Bob", "Cy"]
   simulate(only: faults, () => {
-    paths = tasks.map(texts, text => some(save_application(text)) catch _ { none })
+    paths = tasks.map(names, name => some(save_for(name)) catch _ { none })
     for at, path in paths {
-      if path is some(saved) { expect Fs.files[saved] == texts[at] }
+      if path is some(saved) { expect is_text_for(saved, names[at]) }
     }
   })
 }
@@ -67,9 +98,9 @@ test "what's reported as saved is there after a power cut" {
   edited = Limits { ..sample, open_from: 65 }
   save_limits(sample, none)
   save_limits(edited, sample)
-  path = save_application("Ann")
+  path = save_for("Ann")
   Disk.restart(each(0..9))
-  expect load_limits() == edited and Fs.files[path] == "Ann"
+  expect load_limits() == edited and is_text_for(path, "Ann")
 }
 
 test "a limits file that's damaged while the program runs isn't overwritten" {

@@ -28,7 +28,8 @@ pub fn show(edit state: App) {
 
 fn title_bar(state: App) {
   ui.row(gap: 2, () => {
-    ui.label("Fence Variance Application", style: Style { bold: true })
+    numbers = state.base.map(saved => " {saved.id.number}, revision {saved.id.revision}") else ""
+    ui.label("Fence Variance Application{numbers}", style: Style { bold: true })
     ui.label(state.applicant.name, width: :fill)
     if limits_warning(state) is some(warning) {
       ui.label(warning, style: Style { color: :yellow, bold: true })
@@ -47,6 +48,8 @@ fn save_line(state: App) {
   outcome = state.save_outcome() else return ui.label("")
   match outcome {
     :saved(path) => ui.label("Saved as {path}", style: Style { color: :green })
+    :without_text(reason) =>
+      ui.text("NO TEXT TO PRINT: {reason}. The form is kept.", style: ui.theme().error)
     :failed(reason) => ui.text("NOT SAVED: {reason}", style: ui.theme().error)
   }
 }
@@ -93,7 +96,7 @@ fn is_letter_pressed(letter: Char, help: Str) -> Bool {
 }
 
 fn draft_screen(edit state: App) {
-  draft = state.draft() else panic("there's a draft to read")
+  draft = state.draft_text() else panic("there's a draft to read")
   lines = draft.lines()
   ui.panel("Application (↑↓ scroll)", height: :fill, () => {
     ui.scroll_list(

@@ -1,6 +1,6 @@
 // A Session runs the view with no terminal.
 import random
-import system { FakeDisk }
+import system { FakeDisk, FakeEnv }
 import ./fence { Run }
 import ./limits
 import ./lot { Driveway, Lot }
@@ -8,7 +8,7 @@ import ./model { Job, feet }
 import ./office
 import ./pieces
 
-with Fs, Disk, FileInfo, FileControl = FakeDisk.new()
+with Env = FakeEnv.new(), Fs, Disk, FileInfo, FileControl = FakeDisk.new()
 
 const up = "\x1b[A"
 const down = "\x1b[B"
@@ -193,8 +193,16 @@ test "s saves the draft, and says where until the form is changed" {
   var counter = Counter.new()
   path = "fence-applications/application-1.txt"
   expect counter.press(corner_lot + along_the_street + "s").contains("Saved as {path}")
-  expect Fs.files[path].utf8() == counter.state.draft()
+  expect Fs.files[path].utf8() == counter.state.draft_text()
   expect not counter.press(up_the_east_side).contains("Saved")
+}
+
+test "the draft isn't numbered or dated until it's saved" {
+  var counter = Counter.new()
+  expect counter.press(corner_lot + along_the_street + "p").contains("│Not yet saved ")
+  expect counter.press("s").contains("│Application 1, revision 1, saved 2027-03-01 ")
+  _ = counter.press(escape)
+  expect counter.press(up_the_east_side + "p").contains("│Not yet saved ")
 }
 
 test "a save that fails says so, and can be tried again" {
@@ -240,7 +248,8 @@ test "the commands fit on one row of 80 columns, and saving moves nothing" {
   before = screen_after([corner_lot, along_the_street]).lines().map(line => Text(line))
   after = screen_after([corner_lot, along_the_street, "s"]).lines().map(line => Text(line))
   expect before[23].starts_with("r name") and before[23].ends_with("q quit")
-  expect before[..22] == after[..22]
+  expect after[0].starts_with("Fence Variance Application 1, revision 1 ")
+  expect before[1..22] == after[1..22]
 }
 
 test "no keys or clicks leave a run selected that isn't there" (choices: List<u8>) {
@@ -794,7 +803,7 @@ test "outside a box, every letter does the same in either case" {
   _ = before.press(each("", "p", "d", "n", "q", ctrl_c))
   for letter in "abcdefghijklmnopqrstuvwxyz".chars {
     [lower, upper] = ["{letter}", "{letter}".upper_ascii()].map(key => {
-      _ = Fs.files.swap_remove("fence-applications/application-1.txt")
+      Fs.files.clear()
       var counter = copy before
       screen = counter.press(key)
       (screen, counter.session.has_quit(), counter.state)
