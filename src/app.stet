@@ -24,7 +24,13 @@ pub type Interruption = asking | confirmed
 
 // What became of the last attempt to save this draft.
 data Save { contents: Contents, outcome: SaveOutcome }
-pub type SaveOutcome = saved(path: Text) | without_text(reason: Text) | failed(reason: Text)
+
+pub type SaveOutcome =
+  | saved(path: Text)
+  | already_saved(path: Text, file: office.TextFile)
+  // The revision is on record, but there's nothing to print.
+  | without_text(reason: Text)
+  | failed(reason: Text)
 
 // What this counter found when it read the limits again.
 type LimitsNews = changed | unreadable(reason: Text)
@@ -89,15 +95,16 @@ fn App.draft(self) -> Draft? {
 
 pub fn App.draft_text(self) -> Text? {
   draft = try @draft()
-  if @base is some(saved) and saved.contents == draft.contents() { return saved.text }
+  if @base is some(saved) and draft.is_unchanged_since(saved) { return saved.text }
   draft.unsaved_text()
 }
 
 pub fn App.save_draft(edit self) {
   // What's saved is the draft that the clerk saw, and the limits in the file have just been found
   // to be the ones that it applies.
-  claim before office.save_application(draft) {
+  claim before office.save_application(draft, base) {
     draft == (old self).draft()
+      and base == old @base
       and last office.load_limits() returned saved
       and (saved is none or (saved == old @village and not old @has_sample_limits))
   }
@@ -110,7 +117,7 @@ pub fn App.save_draft(edit self) {
     }
   }
 
-  claim (@last_save?.outcome is some(:saved(_))) == (office.write_text returned _)
+  claim (@last_save?.outcome is not some(:failed(_))) == (office.save_application returned _)
   claim @has_fence_of(old self)
 
   refusal = @reload_limits()
@@ -125,10 +132,13 @@ pub fn App.save_draft(edit self) {
 }
 
 fn App.file(edit self, draft: Draft) -> SaveOutcome {
-  saved = office.save_application(draft) catch e { return :failed("{e}") }
+  saved = office.save_application(draft, @base) catch e { return :failed("{e}") }
+  is_new = @base?.id != saved.id
   (@base, @has_new_limits) = (saved, false)
-  office.write_text(saved) catch e { return :without_text("{e}") }
-  :saved(office.text_path(saved.id))
+
+  path = office.text_path(saved.id)
+  file = office.write_text(saved) catch e { return :without_text("{e}") }
+  if is_new and file is not :altered { :saved(path) } else { :already_saved(path, file) }
 }
 
 // Keeps the screen up to date with the limits in the file.
@@ -177,7 +187,13 @@ pub fn App.has_unsaved_work(self) -> Bool {
     return true
   }
 
-  (@proposal is not none or @applicant != Applicant {}) and @save_outcome() is not some(:saved(_))
+  (@proposal is not none or @applicant != Applicant {}) and not @is_saved()
+}
+
+// A refused save leaves even an unchanged form unsaved, as the screen says.
+fn App.is_saved(self) -> Bool {
+  (some(draft), some(saved)) = (@draft(), @base) else return false
+  draft.is_unchanged_since(saved) and @save_outcome() is not some(:failed(_))
 }
 
 // Clears the form for the next resident.

@@ -33,7 +33,8 @@ test "no save that begins after the limits are lowered uses the old ones" {
       if at == 0 { counter.answer(:limits, ["50", "6", "6", "25", "3"]) }
 
       var saves = 0
-      for _ in 0..3 {
+      for attempt in 0..3 {
+        counter.answer(:resident, ["Resident {attempt}"])
         is_after_the_edit = office.load_limits() != sample
         counter.save_draft()
         some(:saved(path)) = counter.save_outcome() else continue

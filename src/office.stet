@@ -80,14 +80,35 @@ fn latest_revisions() -> Map<Ordinal, Ordinal> {
   latest
 }
 
-// Records the draft under the next number. `write_text` then makes the copy for printing.
-pub fn save_application(draft: Draft) -> Revision {
+pub data Superseded { latest: Ordinal }
+
+Superseded is Shown {
+  fn text(self) -> LogLine {
+    "revision {@latest} has been saved since this form's. Press o to open it."
+  }
+}
+
+// Returns the revision that holds the draft, which is `base` itself if nothing has changed. `base`
+// is the one that the form came from. `write_text` then makes the copy for printing.
+pub fn save_application(draft: Draft, base: Revision?) -> Revision {
   // Nothing that's already there can be replaced or removed.
-  claim never uses files except [files.read, io.make_folders, io.save_new]
-  claim if succeeds {
-    any io.save_new(_, contents, _) returned _ { contents == encode(result) }
+  claim never uses files except [files.read, io.make_folders, io.save_new, io.sync]
+
+  previous = base else return save_first_revision(draft)
+  latest = latest_revisions().get(previous.id.number) else previous.id.revision
+  if latest > previous.id.revision { fail Superseded { latest } }
+  if draft.is_unchanged_since(previous) {
+    // The counter that wrote its record may have stopped before the name was safe on the disk.
+    io.sync(Kind.record.folder)
+    return previous
   }
 
+  next = draft.revision_after(previous, today())
+  if not add_record(next) { fail Superseded { latest: next.id.revision } }
+  next
+}
+
+fn save_first_revision(draft: Draft) -> Revision {
   date = today()
   io.make_folders(Kind.record.folder)
   var number = latest_revisions().keys().max() else 0
@@ -100,21 +121,30 @@ pub fn save_application(draft: Draft) -> Revision {
 
 fn today() -> Date { zone.local(system.time_zone()).to_local(Clock.now()).date }
 
+fn add_record(saved: Revision) -> Bool { add_file(Kind.record.path(saved.id), encode(saved)) }
+
 // Returns false if another counter has just taken its name.
-fn add_record(saved: Revision) -> Bool {
-  path = Kind.record.path(saved.id)
-  io.save_new(path, encode(saved)) catch io.Error { reason: :exists, .. } { return false }
+fn add_file(path: Path, contents: Str) -> Bool {
+  io.save_new(path, contents) catch io.Error { reason: :exists, .. } { return false }
   true
 }
 
-pub fn write_text(saved: Revision) {
-  claim never uses files except [io.make_folders, io.save_new]
-  claim if succeeds {
+pub type TextFile = written | intact | altered
+
+// Writes a revision's text, unless a file already has its name.
+pub fn write_text(saved: Revision) -> TextFile {
+  claim never uses files except [files.read, io.make_folders, io.save_new]
+  claim if succeeds and result is :written {
     any io.save_new(_, contents, _) returned _ { contents == saved.text }
   }
 
-  io.make_folders(Kind.text.folder)
-  io.save_new(Kind.text.path(saved.id), saved.text)
+  path = Kind.text.path(saved.id)
+  if not io.exists(path) {
+    io.make_folders(Kind.text.folder)
+    if add_file(path, saved.text) { return :written }
+  }
+
+  if io.read(path) == saved.text { :intact } else { :altered }
 }
 
 // A record is a line with a checksum, and then JSON. A damaged figure could still be good JSON.

@@ -33,8 +33,8 @@ test "of counters that edit the limits at the same time, one succeeds and the re
 
 // Saves a new application for this resident, and returns where its text is.
 fn save_for(name: Str) -> Text {
-  saved = save_application(draft_for(name))
-  write_text(saved)
+  saved = save_application(draft_for(name), none)
+  _ = write_text(saved)
   text_path(saved.id)
 }
 

@@ -4,7 +4,7 @@ import time { Date }
 import ./application { Applicant }
 import ./fence { Run }
 import ./limits { Limits }
-import ./lot { Lot }
+import ./lot { Lot, Side }
 import ./plan { Plan }
 
 pub type Ordinal = Int where it >= 1
@@ -19,6 +19,24 @@ pub data Contents {
   runs: List<Run>,
   village: Limits,
   has_sample_limits: Bool,
+}
+
+// In the order that a revision's text names them.
+pub type Part = resident | lot | fence | limits
+
+pub fn Contents.changes_since(self, before: Contents) -> List<Part> {
+  Part.all.filter(part => match part {
+    :resident => @applicant != before.applicant
+    :lot => not is_same_lot(@site, before.site)
+    :fence => @runs != before.runs
+    :limits => @village != before.village or @has_sample_limits != before.has_sample_limits
+  })
+}
+
+// The order in which the street sides were typed doesn't matter.
+fn is_same_lot(site: Lot, other: Lot) -> Bool {
+  (site.width, site.depth, site.driveway) == (other.width, other.depth, other.driveway)
+    and Side.all.all(side => site.streets.has(side) == other.streets.has(side))
 }
 
 // The result and the text are kept as they were worked out on the day, and never made again.
@@ -46,6 +64,10 @@ pub fn Draft.contents(self) -> Contents {
   }
 }
 
+pub fn Draft.is_unchanged_since(self, saved: Revision) -> Bool {
+  @contents().changes_since(saved.contents).is_empty()
+}
+
 pub fn Draft.unsaved_text(self) -> Text { @text("Not yet saved") }
 
 fn Draft.text(self, stamp: Str) -> Text {
@@ -53,12 +75,28 @@ fn Draft.text(self, stamp: Str) -> Text {
 }
 
 pub fn Draft.first_revision(self, number: Ordinal, date: Date) -> Revision {
+  @revision(Id { number, revision: 1 }, date, [])
+}
+
+pub fn Draft.revision_after(self, previous: Revision, date: Date) -> Revision {
+  changes = @contents().changes_since(previous.contents)
+  history: List<Text> = [
+    "Replaces revision {previous.id.revision} of {previous.date}.",
+    "Changed: {changes.map(part => part.name).join(", ")}",
+    "Before: {previous.summary}",
+  ]
+
+  @revision(Id { ..previous.id, revision: previous.id.revision + 1 }, date, history)
+}
+
+fn Draft.revision(self, id: Id, date: Date, history: [Text]) -> Revision {
+  heading: Text = "Application {id.number}, revision {id.revision}, saved {date}"
   Revision {
-    id: Id { number, revision: 1 },
+    id,
     date,
     contents: @contents(),
     needs_variance: @proposal.needs_variance(),
     summary: application.summary(@proposal),
-    text: @text("Application {number}, revision 1, saved {date}"),
+    text: @text(([heading] + history).join("\n")),
   }
 }

@@ -8,6 +8,8 @@ import ./plan_view
 // How soon the screen follows an edit of the limits at another counter.
 const time_between_checks = 1s
 
+const success = Style { color: :green }
+
 const quit_question = "This form isn't saved. Quit anyway?"
 
 pub fn show(edit state: App) {
@@ -47,9 +49,18 @@ fn limits_warning(state: App) -> Text? {
 fn save_line(state: App) {
   outcome = state.save_outcome() else return ui.label("")
   match outcome {
-    :saved(path) => ui.label("Saved as {path}", style: Style { color: :green })
-    :without_text(reason) =>
-      ui.text("NO TEXT TO PRINT: {reason}. The form is kept.", style: ui.theme().error)
+    :saved(path) => ui.label("Saved as {path}", style: success)
+    :already_saved(path, :intact) => ui.label("Already saved as {path}", style: success)
+    :already_saved(path, :written) =>
+      ui.text("Already saved as {path} (written again)", style: success)
+    :already_saved(path, :altered) => ui.text(
+      "Already saved as {path}, but that file now says something else. Move it away, and press s.",
+      style: ui.theme().error,
+    )
+    :without_text(reason) => ui.text(
+      "NO TEXT TO PRINT: {reason}. The form is on record. Press s to try again.",
+      style: ui.theme().error,
+    )
     :failed(reason) => ui.text("NOT SAVED: {reason}", style: ui.theme().error)
   }
 }

@@ -205,6 +205,58 @@ test "the draft isn't numbered or dated until it's saved" {
   expect counter.press(up_the_east_side + "p").contains("│Not yet saved ")
 }
 
+const first_text = "fence-applications/application-1.txt"
+const second_text = "fence-applications/application-1-rev-2.txt"
+
+test "a change is saved as the next revision, and no change isn't" {
+  var counter = Counter.new()
+  _ = counter.press(corner_lot + along_the_street + "s")
+  files = copy Fs.files
+  expect counter.press(each("", "e{done}", "l\r\rw s{done}", "rAnn{done}rx{backspace}{done}") + "s")
+    .contains("Already saved as {first_text}\n")
+  expect Fs.files == files
+
+  screen = counter.press(up_the_east_side + "s")
+  expect screen.contains("Saved as {second_text}") and screen.contains("Application 1, revision 2")
+  expect Fs.files[second_text].utf8() == counter.state.draft_text()
+  expect Fs.files[first_text] == files[first_text]
+  expect counter.press("n" + fence_at_the_limit + "s").contains("application-2.txt")
+}
+
+test "a text that has gone is written again as it was, and an altered one is left alone" {
+  var counter = Counter.new()
+  _ = counter.press(corner_lot + along_the_street + "s")
+  moved = Fs.files.swap_remove(first_text)
+  expect counter.press("s").contains("Already saved as {first_text} (written again)")
+  expect Fs.files[first_text] == moved and saved_applications().size == 1
+
+  Fs.files[first_text] = copy "a clerk's notes".bytes
+  expect counter.press("s").contains("Already saved as {first_text}, but that file")
+  expect saved_applications() == ["a clerk's notes"]
+}
+
+test "if there's room for the record and not the text, s writes the text later" {
+  var counter = Counter.new()
+  Fs.free_bytes = 4500
+  screen = counter.press(corner_lot + along_the_street + "s")
+  expect screen.contains("NO TEXT TO PRINT") and not screen.contains("aved as")
+  expect saved_applications().is_empty()
+  Fs.free_bytes = 100_000
+  expect counter.press("s").contains(first_text) and saved_applications().size == 1
+  expect Fs.files[first_text].utf8() == counter.state.draft_text()
+}
+
+test "a form that's behind another counter's revision isn't saved, changed or not" {
+  var first = Counter.new()
+  _ = first.press(corner_lot + along_the_street + "s")
+  var second = copy first
+  _ = first.press("rAnn{done}srBob{done}s")
+  files = copy Fs.files
+  expect second.press(each("", up_the_east_side) + "s")
+    .contains("NOT SAVED: revision 3 has been saved")
+  expect Fs.files == files and second.press("q").contains(quit_question)
+}
+
 test "a save that fails says so, and can be tried again" {
   var counter = Counter.new()
   Fs.free_bytes = 0
@@ -371,6 +423,8 @@ type Office {
   is_news: Bool = false,
   saw_damage: Bool = false,
   saves: Int = 0,
+  // The limits that the form was last saved under, if it has been saved.
+  saved_under: List<limits.Limits?> = [],
 }
 
 // Returns whether the counter's limits were found to be the right ones.
@@ -388,9 +442,13 @@ fn Office.follow(edit self, event: OfficeEvent) {
     :damage => @is_damaged = true
     :repair => @is_damaged = false
     :remove => @on_file = none
-    :wait | :save_to_full_disk => _ = @look()
-    :save => if @look() { (@is_news, @saves) = (false, @saves + 1) }
-    :new_form => @is_news = false
+    :wait => _ = @look()
+    :save_to_full_disk => if @look() and @saved_under == [@known] { @is_news = false }
+    :save => if @look() {
+      if @saved_under != [@known] { @saves += 1 }
+      (@is_news, @saved_under) = (false, [@known])
+    }
+    :new_form => (@is_news, @saved_under) = (false, [])
   }
 }
 
@@ -433,7 +491,7 @@ test "whatever happens to the limits file, the screen and each application give 
     expect screen.contains("NEW LIMITS") == (expected.is_news and not expected.saw_damage)
     expect screen.contains("SAMPLE LIMITS") == (expected.known is none and not expected.saw_damage)
     expect saved_applications().size == expected.saves
-    if counter.state.save_outcome() is some(:saved(path)) {
+    if counter.state.save_outcome() is some(:saved(path) | :already_saved(path, _)) {
       expect Fs.files[path].contains("NOT FOR FILING") == (expected.known is none)
       expect Fs.files[path].contains(
         "at least {(expected.known else limits.sample).open_from}% open"

@@ -40,10 +40,10 @@ fn serve_the_largest_lot(edit counter: Counter) {
   counter.press("", "140 stretches, 1999980' in all")
 
   // Lifting the whole lot's limit changes nothing, since these runs are all in the front yard.
-  counter.press("v\r99999\x13s", "application-4.txt")
+  counter.press("v\r99999\x13s", "application-3.txt")
   check_file("fence-limits.json", "1199988")
   check_file(
-    "fence-applications/application-4.txt",
+    "fence-applications/application-3.txt",
     "Stretch 140: 30' of run 20, 99996'6\" too high",
   )
 }
@@ -55,7 +55,7 @@ fn lower_a_limit_at_another_counter(edit first: Counter, edit second: Counter) {
   second.press("", "1 stretch, 100' in all")
   second.press("s", "application-2.txt")
   check_file("fence-applications/application-2.txt", "Stretch 1: 100' of run 1, 6\" too high")
-  first.press("s", "application-3.txt")
+  first.press("s", "application-1-rev-2.txt")
 }
 
 fn interrupt_a_dialog(edit counter: Counter) {
