@@ -8,7 +8,7 @@ import ./limits_form
 import ./lot_form
 import ./office
 import ./plan { Plan }
-import ./revision { Contents, Draft, Revision }
+import ./revision { Contents, Draft, Ordinal, Revision }
 import ./run_form
 
 // What a form asks about. A run's index is just past the last if it's a new one.
@@ -41,7 +41,7 @@ pub type App {
   pub readonly applicant: Applicant = Applicant {},
   // This is none until the lot has been entered.
   pub readonly proposal: Plan? = none,
-  // The revision that this form was last saved as.
+  // The revision that this form was opened from, or last saved as.
   pub readonly base: Revision? = none,
   // Another counter's edit is news until the clerk next saves something or starts a new form.
   pub readonly has_new_limits: Bool = false,
@@ -205,6 +205,14 @@ pub fn App.start_over(edit self) {
     has_sample_limits: @has_sample_limits,
     can_read_limits: @can_read_limits,
   }
+}
+
+// Puts an application's latest revision in place of the form.
+pub fn App.reopen(edit self, number: Ordinal) {
+  saved = office.load_application(number)
+  Contents { applicant, site, runs, .. } = saved.contents
+  @start_over()
+  (@applicant, @proposal, @base) = (applicant, Plan.of(site, runs, @village), saved)
 }
 
 pub fn App.delete_selected_run(edit self) {

@@ -69,3 +69,29 @@ test "a lot that shrinks away from a run is blamed on a size that's too small" (
 
   expect too_small.is_empty()
 }
+
+test "a reopened form has what was saved, and is judged by today's limits" (seed: u64) {
+  var job = model.any_job(seed), rng = random.new(seed)
+  applicant = Applicant { name: `Zoë "Z" O'Neil \ Co.`, address: "{seed} Elm Street" }
+  proposal = Plan.of(job.site, job.runs, job.village)
+  var first = App { village: job.village, has_sample_limits: false, applicant, proposal }
+  first.save_draft()
+
+  job.village = model.any_limits(edit rng)
+  var second = App.new(job.village)
+  files = copy Fs.files
+  second.reopen(1)
+  reopened = second.proposal else panic("it has a lot")
+  expect second.applicant == applicant and reopened.site == job.site
+  expect reopened.runs.map(entry => entry.run) == job.runs
+  expect application.summary(reopened) == job.summary()
+  expect second.village == job.village and Fs.files == files
+}
+
+test "an application that can't be opened leaves the form as it was" {
+  Fs.files["fence-applications/application-1.txt"] = []
+  Fs.files["fence-records/application-2.record"] = []
+  var counter = counter_with_a_fence()
+  expect counter.reopen(each(1, 2, 3)) fails office.Unopenable(_)
+  expect counter == counter_with_a_fence()
+}

@@ -66,10 +66,11 @@ fn ordinal_in(digits: Str) -> Ordinal? { Ordinal.of(try digits.parse_digits(10))
 // Where the clerk can find a revision's text.
 pub fn text_path(id: Id) -> Text { Kind.text.path(id).display() }
 
-// The latest revision of each application, going by the names of its records and its texts.
+// The latest revision of each application, going by the names of its records and its texts. Texts
+// are listed first, so that one that's being saved isn't seen without its record.
 fn latest_revisions() -> Map<Ordinal, Ordinal> {
   var latest = Map<Ordinal, Ordinal>()
-  for kind in Kind.all {
+  for kind in [Kind.text, Kind.record] {
     names = io.list_names(kind.folder) catch io.Error { reason: :missing, .. } { continue }
     for name in names {
       id = kind.id_in(name) else continue
@@ -80,11 +81,52 @@ fn latest_revisions() -> Map<Ordinal, Ordinal> {
   latest
 }
 
-pub data Superseded { latest: Ordinal }
+// Why an application can't be opened.
+pub type Unopenable = text_only(Id) | damaged(Id) | gone(Ordinal)
 
-Superseded is Shown {
+pub Unopenable is Shown {
   fn text(self) -> LogLine {
-    "revision {@latest} has been saved since this form's. Press o to open it."
+    match self {
+      :text_only(id) => "application {id.number} was saved as text only."
+      :damaged(id) => "application {id.number} is damaged: revision {id.revision} can't be read."
+      :gone(number) => "application {number}'s files have gone."
+    }
+  }
+}
+
+// Returns its latest revision. If that can't be read, no earlier one stands in for it.
+pub fn load_application(number: Ordinal) -> Revision {
+  claim never uses files except [files.read]
+
+  revision = latest_revisions().get(number) else fail Unopenable.gone(number)
+  load_revision(Id { number, revision })
+}
+
+fn load_revision(id: Id) -> Revision {
+  record = io.read(Kind.record.path(id)) catch e {
+    // Before there were records, there were no later revisions either.
+    fail if e.reason is :missing and id.revision == 1 {
+      Unopenable.text_only(id)
+    } else {
+      Unopenable.damaged(id)
+    }
+  }
+
+  saved = decode(record) else fail Unopenable.damaged(id)
+  if saved.id != id or not saved.contents.is_whole() { fail Unopenable.damaged(id) }
+  saved
+}
+
+// Why a form can't follow the revision that it came from.
+pub type Refusal = superseded(latest: Ordinal) | replaced
+
+pub Refusal is Shown {
+  fn text(self) -> LogLine {
+    match self {
+      :superseded(latest) =>
+        "revision {latest} has been saved since this form's. Press o to open it."
+      :replaced => "the record that this form came from has been removed or replaced."
+    }
   }
 }
 
@@ -95,8 +137,12 @@ pub fn save_application(draft: Draft, base: Revision?) -> Revision {
   claim never uses files except [files.read, io.make_folders, io.save_new, io.sync]
 
   previous = base else return save_first_revision(draft)
-  latest = latest_revisions().get(previous.id.number) else previous.id.revision
-  if latest > previous.id.revision { fail Superseded { latest } }
+  latest = latest_revisions().get(previous.id.number) else fail Refusal.replaced
+  if latest > previous.id.revision { fail Refusal.superseded(latest) }
+
+  // If its records were removed, the number may be someone else's by now.
+  on_file = load_revision(previous.id) catch Unopenable.text_only(_) { fail Refusal.replaced }
+  if on_file != previous { fail Refusal.replaced }
   if draft.is_unchanged_since(previous) {
     // The counter that wrote its record may have stopped before the name was safe on the disk.
     io.sync(Kind.record.folder)
@@ -104,7 +150,7 @@ pub fn save_application(draft: Draft, base: Revision?) -> Revision {
   }
 
   next = draft.revision_after(previous, today())
-  if not add_record(next) { fail Superseded { latest: next.id.revision } }
+  if not add_record(next) { fail Refusal.superseded(next.id.revision) }
   next
 }
 
@@ -151,6 +197,12 @@ pub fn write_text(saved: Revision) -> TextFile {
 fn encode(saved: Revision) -> Text {
   body = json.encode(saved) + "\n"
   "{checksum(body)}\n{body}"
+}
+
+fn decode(record: [u8]) -> Revision? {
+  (sum, some(body)) = record.cut('\n') else return none
+  if sum != checksum(body) { return none }
+  json.decode_saved<Revision>(body) catch _ { return none }
 }
 
 fn checksum(body: [u8]) -> Text { codec.hex(sha256.sha256(body)) }

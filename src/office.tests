@@ -108,3 +108,60 @@ test "a limits file that's damaged while the program runs isn't overwritten" {
   expect save_limits(sample, each(none, some(sample))) fails _
   expect Fs.files["fence-limits.json"] == "six feet"
 }
+
+const first_record = "fence-records/application-1.record"
+const second_record = "fence-records/application-1-rev-2.record"
+
+// Returns the second.
+fn save_two_revisions() -> Revision {
+  second = save_application(draft_for("Bob"), save_application(draft_for("Ann"), none))
+  _ = write_text(second)
+  second
+}
+
+test "a record that's cut short or has any byte changed doesn't open" {
+  set_time_limit(120s)
+  second = save_two_revisions()
+  expect load_application(1) == second
+  intact = copy Fs.files[second_record]
+  for at in 0..intact.size {
+    Fs.files[second_record] = copy intact[..at]
+    expect load_application(1) fails Unopenable.damaged(Id { number: 1, revision: 2 })
+    Fs.files[second_record] = concat([intact[..at], [intact[at] ^ 1], intact[at + 1..]])
+    expect load_application(1) fails Unopenable.damaged(Id { number: 1, revision: 2 })
+  }
+}
+
+test "an earlier revision never stands in for the latest" {
+  _ = save_two_revisions()
+  match each(1, 2, 3) {
+    1 => _ = Fs.files.swap_remove(second_record)
+    2 => Fs.files[second_record] = copy Fs.files[first_record]
+    else => Fs.denied = [second_record]
+  }
+
+  expect load_application(1) fails Unopenable.damaged(Id { number: 1, revision: 2 })
+  expect save_for("Cy") == "fence-applications/application-2.txt"
+}
+
+test "damage to an earlier revision doesn't stop the latest" {
+  second = save_two_revisions()
+  Fs.files[first_record] = []
+  expect load_application(1) == second
+}
+
+test "nothing follows a revision whose record is damaged, has gone or is someone else's" {
+  second = save_two_revisions()
+  match each(1, 2, 3) {
+    1 => Fs.files[second_record] = []
+    2 => Fs.files.clear()
+    else => {
+      Fs.files.clear()
+      _ = save_application(draft_for("Di"), save_application(draft_for("Cy"), none))
+    }
+  }
+
+  files = copy Fs.files
+  expect save_application(draft_for(each("Bob", "Eve")), second) fails _
+  expect Fs.files == files
+}

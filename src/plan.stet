@@ -32,6 +32,13 @@ pub fn Plan.new(site: Lot, village: Limits) -> Plan {
   Plan { site, village, runs: [] }
 }
 
+pub fn Plan.of(site: Lot, runs: [Run], village: Limits) -> Plan {
+  require runs.all(run => run.is_on(site))
+  claim result.site == site and result.village == village and result.entered() == runs
+
+  Plan { site, village, runs: runs.map(run => CutRun { run, pieces: cut(run, site, village) }) }
+}
+
 // The runs as the clerk entered them.
 pub spec fn Plan.entered(self) -> [Run] { @runs.map(entry => entry.run) }
 

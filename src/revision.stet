@@ -21,6 +21,11 @@ pub data Contents {
   has_sample_limits: Bool,
 }
 
+// Whether a form could have held this.
+pub fn Contents.is_whole(self) -> Bool {
+  not @runs.is_empty() and @runs.all(run => run.is_on(@site))
+}
+
 // In the order that a revision's text names them.
 pub type Part = resident | lot | fence | limits
 
