@@ -2,6 +2,7 @@
 // the screen.
 import ./application { Applicant }
 import ./fence { Run }
+import ./finder { Finder }
 import ./form { Form }
 import ./limits { Limits }
 import ./limits_form
@@ -15,9 +16,14 @@ import ./run_form
 pub type Subject = resident | lot | run(Size) | limits
 
 // A command that throws work away.
-pub type Discard = delete_run | new_form | quit
+pub type Discard = delete_run | new_form | open(Ordinal) | quit
 
-pub type Mode = browsing | filling(Subject, Form) | reading_draft | confirming(Discard)
+pub type Mode =
+  | browsing
+  | filling(Subject, Form)
+  | reading_draft
+  | finding(Finder)
+  | confirming(Discard)
 
 // How far a Ctrl-C has got. It isn't a Mode, since its question covers any of those and keeps it.
 pub type Interruption = asking | confirmed
@@ -205,6 +211,17 @@ pub fn App.start_over(edit self) {
     has_sample_limits: @has_sample_limits,
     can_read_limits: @can_read_limits,
   }
+}
+
+// `problem` is why the last choice couldn't be opened.
+pub fn App.show_list(edit self, problem: Text?) {
+  claim self == App { ..old self, mode: @mode }
+
+  list = Finder { listings: office.list_applications(), problem } catch e {
+    Finder { listings: [], problem: "The applications can't be listed: {e}" }
+  }
+
+  @mode = :finding(list)
 }
 
 // Puts an application's latest revision in place of the form.

@@ -6,6 +6,7 @@ import sha256
 import system
 import time { Date }
 import zone
+import ./finder { Details, Listing }
 import ./limits { Limits }
 import ./revision { Draft, Id, Ordinal, Revision }
 
@@ -100,6 +101,26 @@ pub fn load_application(number: Ordinal) -> Revision {
 
   revision = latest_revisions().get(number) else fail Unopenable.gone(number)
   load_revision(Id { number, revision })
+}
+
+// Highest number first.
+pub fn list_applications() -> List<Listing> {
+  claim never uses files except [files.read]
+
+  ids = latest_revisions().map((number, revision) => Id { number, revision })
+  ids.sorted_by(id => -id.number).map(id => Listing { id, state: state_of(id) })
+}
+
+fn state_of(id: Id) -> finder.State {
+  saved = load_revision(id) catch e {
+    return if e is :text_only(_) { :text_only } else { :damaged }
+  }
+
+  :whole(Details {
+    date: saved.date,
+    applicant: saved.contents.applicant,
+    needs_variance: saved.needs_variance,
+  })
 }
 
 fn load_revision(id: Id) -> Revision {

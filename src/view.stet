@@ -2,7 +2,10 @@
 import extra/term_ui as ui
 import extra/tui { Style }
 import ./app { App, Discard, Subject }
+import ./finder { Listing }
+import ./finder_view
 import ./form_view
+import ./office { Unopenable }
 import ./plan_view
 
 // How soon the screen follows an edit of the limits at another counter.
@@ -12,20 +15,38 @@ const success = Style { color: :green }
 
 const quit_question = "This form isn't saved. Quit anyway?"
 
+table Command | letter: Char | help: Str {
+  resident    | 'r'          | "name"
+  lot         | 'l'          | "lot"
+  add_run     | 'a'          | "add"
+  edit_run    | 'e'          | "edit"
+  delete_run  | 'd'          | "delete"
+  draft       | 'p'          | "draft"
+  limits      | 'v'          | "limits"
+  open        | 'o'          | "open"
+  new_form    | 'n'          | "new"
+  save        | 's'          | "save"
+  quit        | 'q'          | "quit"
+}
+
 pub fn show(edit state: App) {
   // A new App could have other limits, which the claims on its methods wouldn't see.
   claim never uses App.new
 
   if ui.every("limits", time_between_checks) { state.watch_limits() }
   title_bar(state)
+  if state.mode is :finding(_) { list_screen(edit state) } else { form_screen(edit state) }
+  interruption(edit state)
+}
+
+fn form_screen(edit state: App) {
   if state.mode is :reading_draft { draft_screen(edit state) } else { main_screen(edit state) }
-  if state.run_count() > 0 and is_letter_pressed('s', "save") { state.save_draft() }
-  if is_letter_pressed('q', "quit") { request(edit state, :quit) }
+  if state.run_count() > 0 and is_given(:save) { state.save_draft() }
+  if is_given(:quit) { request(edit state, :quit) }
   save_line(state)
-  ui.key_help()
+  key_help(state)
   form_dialog(edit state)
   if state.mode is :confirming(discard) { confirmation(edit state, discard) }
-  interruption(edit state)
 }
 
 fn title_bar(state: App) {
@@ -81,24 +102,36 @@ fn welcome() {
     ui.text("2. Hold the sketch with north at the top, and press l to enter the lot.")
     ui.text("3. Press a to add each straight run of fence.")
     ui.text("4. Press p to read the draft application, and s to save it.")
+    ui.text("To revise an application that has been saved, press o.")
   })
 }
 
 fn commands(edit state: App) {
-  if is_letter_pressed('r', "name") { state.open_form(:resident) }
-  if is_letter_pressed('l', "lot") { state.open_form(:lot) }
-  if state.proposal is not none and is_letter_pressed('a', "add") {
-    state.open_form(:run(state.run_count()))
-  }
+  if is_given(:resident) { state.open_form(:resident) }
+  if is_given(:lot) { state.open_form(:lot) }
+  if state.proposal is not none and is_given(:add_run) { state.open_form(:run(state.run_count())) }
 
   if state.run_count() > 0 {
-    if is_letter_pressed('e', "edit") { state.open_form(:run(state.selected)) }
-    if is_letter_pressed('d', "delete") { request(edit state, :delete_run) }
-    if is_letter_pressed('p', "draft") { state.mode = :reading_draft }
+    if is_given(:edit_run) { state.open_form(:run(state.selected)) }
+    if is_given(:delete_run) { request(edit state, :delete_run) }
+    if is_given(:draft) { state.mode = :reading_draft }
   }
 
-  if is_letter_pressed('v', "limits") { state.open_form(:limits) }
-  if is_letter_pressed('n', "new") { request(edit state, :new_form) }
+  if is_given(:limits) { state.open_form(:limits) }
+  if is_given(:open) { state.show_list(none) }
+  if is_given(:new_form) { request(edit state, :new_form) }
+}
+
+fn is_given(command: Command) -> Bool { is_letter_pressed(command.letter, command.help) }
+
+// When every command is on offer, the usual spacing would take a second row of 80 columns.
+fn key_help(state: App) {
+  offers_all = state.mode is :browsing and state.interruption is none and state.run_count() > 0
+  if not offers_all { return ui.key_help() }
+  ui.styled_text(Command.all.flat_map(command => [
+    tui.Run { text: "{command.letter}", style: Style { bold: true } },
+    tui.Run { text: " {command.help} ", style: ui.theme().muted },
+  ]))
 }
 
 // A letter counts in either case, since clerks often have Caps Lock on.
@@ -118,6 +151,21 @@ fn draft_screen(edit state: App) {
   })
 
   if ui.is_pressed(:escape, help: "back") { state.mode = :browsing }
+}
+
+fn list_screen(edit state: App) {
+  var chosen: Listing? = none
+  if edit state.mode is :finding(list) { chosen = finder_view.show(edit list) }
+  if ui.is_pressed(:escape) { state.mode = :browsing }
+
+  Listing { id, state: found } = chosen else return
+  refusal: Unopenable = match found {
+    :whole(_) => return request(edit state, :open(id.number))
+    :text_only => :text_only(id)
+    :damaged => :damaged(id)
+  }
+
+  if edit state.mode is :finding(list) { list.problem = "NOT OPENED: {refusal}" }
 }
 
 fn form_dialog(edit state: App) {
@@ -159,6 +207,7 @@ fn carry_out(edit state: App, discard: Discard) {
   match discard {
     :delete_run => state.delete_selected_run()
     :new_form => state.start_over()
+    :open(number) => state.reopen(number) catch e { state.show_list("NOT OPENED: {e}") }
     :quit => ui.quit()
   }
 }
@@ -167,6 +216,7 @@ fn confirmation(edit state: App, discard: Discard) {
   question: Text = match discard {
     :delete_run => "Delete run {state.selected + 1}?"
     :new_form => "This form isn't saved. Start a new one anyway?"
+    :open(number) => "This form isn't saved. Open application {number} anyway?"
     :quit => quit_question
   }
 

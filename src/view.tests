@@ -1,6 +1,7 @@
 // A Session runs the view with no terminal.
 import random
 import system { FakeDisk, FakeEnv }
+import tasks
 import ./fence { Run }
 import ./limits
 import ./lot { Driveway, Lot }
@@ -299,7 +300,8 @@ test "a new form keeps the limits, and nothing of the last resident's" {
 test "the commands fit on one row of 80 columns, and saving moves nothing" {
   before = screen_after([corner_lot, along_the_street]).lines().map(line => Text(line))
   after = screen_after([corner_lot, along_the_street, "s"]).lines().map(line => Text(line))
-  expect before[23].starts_with("r name") and before[23].ends_with("q quit")
+  expect before[23]
+    == "r name l lot a add e edit d delete p draft v limits o open n new s save q quit"
   expect after[0].starts_with("Fence Variance Application 1, revision 1 ")
   expect before[1..22] == after[1..22]
 }
@@ -320,7 +322,9 @@ test "a screen of any size can be drawn" (columns: u8, rows: u8) {
   var counter = Counter.new()
   _ = counter.press(corner_lot + along_the_street)
   counter.session.resize((columns, rows))
-  for keys in ["", "v", escape, "p", "q"] { expect counter.press(keys).lines().size <= rows }
+  for keys in ["", "v", escape, "so", escape, "rAnn{done}", "p", "q"] {
+    expect counter.press(keys).lines().size <= rows
+  }
 }
 
 const no_variance = "No variance is needed"
@@ -795,10 +799,11 @@ fn every_keystroke() -> List<Text> {
 test "no single key loses an unsaved form, wherever the clerk is" {
   set_time_limit(120s)
   var before = Counter.new()
-  place = each("", "p", "rAB", "v", "d", "n", "q")
+  place = each("", "p", "rAB", "v", "d", "n", "q", "o", "o\r")
+  _ = screen_after([corner_lot, along_the_street, "s"])
   _ = before.press(fence_at_the_limit + place)
   for key in every_keystroke() {
-    if place is "d" | "n" | "q" and key is "y" | "Y" { continue }
+    if place is "d" | "n" | "q" | "o\r" and key is "y" | "Y" { continue }
     var counter = copy before
     _ = counter.press(key)
     expect not counter.session.has_quit() and counter.state.proposal == before.state.proposal
@@ -828,7 +833,7 @@ test "a Ctrl-C that's answered no makes no difference, whenever it comes" (seed:
   var rng = random.new(seed), calm = Counter.new()
   _ = calm.press("l9\r9\rs\rnone{done}a0\r0\re\r9\r6\r0\ra\r\rn\r9{done}")
   var interrupted = copy calm
-  places: List<Str> = ["", "r", "l", "a", "e", "v", "p", "d", "n", "q"]
+  places: List<Str> = ["", "r", "l", "a", "e", "v", "p", "d", "n", "q", "o"]
   moves: List<Str> = ["4", "x", "\r", done, up, down, left, home, backspace, page_down]
   for step in 0..6 {
     key = if step == 0 { places[rng.below(places.size)] } else { moves[rng.below(moves.size)] }
@@ -976,4 +981,150 @@ test "nine pieces fit, even if the run's ends are too long for the table's title
   expect lined_up_rows(screen).size == 9 and not screen.contains("…")
   expect rows(screen).has(`1'1" E 99997'10" N to 9999'11" E 99997'10" N`)
   expect rows(screen).any(row => row.starts_with(`10 E 9998'10" 99'10" 0% variance`))
+}
+
+const elm = "rVillage Library\r12 Elm Street\r" + corner_lot + along_the_street
+const oak = "rGrange Hall\r7 Oak Lane\r" + fence_at_the_limit
+
+// A counter that has just been started in the office's folder.
+fn Counter.start() -> Counter {
+  Counter { state: App.new(office.load_limits()), session: ui.Session.new((80, 24)) }
+}
+
+// The rows of the list of applications.
+fn listed(screen: Str) -> List<Text> {
+  rows(screen.replace("┃", " ")).filter(row => row.cut(' ').0.to_int() is not none)
+}
+
+fn set_height(height: Str) -> Text { "e\r\r\r\r{height}{done}" }
+
+fn Counter.height(self) -> Int? { @state.proposal.map(proposal => proposal.runs[0].run.height) }
+
+test "an application is saved, and reopened and revised the next day" {
+  var counter = Counter.start()
+  expect counter.press(type_the_samples + elm + "p").contains("Not yet saved")
+  _ = counter.press("s")
+  first = copy Fs.files[first_text]
+  expect first.contains("\nApplication 1, revision 1, saved 2027-03-01\n")
+  expect first.contains("3 stretches, 50' in all") and not first.contains("Replaces")
+  expect counter.press("s").contains("Already saved as") and saved_applications().size == 1
+
+  _ = tasks.sleep(24h)
+  counter = Counter.start()
+  screen = counter.press("o\r")
+  expect screen.starts_with("Fence Variance Application 1, revision 1  Village Library")
+  expect screen.contains("3 stretches") and counter.state.draft_text() == first.utf8()
+  expect counter.press("s").contains("Already saved as {first_text}")
+  expect counter.press(set_height("2'6") + "s").contains("Saved as {second_text}")
+  expect Fs.files[second_text].contains("""
+    Application 1, revision 2, saved 2027-03-02
+    Replaces revision 1 of 2027-03-01.
+    Changed: fence
+    Before: A variance is needed for 3 stretches, 50' in all.
+    """)
+  expect Fs.files[second_text].contains(no_variance) and Fs.files[first_text] == first
+}
+
+// Elm is application 1, at revision 2, and Oak is application 2, which is still on the screen.
+fn counter_after_elm_and_oak() -> Counter {
+  var counter = Counter.start()
+  _ = counter.press(type_the_samples + elm + "s" + set_height("2'6") + "sn" + oak + "s")
+  counter
+}
+
+test "the list has each application's latest revision, highest number first" {
+  var counter = counter_after_elm_and_oak(), other = Counter.start()
+  _ = other.press((elm + "sn").repeat(8))
+  before = counter.press("")
+  shown = listed(counter.press("o"))
+  expect shown.size == 10 and shown[0] == "10 1 2027-03-01 Village Library 12 Elm Street variance"
+  expect shown[8..] == [
+    "2 1 2027-03-01 Grange Hall 7 Oak Lane no variance",
+    "1 2 2027-03-01 Village Library 12 Elm Street no variance",
+  ]
+  expect counter.press(escape) == before
+  expect counter.press("o{down}{down}{up}\r").contains("Application 9, revision 1")
+}
+
+test "the second of two counters to revise an application is refused, and can open the first's" {
+  _ = counter_after_elm_and_oak().press("nv\r\r\r\r3{done}")
+  var first = Counter.start(), second = Counter.start()
+  _ = (first.press("o{down}\r"), second.press("o{down}\r"))
+  _ = first.press("r\r14 Elm Street\rs")
+  expect Fs.files["fence-applications/application-1-rev-3.txt"].contains(
+    "Changed: resident, limits\n"
+  )
+
+  files = copy Fs.files
+  expect second.press(set_height("3") + "s").contains("NOT SAVED: revision 3 has been saved")
+  expect Fs.files == files and second.height() == 36
+  expect second.press("o{down}\r").contains("This form isn't saved. Open application 1")
+  expect second.press("n").contains("NOT SAVED") and second.height() == 36
+  expect second.press("o{down}\ry").contains("Application 1, revision 3")
+  expect second.state.applicant.address == "14 Elm Street" and second.height() == 30
+}
+
+test "Enter opens what's on file by then, and not what was listed" {
+  var first = counter_after_elm_and_oak(), second = Counter.start()
+  _ = second.press("o")
+  _ = first.press(set_height("3") + "s")
+  expect second.press("\r").contains("Application 2, revision 2")
+
+  _ = second.press(set_height("4") + "o\r")
+  Fs.files["fence-records/application-2-rev-2.record"] = []
+  expect second.press("y").contains("NOT OPENED: application 2 is damaged")
+  expect second.height() == 48 and second.state.has_unsaved_work()
+}
+
+test "an older text keeps its number, and a text that's moved away can be written again" {
+  Fs.files["fence-applications/application-4.txt"] = copy "from before".bytes
+  var counter = Counter.start()
+  screen = counter.press("o\r")
+  expect listed(screen) == ["4 text only"] and screen.contains("NOT OPENED: application 4")
+  _ = counter.press(escape)
+
+  path = "fence-applications/application-5.txt"
+  expect counter.press(type_the_samples + elm + "s").contains("Saved as {path}")
+  moved = Fs.files.swap_remove(path)
+  expect counter.press("n" + oak + "s").contains("application-6.txt")
+  _ = tasks.sleep(24h)
+  expect counter.press("o{down}\rs").contains("Already saved as {path}")
+  expect Fs.files[path] == moved and saved_applications().size == 3
+}
+
+test "every figure comes back, and a damaged application stops no other" {
+  var counter = Counter.start()
+  _ = counter.press(type_the_samples + oak + "sn")
+  _ = counter.press("l100'7\r150\rN E\rE\r20'3\r11'11\ra10'1\r5'5\r37\r138'3\r4'1\r49\rs")
+  counter = Counter.start()
+  var screen = counter.press("o\r")
+  expect screen.contains(`1 stretch, 29'5" in all`) and screen.contains(` 7" front yard`)
+  boxes_hold: List<(Str, List<Text>)> = [
+    ("r", ["", ""]),
+    ("l", [`100'7"`, "150'", "north, east", "east", `20'3"`, `11'11"`]),
+    ("e", [`10'1"`, `5'5"`, "37°", `138'3"`, `4'1"`, "49%"]),
+  ]
+  for (key, answers) in boxes_hold {
+    _ = counter.press(key)
+    expect counter.answers() == answers
+    _ = counter.press(escape)
+  }
+
+  _ = counter.press("e\r\r\r\r\r50\rs")
+  expect Fs.files["fence-applications/application-2-rev-2.txt"].contains(`run 1, 1" too high`)
+  record = "fence-records/application-2-rev-2.record"
+  Fs.files[record].truncate(Fs.files[record].size / 2)
+  screen = counter.press("no\r")
+  expect listed(screen)[0] == "2 2 damaged" and counter.state.proposal is none
+  expect screen.contains("NOT OPENED: application 2 is damaged: revision 2 can't be read.")
+  expect counter.press("{down}\r").contains("Application 1, revision 1  Grange Hall")
+  expect counter.press("n" + elm + "s").contains("application-3.txt")
+}
+
+test "a list that can't be read says so, and isn't taken for an empty one" {
+  var counter = counter_after_elm_and_oak()
+  Fs.denied = ["fence-records"]
+  expect counter.press("o\r").contains("The applications can't be listed")
+  _ = counter.press(escape)
+  expect counter.press("n" + elm + "s").contains("NOT SAVED")
 }
