@@ -1,5 +1,6 @@
 // The list of applications, from which the clerk chooses one to open.
 import time { Date }
+import unicode
 import ./application { Applicant }
 import ./revision { Id }
 
@@ -10,7 +11,22 @@ pub data Details { date: Date, applicant: Applicant, needs_variance: Bool }
 
 pub data Finder {
   listings: List<Listing>,
+  search: Text = "",
+  // This is a position among the matches.
   selected: Size = 0,
   // Why the list couldn't be read, or the last choice couldn't be opened.
   problem: Text? = none,
+}
+
+// The applications whose number, name or address contains what the clerk has typed.
+pub fn Finder.matches(self) -> List<Listing> {
+  wanted = unicode.fold_simple(@search)
+  @listings.filter(listing => listing.mentions(wanted))
+}
+
+fn Listing.mentions(self, folded: Str) -> Bool {
+  if "{@id.number}".contains(folded) { return true }
+  :whole(Details { applicant, .. }) = @state else return false
+  unicode.fold_simple(applicant.name).contains(folded)
+    or unicode.fold_simple(applicant.address).contains(folded)
 }

@@ -4,16 +4,30 @@ import ./finder { Finder, Listing }
 
 // Returns the application that's chosen, at Enter.
 pub fn show(edit list: Finder) -> Listing? {
-  var is_entered = false
+  var chosen: Listing? = none
   ui.panel("Open an application", height: :fill, () => {
-    selected = listing_table(list.listings, list.selected)
+    is_entered = search_box(edit list)
+    shown = list.matches()
+    selected = listing_table(shown, list.selected)
     if selected != list.selected { (list.selected, list.problem) = (selected, none) }
-    is_entered = ui.is_pressed(:enter)
+    if is_entered { chosen = shown.get(selected) }
   })
 
   ui.text(list.problem else " ", style: ui.theme().error)
-  ui.label("↑↓ choose   enter open   esc back")
-  if is_entered { list.listings.get(list.selected) } else { none }
+  ui.label("type to narrow the list   ↑↓ choose   enter open   esc back")
+  chosen
+}
+
+// Returns true at Enter.
+fn search_box(edit list: Finder) -> Bool {
+  var is_entered = false
+  ui.row(gap: 1, () => {
+    ui.label("Find:")
+    is_entered = ui.text_input("search", edit list.search, placeholder: "number, name or address")
+  })
+
+  if ui.has_changed("search text", list.search) { (list.selected, list.problem) = (0, none) }
+  is_entered
 }
 
 fn listing_table(shown: [Listing], selected: Size) -> Size {
@@ -26,9 +40,16 @@ fn listing_table(shown: [Listing], selected: Size) -> Size {
     ui.TableColumn { title: "Result", width: :fixed(11) },
   ]
 
-  ui.table_list("applications", columns, shown.size, selected, (row, column) => {
-    ui.label(cells(shown[row])[column], align: columns[column].align)
-  })
+  ui.table_list(
+    "applications",
+    columns,
+    shown.size,
+    selected,
+    takes_focus: false,
+    (row, column) => {
+      ui.label(cells(shown[row])[column], align: columns[column].align)
+    },
+  )
 }
 
 fn cells(listing: Listing) -> [Text; 6] {

@@ -1128,3 +1128,60 @@ test "a list that can't be read says so, and isn't taken for an empty one" {
   _ = counter.press(escape)
   expect counter.press("n" + elm + "s").contains("NOT SAVED")
 }
+
+test "typing narrows the list by number, name or address, in either case" {
+  var counter = counter_after_elm_and_oak()
+  Fs.files["fence-applications/application-35.txt"] = []
+  _ = counter.press("rÉmile Grange{done}s")
+  (typed, numbers) = each<(Str, Str)>(
+    ("ELM", "1"),
+    ("éMILE", "2"),
+    ("e", "2 1"),
+    ("2", "2 1"),
+    ("5", "35"),
+    ("y 12", ""),
+    ("2027", ""),
+    ("variance", ""),
+    ("elmx{backspace}", "1"),
+  )
+  expect listed(counter.press("o{typed}")).map(row => row.cut(' ').0).join(" ") == numbers
+}
+
+test "letters in the list aren't commands, and with no match Enter opens nothing" {
+  var counter = counter_after_elm_and_oak()
+  before = copy counter.state
+  screen = counter.press("oqq\r")
+  expect listed(screen).is_empty()
+    and screen.contains("Find: qq")
+    and not counter.session.has_quit()
+  expect counter.press(escape).contains("Saved as") and counter.state == before
+  expect not counter.state.has_unsaved_work()
+}
+
+test "Enter opens the highlighted match, which is the first until the clerk moves" {
+  var counter = counter_after_elm_and_oak()
+  _ = counter.press(("n" + elm + "s").repeat(2))
+  expect counter.press("o{down}elm\r").contains("Application 4, revision 1")
+  _ = counter.press("oelm{down}{down}{down}")
+  frame = counter.session.render((edit provider) => with ui.View = edit provider {
+    show(edit counter.state)
+  })
+
+  expect listed(ui.highlighted_text(frame))
+    == ["1 2 2027-03-01 Village Library 12 Elm Street no variance"]
+  expect counter.press("\r").contains("Application 1, revision 2")
+}
+
+test "long names and numbers leave each row whole at 80 by 24" {
+  var counter = Counter.start()
+  Fs.files["fence-applications/application-99999.txt"] = []
+  _ = counter.press(
+    "r{"Wide 名前 ".repeat(20)}\r{"Long Lane ".repeat(20)}\r" + fence_at_the_limit + "s"
+  )
+  screen = counter.press("o")
+  [row, _] = listed(screen) else panic("there are two applications")
+  expect row.starts_with("100000 1 2027-03-01 Wide ") and row.ends_with("… no variance")
+  expect row.contains("Long Lane") and screen.lines()[23].ends_with("esc back")
+  expect screen.contains("Application 100000, revision 1")
+    and screen.contains("SAMPLE LIMITS: press v")
+}
