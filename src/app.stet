@@ -188,6 +188,12 @@ pub fn App.save_outcome(self) -> SaveOutcome? {
   if (try @draft()).contents() == save.contents { save.outcome } else { none }
 }
 
+// The form's revision, if that was judged by other limits than today's.
+pub fn App.outdated_revision(self) -> Ordinal? {
+  saved = try @base
+  if saved.contents.has_limits(@village, @has_sample_limits) { none } else { saved.id.revision }
+}
+
 pub fn App.has_unsaved_work(self) -> Bool {
   if @mode is :filling(subject, answers) and answers.entries != @fill_form(subject).entries {
     return true

@@ -139,7 +139,7 @@ fn load_revision(id: Id) -> Revision {
 }
 
 // Why a form can't follow the revision that it came from.
-pub type Refusal = superseded(latest: Ordinal) | replaced
+pub type Refusal = superseded(latest: Ordinal) | replaced | back_to_samples
 
 pub Refusal is Shown {
   fn text(self) -> LogLine {
@@ -147,6 +147,7 @@ pub Refusal is Shown {
       :superseded(latest) =>
         "revision {latest} has been saved since this form's. Press o to open it."
       :replaced => "the record that this form came from has been removed or replaced."
+      :back_to_samples => "this was last saved under the village's limits, and this counter is using sample limits. Press v to enter the village's."
     }
   }
 }
@@ -164,6 +165,10 @@ pub fn save_application(draft: Draft, base: Revision?) -> Revision {
   // If its records were removed, the number may be someone else's by now.
   on_file = load_revision(previous.id) catch Unopenable.text_only(_) { fail Refusal.replaced }
   if on_file != previous { fail Refusal.replaced }
+  if draft.has_sample_limits and not previous.contents.has_sample_limits {
+    fail Refusal.back_to_samples
+  }
+
   if draft.is_unchanged_since(previous) {
     // The counter that wrote its record may have stopped before the name was safe on the disk.
     io.sync(Kind.record.folder)

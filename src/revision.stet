@@ -34,8 +34,13 @@ pub fn Contents.changes_since(self, before: Contents) -> List<Part> {
     :resident => @applicant != before.applicant
     :lot => not is_same_lot(@site, before.site)
     :fence => @runs != before.runs
-    :limits => @village != before.village or @has_sample_limits != before.has_sample_limits
+    :limits => not before.has_limits(@village, @has_sample_limits)
   })
+}
+
+// The samples differ from the village's limits, even if their figures are equal.
+pub fn Contents.has_limits(self, village: Limits, are_samples: Bool) -> Bool {
+  @village == village and @has_sample_limits == are_samples
 }
 
 // The order in which the street sides were typed doesn't matter.

@@ -12,6 +12,7 @@ import ./plan_view
 const time_between_checks = 1s
 
 const success = Style { color: :green }
+const caution = Style { color: :yellow, bold: true }
 
 const quit_question = "This form isn't saved. Quit anyway?"
 
@@ -54,9 +55,7 @@ fn title_bar(state: App) {
     numbers = state.base.map(saved => " {saved.id.number}, revision {saved.id.revision}") else ""
     ui.label("Fence Variance Application{numbers}", style: Style { bold: true })
     ui.label(state.applicant.name, width: :fill)
-    if limits_warning(state) is some(warning) {
-      ui.label(warning, style: Style { color: :yellow, bold: true })
-    }
+    if limits_warning(state) is some(warning) { ui.label(warning, style: caution) }
   })
 }
 
@@ -68,7 +67,7 @@ fn limits_warning(state: App) -> Text? {
 
 // This takes a row even when it's empty, so that saving doesn't move the rest.
 fn save_line(state: App) {
-  outcome = state.save_outcome() else return ui.label("")
+  outcome = state.save_outcome() else return outdated_line(state)
   match outcome {
     :saved(path) => ui.label("Saved as {path}", style: success)
     :already_saved(path, :intact) => ui.label("Already saved as {path}", style: success)
@@ -84,6 +83,11 @@ fn save_line(state: App) {
     )
     :failed(reason) => ui.text("NOT SAVED: {reason}", style: ui.theme().error)
   }
+}
+
+fn outdated_line(state: App) {
+  revision = state.outdated_revision() else return ui.label("")
+  ui.label("The limits have changed since revision {revision}.", style: caution)
 }
 
 fn main_screen(edit state: App) {

@@ -1185,3 +1185,49 @@ test "long names and numbers leave each row whole at 80 by 24" {
   expect screen.contains("Application 100000, revision 1")
     and screen.contains("SAMPLE LIMITS: press v")
 }
+
+const changed_since_first = "The limits have changed since revision 1"
+
+test "an application that's opened under new limits is judged by them, and is unsaved" {
+  var counter = counter_after_elm_and_oak()
+  expect not counter.press("no\r").contains("limits have changed")
+  screen = counter.press("nv\r\r\r\r3{done}o")
+  expect listed(screen)[0].ends_with("Oak Lane no variance")
+
+  files = copy Fs.files
+  opened = counter.press("\r")
+  expect opened.contains("1 stretch, 100' in all") and rows(opened).has(our_variance)
+  expect opened.contains(changed_since_first) and Fs.files == files
+  expect boxes(counter.press("v")).has("solid height 3'")
+  _ = counter.press(escape)
+  expect counter.press("q").contains(quit_question)
+  expect counter.press("np").contains("Not yet saved")
+
+  expect not counter.press("s").contains("limits have changed")
+  expect Fs.files["fence-applications/application-2-rev-2.txt"].contains(
+    "Changed: limits\nBefore: No variance is needed: the whole fence is within the limits.\n"
+  )
+}
+
+test "a counter that's using the samples can open the village's application, but not save it" {
+  _ = counter_after_elm_and_oak()
+  _ = Fs.files.swap_remove("fence-limits.json")
+  files = copy Fs.files
+  var counter = Counter.start()
+  screen = counter.press("o\r" + each("", set_height("3")))
+  expect screen.contains("SAMPLE LIMITS") and screen.contains(changed_since_first)
+  expect counter.press("p").contains("NOT FOR FILING")
+  expect counter.press("s").contains("NOT SAVED: this was last saved under the village's limits")
+  expect Fs.files == files and counter.state.has_unsaved_work()
+}
+
+test "going from the samples to the village's limits is a change, even with equal figures" {
+  var counter = Counter.start()
+  _ = counter.press(oak + "s")
+  expect Counter.start().press("o\rs").contains("Already saved as")
+  expect counter.press(type_the_samples).contains(changed_since_first)
+  _ = counter.press("s")
+  expect Fs.files[second_text].contains("Changed: limits\n")
+  expect Fs.files[first_text].contains("NOT FOR FILING")
+    and not Fs.files[second_text].contains("NOT FOR FILING")
+}
