@@ -165,3 +165,132 @@ test "nothing follows a revision whose record is damaged, has gone or is someone
   expect save_application(draft_for(each("Bob", "Eve")), second) fails _
   expect Fs.files == files
 }
+
+// Saves as a counter does, and returns the revision only if the clerk would be told so.
+fn try_to_save(name: Str, base: Revision?) -> Revision? {
+  saved = save_application(draft_for(name), base) catch _ { return none }
+  _ = write_text(saved) catch _ { return none }
+  saved
+}
+
+// Application 1's revisions, having checked that they have no gap, and that each text is whole.
+fn history() -> List<Revision> {
+  revisions = List.filled_by(load_application(1).id.revision, at => load_revision(Id {
+    number: 1,
+    revision: at + 1,
+  }))
+
+  for saved in revisions {
+    if Fs.files.get(text_path(saved.id)) is some(text) { expect text == saved.text }
+  }
+
+  revisions
+}
+
+// Each counter opens application 1, adds its letter to the resident's name and saves.
+fn revise_at_the_same_time(counters: [Str], faults: [sim.FaultKind]) -> List<Revision> {
+  first = save_application(draft_for("X"), none)
+  outcomes = simulate(only: faults, () => tasks.map(counters, letter => {
+    base = load_application(1) catch e {
+      // A record that the disk fails to read counts as damaged.
+      expect not faults.is_empty() and e is io.Error(_) | Unopenable.damaged(_)
+      return none
+    }
+
+    try_to_save(base.contents.applicant.name + letter, base)
+  }))
+
+  Disk.restart(0)
+  revisions = history()
+  names = revisions.map(saved => saved.contents.applicant.name)
+  expect revisions[0] == first
+  for at in 1..names.size { expect names[at][..names[at].size - 1] == names[at - 1] }
+
+  acknowledged = outcomes.filter_map(outcome => outcome)
+  for saved in acknowledged { expect revisions.has(saved) }
+  acknowledged
+}
+
+test "when counters revise at the same time, each revision is made from the one before" {
+  acknowledged = revise_at_the_same_time(["a", "b", "c"], [])
+  expect acknowledged.size >= 1 and history().size == acknowledged.size + 1
+}
+
+test "that holds whatever fails" {
+  set_time_limit(120s)
+  _ = revise_at_the_same_time(["a", "b"], sim.FaultKind.all)
+}
+
+test "of two counters that make the very same change at once, one is refused" {
+  first = save_application(draft_for("Ann"), none)
+  outcomes = simulate(only: [], () => tasks.map_index(2, _ => try_to_save("Bob", first)))
+  expect outcomes.count(outcome => outcome is not none) == 1 and history().size == 2
+}
+
+test "a list that's read during a save shows no damage" {
+  first = save_application(draft_for("Ann"), none)
+  _ = simulate(only: [], () => tasks.map_index(3, counter => match counter {
+    0 => expect try_to_save("Bob", first) is not none
+    1 => expect try_to_save("Cy", none) is not none
+    else => for _ in 0..8 {
+      expect list_applications().all(listing => listing.state is :whole(_))
+    }
+  }))
+}
+
+// `outcome` is that of saving Bob after `base`, which is Ann's or else none.
+fn check_previous_or_whole(base: Revision?, outcome: Revision?) {
+  found = if list_applications().is_empty() { none } else { history().last() }
+  if outcome is some(saved) {
+    expect found == saved and Fs.files[text_path(saved.id)] == saved.text
+  }
+
+  expect found == base
+    or found == match base {
+      some(previous) => draft_for("Bob").revision_after(previous, today())
+      none => draft_for("Bob").first_revision(1, today())
+    }
+
+  // What was left behind doesn't get in the way of the next save.
+  expect try_to_save("Bob", found) is some(saved) and Fs.files[text_path(saved.id)] == saved.text
+}
+
+fn each_base() -> Revision? {
+  if each(false, true) { try_to_save("Ann", none) } else { none }
+}
+
+const most_changes = 25
+
+test "a power cut during a save leaves the previous revision or the whole new one" {
+  set_time_limit(120s)
+  base = each_base()
+  changes = each(0..=most_changes)
+  Disk.power_loss_after = changes
+  outcome = try_to_save("Bob", base)
+  if changes == 0 { expect outcome is none }
+  if changes == most_changes { expect outcome is not none }
+  Disk.restart(each(0..9))
+  check_previous_or_whole(base, outcome)
+}
+
+test "so does a disk that fills up" {
+  base = each_base()
+  room = 250 * each(0..=most_changes)
+  Fs.free_bytes = room
+  outcome = try_to_save("Bob", base)
+  if room == 0 { expect outcome is none }
+  if room == 250 * most_changes { expect outcome is not none }
+  Fs.free_bytes = 1_000_000
+  check_previous_or_whole(base, outcome)
+}
+
+test "a revision that a failed save left is safe once it has been called saved" {
+  first = save_application(draft_for("Ann"), none)
+  Fs.failing_changes = [each(0..most_changes)]
+  _ = try_to_save("Bob", first)
+  Fs.failing_changes = []
+  found = load_application(1)
+  expect try_to_save(found.contents.applicant.name, found) == found
+  Disk.restart(each(0..9))
+  expect load_application(1) == found
+}
