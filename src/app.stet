@@ -94,12 +94,26 @@ spec fn App.has_fence_of(self, before: App) -> Bool {
 
 // There's nothing to draft until a run has been entered.
 fn App.draft(self) -> Draft? {
+  claim if @proposal is some(current) and not current.runs.is_empty() {
+    result
+      == Draft { applicant: @applicant, proposal: current, has_sample_limits: @has_sample_limits }
+  }
+
   current = try @proposal
   if current.runs.is_empty() { return none }
   Draft { applicant: @applicant, proposal: current, has_sample_limits: @has_sample_limits }
 }
 
 pub fn App.draft_text(self) -> Text? {
+  claim if @draft() is some(shown) {
+    result
+      == if @base is some(saved) and saved.holds(shown) {
+        saved.text
+      } else {
+        application.draft("Not yet saved", shown.applicant, shown.proposal, shown.has_sample_limits)
+      }
+  }
+
   draft = try @draft()
   if @base is some(saved) and draft.is_unchanged_since(saved) { return saved.text }
   draft.unsaved_text()
@@ -124,6 +138,14 @@ pub fn App.save_draft(edit self) {
   }
 
   claim (@last_save?.outcome is not some(:failed(_))) == (office.save_application returned _)
+  claim (@last_save?.outcome is some(:saved(_) | :already_saved(_, _)))
+    == (office.write_text returned _)
+  claim before office.write_text(printed) {
+    last office.save_application returned saved and printed == saved
+  }
+
+  claim @base == old @base or any office.save_application(_, _) returned saved { @base == saved }
+  claim every office.save_application(_, _) returned saved { @base == saved }
   claim @has_fence_of(old self)
 
   refusal = @reload_limits()
@@ -204,6 +226,15 @@ pub fn App.has_unsaved_work(self) -> Bool {
 
 // A refused save leaves even an unchanged form unsaved, as the screen says.
 fn App.is_saved(self) -> Bool {
+  // Whatever the clerk would lose by quitting is in a revision, with today's limits.
+  claim if result {
+    @base is some(kept)
+      and kept.contents.applicant == @applicant
+      and kept.contents.runs == @entered()
+      and kept.contents.village == @village
+      and kept.contents.has_sample_limits == @has_sample_limits
+  }
+
   (some(draft), some(saved)) = (@draft(), @base) else return false
   draft.is_unchanged_since(saved) and @save_outcome() is not some(:failed(_))
 }
@@ -232,6 +263,18 @@ pub fn App.show_list(edit self, problem: Text?) {
 
 // Puts an application's latest revision in place of the form.
 pub fn App.reopen(edit self, number: Ordinal) {
+  claim never uses files except [files.read]
+  claim succeeds == (office.load_application returned _)
+  claim if fails { self == old self }
+  claim @village == old @village and @has_sample_limits == old @has_sample_limits
+  claim every office.load_application(asked) returned saved {
+    asked == number
+      and @base == saved
+      and @applicant == saved.contents.applicant
+      and @proposal?.site == saved.contents.site
+      and @entered() == saved.contents.runs
+  }
+
   saved = office.load_application(number)
   Contents { applicant, site, runs, .. } = saved.contents
   @start_over()

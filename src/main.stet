@@ -15,6 +15,7 @@ data Options is cli.Cli {}
 
 // No application is saved without the check of the limits that `save_draft` makes.
 claim never uses office.save_application except [App.save_draft]
+claim never uses office.write_text except [App.save_draft]
 
 // The village's limits are only saved by a clerk who has finished their form.
 claim never uses office.save_limits except [App.accept_form]

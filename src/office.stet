@@ -98,6 +98,17 @@ pub Unopenable is Shown {
 // Returns its latest revision. If that can't be read, no earlier one stands in for it.
 pub fn load_application(number: Ordinal) -> Revision {
   claim never uses files except [files.read]
+  claim if succeeds {
+    result.id.number == number
+      and last latest_revisions() returned latest
+      and latest.get(number) == result.id.revision
+  }
+
+  claim if succeeds {
+    any io.read(path, _) returned record {
+      path == Kind.record.path(result.id) and decode(record) == result
+    }
+  }
 
   revision = latest_revisions().get(number) else fail Unopenable.gone(number)
   load_revision(Id { number, revision })
@@ -158,6 +169,30 @@ pub fn save_application(draft: Draft, base: Revision?) -> Revision {
   // Nothing that's already there can be replaced or removed.
   claim never uses files except [files.read, io.make_folders, io.save_new, io.sync]
 
+  // A revision follows the one that the form came from, and there's a new one just for a change.
+  claim if succeeds {
+    result.holds(draft) and match base {
+      none => result.id.revision == 1
+      some(earlier) => if earlier.holds(draft) {
+        result == earlier and io.save_new never called
+      } else {
+        result.id.number == earlier.id.number and result.id.revision == earlier.id.revision + 1
+      }
+    }
+  }
+
+  // A new revision is only reported once this very call has made its record.
+  claim if succeeds and result != base {
+    any io.save_new(path, record, _) returned _ {
+      path == Kind.record.path(result.id) and record == encode(result)
+    }
+  }
+
+  // The village's application never goes back to the samples.
+  claim if draft.has_sample_limits and base?.contents.has_sample_limits == false {
+    fails and io.save_new never called
+  }
+
   previous = base else return save_first_revision(draft)
   latest = latest_revisions().get(previous.id.number) else fail Refusal.replaced
   if latest > previous.id.revision { fail Refusal.superseded(latest) }
@@ -181,6 +216,8 @@ pub fn save_application(draft: Draft, base: Revision?) -> Revision {
 }
 
 fn save_first_revision(draft: Draft) -> Revision {
+  claim if succeeds { result.id.revision == 1 and result.holds(draft) }
+
   date = today()
   io.make_folders(Kind.record.folder)
   var number = latest_revisions().keys().max() else 0
@@ -221,14 +258,28 @@ pub fn write_text(saved: Revision) -> TextFile {
 
 // A record is a line with a checksum, and then JSON. A damaged figure could still be good JSON.
 fn encode(saved: Revision) -> Text {
-  body = json.encode(saved) + "\n"
+  claim is_record_of(result, saved)
+
+  body = json.encode(saved)
   "{checksum(body)}\n{body}"
 }
 
 fn decode(record: [u8]) -> Revision? {
+  claim every saved: Revision {
+    if is_record_of(record, saved) { result is none or result == saved }
+  }
+
   (sum, some(body)) = record.cut('\n') else return none
   if sum != checksum(body) { return none }
   json.decode_saved<Revision>(body) catch _ { return none }
 }
 
-fn checksum(body: [u8]) -> Text { codec.hex(sha256.sha256(body)) }
+spec fn is_record_of(record: [u8], saved: Revision) -> Bool {
+  record.cut('\n').1 is some(body) and json.spells(body, saved)
+}
+
+fn checksum(body: [u8]) -> Text {
+  claim not result.has('\n')
+
+  codec.hex(sha256.sha256(body))
+}

@@ -109,6 +109,10 @@ test "a limits file that's damaged while the program runs isn't overwritten" {
   expect Fs.files["fence-limits.json"] == "six feet"
 }
 
+test "a record reads back as it was saved" (saved: Revision) {
+  expect decode(encode(saved)) == saved
+}
+
 const first_record = "fence-records/application-1.record"
 const second_record = "fence-records/application-1-rev-2.record"
 

@@ -30,6 +30,12 @@ pub fn Contents.is_whole(self) -> Bool {
 pub type Part = resident | lot | fence | limits
 
 pub fn Contents.changes_since(self, before: Contents) -> List<Part> {
+  claim result.has(:resident) == (@applicant != before.applicant)
+  claim result.has(:lot) == not is_one_lot(@site, before.site)
+  claim result.has(:fence) == (@runs != before.runs)
+  claim result.has(:limits)
+    == (@village != before.village or @has_sample_limits != before.has_sample_limits)
+
   Part.all.filter(part => match part {
     :resident => @applicant != before.applicant
     :lot => not is_same_lot(@site, before.site)
@@ -47,6 +53,13 @@ pub fn Contents.has_limits(self, village: Limits, are_samples: Bool) -> Bool {
 fn is_same_lot(site: Lot, other: Lot) -> Bool {
   (site.width, site.depth, site.driveway) == (other.width, other.depth, other.driveway)
     and Side.all.all(side => site.streets.has(side) == other.streets.has(side))
+}
+
+spec fn is_one_lot(site: Lot, other: Lot) -> Bool {
+  site.width == other.width
+    and site.depth == other.depth
+    and site.driveway == other.driveway
+    and every side: Side { site.streets.has(side) == other.streets.has(side) }
 }
 
 // The result and the text are kept as they were worked out on the day, and never made again.
@@ -74,7 +87,18 @@ pub fn Draft.contents(self) -> Contents {
   }
 }
 
+// Whether the revision has this resident, lot, fence and limits.
+pub spec fn Revision.holds(self, draft: Draft) -> Bool {
+  @contents.applicant == draft.applicant
+    and is_one_lot(@contents.site, draft.proposal.site)
+    and @contents.runs == draft.proposal.entered()
+    and @contents.village == draft.proposal.village
+    and @contents.has_sample_limits == draft.has_sample_limits
+}
+
 pub fn Draft.is_unchanged_since(self, saved: Revision) -> Bool {
+  claim result == saved.holds(self)
+
   @contents().changes_since(saved.contents).is_empty()
 }
 
@@ -85,10 +109,15 @@ fn Draft.text(self, stamp: Str) -> Text {
 }
 
 pub fn Draft.first_revision(self, number: Ordinal, date: Date) -> Revision {
+  claim result.id.number == number and result.id.revision == 1 and result.date == date
+
   @revision(Id { number, revision: 1 }, date, [])
 }
 
 pub fn Draft.revision_after(self, previous: Revision, date: Date) -> Revision {
+  claim result.id.number == previous.id.number and result.id.revision == previous.id.revision + 1
+  claim result.date == date
+
   changes = @contents().changes_since(previous.contents)
   history: List<Text> = [
     "Replaces revision {previous.id.revision} of {previous.date}.",
@@ -100,6 +129,13 @@ pub fn Draft.revision_after(self, previous: Revision, date: Date) -> Revision {
 }
 
 fn Draft.revision(self, id: Id, date: Date, history: [Text]) -> Revision {
+  claim result.holds(self) and result.contents.site == @proposal.site
+  claim result.needs_variance == @proposal.needs_variance()
+  claim result.summary == application.summary(@proposal)
+  claim any stamp: Text {
+    result.text == application.draft(stamp, @applicant, @proposal, @has_sample_limits)
+  }
+
   heading: Text = "Application {id.number}, revision {id.revision}, saved {date}"
   Revision {
     id,
