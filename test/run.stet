@@ -6,6 +6,9 @@ import net
 import settings
 import tasks
 import extra/tui
+import /src/office
+import /src/plan { Plan }
+import /src/revision { Draft }
 
 // `screen` is a terminal emulator, on which the program's output is played.
 type Counter { child: exec.Child, terminal: net.ConnId, screen: tui.Pane }
@@ -58,6 +61,38 @@ fn lower_a_limit_at_another_counter(edit first: Counter, edit second: Counter) {
   first.press("s", "application-1-rev-2.txt")
 }
 
+fn reopen_the_largest_lot(edit counter: Counter) {
+  counter.press("o3\r", "Application 3, revision 1")
+  counter.press("", "140 stretches, 1999980' in all")
+  counter.press("s", "Already saved as fence-applications/application-3.txt")
+  counter.press("dys", "application-3-rev-2.txt")
+  check_file(
+    "fence-applications/application-3-rev-2.txt",
+    "Before: A variance is needed for 140 stretches",
+  )
+}
+
+// The rest of them are copies of application 1, for other residents.
+fn list_two_thousand(edit counter: Counter) {
+  elm = office.load_application(1).contents
+  var draft = Draft {
+    applicant: elm.applicant,
+    proposal: Plan.of(elm.site, elm.runs, elm.village),
+    has_sample_limits: false,
+  }
+
+  for number in 4..=2000 {
+    draft.applicant.name = "Resident {number}"
+    _ = office.save_application(draft, none)
+  }
+
+  start = Clock.monotonic()
+  counter.press("o", "Resident 2000")
+  taken = Clock.monotonic() - start
+  if taken > 1s { panic("the list took {taken}") }
+  counter.press("ANN\r", "Application 1, revision 2  Ann Lee")
+}
+
 fn interrupt_a_dialog(edit counter: Counter) {
   counter.press("rAB\x03", "This form isn't saved. Quit anyway?")
   counter.press("nC", "ABC")
@@ -98,4 +133,9 @@ fn main() {
   interrupt_a_dialog(edit second)
   serve_the_largest_lot(edit first)
   first.quit("q", 0)
+
+  var third = Counter.start()
+  reopen_the_largest_lot(edit third)
+  list_two_thousand(edit third)
+  third.quit("qy", 0)
 }
