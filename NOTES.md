@@ -36,7 +36,9 @@ None.
 - A new run starts where the last one ended, with its height and openness, unless the clerk types over those.
 - At 80 by 24, for runs under 10,000' and heights under 100', the columns line up and every figure is whole. Where room is short, a corner is just "street" or "driveway", the zones' heading is "Zone", and a run's ends go below the table's title.
 - A fence that needs no variance can be saved too, as a record with nothing to sign.
-- A form's first save is revision 1 of the next application number, which is one past the highest of any record or text. A save after a change is the next revision. If nothing has changed, `s` makes no revision, and writes the text again only if it has gone.
+- A form's first save is revision 1 of the next application number, which is one past the highest of any record or text. A save after a change is the next revision. If nothing has changed, `s` makes no revision, and writes the text again only if it has gone. A text that has been altered is left alone, and `s` says so.
+- A revision counts once its record is written. If its text then can't be, the screen says so, and `s` writes it later. If the disk reports a failure for a record that it did keep, the form is unsaved, and that revision can be opened from the list. Pressing `s` again on an unnumbered form then makes a second application.
+- No new revision is saved if the machine's time zone is unknown, or if the record that the form came from is damaged, removed or replaced.
 - Under its title, a saved text gives its number, its revision and the office's local date. From revision 2 on it also gives the revision that it replaces, which of the resident, lot, fence and limits differ, and the summary that was saved before. The draft of a form that has changed says "Not yet saved" there.
 - Going from the samples to the village's limits is a change, even with equal figures. Naming the same street sides in another order isn't one.
 - A form whose limits differ from its revision's says so, and counts as unsaved. Opening changes no limits and no file. A counter that's using the samples can open an application that was last saved under the village's limits, but can't save it.
@@ -45,5 +47,5 @@ None.
 - A text with no record, from before records were kept, is listed as "text only", and holds its number while it's in the folder. An application whose latest revision can't be read is listed as "damaged", and keeps its number. Neither can be opened.
 - Deleting a run always asks first. `n`, `q` and opening an application ask if the form isn't saved, and No goes back to the form.
 - Ctrl-C asks `q`'s question if the form isn't saved, also over a dialog, the draft or another question. A dialog whose boxes have been changed counts as unsaved, even on a blank or a saved form. Yes, or a second Ctrl-C, ends the program with status 130, as the first does if there's nothing to lose. No, or Esc, goes back to just where the clerk was.
-- The limits are read again every second, except while this counter is editing them, and the title bar says if they can't be read, or else if they've changed since the last save or new form. They're also read before each save. If that finds a change, nothing is saved until the clerk presses `s` once more. Nothing is saved while they can't be read. If their file is removed, a running counter keeps the limits that it has.
+- The limits are read again every second, except while this counter is editing them, and the title bar says if they can't be read, or else if they've changed since the last save, new form or opening. They're also read before each save. If that finds a change, nothing is saved until the clerk presses `s` once more. Nothing is saved while they can't be read. If their file is removed, a running counter keeps the limits that it has.
 - A damaged limits file stops the program from starting. An edit takes effect once it's saved, and is refused if another counter has saved different limits since its dialog was opened.

@@ -1,10 +1,10 @@
 # Fence Variance Application
-A full-screen form for a village clerk's counter. Enter a lot and a proposed fence, and it cuts each run wherever it enters a front yard or a corner that's kept clear for drivers. It then drafts an application for a variance, which lists each stretch that's too high, and by how much.
+A full-screen form for a village clerk's counter. Enter a lot and a proposed fence, and it cuts each run wherever it enters a front yard or a corner that's kept clear for drivers. It then drafts an application for a variance, which lists each stretch that's too high, and by how much. A saved application can be reopened, and its changes saved as dated revisions.
 
     stet build
     tmp/main
 
-It needs a terminal of 80 by 24. Always start it in the same folder, since it keeps the village's limits there in `fence-limits.json`, and saves applications for printing in `fence-applications/`. **Press `v` and enter all twelve of the village's limits first.** Until then it uses sample ones, and marks each draft "not for filing". Counters that are started in the same folder share those limits, and take up each other's edits.
+It needs a terminal of 80 by 24. Always start it in the same folder, since it keeps the village's limits there in `fence-limits.json`, its applications in `fence-records/`, and their texts for printing in `fence-applications/`. **Press `v` and enter all twelve of the village's limits first.** Until then it uses sample ones, and marks each draft "not for filing". Counters that are started in the same folder share the limits and the applications, and take up each other's edits.
 
 ## Keys
 | Key | What it does |
@@ -13,9 +13,10 @@ It needs a terminal of 80 by 24. Always start it in the same folder, since it ke
 | `l` | Enters the lot's size, street sides and driveway |
 | `a`, `e`, `d` | Adds, edits or deletes a run. Up and Down choose one |
 | `p` | Shows the draft application. Esc goes back |
-| `s` | Saves the draft, as a new numbered text file |
+| `s` | Saves the form as a new application, or as its next revision if it has changed |
+| `o` | Lists the applications. Type to narrow the list, Up and Down choose, Enter opens and Esc goes back |
 | `v` | Edits the village's limits |
-| `n`, `q` | Starts a new form, or quits. Both ask first if the form isn't saved |
+| `n`, `q` | Starts a new, unnumbered form, or quits. Both ask first if the form isn't saved, as opening does |
 | Ctrl-C | Quits from anywhere. If anything typed isn't saved, it asks first, and a second Ctrl-C means yes |
 
 Command letters, and `y` and `n` at a question, work in either case. Text in a box keeps the case that it's typed in.
@@ -25,6 +26,15 @@ In a dialog, typing replaces what a box holds. To change just part of it, begin 
 **Closing the terminal loses an unsaved form,** with no question.
 
 Hold the sketch with north at the top. A run starts some distance from the west and south lot lines, and heads toward a compass point, or at a bearing in degrees. Type a length as `6`, `6.5`, `6'6"` or `78"`.
+
+## Revisions, and which files must stay
+A form's first save is revision 1 of the next application number, as in `application-7.txt`. Saving after a change writes `application-7-rev-2.txt`, which says what it replaces and what changed. A reopened form is judged by today's limits. If another counter has saved a later revision meanwhile, `s` is refused: press `o` to open that one, and make the change again.
+
+**Keep `fence-limits.json` and everything in `fence-records/`,** unedited, and back them up. Applications are reopened from those records, which also hold their numbers. If a record is removed and its text has gone too, the program can't tell that the revision ever existed.
+
+The texts in `fence-applications/` can be moved away once they're printed. To get the latest one back, open the application and press `s`, which works so long as the limits haven't changed.
+
+Texts from before there were records are listed as "text only", and can't be opened. Leave the highest-numbered one in place until a new application has been saved, so that its number isn't used again.
 
 ## An example
 With the sample limits, press Enter after each answer:
@@ -56,23 +66,31 @@ Each proof covers the calls that return. None rules out a panic.
 | Every inch that's higher than one of its zones allows is in exactly one stretch of its run, and no other inch is in any. So a fence exactly at the allowed height needs no variance, and one along a street's lot line can't escape the front yard. | Each run is judged by itself. |
 | The application has one numbered paragraph for each of those stretches. Its summary is made from their count and total, and says that no variance is needed just if there are none. | The wording inside a paragraph or the summary, writing a number as feet and inches, and joining the paragraphs are only tested. |
 | Adding, editing or deleting a run changes just that run. Changing the lot or the limits loses no run, and a form that's refused changes nothing. | Which key does which of those is only tested. |
-| An application is saved only if the limits file, read just before, holds the limits that it applies or doesn't exist. Then the draft is always sent to the disk, and it counts as saved just if that succeeds. | An edit that another counter saves between that reading and the write counts as coming after the application. Decoding the file, and showing the outcome on the screen, are only tested. |
+| An application is saved only if the limits file, read just before, holds the limits that it applies or doesn't exist. Then the form is always handed over for saving, and its outcome is "saved" or "already saved" just if its record is there and a file has its text's name. | An edit that another counter saves between that reading and the write counts as coming after the application. Decoding the file, and showing the outcome on the screen, are only tested. |
+| A save that succeeds gives a revision with the form's resident, lot, runs and limits. That's revision 1 for an unnumbered form, the form's own revision if nothing has changed, and otherwise the next one. A new revision is only reported once this save has created its record. A counter that's using the samples never saves over a revision that had the village's limits. | Choosing the number, refusing a form that another counter has overtaken, and that a good save isn't refused are only tested. So are the date, the files' names and the lines under the title. |
+| The parts that count as changed are just those of the resident, lot, fence and limits that differ. | Their order and wording in the text are only tested. |
+| A reopened form has exactly the resident, lot and runs of the record that was read, and the counter's own limits. A record never reads back as anything but what was written. Opening changes no limits, and if it's refused, it changes nothing. | That an intact record can be read, that a damaged one is refused, and finding which revision is the latest are only tested. |
 | A counter's limits only change, or stop counting as samples, to agree with what it has read from the limits file or saved there. The paragraphs of a draft under sample limits include "not for filing". | Encoding the file, making the draft's text from its paragraphs, and the warnings in the title bar are only tested. |
 | The limits' dialog opens blank at a counter that's using the samples, and a blank box is never read as a figure. | That it otherwise shows the village's figures, that only the clerk's typing changes a box, and where the cursor goes after a refusal are only tested. |
 
 ## What the compiler checks
 - Every application is saved through that check of the limits, and only by a call that can't replace a file.
+- Listing and opening applications write no file.
 - The limits are only saved by finishing a dialog, and no key starts a counter afresh with the samples.
 
 ## What's checked as it runs
 - A driveway fits on a street side, and the figures in the limits file are in range.
+- A record matches its checksum and its name, and its runs are on its lot.
 
 ## What's only tested
 - The text of the application and the tables on the screen. Both are compared with a separate model, which draws the zones as shapes and surveys a fence inch by inch. Its fences go at any bearing, and often stand on a lot line or a zone's edge.
 - At 80 by 24, the table's columns line up and every figure is whole, for runs under 10,000' and heights under 100'. Beyond those, a zone's name may be cut off.
 - The screen follows another counter's edit of the limits within a second, except while the limits' own dialog is open.
 - No single key loses an unsaved form without a question, and answering no to Ctrl-C changes nothing.
-- Counters that save at the same time each get a file of their own. The limits survive a full disk, a power cut and a second counter's edit.
+- Counters that save new applications at the same time each get a number of their own. When they revise one at the same time, its revisions have no gap, and each is made from the one before.
+- A full disk or a power cut during a save leaves the previous revision or the whole new one, and loses none that was called saved.
+- The list of applications: its rows, its search and its fit at 80 by 24. The built program lists 2,000 within a second.
+- The limits survive a full disk, a power cut and a second counter's edit.
 - The rest of the jobs that the table calls only tested, mostly by examples.
 
 NOTES.md has the choices that were made where the specification is silent.
