@@ -3,6 +3,7 @@ import random
 import system { FakeDisk, FakeEnv }
 import tasks
 import ./fence { Run }
+import ./length
 import ./limits
 import ./lot { Driveway, Lot }
 import ./model { Job, feet }
@@ -917,11 +918,14 @@ fn any_length(edit rng: random.Rng, digits: Size) -> Int {
   1 + rng.below(12 * 10.pow(rng.below(digits + 1)) - 1)
 }
 
+// Five digits of feet, and then inches, can come to more than the longest length.
+fn any_side(edit rng: random.Rng) -> Int { min(any_length(edit rng, 5), length.max_inches) }
+
 // One run under 10,000 feet that ends in a street corner, with heights under 100 feet.
 fn any_long_job(seed: u64) -> Job {
   var rng = random.new(seed)
   span = any_length(edit rng, 4)
-  (width, depth) = (max(span, any_length(edit rng, 5)), any_length(edit rng, 5))
+  (width, depth) = (max(span, any_side(edit rng)), any_side(edit rng))
   heights = List.filled_by(4, _ => limits.Heights { solid: any_length(edit rng, 2), open: 0 })
   driveway = Driveway { side: :north, offset: width - 1 - rng.below(span), width: 1 }
   Job {
@@ -969,6 +973,10 @@ test "under 10,000 feet, columns line up, and every figure and word is whole" (s
       else panic("a figure is wrong in {shown[at]}")
     expect "{verdict.zone.title} ".starts_with("{zone} ")
   }
+}
+
+test "a lot that's inches over the longest length is refused" {
+  expect screen_after(["l99999'11\r150\rs\rnone{done}"]).contains("more than 99,999 feet")
 }
 
 test "nine pieces fit, even if the run's ends are too long for the table's title" {
