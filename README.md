@@ -66,7 +66,7 @@ Each proof covers the calls that return. None rules out a panic.
 | Every inch that's higher than one of its zones allows is in exactly one stretch of its run, and no other inch is in any. So a fence exactly at the allowed height needs no variance, and one along a street's lot line can't escape the front yard. | Each run is judged by itself. |
 | The application has one numbered paragraph for each of those stretches. Its summary is made from their count and total, and says that no variance is needed just if there are none. | The wording inside a paragraph or the summary, writing a number as feet and inches, and joining the paragraphs are only tested. |
 | Adding, editing or deleting a run changes just that run. Changing the lot or the limits loses no run, and a form that's refused changes nothing. | Which key does which of those is only tested. |
-| An application is saved only if the limits file, read just before, holds the limits that it applies or doesn't exist. Then the form is always handed over for saving, and its outcome is "saved" or "already saved" just if its record is there and a file has its text's name. | An edit that another counter saves between that reading and the write counts as coming after the application. Decoding the file, and showing the outcome on the screen, are only tested. |
+| An application is saved only if the limits file, read just before, holds the limits that it applies or doesn't exist. Then the form is always handed over for saving, and it's called saved just if the steps for its record and for its text both succeed. | An edit that another counter saves between that reading and the write counts as coming after the application. Decoding the file, and showing the outcome on the screen, are only tested. |
 | A save that succeeds gives a revision with the form's resident, lot, runs and limits. That's revision 1 for an unnumbered form, the form's own revision if nothing has changed, and otherwise the next one. A new revision is only reported once this save has created its record. A counter that's using the samples never saves over a revision that had the village's limits. | Choosing the number, refusing a form that another counter has overtaken, and that a good save isn't refused are only tested. So are the date, the files' names and the lines under the title. |
 | The parts that count as changed are just those of the resident, lot, fence and limits that differ. | Their order and wording in the text are only tested. |
 | A reopened form has exactly the resident, lot and runs of the record that was read, and the counter's own limits. A record never reads back as anything but what was written. Opening changes no limits, and if it's refused, it changes nothing. | That an intact record can be read, that a damaged one is refused, and finding which revision is the latest are only tested. |
