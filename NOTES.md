@@ -12,10 +12,12 @@ None.
 6. A measurement is taken as it was typed or else refused. It's never rounded.
 7. A saved application is never overwritten, and the village's limits are never lost or replaced by samples.
 8. No figure becomes one of the village's limits unless a clerk typed it, or it was read from the village's limits file.
-9. No single key loses an unsaved form without a question.
+9. No single key loses an unsaved form without a question. `u` asks none, and takes back just one change, even if that's all that the form holds.
 10. A reopened form has exactly the resident, lot and runs that were saved, and is judged by today's limits. An application never opens in part, or as an earlier revision.
 11. An application's revisions go 1, 2, 3, each made from the one before, and none ever changes. No two applications share a number. Both hold with counters saving at once.
 12. A full disk or a power cut during a save leaves the application at its previous revision or at the whole new one. One that the screen called saved is never lost.
+13. Taking back a change gives exactly the resident, lot and runs from before it, with the runs in the same order.
+14. `u` changes no file.
 
 ## Other rules
 - The program starts with sample limits, and says so on the screen and on the application until a clerk has saved the village's own.
@@ -46,6 +48,11 @@ None.
 - The list of applications is read when `o` is pressed, highest number first, and gives each one's result as it was saved. It fits 80 by 24, and 2,000 applications take under a second. Enter opens whichever revision is the latest by then.
 - A text with no record, from before records were kept, is listed as "text only", and holds its number while it's in the folder. An application whose latest revision can't be read is listed as "damaged", and keeps its number. Neither can be opened.
 - Deleting a run always asks first. `n`, `q` and opening an application ask if the form isn't saved, and No goes back to the form.
+- A change that `u` takes back is a deleted run, or a finished `r`, `l`, `a` or `e` dialog that altered something. Naming the street sides in another order counts here, since the screen shows it. The run that was chosen just before the change is chosen again.
+- An edit of the limits is never taken back, and what comes back is judged by today's limits.
+- A form that's taken back past a save keeps its number and revision, and is unsaved while it differs from that revision, even if it's blank.
+- "Undone: …" or "Nothing to undo" stays until the next change or save. It goes beside what the screen says of saving or of changed limits, and isn't shown with the draft.
+- The key help shows `u` just when it would take something back, and takes two rows of 80 columns if all twelve commands are on offer.
 - Ctrl-C asks `q`'s question if the form isn't saved, also over a dialog, the draft or another question. A dialog whose boxes have been changed counts as unsaved, even on a blank or a saved form. Yes, or a second Ctrl-C, ends the program with status 130, as the first does if there's nothing to lose. No, or Esc, goes back to just where the clerk was.
 - The limits are read again every second, except while this counter is editing them, and the title bar says if they can't be read, or else if they've changed since the last save, new form or opening. They're also read before each save. If that finds a change, nothing is saved until the clerk presses `s` once more. Nothing is saved while they can't be read. If their file is removed, a running counter keeps the limits that it has.
 - A damaged limits file stops the program from starting. An edit takes effect once it's saved, and is refused if another counter has saved different limits since its dialog was opened.
