@@ -41,6 +41,12 @@ pub type SaveOutcome =
 // What this counter found when it read the limits again.
 type LimitsNews = changed | unreadable(reason: Text)
 
+// What the clerk can take back.
+pub type Change = resident | lot | added_run(Size) | edited_run(Size) | deleted_run(Size)
+
+// The form as it was just before a change. Its plan has the limits of that moment.
+data Snapshot { change: Change, applicant: Applicant, proposal: Plan?, selected: Size }
+
 pub type App {
   pub readonly village: Limits,
   pub readonly has_sample_limits: Bool,
@@ -53,6 +59,8 @@ pub type App {
   pub readonly has_new_limits: Bool = false,
   pub readonly can_read_limits: Bool = true,
   last_save: Save? = none,
+  // Oldest first. The whole App is copied at every key, so its copies share these.
+  history: List<Frozen<Snapshot>> = [],
   pub selected: Size = 0,
   pub mode: Mode = :browsing,
   pub interruption: Interruption? = none,
@@ -285,9 +293,29 @@ pub fn App.delete_selected_run(edit self) {
   claim @entered() == (old self).entered().without(old @selected)
   claim @proposal?.site == (old @proposal)?.site
 
+  before = @snapshot(:deleted_run(@selected))
   edit current = @proposal else panic("a run comes after its lot")
   current.remove_run(@selected)
   if @selected > 0 and @selected == current.runs.size { @selected -= 1 }
+  @remember(before)
+}
+
+fn App.snapshot(self, change: Change) -> Snapshot {
+  Snapshot { change, applicant: @applicant, proposal: @proposal, selected: @selected }
+}
+
+// A dialog that altered nothing leaves nothing to take back.
+fn App.remember(edit self, take before: Snapshot) {
+  if @applicant == before.applicant and @proposal == before.proposal { return }
+  @history.push(Frozen.of(before))
+}
+
+// Takes back the last change, if there is one.
+pub fn App.undo(edit self) {
+  before = @history.pop() else return
+  var proposal = before.proposal
+  if edit proposal is some(earlier) and earlier.village != @village { earlier.set_limits(@village) }
+  (@applicant, @proposal, @selected) = (before.applicant, proposal, before.selected)
 }
 
 pub fn App.open_form(edit self, subject: Subject) {
@@ -349,6 +377,7 @@ pub fn App.accept_form(edit self) {
   claim if old @mode is not :filling(:limits, _) { office.save_limits never called }
 
   :filling(subject, answers) = @mode else panic("no form is open")
+  before = @change_to(subject).map(change => @snapshot(change))
   match subject {
     :resident => @applicant = Applicant {
       name: answers.printable(:name),
@@ -359,7 +388,18 @@ pub fn App.accept_form(edit self) {
     :limits => @accept_limits(answers)
   }
 
+  if before is some(earlier) { @remember(earlier) }
   @mode = :browsing
+}
+
+// The limits belong to the village and not to the form, so an edit of them is never taken back.
+fn App.change_to(self, subject: Subject) -> Change? {
+  match subject {
+    :resident => :resident
+    :lot => :lot
+    :run(index) => if index < @run_count() { :edited_run(index) } else { :added_run(index) }
+    :limits => none
+  }
 }
 
 fn App.accept_lot(edit self, answers: Form) {

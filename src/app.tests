@@ -95,3 +95,41 @@ test "an application that can't be opened leaves the form as it was" {
   expect counter.reopen(each(1, 2, 3)) fails office.Unopenable(_)
   expect counter == counter_with_a_fence()
 }
+
+test "changes are taken back one at a time, as far as the blank form" {
+  var counter = App.new(none), earlier = List<App>()
+  dialogs: List<(Subject, List<Str>)> = [
+    (:resident, ["Ann Lee"]),
+    (:lot, ["100", "150", "s w", "none"]),
+    (:run(0), ["0", "0", "e", "100", "3'6", "0"]),
+    (:run(1), ["100", "0", "n", "150"]),
+    (:run(0), ["0", "5"]),
+    (:lot, ["100", "150", "w s"]),
+  ]
+  for (subject, texts) in dialogs {
+    earlier.push(counter)
+    counter.answer(subject, texts)
+  }
+
+  earlier.push(counter)
+  counter.delete_selected_run()
+  for before in reverse earlier {
+    counter.undo()
+    expect counter == before
+  }
+
+  counter.undo()
+  expect counter == App.new(none)
+}
+
+test "an edit of the limits isn't taken back, and what comes back is judged by it" {
+  office.save_limits(sample, none)
+  var counter = counter_with_a_fence()
+  counter.delete_selected_run()
+  counter.answer(:limits, ["50", "6", "6", "10", "3"])
+  files = copy Fs.files
+  counter.undo()
+  expect counter.proposal.map(proposal => application.summary(proposal))
+    == "A variance is needed for 1 stretch, 100' in all."
+  expect counter.proposal?.village == office.load_limits() and Fs.files == files
+}
