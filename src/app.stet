@@ -47,6 +47,8 @@ pub type Change = resident | lot | added_run(Size) | edited_run(Size) | deleted_
 // The form as it was just before a change. Its plan has the limits of that moment.
 data Snapshot { change: Change, applicant: Applicant, proposal: Plan?, selected: Size }
 
+pub type UndoOutcome = undone(Change) | nothing_to_undo
+
 pub type App {
   pub readonly village: Limits,
   pub readonly has_sample_limits: Bool,
@@ -61,6 +63,8 @@ pub type App {
   last_save: Save? = none,
   // Oldest first. The whole App is copied at every key, so its copies share these.
   history: List<Frozen<Snapshot>> = [],
+  // What the last undo did, until the next change or save.
+  pub readonly undo_outcome: UndoOutcome? = none,
   pub selected: Size = 0,
   pub mode: Mode = :browsing,
   pub interruption: Interruption? = none,
@@ -165,6 +169,7 @@ pub fn App.save_draft(edit self) {
   }
 
   @last_save = Save { contents: draft.contents(), outcome }
+  @undo_outcome = none
 }
 
 fn App.file(edit self, draft: Draft) -> SaveOutcome {
@@ -308,14 +313,22 @@ fn App.snapshot(self, change: Change) -> Snapshot {
 fn App.remember(edit self, take before: Snapshot) {
   if @applicant == before.applicant and @proposal == before.proposal { return }
   @history.push(Frozen.of(before))
+  @undo_outcome = none
 }
+
+pub fn App.can_undo(self) -> Bool { not @history.is_empty() }
 
 // Takes back the last change, if there is one.
 pub fn App.undo(edit self) {
-  before = @history.pop() else return
+  before = @history.pop() else {
+    @undo_outcome = :nothing_to_undo
+    return
+  }
+
   var proposal = before.proposal
   if edit proposal is some(earlier) and earlier.village != @village { earlier.set_limits(@village) }
   (@applicant, @proposal, @selected) = (before.applicant, proposal, before.selected)
+  @undo_outcome = :undone(before.change)
 }
 
 pub fn App.open_form(edit self, subject: Subject) {

@@ -115,11 +115,11 @@ test "changes are taken back one at a time, as far as the blank form" {
   counter.delete_selected_run()
   for before in reverse earlier {
     counter.undo()
-    expect counter == before
+    expect counter == App { ..before, undo_outcome: counter.undo_outcome }
   }
 
   counter.undo()
-  expect counter == App.new(none)
+  expect counter == App { ..App.new(none), undo_outcome: :nothing_to_undo }
 }
 
 test "an edit of the limits isn't taken back, and what comes back is judged by it" {

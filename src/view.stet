@@ -1,7 +1,7 @@
 // What the screen shows, and what each key does.
 import extra/term_ui as ui
 import extra/tui { Style }
-import ./app { App, Discard, Subject }
+import ./app { App, Discard, Subject, UndoOutcome }
 import ./finder { Listing }
 import ./finder_view
 import ./form_view
@@ -23,6 +23,7 @@ table Command | letter: Char | help: Str {
   edit_run    | 'e'          | "edit"
   delete_run  | 'd'          | "delete"
   draft       | 'p'          | "draft"
+  undo        | 'u'          | "undo"
   limits      | 'v'          | "limits"
   open        | 'o'          | "open"
   new_form    | 'n'          | "new"
@@ -44,7 +45,7 @@ fn form_screen(edit state: App) {
   if state.mode is :reading_draft { draft_screen(edit state) } else { main_screen(edit state) }
   if state.run_count() > 0 and is_given(:save) { state.save_draft() }
   if is_given(:quit) { request(edit state, :quit) }
-  save_line(state)
+  news_line(state)
   key_help(state)
   form_dialog(edit state)
   if state.mode is :confirming(discard) { confirmation(edit state, discard) }
@@ -63,6 +64,26 @@ fn limits_warning(state: App) -> Text? {
   if not state.can_read_limits { return "CAN'T READ THE LIMITS" }
   if state.has_new_limits { return "NEW LIMITS: v shows them" }
   if state.has_sample_limits { "SAMPLE LIMITS: press v" } else { none }
+}
+
+// An undo's outcome shares this row, so that it hides no warning and takes no room from the tables.
+fn news_line(state: App) {
+  ui.row(gap: 2, () => {
+    if state.mode is not :reading_draft and state.undo_outcome is some(outcome) {
+      ui.label(undo_message(outcome))
+    }
+
+    ui.column(width: :fill, () => save_line(state))
+  })
+}
+
+table undo_message(outcome: UndoOutcome) -> Text {
+  :undone(:resident)           => "Undone: resident"
+  :undone(:lot)                => "Undone: lot"
+  :undone(:added_run(index))   => "Undone: added run {index + 1}"
+  :undone(:edited_run(index))  => "Undone: edited run {index + 1}"
+  :undone(:deleted_run(index)) => "Undone: deleted run {index + 1}"
+  :nothing_to_undo             => "Nothing to undo"
 }
 
 // This takes a row even when it's empty, so that saving doesn't move the rest.
@@ -121,6 +142,11 @@ fn commands(edit state: App) {
     if is_given(:draft) { state.mode = :reading_draft }
   }
 
+  // With nothing to undo, the key still answers, but the help leaves it out.
+  if is_letter_pressed(Command.undo.letter, if state.can_undo() { Command.undo.help } else { "" }) {
+    state.undo()
+  }
+
   if is_given(:limits) { state.open_form(:limits) }
   if is_given(:open) { state.show_list(none) }
   if is_given(:new_form) { request(edit state, :new_form) }
@@ -128,11 +154,11 @@ fn commands(edit state: App) {
 
 fn is_given(command: Command) -> Bool { is_letter_pressed(command.letter, command.help) }
 
-// When every command is on offer, the usual spacing would take a second row of 80 columns.
+// With every command but undo on offer, the usual spacing would take a second row of 80 columns.
 fn key_help(state: App) {
   offers_all = state.mode is :browsing and state.interruption is none and state.run_count() > 0
-  if not offers_all { return ui.key_help() }
-  ui.styled_text(Command.all.flat_map(command => [
+  if not offers_all or state.can_undo() { return ui.key_help() }
+  ui.styled_text(Command.all.filter(command => command is not :undo).flat_map(command => [
     tui.Run { text: "{command.letter}", style: Style { bold: true } },
     tui.Run { text: " {command.help} ", style: ui.theme().muted },
   ]))

@@ -298,13 +298,16 @@ test "a new form keeps the limits, and nothing of the last resident's" {
   expect counter.state == App.new(office.load_limits())
 }
 
-test "the commands fit on one row of 80 columns, and saving moves nothing" {
+test "with nothing to undo, the commands fit on one row of 80 columns" {
+  expect screen_after([corner_lot, along_the_street, "so\r"]).lines()[22..]
+    == ["", "r name l lot a add e edit d delete p draft v limits o open n new s save q quit"]
+}
+
+test "saving moves nothing" {
   before = screen_after([corner_lot, along_the_street]).lines().map(line => Text(line))
   after = screen_after([corner_lot, along_the_street, "s"]).lines().map(line => Text(line))
-  expect before[23]
-    == "r name l lot a add e edit d delete p draft v limits o open n new s save q quit"
   expect after[0].starts_with("Fence Variance Application 1, revision 1 ")
-  expect before[1..22] == after[1..22]
+  expect before[1..21] == after[1..21] and before[22..] == after[22..]
 }
 
 test "no keys or clicks leave a run selected that isn't there" (choices: List<u8>) {
@@ -807,7 +810,11 @@ test "no single key loses an unsaved form, wherever the clerk is" {
     if place is "d" | "n" | "q" | "o\r" and key is "y" | "Y" { continue }
     var counter = copy before
     _ = counter.press(key)
-    expect not counter.session.has_quit() and counter.state.proposal == before.state.proposal
+    expect not counter.session.has_quit()
+
+    // An undo takes back the last change, and typing that again restores the whole form.
+    if place == "" and key is "u" | "U" { _ = counter.press(along_the_street) }
+    expect counter.state.proposal == before.state.proposal
   }
 }
 
@@ -1238,4 +1245,87 @@ test "going from the samples to the village's limits is a change, even with equa
   expect Fs.files[second_text].contains("Changed: limits\n")
   expect Fs.files[first_text].contains("NOT FOR FILING")
     and not Fs.files[second_text].contains("NOT FOR FILING")
+}
+
+// A counter with the village's limits, at which Elm has been entered and not saved.
+fn counter_with_elm() -> Counter {
+  var counter = Counter.start()
+  expect counter.press(type_the_samples + elm).contains("3 stretches, 50' in all")
+  counter
+}
+
+// The rows that have the lot, the tables, the map and the summary, while the help takes two.
+fn fence_rows(screen: Str) -> Text { screen.lines()[1..21].join("\n") }
+
+test "u takes back an edit, and the key help has all twelve commands" {
+  var counter = counter_with_elm()
+  before = counter.press("")
+  expect counter.press(set_height("2'6")).contains(no_variance)
+  screen = counter.press("u")
+  expect counter.height() == 42 and fence_rows(screen) == fence_rows(before)
+  expect screen.lines()[20..] == [
+    "A variance is needed for 3 stretches, 50' in all.",
+    "Undone: edited run 1",
+    "r name  l lot  a add  e edit  d delete  p draft  u undo  v limits  o open  n new",
+    "s save  q quit",
+  ]
+}
+
+test "a deleted run comes back in its place, and is chosen" {
+  var counter = counter_with_elm()
+  before = counter.press(up_the_east_side + "a100\r150\rW\r100\r6\r0\r" + up)
+  expect before.contains("5 stretches, 100' in all")
+  expect counter.press("dy").contains("4 stretches, 75' in all")
+  screen = counter.press(each("", up) + "u")
+  expect screen.contains("Undone: deleted run 2") and fence_rows(screen) == fence_rows(before)
+  expect screen.contains("Run 2: 100' E 0' N to 100' E 150' N")
+  expect rows(screen).has("2 N 150' 6' 0% variance") and rows(screen).has("3 W 100' 6' 0% variance")
+}
+
+test "each further u takes back the change before" {
+  var counter = counter_with_elm()
+  expect counter.press("r\r14 Elm Street\rl\r\rS{done}" + up_the_east_side)
+    .contains("3 stretches, 45' in all")
+  expect counter.press("u").contains("2 stretches, 20' in all.\nUndone: added run 2\n")
+  expect counter.press("U").contains("3 stretches, 50' in all.\nUndone: lot\n")
+  expect counter.state.applicant.address == "14 Elm Street"
+  expect counter.press("u").contains("Undone: resident\n")
+  expect counter.state.applicant.address == "12 Elm Street"
+}
+
+test "what alters nothing isn't a change, and u is a command only on the form's own screen" {
+  var counter = counter_with_elm()
+  _ = counter.press(set_height("2'6") + "e{done}l{done}r{done}dun")
+  expect counter.press("l90{done}").contains("off the lot")
+  _ = counter.press(escape)
+  _ = counter.press("ru")
+  expect counter.answers()[0] == "u"
+  _ = counter.press(escape)
+  expect counter.press("ou").contains("Find: u")
+  _ = counter.press(escape)
+  draft = counter.press("p")
+  expect counter.press("u") == draft
+  _ = counter.press(escape)
+  _ = counter.press(ctrl_c + "un")
+  expect counter.height() == 30
+  expect counter.press("u").contains("Undone: edited run 1") and counter.height() == 42
+}
+
+test "the key help shows u just when there's something to undo" {
+  var counter = Counter.new()
+  for keys in ["rAnn{done}", corner_lot, along_the_street, "uu"] {
+    expect counter.press(keys).contains("u undo")
+  }
+
+  expect not counter.press("u").contains("u undo")
+  expect counter.press("u") == screen_after(["u"]) and counter.press("").contains("Nothing to undo")
+  expect not screen_after([each("", type_the_samples, elm + "p", elm + "r")]).contains("u undo")
+}
+
+test "what was undone is said until the next change, and not with the draft" {
+  var counter = counter_with_elm()
+  expect counter.press(up_the_east_side + "u{up}").contains("Undone")
+  expect not counter.press("p").contains("Undone")
+  _ = counter.press(escape)
+  expect not counter.press(each("rAnn{done}", "dy", "s", "ny")).contains("Undone")
 }
