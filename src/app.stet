@@ -234,7 +234,8 @@ pub fn App.has_unsaved_work(self) -> Bool {
     return true
   }
 
-  (@proposal is not none or @applicant != Applicant {}) and not @is_saved()
+  // A form that's been taken back to blank may still have a revision, which it no longer matches.
+  (@proposal is not none or @applicant != Applicant {} or @base is not none) and not @is_saved()
 }
 
 // A refused save leaves even an unchanged form unsaved, as the screen says.

@@ -1329,3 +1329,80 @@ test "what was undone is said until the next change, and not with the draft" {
   _ = counter.press(escape)
   expect not counter.press(each("rAnn{done}", "dy", "s", "ny")).contains("Undone")
 }
+
+test "taking back the only change since a save leaves the form saved" {
+  var counter = counter_with_elm()
+  expect counter.press("s" + set_height("2'6") + "u").contains("Undone: edited run 1")
+  files = copy Fs.files
+  if each(false, true) {
+    expect counter.press("s").contains("\nAlready saved as {first_text}\n")
+  }
+
+  _ = counter.press("q")
+  expect counter.session.has_quit() and Fs.files == files
+}
+
+test "taking back a change that was saved makes the next revision" {
+  var counter = counter_with_elm()
+  _ = counter.press("s" + set_height("2'6") + "s")
+  files = copy Fs.files
+  expect counter.press("u").starts_with("Fence Variance Application 1, revision 2 ")
+  expect counter.height() == 42 and Fs.files == files
+  expect counter.press("p").contains("Not yet saved")
+  _ = counter.press(escape)
+  expect counter.press("q").contains(quit_question)
+
+  path = "fence-applications/application-1-rev-3.txt"
+  expect counter.press("ns").contains("Saved as {path}")
+  expect Fs.files[path].contains("3 stretches, 50' in all")
+  expect Fs.files[path].contains(
+    "Changed: fence\nBefore: No variance is needed: the whole fence is within the limits.\n"
+  )
+  expect Fs.files[first_text] == files[first_text] and Fs.files[second_text] == files[second_text]
+}
+
+test "a new form and an opened one have nothing to undo" {
+  var counter = counter_with_elm()
+  expect counter.press("snu").contains("Nothing to undo")
+  expect counter.state.proposal is none and counter.state.applicant.name == ""
+
+  opened = counter.press(each("o\r", oak + "o\ry"))
+  expect counter.press("u").contains("Nothing to undo")
+  expect rows(counter.press("e\r\r\r\r\r50\r")).has(`1 E 100' 3'6" 50% variance`)
+  expect rows(counter.press("u")).has(`1 E 100' 3'6" 0% variance`)
+  screen = counter.press("u")
+  expect screen.lines()[22] == "Nothing to undo" and screen.lines()[..22] == opened.lines()[..22]
+  expect screen.contains("Application 1, revision 1") and not counter.state.has_unsaved_work()
+}
+
+test "an application that can't be opened leaves the changes to undo" {
+  var counter = counter_with_elm()
+  _ = counter.press("s" + set_height("2'6") + "o\r")
+  Fs.files["fence-records/application-1.record"] = []
+  expect counter.press("y").contains("NOT OPENED")
+  _ = counter.press(escape)
+  expect counter.press("u").contains("Undone: edited run 1") and counter.height() == 42
+}
+
+test "a saved form that's taken back to blank keeps its number, and is unsaved" {
+  var counter = counter_with_elm()
+  screen = counter.press("suuu")
+  expect screen.starts_with("Fence Variance Application 1, revision 1\n")
+  expect screen.contains("Undone: resident\n") and counter.state.proposal is none
+  expect counter.press(each("q", "n", ctrl_c)).contains("This form isn't saved.")
+  expect counter.press("n" + elm + "s").contains("Already saved as {first_text}")
+}
+
+test "an undo hides no warning about the limits or a refused save" {
+  var counter = counter_with_elm()
+  _ = counter.press("s" + set_height("2'6"))
+  _ = Counter.start().press(lower_front_yard)
+  _ = counter.wait(1s)
+  screen = counter.press("u")
+  expect screen.contains("6 stretches, 100' in all.\nUndone: edited run 1  {changed_since_first}")
+  expect screen.contains("NEW LIMITS") and counter.state.has_unsaved_work()
+
+  _ = Counter.start().press("o\rs")
+  expect counter.press("s" + set_height("2") + "u")
+    .contains("Undone: edited run 1  NOT SAVED: revision 2 has been saved")
+}
