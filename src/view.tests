@@ -1406,3 +1406,86 @@ test "an undo hides no warning about the limits or a refused save" {
   expect counter.press("s" + set_height("2") + "u")
     .contains("Undone: edited run 1  NOT SAVED: revision 2 has been saved")
 }
+
+// What the clerk has entered, and which run is chosen.
+type Entered { name: Text = "", site: Lot, runs: List<Run> = [], chosen: Int = 0 }
+
+// Makes any change, which may alter nothing. Returns its keys, and its name after "Undone".
+fn Entered.change(edit self, edit rng: random.Rng, village: limits.Limits) -> (Text, Text) {
+  run = model.any_run(edit rng, @site, village)
+  number = @chosen + 1
+  match rng.below(if @runs.is_empty() { 3 } else { 5 }) {
+    0 => {
+      @name = if rng.below(2) == 0 { "Ann" } else { "Bob" }
+      ("r{@name}{done}", "resident")
+    }
+    1 => {
+      @site = Lot { ..@site, width: @site.width + rng.below(2) }
+      (typed_lot(@site), "lot")
+    }
+    2 => {
+      @chosen = @runs.size
+      @runs.push(run)
+      ("a" + typed_run(run), "added run {@runs.size}")
+    }
+    3 => {
+      if rng.below(3) > 0 { @runs[@chosen] = run }
+      ("e" + typed_run(@runs[@chosen]), "edited run {number}")
+    }
+    else => {
+      _ = @runs.remove(@chosen)
+      @chosen = min(@chosen, max(@runs.size - 1, 0))
+      ("dy", "deleted run {number}")
+    }
+  }
+}
+
+fn Entered.figures(self) -> (Text, Lot, List<Run>) { (@name, @site, @runs) }
+
+test "among any changes, saves and edits of the limits, u goes back one change" (seed: u64) {
+  set_time_limit(120s)
+  var rng = random.new(seed), village = model.any_limits(edit rng), counter = Counter.new()
+  var now = Entered { site: model.any_lot(edit rng) }, earlier = List<(Entered, Text)>()
+  var saved: ((Text, Lot, List<Run>), limits.Limits)? = none
+  _ = counter.press(typed_limits(village) + typed_lot(now.site))
+  for _ in 0..16 {
+    match rng.below(10) {
+      0 => {
+        village = model.any_limits(edit rng)
+        _ = counter.press(typed_limits(village))
+      }
+      1 | 2 if not now.runs.is_empty() => {
+        now.chosen = rng.below(now.runs.size)
+        _ = counter.press(choose_run(now.chosen) + "s")
+        saved = (now.figures(), village)
+      }
+      3..=5 if earlier.pop() is some((before, change)) => {
+        files = copy Fs.files
+        screen = counter.press("u")
+        now = before
+        expect screen.contains("\nUndone: {change}") and Fs.files == files
+        job = Job { site: now.site, village, runs: now.runs }
+        if not now.runs.is_empty() { expect screen.contains(job.summary()) }
+      }
+      else => {
+        before = copy now
+        (keys, change) = now.change(edit rng, village)
+        _ = counter.press(keys)
+        if now.figures() != before.figures() { earlier.push((before, change)) }
+      }
+    }
+
+    proposal = counter.state.proposal else panic("the lot was entered")
+    expect now == Entered {
+      name: counter.state.applicant.name,
+      site: proposal.site,
+      runs: proposal.runs.map(entry => entry.run),
+      chosen: counter.state.selected,
+    }
+
+    expect counter.state.has_unsaved_work() == (saved != (now.figures(), village))
+  }
+
+  expect counter.press("u".repeat(earlier.size + 1)).contains("Undone: lot")
+  expect counter.press("u").contains("Nothing to undo")
+}

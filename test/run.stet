@@ -51,6 +51,12 @@ fn serve_the_largest_lot(edit counter: Counter) {
   )
 }
 
+// This is the slowest undo, since the limits have been edited and every run has to be cut again.
+fn undo_on_the_largest_lot(edit counter: Counter) {
+  counter.press("u", "Undone: added run 20")
+  counter.press("", "133 stretches, 1899981' in all")
+}
+
 // The fence is within the sample limits, until the first counter lowers the front yard's.
 fn lower_a_limit_at_another_counter(edit first: Counter, edit second: Counter) {
   second.press("nl100\r150\rS\rnone\x13a0\r0\rE\r100\r3'6\r0\r", "No variance is needed")
@@ -132,7 +138,8 @@ fn main() {
   lower_a_limit_at_another_counter(edit first, edit second)
   interrupt_a_dialog(edit second)
   serve_the_largest_lot(edit first)
-  first.quit("q", 0)
+  undo_on_the_largest_lot(edit first)
+  first.quit("qy", 0)
 
   var third = Counter.start()
   reopen_the_largest_lot(edit third)
