@@ -84,6 +84,17 @@ pub type App {
       or (any office.save_limits(saved, _) returned _ { saved == @village })
   }
 
+  // The history misses no change. Each method leaves both it and the form alone, or adds the old
+  // form to it, or takes its last form back, or begins another form with no history.
+  claim every pub method {
+    (@history == old @history
+        and @applicant == old @applicant
+        and is_one_fence(@proposal, old @proposal))
+      or is_one_longer(@history, old @history, old @applicant, old @proposal)
+      or is_one_longer(old @history, @history, @applicant, @proposal)
+      or (@history.is_empty() and (@proposal is none or office.load_application returned _))
+  }
+
 pub fn App.new(saved: Limits?) -> App {
   claim result.has_sample_limits == (saved is none)
   claim if saved is some(village) { result.village == village }
@@ -102,6 +113,31 @@ spec fn App.entered(self) -> [Run] {
 // Whether the lot and the runs are as they were.
 spec fn App.has_fence_of(self, before: App) -> Bool {
   @proposal?.site == before.proposal?.site and @entered() == before.entered()
+}
+
+// Whether they have the same lot, and the same runs in the same order, whatever their limits.
+spec fn is_one_fence(proposal: Plan?, other: Plan?) -> Bool {
+  (some(first), some(second)) = (proposal, other) else return proposal is none and other is none
+  first.site == second.site and first.entered() == second.entered()
+}
+
+// Whether `longer` is `shorter`, and then a snapshot of this resident, lot and runs.
+spec fn is_one_longer(
+  longer: [Frozen<Snapshot>],
+  shorter: [Frozen<Snapshot>],
+  applicant: Applicant,
+  proposal: Plan?,
+) -> Bool {
+  longer.last() is some(kept)
+    and longer[..longer.size - 1] == shorter
+    and kept.applicant == applicant
+    and is_one_fence(kept.proposal, proposal)
+}
+
+// Whether the history has gained `before`, with its chosen run. An undo is this in reverse.
+spec fn App.follows(self, before: App) -> Bool {
+  is_one_longer(@history, before.history, before.applicant, before.proposal)
+    and @history.last()?.selected == before.selected
 }
 
 // There's nothing to draft until a run has been entered.
@@ -256,6 +292,7 @@ fn App.is_saved(self) -> Bool {
 // Clears the form for the next resident.
 pub fn App.start_over(edit self) {
   claim @village == old @village and @proposal is none and @applicant == Applicant {}
+  claim @history.is_empty()
 
   self = App {
     village: @village,
@@ -279,7 +316,7 @@ pub fn App.show_list(edit self, problem: Text?) {
 pub fn App.reopen(edit self, number: Ordinal) {
   claim never uses files except [files.read]
   claim succeeds == (office.load_application returned _)
-  claim if fails { self == old self }
+  claim if fails { self == old self } else { @history.is_empty() }
   claim @village == old @village and @has_sample_limits == old @has_sample_limits
   claim every office.load_application(asked) returned saved {
     asked == number
@@ -298,6 +335,7 @@ pub fn App.reopen(edit self, number: Ordinal) {
 pub fn App.delete_selected_run(edit self) {
   claim @entered() == (old self).entered().without(old @selected)
   claim @proposal?.site == (old @proposal)?.site
+  claim @follows(old self)
 
   before = @snapshot(:deleted_run(@selected))
   edit current = @proposal else panic("a run comes after its lot")
@@ -321,6 +359,17 @@ pub fn App.can_undo(self) -> Bool { not @history.is_empty() }
 
 // Takes back the last change, if there is one.
 pub fn App.undo(edit self) {
+  claim never uses files
+  claim if (old @history).is_empty() {
+    self == App { ..old self, undo_outcome: :nothing_to_undo }
+  } else {
+    (old self).follows(self)
+  }
+
+  // Going back costs the clerk neither the application's number nor the village's limits.
+  claim @base == old @base and @last_save == old @last_save
+  claim @village == old @village and @has_sample_limits == old @has_sample_limits
+
   before = @history.pop() else {
     @undo_outcome = :nothing_to_undo
     return
@@ -389,6 +438,13 @@ pub fn App.accept_form(edit self) {
   }
 
   claim if old @mode is not :filling(:limits, _) { office.save_limits never called }
+
+  // There's one more change to take back just if the resident, lot or runs were altered.
+  claim if @applicant == old @applicant and @has_fence_of(old self) {
+    @history == old @history
+  } else {
+    @follows(old self)
+  }
 
   :filling(subject, answers) = @mode else panic("no form is open")
   before = @change_to(subject).map(change => @snapshot(change))
