@@ -12,6 +12,7 @@ It needs a terminal of 80 by 24. Always start it in the same folder, since it ke
 | `r` | Enters the resident's name and address |
 | `l` | Enters the lot's size, street sides and driveway |
 | `a`, `e`, `d` | Adds, edits or deletes a run. Up and Down choose one |
+| `u` | Takes back the last change to the resident, lot or runs, with no question. Each further `u` takes back the one before, as far as where the form was begun or opened. There's no redo |
 | `p` | Shows the draft application. Esc goes back |
 | `s` | Saves the form as a new application, or as its next revision if it has changed |
 | `o` | Lists the applications. Type to narrow the list, Up and Down choose, Enter opens and Esc goes back |
@@ -28,7 +29,7 @@ In a dialog, typing replaces what a box holds. To change just part of it, begin 
 Hold the sketch with north at the top. A run starts some distance from the west and south lot lines, and heads toward a compass point, or at a bearing in degrees. Type a length as `6`, `6.5`, `6'6"` or `78"`.
 
 ## Revisions, and which files must stay
-A form's first save is revision 1 of the next application number, as in `application-7.txt`. Saving after a change writes `application-7-rev-2.txt`, which says what it replaces and what changed. A reopened form is judged by today's limits. If another counter has saved a later revision meanwhile, `s` is refused: press `o` to open that one, and make the change again.
+A form's first save is revision 1 of the next application number, as in `application-7.txt`. Saving after a change writes `application-7-rev-2.txt`, which says what it replaces and what changed. A reopened form is judged by today's limits. `u` can take back a change that has been saved: the form keeps its number, and `s` then writes the next revision. If another counter has saved a later revision meanwhile, `s` is refused: press `o` to open that one, and make the change again.
 
 **Keep `fence-limits.json` and everything in `fence-records/`,** unedited, and back them up. Applications are reopened from those records, which also hold their numbers. If a record is removed and its text has gone too, the program can't tell that the revision ever existed.
 
@@ -66,6 +67,7 @@ Each proof covers the calls that return. None rules out a panic.
 | Every inch that's higher than one of its zones allows is in exactly one stretch of its run, and no other inch is in any. So a fence exactly at the allowed height needs no variance, and one along a street's lot line can't escape the front yard. | Each run is judged by itself. |
 | The application has one numbered paragraph for each of those stretches. Its summary is made from their count and total, and says that no variance is needed just if there are none. | The wording inside a paragraph or the summary, writing a number as feet and inches, and joining the paragraphs are only tested. |
 | Adding, editing or deleting a run changes just that run. Changing the lot or the limits loses no run, and a form that's refused changes nothing. | Which key does which of those is only tested. |
+| Deleting a run, or finishing a dialog that alters the resident, lot or runs, leaves one more change to take back. Any other dialog leaves none. Taking it back gives exactly the resident, lot and runs from before it, in the same order, with the same run chosen. They're judged by today's limits, and the form keeps its number and revision. A new or reopened form has nothing to undo, and an undo then leaves it as it is. | Where `u` works, the words after "Undone", the key help, and whether the form then counts as saved are only tested. |
 | An application is saved only if the limits file, read just before, holds the limits that it applies or doesn't exist. Then the form is always handed over for saving, and it's called saved just if the steps for its record and for its text both succeed. | An edit that another counter saves between that reading and the write counts as coming after the application. Decoding the file, and showing the outcome on the screen, are only tested. |
 | A save that succeeds gives a revision with the form's resident, lot, runs and limits. That's revision 1 for an unnumbered form, the form's own revision if nothing has changed, and otherwise the next one. A new revision is only reported once this save has created its record. A counter that's using the samples never saves over a revision that had the village's limits. | Choosing the number, refusing a form that another counter has overtaken, and that a good save isn't refused are only tested. So are the date, the files' names and the lines under the title. |
 | The parts that count as changed are just those of the resident, lot, fence and limits that differ. | Their order and wording in the text are only tested. |
@@ -75,7 +77,7 @@ Each proof covers the calls that return. None rules out a panic.
 
 ## What the compiler checks
 - Every application is saved through that check of the limits, and only by a call that can't replace a file.
-- Listing and opening applications write no file.
+- Listing and opening applications write no file, and taking back a change uses none.
 - The limits are only saved by finishing a dialog, and no key starts a counter afresh with the samples.
 
 ## What's checked as it runs
@@ -86,7 +88,7 @@ Each proof covers the calls that return. None rules out a panic.
 - The text of the application and the tables on the screen. Both are compared with a separate model, which draws the zones as shapes and surveys a fence inch by inch. Its fences go at any bearing, and often stand on a lot line or a zone's edge.
 - At 80 by 24, the table's columns line up and every figure is whole, for runs under 10,000' and heights under 100'. Beyond those, a zone's name may be cut off.
 - The screen follows another counter's edit of the limits within a second, except while the limits' own dialog is open.
-- No single key loses an unsaved form without a question, and answering no to Ctrl-C changes nothing.
+- No single key loses an unsaved form without a question, except that `u` takes back its last change. Answering no to Ctrl-C changes nothing.
 - Counters that save new applications at the same time each get a number of their own. When they revise one at the same time, its revisions have no gap, and each is made from the one before.
 - A full disk or a power cut during a save leaves the previous revision or the whole new one, and loses none that was called saved.
 - The list of applications: its rows, its search and its fit at 80 by 24. The built program lists 2,000 within a second.
