@@ -55,28 +55,32 @@ A variance is needed for 3 stretches, 50' in all.
 ```
 
 ## What's proved
-Each proof covers the calls that return. None rules out a panic.
+The proofs are about what the program works out. They don't rule out a crash, and they leave three jobs that are only tested:
+- **Keys and the screen:** what each key does, typing into a box, and showing the labels, tables, map and messages.
+- **The printed text:** the words and figures in each paragraph, and that a saved text, and its result in the list, belong to the form that was saved.
+- **Files:** their names, reading and writing the limits, and telling a damaged record from a whole one.
 
-| Proved | Where the proof stops |
+| Proved | Where else the proof stops |
 |-|-|
-| A length is exactly what its box says, and every length that comes to whole inches, up to 99,999 feet, is read. Each length and percentage goes to the part of the lot, run or limits that its box asks about. | It starts from the text in the box. The box's label, getting keys into it, reading sides and headings, and accepting a whole form that has no mistake are only tested. |
-| A run that's parallel to a lot line is placed exactly. A run is accepted just if all of it is on the lot, to the nearest inch. | A slanted run's places come from a table of sines and are rounded, which is only tested. |
-| Front yards, street corners and driveway corners lie where NOTES.md says, and have just the edges that it gives them. | An inch of fence counts as being where its middle is. |
-| A fence is judged by a zone's open height if it's at least as open as the village's percentage, and otherwise by its solid height. Where zones overlap, the strictest limit applies. A stretch's excess is just what would bring it down to that limit. | Which zone is named in a tie is only tested. |
-| The pieces of a run add up to its entered length, and each inch is in exactly one of them. They're always those of this counter's lot, runs and limits. | The tables and the map on the screen are only tested. |
-| Every inch that's higher than one of its zones allows is in exactly one stretch of its run, and no other inch is in any. So a fence exactly at the allowed height needs no variance, and one along a street's lot line can't escape the front yard. | Each run is judged by itself. |
-| The application has one numbered paragraph for each of those stretches. Its summary is made from their count and total, and says that no variance is needed just if there are none. | The wording inside a paragraph or the summary, writing a number as feet and inches, and joining the paragraphs are only tested. |
-| Adding, editing or deleting a run changes just that run. Changing the lot or the limits loses no run, and a form that's refused changes nothing. | Which key does which of those is only tested. |
-| Deleting a run, or finishing a dialog that alters the resident, lot or runs, leaves one more change to take back. Any other dialog leaves none. Taking it back gives exactly the resident, lot and runs from before it, in the same order, with the same run chosen. They're judged by today's limits, and the form keeps its number and revision. A new or reopened form has nothing to undo, and an undo then leaves it as it is. | Where `u` works, the words after "Undone", the key help, and whether the form then counts as saved are only tested. |
-| An application is saved only if the limits file, read just before, holds the limits that it applies or doesn't exist. Then the form is always handed over for saving, and it's called saved just if the steps for its record and for its text both succeed. | An edit that another counter saves between that reading and the write counts as coming after the application. Decoding the file, and showing the outcome on the screen, are only tested. |
-| A save that succeeds gives a revision with the form's resident, lot, runs and limits. That's revision 1 for an unnumbered form, the form's own revision if nothing has changed, and otherwise the next one. A new revision is only reported once this save has created its record. A counter that's using the samples never saves over a revision that had the village's limits. | Choosing the number, refusing a form that another counter has overtaken, and that a good save isn't refused are only tested. So are the date, the files' names and the lines under the title. |
-| The parts that count as changed are just those of the resident, lot, fence and limits that differ. | Their order and wording in the text are only tested. |
-| A reopened form has exactly the resident, lot and runs of the record that was read, and the counter's own limits. A record never reads back as anything but what was written. Opening changes no limits, and if it's refused, it changes nothing. | That an intact record can be read, that a damaged one is refused, and finding which revision is the latest are only tested. |
-| A counter's limits only change, or stop counting as samples, to agree with what it has read from the limits file or saved there. The paragraphs of a draft under sample limits include "not for filing". | Encoding the file, making the draft's text from its paragraphs, and the warnings in the title bar are only tested. |
-| The limits' dialog opens blank at a counter that's using the samples, and a blank box is never read as a figure. | That it otherwise shows the village's figures, that only the clerk's typing changes a box, and where the cursor goes after a refusal are only tested. |
+| A length is exactly what its box says. One that's typed as shown under Keys is always understood, if it comes to whole inches and at most 99,999 feet. Each length and percentage goes to the right part of the lot, run or limits. | Reading the name, address, sides and heading, and accepting a dialog that has no mistake, are only tested. |
+| A run that's parallel to a lot line is placed exactly. A run is accepted if all of it is on the lot, to the nearest inch, and otherwise refused. | Placing a slanted run is only tested. |
+| Front yards, street corners and driveway corners lie where NOTES.md says, edges included. | An inch of fence counts as being where its middle is. |
+| A fence is judged by a zone's open height if it's at least as open as the village's percentage, and otherwise by its solid height. Where zones overlap, the strictest limit applies. A stretch's excess is its height less that limit. | Which zone is named in a tie is only tested. |
+| The pieces of a run add up to its entered length, and each inch is in exactly one of them. They're always up to date with this counter's lot, runs and limits. | |
+| Every inch that's too high is in exactly one stretch of its run, and no other inch is in any. So a fence exactly at the allowed height needs no variance, and one along a street's lot line can't escape the front yard. | Each run is judged by itself, so a fence that's entered twice counts twice. |
+| The draft has one paragraph for each of those stretches. Its summary is made from their count and total length, and says that no variance is needed exactly when there are none. Under the sample limits, it has a paragraph that says "not for filing". | Joining the paragraphs into a text is only tested. |
+| Adding, editing or deleting a run leaves the lot and the other runs as they were. Changing the lot or the limits loses no run. A dialog that's refused changes nothing. | That the name and address are kept through those changes is only tested. |
+| Each change to the resident, lot or runs can be undone, and a dialog that alters none of them isn't a change. Undo gives back exactly the resident, lot and runs from before, in the same order, with the same run chosen. It keeps today's limits, and the form's number and revision. A form that's just been cleared or opened has nothing to undo. | That a form counts as saved again, once it's back at its last save, is only tested. |
+| The limits file is read just before each save. The save goes ahead if the file holds the form's limits or doesn't exist, and otherwise nothing is saved. | Another counter can still edit the limits between that reading and the save. |
+| A save is reported as "Saved" or "Already saved" exactly when neither its record nor its text failed. A new revision is only reported once this save has created its record. | That a good save isn't refused, and the warning that a text has been altered, are only tested. |
+| A saved revision has the form's resident, lot, runs and limits. It's revision 1 for a new form, the same revision if nothing has changed, and otherwise the next one. A revision under the village's limits is never followed by one under the samples. | Choosing the application's number and the date, and refusing a save after another counter's later revision, are only tested. |
+| Comparing two revisions finds exactly which of the resident, lot, fence and limits differ. The order of the street sides doesn't count. | |
+| A reopened form has exactly the resident, lot and runs of the record that was read. An undamaged record never reads back as anything but what was saved. Opening keeps the counter's limits, and if it's refused, it changes nothing. | Finding which revision is the latest is only tested. |
+| A counter's limits only change, or stop counting as samples, to agree with what it has read from the limits file or saved there. | |
+| The limits' dialog opens blank at a counter that's using the samples, and a blank box is never read as a figure. | That it otherwise holds the village's figures is only tested. |
 
 ## What the compiler checks
-- Every application is saved through that check of the limits, and only by a call that can't replace a file.
+- No save of an application can skip the reading of the limits file, or use a call that replaces a file.
 - Listing and opening applications write no file, and taking back a change uses none.
 - The limits are only saved by finishing a dialog, and no key starts a counter afresh with the samples.
 
@@ -93,6 +97,6 @@ Each proof covers the calls that return. None rules out a panic.
 - A full disk or a power cut during a save leaves the previous revision or the whole new one, and loses none that was called saved.
 - The list of applications: its rows, its search and its fit at 80 by 24. The built program lists 2,000 within a second.
 - The limits survive a full disk, a power cut and a second counter's edit.
-- The rest of the jobs that the table calls only tested, mostly by examples.
+- The other jobs that are called only tested above, mostly by examples.
 
 NOTES.md has the choices that were made where the specification is silent.
