@@ -1489,3 +1489,50 @@ test "among any changes, saves and edits of the limits, u goes back one change" 
   expect counter.press("u".repeat(earlier.size + 1)).contains("Undone: lot")
   expect counter.press("u").contains("Nothing to undo")
 }
+
+const whose_question = "The name or address has changed."
+
+// Whether the screen asks about this application, and gives its saved name and address.
+fn asks_about(screen: Str, number: Int, name: Str, address: Str) -> Bool {
+  screen.contains("{whose_question} Application {number} was saved for:")
+    and screen.contains("Name:    {name} ")
+    and screen.contains("Address: {address} ")
+}
+
+fn asks_about_elm(screen: Str) -> Bool { asks_about(screen, 1, "Village Library", "12 Elm Street") }
+
+test "the next resident doesn't take over the last one's application" {
+  var counter = counter_with_elm()
+  before = counter.press("srGrange Hall\r7 Oak Lane\rl\r\rS\rnone{done}")
+  files = copy Fs.files
+  screen = counter.press("s")
+  expect Fs.files.keys() == files.keys() and asks_about_elm(screen)
+  expect counter.press(escape) == before and Fs.files == files
+
+  path = "fence-applications/application-2.txt"
+  expect counter.press("sA").contains("Saved as {path}")
+  expect Fs.files[path].contains(no_variance) and not Fs.files[path].contains("Replaces")
+  expect counter.press("s").contains("Already saved as {path}")
+  expect listed(counter.press("o")) == [
+    "2 1 2027-03-01 Grange Hall 7 Oak Lane no variance",
+    "1 1 2027-03-01 Village Library 12 Elm Street variance",
+  ]
+  opened = counter.press("{down}\r")
+  expect opened.contains("Application 1, revision 1  Village Library")
+  expect opened.contains("3 stretches, 50' in all")
+}
+
+test "s asks after an undo to blank too, and k corrects an address" {
+  var counter = counter_with_elm()
+  before = counter.press("suuu" + oak)
+  files = copy Fs.files
+  screen = counter.press("s")
+  expect Fs.files.keys() == files.keys() and asks_about_elm(screen)
+  expect counter.press(each("n", "N")) == before and Fs.files == files
+
+  expect asks_about_elm(counter.press("o\ryr\r14 Elm Street\rs"))
+  expect counter.press(each("k", "K")).contains("Saved as {second_text}")
+  expect Fs.files[second_text].contains("Changed: resident\n")
+  expect counter.press(set_height("2'6") + "s")
+    .contains("Saved as fence-applications/application-1-rev-3.txt")
+}
