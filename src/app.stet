@@ -28,6 +28,9 @@ pub type Mode =
 // How far a Ctrl-C has got. It isn't a Mode, since its question covers any of those and keeps it.
 pub type Interruption = asking | confirmed
 
+// What the clerk chose for a form whose name or address differs from its revision's.
+pub type Numbering = another_application | keep_number
+
 // What became of the last attempt to save this draft.
 data Save { contents: Contents, outcome: SaveOutcome }
 
@@ -167,7 +170,15 @@ pub fn App.draft_text(self) -> Text? {
   draft.unsaved_text()
 }
 
-pub fn App.save_draft(edit self) {
+// `choice` is none if the clerk wasn't asked.
+pub fn App.save_draft(edit self, choice: Numbering? = none) {
+  // An application's name and address only change if the clerk chose to keep its number.
+  claim before office.save_application(draft, base) {
+    if base is some(earlier) and earlier.contents.applicant != draft.applicant {
+      choice is some(:keep_number)
+    }
+  }
+
   // What's saved is the draft that the clerk saw, and the limits in the file have just been found
   // to be the ones that it applies.
   claim before office.save_application(draft, base) {

@@ -2,6 +2,7 @@
 import random
 import system { FakeDisk, FakeEnv }
 import tasks
+import ./application { Applicant }
 import ./fence { Run }
 import ./length
 import ./limits
@@ -1535,4 +1536,51 @@ test "s asks after an undo to blank too, and k corrects an address" {
   expect Fs.files[second_text].contains("Changed: resident\n")
   expect counter.press(set_height("2'6") + "s")
     .contains("Saved as fence-applications/application-1-rev-3.txt")
+}
+
+// Whose each application is, by its number.
+fn residents_on_file() -> Map<Int, Applicant> {
+  Map.of(office.list_applications(), listing => {
+    (Int(listing.id.number), office.load_application(listing.id.number).contents.applicant)
+  })
+}
+
+fn any_of(edit rng: random.Rng, choices: [Text]) -> Text { choices[rng.below(choices.size)] }
+
+test "however a form came to differ, an application only changes hands at k" (seed: u64) {
+  set_time_limit(120s)
+  var rng = random.new(seed), counter = Counter.new(), expected = Map<Int, Applicant>()
+  for _ in 0..8 {
+    word = any_of(edit rng, ["Ann", "ann", "Bob", "x{backspace}"])
+    changes: List<Text> = ["r{word}{done}", "r\r{word}\r", "u", "uuu", "dy", "ny"]
+    _ = counter.press(any_of(edit rng, changes))
+    if not expected.is_empty() and rng.below(5) == 0 {
+      _ = counter.press("o{down.repeat(rng.below(expected.size))}\ry")
+    }
+
+    if counter.state.run_count() == 0 { _ = counter.press(fence_at_the_limit) }
+    resident = copy counter.state.applicant
+    next_number = expected.size + 1
+    number = counter.state.base.map(saved => Int(saved.id.number)) else next_number
+    holder = copy (expected.get(number) else resident)
+    screen = counter.press("s")
+    if holder == resident {
+      expected[number] = resident
+    } else {
+      expect residents_on_file() == expected
+      [name, address] = [holder.name, holder.address].map(text => if text == "" {
+        "(blank)"
+      } else {
+        text
+      }) else panic("there are two boxes")
+
+      expect asks_about(screen, number, name, address)
+      answer = any_of(edit rng, ["a", "A", "k", "K", "n", "N", escape])
+      _ = counter.press(answer)
+      if answer is "a" | "A" { expected[next_number] = resident }
+      if answer is "k" | "K" { expected[number] = resident }
+    }
+
+    expect residents_on_file() == expected and not counter.press("").contains(whose_question)
+  }
 }
