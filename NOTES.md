@@ -18,6 +18,7 @@ None.
 12. A full disk or a power cut during a save leaves the application at its previous revision or at the whole new one. One that the screen called saved is never lost.
 13. Taking back a change gives exactly the resident, lot and runs from before it, with the runs in the same order.
 14. `u` changes no file.
+15. An application's name and address never change unless the clerk was asked, and chose to keep its number.
 
 ## Other rules
 - The program starts with sample limits, and says so on the screen and on the application until a clerk has saved the village's own.
@@ -39,6 +40,8 @@ None.
 - At 80 by 24, for runs under 10,000' and heights under 100', the columns line up and every figure is whole. Where room is short, a corner is just "street" or "driveway", the zones' heading is "Zone", and a run's ends go below the table's title.
 - A fence that needs no variance can be saved too, as a record with nothing to sign.
 - A form's first save is revision 1 of the next application number, which is one past the highest of any record or text. A save after a change is the next revision. If nothing has changed, `s` makes no revision, and writes the text again only if it has gone. A text that has been altered is left alone, and `s` says so.
+- `s` asks first if the name or the address differs at all from the form's revision, even in case, or if one of the two is blank. The question gives the saved ones, up to five rows of each, and every answer goes back to the form or the draft that it covered.
+- At that question, `a` is refused whenever a new form's save would be, and `k` whenever a revision would be. Both are refused if the limits have changed since `s` was pressed. A refusal leaves the form's number as it was.
 - A revision counts once its record is written. If its text then can't be, the screen says so, and `s` writes it later. If the disk reports a failure for a record that it did keep, the form is unsaved, and that revision can be opened from the list. Pressing `s` again on an unnumbered form then makes a second application.
 - No new revision is saved if the machine's time zone is unknown, or if the record that the form came from is damaged, removed or replaced.
 - Under its title, a saved text gives its number, its revision and the office's local date. From revision 2 on it also gives the revision that it replaces, which of the resident, lot, fence and limits differ, and the summary that was saved before. The draft of a form that has changed says "Not yet saved" there.

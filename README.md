@@ -14,13 +14,13 @@ It needs a terminal of 80 by 24. Always start it in the same folder, since it ke
 | `a`, `e`, `d` | Adds, edits or deletes a run. Up and Down choose one |
 | `u` | Takes back the last change to the resident, lot or runs, with no question. Each further `u` takes back the one before, as far as where the form was begun or opened. There's no redo |
 | `p` | Shows the draft application. Esc goes back |
-| `s` | Saves the form as a new application, or as its next revision if it has changed |
+| `s` | Saves the form as a new application, or as its next revision if it has changed. If the name or address has changed, it asks which |
 | `o` | Lists the applications. Type to narrow the list, Up and Down choose, Enter opens and Esc goes back |
 | `v` | Edits the village's limits |
 | `n`, `q` | Starts a new, unnumbered form, or quits. Both ask first if the form isn't saved, as opening does |
 | Ctrl-C | Quits from anywhere. If anything typed isn't saved, it asks first, and a second Ctrl-C means yes |
 
-Command letters, and `y` and `n` at a question, work in either case. Text in a box keeps the case that it's typed in.
+Command letters, and the answers to a question, work in either case. Text in a box keeps the case that it's typed in.
 
 In a dialog, typing replaces what a box holds. To change just part of it, begin with Left, Right or Backspace. Enter goes to the next box and finishes after the last, Ctrl-S finishes at once, and Esc cancels.
 
@@ -30,6 +30,8 @@ Hold the sketch with north at the top. A run starts some distance from the west 
 
 ## Revisions, and which files must stay
 A form's first save is revision 1 of the next application number, as in `application-7.txt`. Saving after a change writes `application-7-rev-2.txt`, which says what it replaces and what changed. A reopened form is judged by today's limits. `u` can take back a change that has been saved: the form keeps its number, and `s` then writes the next revision. If another counter has saved a later revision meanwhile, `s` is refused: press `o` to open that one, and make the change again.
+
+If the name or the address differs from the form's revision, `s` says whose application it is, and asks first. `a` saves the form as another application with the next number, and leaves the earlier one alone. `k` keeps the number and saves the next revision, as for a misspelled name. `n` or Esc saves nothing.
 
 **Keep `fence-limits.json` and everything in `fence-records/`,** unedited, and back them up. Applications are reopened from those records, which also hold their numbers. If a record is removed and its text has gone too, the program can't tell that the revision ever existed.
 

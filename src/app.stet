@@ -63,6 +63,9 @@ pub type App {
   // Another counter's edit is news until the clerk next saves something or starts a new form.
   pub readonly has_new_limits: Bool = false,
   pub readonly can_read_limits: Bool = true,
+  // The form as it was at `s`, while the clerk is asked about its number. Like an Interruption,
+  // this question isn't a Mode, since it covers either the form or the draft.
+  pub readonly pending_save: Contents? = none,
   last_save: Save? = none,
   // Oldest first. The whole App is copied at every key, so its copies share these.
   history: List<Frozen<Snapshot>> = [],
@@ -170,8 +173,29 @@ pub fn App.draft_text(self) -> Text? {
   draft.unsaved_text()
 }
 
+fn App.has_new_resident(self) -> Bool {
+  @base is some(saved) and saved.contents.applicant != @applicant
+}
+
+// Saves the form, unless it may be someone else's by now. Then it asks first.
+pub fn App.request_save(edit self) {
+  claim if old @base is some(saved) and saved.contents.applicant != old @applicant {
+    @pending_save is not none and App.save_draft never called
+  } else {
+    App.save_draft called
+  }
+
+  if not @has_new_resident() { return @save_draft(none) }
+  draft = @draft() else panic("there's a draft to save")
+  @pending_save = draft.contents()
+}
+
+pub fn App.cancel_save(edit self) { @pending_save = none }
+
 // `choice` is none if the clerk wasn't asked.
-pub fn App.save_draft(edit self, choice: Numbering? = none) {
+pub fn App.save_draft(edit self, choice: Numbering?) {
+  proved require if choice is none { not @has_new_resident() } else { @pending_save is not none }
+
   // An application's name and address only change if the clerk chose to keep its number.
   claim before office.save_application(draft, base) {
     if base is some(earlier) and earlier.contents.applicant != draft.applicant {
@@ -183,16 +207,21 @@ pub fn App.save_draft(edit self, choice: Numbering? = none) {
   // to be the ones that it applies.
   claim before office.save_application(draft, base) {
     draft == (old self).draft()
-      and base == old @base
+      and (if choice is some(:another_application) { base is none } else { base == old @base })
       and last office.load_limits() returned saved
       and (saved is none or (saved == old @village and not old @has_sample_limits))
   }
 
-  // It's written whenever the file agrees, and the clerk is told that it's saved just if it was.
+  // New limits stop the save even if the screen took them up while the question covered it.
+  spec is_outdated = old @pending_save is some(seen)
+    and (seen.village != old @village or seen.has_sample_limits != old @has_sample_limits)
+  claim if is_outdated { office.save_application never called }
+
+  // Otherwise it's written whenever the file agrees. The clerk is told so just if it was.
   claim office.load_limits called
   claim after office.load_limits() returned saved {
     if saved is none or (saved == old @village and not old @has_sample_limits) {
-      office.save_application called
+      is_outdated or office.save_application called
     }
   }
 
@@ -207,21 +236,27 @@ pub fn App.save_draft(edit self, choice: Numbering? = none) {
   claim every office.save_application(_, _) returned saved { @base == saved }
   claim @has_fence_of(old self)
 
-  refusal = @reload_limits()
+  refusal = @reload_limits() else @news_since_asking()
   draft = @draft() else panic("there's a draft to save")
   outcome: SaveOutcome = match refusal {
     some(:changed) => :failed("another counter changed the limits. Check the result, and press s.")
     some(:unreadable(reason)) => :failed("the village's limits can't be read: {reason}")
-    none => @file(draft)
+    none => @file(draft, if choice is some(:another_application) { none } else { @base })
   }
 
   @last_save = Save { contents: draft.contents(), outcome }
-  @undo_outcome = none
+  (@pending_save, @undo_outcome) = (none, none)
 }
 
-fn App.file(edit self, draft: Draft) -> SaveOutcome {
-  saved = office.save_application(draft, @base) catch e { return :failed("{e}") }
-  is_new = @base?.id != saved.id
+fn App.news_since_asking(self) -> LimitsNews? {
+  seen = try @pending_save
+  if seen.has_limits(@village, @has_sample_limits) { none } else { :changed }
+}
+
+// `previous` is the revision that the draft follows, or none for a new application.
+fn App.file(edit self, draft: Draft, previous: Revision?) -> SaveOutcome {
+  saved = office.save_application(draft, previous) catch e { return :failed("{e}") }
+  is_new = previous?.id != saved.id
   (@base, @has_new_limits) = (saved, false)
 
   path = office.text_path(saved.id)

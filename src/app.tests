@@ -36,7 +36,8 @@ test "no save that begins after the limits are lowered uses the old ones" {
       for attempt in 0..3 {
         counter.answer(:resident, ["Resident {attempt}"])
         is_after_the_edit = office.load_limits() != sample
-        counter.save_draft()
+        counter.request_save()
+        if counter.pending_save is not none { counter.save_draft(:keep_number) }
         some(:saved(path)) = counter.save_outcome() else continue
         saves += 1
         expect Fs.files[path].utf8() == counter.draft_text()
@@ -75,7 +76,7 @@ test "a reopened form has what was saved, and is judged by today's limits" (seed
   applicant = Applicant { name: `Zoë "Z" O'Neil \ Co.`, address: "{seed} Elm Street" }
   proposal = Plan.of(job.site, job.runs, job.village)
   var first = App { village: job.village, has_sample_limits: false, applicant, proposal }
-  first.save_draft()
+  first.request_save()
 
   job.village = model.any_limits(edit rng)
   var second = App.new(job.village)

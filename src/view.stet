@@ -1,12 +1,13 @@
 // What the screen shows, and what each key does.
 import extra/term_ui as ui
 import extra/tui { Style }
-import ./app { App, Discard, Subject, UndoOutcome }
+import ./app { App, Discard, Numbering, Subject, UndoOutcome }
 import ./finder { Listing }
 import ./finder_view
 import ./form_view
 import ./office { Unopenable }
 import ./plan_view
+import ./revision { Revision }
 
 // How soon the screen follows an edit of the limits at another counter.
 const time_between_checks = 1s
@@ -43,11 +44,12 @@ pub fn show(edit state: App) {
 
 fn form_screen(edit state: App) {
   if state.mode is :reading_draft { draft_screen(edit state) } else { main_screen(edit state) }
-  if state.run_count() > 0 and is_given(:save) { state.save_draft() }
+  if state.run_count() > 0 and is_given(:save) { state.request_save() }
   if is_given(:quit) { request(edit state, :quit) }
   news_line(state)
   key_help(state)
   form_dialog(edit state)
+  save_question(edit state)
   if state.mode is :confirming(discard) { confirmation(edit state, discard) }
 }
 
@@ -156,7 +158,8 @@ fn is_given(command: Command) -> Bool { is_letter_pressed(command.letter, comman
 
 // With every command but undo on offer, the usual spacing would take a second row of 80 columns.
 fn key_help(state: App) {
-  offers_all = state.mode is :browsing and state.interruption is none and state.run_count() > 0
+  is_asking = state.interruption is not none or state.pending_save is not none
+  offers_all = state.mode is :browsing and not is_asking and state.run_count() > 0
   if not offers_all or state.can_undo() { return ui.key_help() }
   ui.styled_text(Command.all.filter(command => command is not :undo).flat_map(command => [
     tui.Run { text: "{command.letter}", style: Style { bold: true } },
@@ -221,6 +224,42 @@ fn form_title(subject: Subject) -> Text {
     :run(index) => "Run {index + 1}"
     :limits => "The village's limits"
   }
+}
+
+fn save_question(edit state: App) {
+  if state.pending_save is none { return }
+  saved = state.base else panic("only a numbered form is asked about")
+  var choice: Numbering? = none, is_canceled = false
+  ui.dialog("numbering", "Is this another application?", width: :fixed(72), gap: 1, () => {
+    saved_resident(saved)
+    ui.column(() => {
+      ui.label("a  Save as another application, with the next number")
+      ui.label("k  Keep the number, and save the next revision")
+      ui.label("n  Go back, and save nothing (or Esc)")
+    })
+
+    if is_letter_pressed('a', "another") { choice = :another_application }
+    if is_letter_pressed('k', "keep") { choice = :keep_number }
+    is_canceled = is_letter_pressed('n', "back") or ui.is_pressed(:escape)
+  })
+
+  if choice is not none { state.save_draft(choice) } else if is_canceled { state.cancel_save() }
+}
+
+fn saved_resident(saved: Revision) {
+  ui.column(() => {
+    ui.text("The name or address has changed. Application {saved.id.number} was saved for:")
+    resident_row("Name:", saved.contents.applicant.name)
+    resident_row("Address:", saved.contents.applicant.address)
+  })
+}
+
+// A very long answer is cut off, so that it can't push the choices off the screen.
+fn resident_row(title: Str, answer: Str) {
+  ui.row(height: :at_most(5), () => {
+    ui.label(title, width: :fixed(9))
+    ui.text(if answer.is_empty() { "(blank)" } else { answer }, width: :fill)
+  })
 }
 
 // Asks first, unless nothing would be lost.

@@ -253,7 +253,7 @@ test "a form that's behind another counter's revision isn't saved, changed or no
   var first = Counter.new()
   _ = first.press(corner_lot + along_the_street + "s")
   var second = copy first
-  _ = first.press("rAnn{done}srBob{done}s")
+  _ = first.press("rAnn{done}skrBob{done}sk")
   files = copy Fs.files
   expect second.press(each("", up_the_east_side) + "s")
     .contains("NOT SAVED: revision 3 has been saved")
@@ -327,7 +327,7 @@ test "a screen of any size can be drawn" (columns: u8, rows: u8) {
   var counter = Counter.new()
   _ = counter.press(corner_lot + along_the_street)
   counter.session.resize((columns, rows))
-  for keys in ["", "v", escape, "so", escape, "rAnn{done}", "p", "q"] {
+  for keys in ["", "v", escape, "so", escape, "rAnn{done}", "s", "n", "p", "q"] {
     expect counter.press(keys).lines().size <= rows
   }
 }
@@ -1066,7 +1066,7 @@ test "the second of two counters to revise an application is refused, and can op
   _ = counter_after_elm_and_oak().press("nv\r\r\r\r3{done}")
   var first = Counter.start(), second = Counter.start()
   _ = (first.press("o{down}\r"), second.press("o{down}\r"))
-  _ = first.press("r\r14 Elm Street\rs")
+  _ = first.press("r\r14 Elm Street\rsk")
   expect Fs.files["fence-applications/application-1-rev-3.txt"].contains(
     "Changed: resident, limits\n"
   )
@@ -1148,7 +1148,7 @@ test "a list that can't be read says so, and isn't taken for an empty one" {
 test "typing narrows the list by number, name or address, in either case" {
   var counter = counter_after_elm_and_oak()
   Fs.files["fence-applications/application-35.txt"] = []
-  _ = counter.press("rÉmile Grange{done}s")
+  _ = counter.press("rÉmile Grange{done}sk")
   (typed, numbers) = each<(Str, Str)>(
     ("ELM", "1"),
     ("éMILE", "2"),
@@ -1583,4 +1583,74 @@ test "however a form came to differ, an application only changes hands at k" (se
 
     expect residents_on_file() == expected and not counter.press("").contains(whose_question)
   }
+}
+
+// Elm is application 1, and s has been pressed with another name on its form.
+fn counter_at_the_question() -> Counter {
+  var counter = counter_with_elm()
+  expect asks_about_elm(counter.press("srGrange Hall{done}s"))
+  counter
+}
+
+test "a revision that's saved during the question stops k, but not a" {
+  var counter = counter_at_the_question()
+  expect Counter.start().press("o\r" + set_height("2'6") + "s").contains(second_text)
+  files = copy Fs.files
+  expect counter.press("k").contains("NOT SAVED: revision 2 has been saved") and Fs.files == files
+  path = "fence-applications/application-2.txt"
+  expect counter.press("sa").contains("Saved as {path}")
+  expect Fs.files[path].contains("3 stretches, 50' in all")
+}
+
+test "limits that change during the question stop the save, even once the screen has them" {
+  var counter = counter_at_the_question()
+  _ = Counter.start().press(lower_front_yard)
+  if each(false, true) { expect counter.wait(1s).contains("NEW LIMITS") }
+  (files, answer) = (copy Fs.files, each("a", "k"))
+  screen = counter.press(answer)
+  expect screen.contains("NOT SAVED: another counter changed the limits") and Fs.files == files
+  expect screen.contains("Application 1, revision 1") and screen.contains("6 stretches")
+  expect counter.press("s{answer}").contains("Saved as")
+}
+
+test "so do damaged limits, a full disk and an unknown time zone, and the form keeps its number" {
+  var counter = counter_at_the_question()
+  match each(1, 2, 3) {
+    1 => Fs.files["fence-limits.json"] = []
+    2 => Fs.free_bytes = 0
+    else => Env.vars["TZ"] = "Nowhere/Special"
+  }
+
+  files = copy Fs.files
+  expect counter.press(each("a", "k")).contains("NOT SAVED") and Fs.files == files
+  expect asks_about_elm(counter.press("s"))
+}
+
+test "if the application's files go during the question, a makes a new one" {
+  var counter = counter_at_the_question()
+  Fs.files.clear()
+  expect counter.press("k").contains("NOT SAVED: the record that this form came from")
+  expect counter.press("sa").contains("\nSaved as {first_text}")
+}
+
+test "the question goes back to the draft that it covered, and Ctrl-C goes back to the question" {
+  var counter = counter_with_elm()
+  question = counter.press("srGrange Hall{done}ps")
+  expect counter.press("ysuq\r") == question and asks_about_elm(question)
+  expect counter.press(ctrl_c + "ak").contains(quit_question)
+  expect counter.press(each("n", escape)) == question and saved_applications().size == 1
+  screen = counter.press(each("a", "k", "n", escape))
+  expect screen.contains("Applicant: Grange Hall") and not screen.contains(whose_question)
+}
+
+test "the question's choices are whole at 80 by 24, however long the name and address" {
+  var counter = Counter.new()
+  long = each("Wide 名前 ", "x").repeat(each(20, 1000))
+  pasted = "\x1b[200~{long}end\x1b[201~\r"
+  screen = counter.press("r{pasted}{pasted}" + fence_at_the_limit + "srAnn{done}s")
+  expect screen.contains("Application 1 was saved for:") and screen.contains("Address: ")
+  expect screen.contains("a  Save as another application, with the next number")
+  expect screen.contains("k  Keep the number, and save the next revision")
+  expect screen.contains("n  Go back, and save nothing (or Esc)")
+  expect screen.count("end") == if long.size < 1000 { 2 } else { 0 }
 }
