@@ -1654,3 +1654,36 @@ test "the question's choices are whole at 80 by 24, however long the name and ad
   expect screen.contains("n  Go back, and save nothing (or Esc)")
   expect screen.count("end") == if long.size < 1000 { 2 } else { 0 }
 }
+
+const needs_unit = `Type 42" for inches or 42' for feet.`
+
+test "limits that are copied in inches are refused until they have their unit" {
+  var counter = Counter.start()
+  screen = counter.press("v50\r72\r72\r25\r42\r48\r30\r30\r36\r10\r30\r36\r")
+  expect office.load_limits() is none and screen.contains(needs_unit)
+  expect counter.session.focused_name() == "whole_lot_solid"
+
+  _ = counter.press(escape)
+  _ = counter.press(`v50,72",72 in,25,42",48",30,30",36",10,30",36",`.replace(",", "\r"))
+  expect office.load_limits() == limits.sample
+  result = counter.press(elm + set_height("8"))
+  expect result.contains("6 stretches, 100' in all")
+  expect rows(result).has(`0' 30' 30' 2'6" 5'6" street corner`)
+}
+
+test "a run's height needs a unit if it's over 12" {
+  var counter = counter_with_elm()
+  for typed in ["42", "13", "12.5"] {
+    screen = counter.press(set_height(typed))
+    expect counter.height() == 42 and screen.contains(needs_unit)
+    expect counter.session.focused_name() == "run_height"
+    _ = counter.press(escape)
+  }
+
+  for (typed, excess) in [("12", `9'6"`), ("12'6", "10'"), ("13'", `10'6"`)] {
+    expect rows(counter.press(set_height(typed))).has("0' 30' 30' 2'6\" {excess} street corner")
+  }
+
+  _ = counter.press("e{done}")
+  expect counter.state.mode is :browsing and counter.height() == 13 * 12
+}
