@@ -76,6 +76,11 @@ pub spec fn Form.says_percent(self, field: Field, percent: Int) -> Bool {
   parsed_int(@text(field).trim_suffix("%").trim()) == percent
 }
 
+pub spec fn Form.has_unit(self, field: Field) -> Bool {
+  text = @text(field).lower_ascii()
+  text.contains("'") or text.contains(`"`) or text.contains("ft") or text.contains("in")
+}
+
 pub fn Form.length(self, field: Field) -> Inches {
   claim if succeeds { @says(field, result) }
   claim if @text(field).is_empty() { fails }

@@ -41,6 +41,14 @@ pub fn read(answers: Form) -> Limits {
       and answers.says(:driveway_corner_open, result.driveway_corner.open)
   }
 
+  // A figure in inches can't be mistaken for a limit over 12', which would let any fence through.
+  claim if succeeds {
+    has_units(answers, result.whole_lot, :whole_lot_solid, :whole_lot_open)
+      and has_units(answers, result.front_yard, :front_yard_solid, :front_yard_open)
+      and has_units(answers, result.street_corner, :street_corner_solid, :street_corner_open)
+      and has_units(answers, result.driveway_corner, :driveway_corner_solid, :driveway_corner_open)
+  }
+
   // These are in the order of the boxes, so that the first mistake is the one that's reported.
   Limits {
     open_from: answers.percent(:open_from),
@@ -52,6 +60,12 @@ pub fn read(answers: Form) -> Limits {
     driveway_corner_size: answers.length(:driveway_corner_size),
     driveway_corner: read_heights(answers, :driveway_corner_solid, :driveway_corner_open),
   }
+}
+
+// Whether each of these heights that's over 12' has a unit in its box.
+spec fn has_units(answers: Form, heights: Heights, solid: Field, open: Field) -> Bool {
+  (heights.solid <= 12 * 12 or answers.has_unit(solid))
+    and (heights.open <= 12 * 12 or answers.has_unit(open))
 }
 
 fn read_heights(answers: Form, solid: Field, open: Field) -> Heights {

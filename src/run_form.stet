@@ -38,6 +38,9 @@ pub fn read(answers: Form) -> Run {
       and answers.says_percent(:openness, result.openness)
   }
 
+  // A figure in inches can't be mistaken for a fence over 12' high.
+  claim if succeeds and result.height > 12 * 12 { answers.has_unit(:run_height) }
+
   Run {
     east: answers.length(:start_east),
     north: answers.length(:start_north),
