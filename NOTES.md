@@ -19,6 +19,7 @@ None.
 13. Taking back a change gives exactly the resident, lot and runs from before it, with the runs in the same order.
 14. `u` changes no file.
 15. An application's name and address never change unless the clerk was asked, and chose to keep its number.
+16. A height over 12' is only taken from a box if it has a unit.
 
 ## Other rules
 - The program starts with sample limits, and says so on the screen and on the application until a clerk has saved the village's own.
@@ -29,6 +30,7 @@ None.
 - Each zone has one height for a solid fence and one for an open fence. A fence is open if it's at least as open as the village's percentage.
 - A fence is inside a zone on a lot line or the driveway's edge. It's outside on the back line of a front yard or the long side of a triangle.
 - Measurements are whole inches, and bearings are whole degrees. Anything finer is refused. So is anything over 99,999 feet, which keeps the arithmetic exact.
+- A height over 12' that's already in the limits file or a record keeps its figure, and its box shows it with a unit.
 - Each inch of a run is in the zones that its middle is in. That's exact for a run parallel to a lot line, and puts a slanted run's cuts at the nearest inch.
 - A run is on the lot if its end is, to the nearest inch. A run that isn't is refused, and so is a change to the lot that would leave one off it.
 - The whole lot's limit applies everywhere, so it also caps a front yard or a corner. If two limits tie, the more specific zone is named.

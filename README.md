@@ -28,6 +28,8 @@ In a dialog, typing replaces what a box holds. To change just part of it, begin 
 
 Hold the sketch with north at the top. A run starts some distance from the west and south lot lines, and heads toward a compass point, or at a bearing in degrees. Type a length as `6`, `6.5`, `6'6"` or `78"`.
 
+In a height's box, a bare 12 or less still means feet. A larger number is refused unless it has a unit: type `42"` for inches or `42'` for feet.
+
 ## Revisions, and which files must stay
 A form's first save is revision 1 of the next application number, as in `application-7.txt`. Saving after a change writes `application-7-rev-2.txt`, which says what it replaces and what changed. A reopened form is judged by today's limits. `u` can take back a change that has been saved: the form keeps its number, and `s` then writes the next revision. If another counter has saved a later revision meanwhile, `s` is refused: press `o` to open that one, and make the change again.
 

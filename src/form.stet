@@ -3,7 +3,8 @@ import ./length { Inches, PositiveInches }
 import ./limits { Percent }
 import ./lot { Side }
 
-const height_hint = `A plain number is feet. For inches, type 42" or 42in.`
+const max_plain_height = 12 * 12
+const height_hint = `A plain number is feet, up to 12. For inches, type 42" or 42in.`
 
 pub table Field         | label: Str                   | hint: Str {
   lot_width             | "Width, west to east"        | `In feet and inches, such as 100, 62.5 or 62'6".`
@@ -76,7 +77,10 @@ pub spec fn Form.says_percent(self, field: Field, percent: Int) -> Bool {
   parsed_int(@text(field).trim_suffix("%").trim()) == percent
 }
 
-pub spec fn Form.has_unit(self, field: Field) -> Bool {
+pub fn Form.has_unit(self, field: Field) -> Bool {
+  // The claims about heights share this with the code, so it needs one of its own.
+  claim if @text(field).bytes.all(byte => byte is '0'..='9' | '.') { not result }
+
   text = @text(field).lower_ascii()
   text.contains("'") or text.contains(`"`) or text.contains("ft") or text.contains("in")
 }
@@ -92,8 +96,31 @@ pub fn Form.length(self, field: Field) -> Inches {
 }
 
 pub fn Form.positive_length(self, field: Field) -> PositiveInches {
-  PositiveInches.of(@length(field))
-    else fail Mistake { field, message: "This has to be more than 0." }
+  more_than_zero(field, @length(field))
+}
+
+// Ordinances give heights in inches, so a large number with no unit may well not be feet.
+pub fn Form.height(self, field: Field) -> Inches {
+  claim if fails {
+    every inches: Inches {
+      if @says(field, inches) { inches > 12 * 12 and not @has_unit(field) }
+    }
+  }
+
+  height = @length(field)
+  if height > max_plain_height and not @has_unit(field) {
+    fail Mistake { field, message: `This needs a unit. Type 42" for inches or 42' for feet.` }
+  }
+
+  height
+}
+
+pub fn Form.positive_height(self, field: Field) -> PositiveInches {
+  more_than_zero(field, @height(field))
+}
+
+fn more_than_zero(field: Field, inches: Inches) -> PositiveInches {
+  PositiveInches.of(inches) else fail Mistake { field, message: "This has to be more than 0." }
 }
 
 pub fn Form.percent(self, field: Field) -> Percent {

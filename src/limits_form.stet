@@ -69,7 +69,7 @@ spec fn has_units(answers: Form, heights: Heights, solid: Field, open: Field) ->
 }
 
 fn read_heights(answers: Form, solid: Field, open: Field) -> Heights {
-  Heights { solid: answers.length(solid), open: answers.length(open) }
+  Heights { solid: answers.height(solid), open: answers.height(open) }
 }
 
 test "limits that are opened and accepted are unchanged" (village: Limits) {

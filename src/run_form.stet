@@ -46,7 +46,7 @@ pub fn read(answers: Form) -> Run {
     north: answers.length(:start_north),
     bearing: read_bearing(answers),
     length: answers.positive_length(:run_length),
-    height: answers.positive_length(:run_height),
+    height: answers.positive_height(:run_height),
     openness: answers.percent(:openness),
   }
 }

@@ -1687,3 +1687,33 @@ test "a run's height needs a unit if it's over 12" {
   _ = counter.press("e{done}")
   expect counter.state.mode is :browsing and counter.height() == 13 * 12
 }
+
+test "just the nine heights' boxes need a unit, and any unit will do" {
+  set_time_limit(120s)
+  var before = counter_with_elm()
+
+  // On this lot, there's room for 84' in any one box.
+  _ = before.press("l200{done}e\r\r\r5{done}l\r\r\r\r1\r1\r" + each("l", "e", "v"))
+  :filling(_, answers) = before.state.mode else panic("a dialog is open")
+  files = copy Fs.files
+  for at, box in answers.entries {
+    if not box.text.contains("'") { continue }
+    for unit in ["", ".0 ", "'", `"`, " FT", "In"] {
+      Fs.files = files
+      var counter = copy before
+      screen = counter.press("\r".repeat(at) + "84{unit}{done}")
+      is_refused = box.field.label.lower_ascii().ends_with("height") and unit is "" | ".0 "
+      expect screen.contains(needs_unit) == is_refused
+      expect (counter.state.mode is :browsing) == not is_refused
+      if is_refused { expect counter.session.focused_name() == box.field.name }
+    }
+  }
+}
+
+test "heights over 12' that were saved keep their figures" {
+  var counter = counter_with_elm()
+  _ = counter.press("v\r42'{done}" + set_height("30'") + "s")
+  counter = Counter.start()
+  expect counter.press("o\rv{done}e{done}s").contains("Already saved as")
+  expect counter.height() == 30 * 12 and counter.state.village.whole_lot.solid == 42 * 12
+}

@@ -37,13 +37,13 @@ fn serve_a_corner_lot(edit counter: Counter) {
 fn serve_the_largest_lot(edit counter: Counter) {
   counter.press("nl99999\r99999\rN E S W\rS\r50000\r12\r", "Lot: 99999' by 99999'")
   for number in 1..=20 {
-    counter.press("a0\r0\rE\r99999\r99999\r0\r", "Run {number}: 0' E")
+    counter.press("a0\r0\rE\r99999\r99999'\r0\r", "Run {number}: 0' E")
   }
 
   counter.press("", "140 stretches, 1999980' in all")
 
   // Lifting the whole lot's limit changes nothing, since these runs are all in the front yard.
-  counter.press("v\r99999\x13s", "application-3.txt")
+  counter.press("v\r99999'\x13s", "application-3.txt")
   check_file("fence-limits.json", "1199988")
   check_file(
     "fence-applications/application-3.txt",
