@@ -1717,3 +1717,17 @@ test "heights over 12' that were saved keep their figures" {
   expect counter.press("o\rv{done}e{done}s").contains("Already saved as")
   expect counter.height() == 30 * 12 and counter.state.village.whole_lot.solid == 42 * 12
 }
+
+const ash = "rFire Station\r21 Ash Road\r" + fence_at_the_limit
+
+fn listed_numbers(screen: Str) -> List<Int> {
+  listed(screen).filter_map(row => row.cut(' ').0.to_int())
+}
+
+test "typing an application's number opens that one" {
+  var counter = counter_with_elm()
+  expect listed_numbers(counter.press("sn" + oak + "sn" + ash + "sno")) == [3, 2, 1]
+  expect listed_numbers(counter.press("1")) == [1, 3]
+  expect counter.press("\r").contains("Application 1, revision 1  Village Library")
+  expect listed_numbers(counter.press("o21")) == [3]
+}
