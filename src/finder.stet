@@ -20,6 +20,13 @@ pub data Finder {
 
 // The applications whose number, name or address contains what the clerk has typed.
 pub fn Finder.matches(self) -> List<Listing> {
+  // A search that's exactly an application's number puts that one first.
+  claim every listing in @listings {
+    if "{listing.id.number}" == @search {
+      result.first() is some(first) and "{first.id.number}" == @search
+    }
+  }
+
   wanted = unicode.fold_simple(@search)
   @listings.filter(listing => listing.mentions(wanted))
 }

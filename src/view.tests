@@ -10,6 +10,7 @@ import ./lot { Driveway, Lot }
 import ./model { Job, feet }
 import ./office
 import ./pieces
+import ./samples
 
 with Env = FakeEnv.new(), Fs, Disk, FileInfo, FileControl = FakeDisk.new()
 
@@ -1730,4 +1731,32 @@ test "typing an application's number opens that one" {
   expect listed_numbers(counter.press("1")) == [1, 3]
   expect counter.press("\r").contains("Application 1, revision 1  Village Library")
   expect listed_numbers(counter.press("o21")) == [3]
+}
+
+fn Counter.highlighted(edit self) -> List<Int> {
+  frame = @session.render((edit provider) => with ui.View = edit provider { show(edit @state) })
+  listed_numbers(ui.highlighted_text(frame))
+}
+
+test "any application's number chooses it, whole or not, and the other matches follow" (seed: u64) {
+  set_time_limit(120s)
+  var rng = random.new(seed), counter = Counter.new(), others = List<Int>()
+  wanted = 1 + rng.below(12)
+  for number in 1..=12 {
+    name: Text = "Lodge {rng.below(130)}"
+    _ = office.write_text(office.save_application(samples.draft_for(name), none))
+    record: Text = "fence-records/application-{number}.record"
+    fate = rng.below(4)
+    if fate == 0 { Fs.files[record] = [] }
+    if fate == 1 { _ = Fs.files.swap_remove(record) }
+    is_match = "{number}".contains("{wanted}") or (fate > 1 and name.contains("{wanted}"))
+    if is_match and number != wanted { others.insert(0, number) }
+  }
+
+  shown = listed_numbers(counter.press("o{down.repeat(rng.below(3))}{wanted}"))
+  expect shown[0] == wanted and shown[1..] == others
+  expect counter.highlighted() == [wanted]
+  screen = counter.press("\r")
+  expect screen.contains("Application {wanted}, revision 1")
+    or screen.contains("NOT OPENED: application {wanted} ")
 }
