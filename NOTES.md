@@ -51,6 +51,7 @@ None.
 - A form whose limits differ from its revision's says so, and counts as unsaved. Opening changes no limits and no file. A counter that's using the samples can open an application that was last saved under the village's limits, but can't save it.
 - If a later revision has been saved than the one that a form came from, `s` saves nothing and names it, and the form counts as unsaved.
 - The list of applications is read when `o` is pressed, highest number first, and gives each one's result as it was saved. It fits 80 by 24, and 2,000 applications take under a second. Enter opens whichever revision is the latest by then.
+- A search that's exactly an application's number, with no space or leading zero, puts that one first and chooses it, even if it's damaged or text only. The other matches follow, highest number first.
 - A text with no record, from before records were kept, is listed as "text only", and holds its number while it's in the folder. An application whose latest revision can't be read is listed as "damaged", and keeps its number. Neither can be opened.
 - Deleting a run always asks first. `n`, `q` and opening an application ask if the form isn't saved, and No goes back to the form.
 - A change that `u` takes back is a deleted run, or a finished `r`, `l`, `a` or `e` dialog that altered something. Naming the street sides in another order counts here, since the screen shows it. The run that was chosen just before the change is chosen again.

@@ -15,7 +15,7 @@ It needs a terminal of 80 by 24. Always start it in the same folder, since it ke
 | `u` | Takes back the last change to the resident, lot or runs, with no question. Each further `u` takes back the one before, as far as where the form was begun or opened. There's no redo |
 | `p` | Shows the draft application. Esc goes back |
 | `s` | Saves the form as a new application, or as its next revision if it has changed. If the name or address has changed, it asks which |
-| `o` | Lists the applications. Type to narrow the list, Up and Down choose, Enter opens and Esc goes back |
+| `o` | Lists the applications. Type to narrow the list, Up and Down choose, Enter opens and Esc goes back. Typing just an application's number chooses that one |
 | `v` | Edits the village's limits |
 | `n`, `q` | Starts a new, unnumbered form, or quits. Both ask first if the form isn't saved, as opening does |
 | Ctrl-C | Quits from anywhere. If anything typed isn't saved, it asks first, and a second Ctrl-C means yes |

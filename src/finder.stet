@@ -28,8 +28,11 @@ pub fn Finder.matches(self) -> List<Listing> {
   }
 
   wanted = unicode.fold_simple(@search)
-  @listings.filter(listing => listing.mentions(wanted))
+  @listings.filter(listing => listing.has_number(@search))
+    + @listings.filter(listing => listing.mentions(wanted) and not listing.has_number(@search))
 }
+
+fn Listing.has_number(self, typed: Str) -> Bool { "{@id.number}" == typed }
 
 fn Listing.mentions(self, folded: Str) -> Bool {
   if "{@id.number}".contains(folded) { return true }
