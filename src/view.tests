@@ -1,4 +1,5 @@
 // A Session runs the view with no terminal.
+import io
 import random
 import system { FakeDisk, FakeEnv }
 import tasks
@@ -17,6 +18,7 @@ with Env = FakeEnv.new(), Fs, Disk, FileInfo, FileControl = FakeDisk.new()
 const up = "\x1b[A"
 const down = "\x1b[B"
 const home = "\x1b[H"
+const page_up = "\x1b[5~"
 const page_down = "\x1b[6~"
 const left = "\x1b[D"
 const escape = "\x1b"
@@ -1759,4 +1761,54 @@ test "any application's number chooses it, whole or not, and the other matches f
   screen = counter.press("\r")
   expect screen.contains("Application {wanted}, revision 1")
     or screen.contains("NOT OPENED: application {wanted} ")
+}
+
+// What can happen to an application's files while the list is on the screen.
+type Mishap = cut_short | record_removed | all_removed | folder_replaced
+
+// Returns what the screen should then say at Enter.
+fn Mishap.befall(self, number: Int) -> Text {
+  record: Text = "fence-records/application-{number}.record"
+  match self {
+    :cut_short => {
+      Fs.files[record].truncate(100)
+      "NOT OPENED: application {number} is damaged: revision 1 can't be read."
+    }
+    :record_removed => {
+      _ = Fs.files.swap_remove(record)
+      "NOT OPENED: application {number} was saved as text only."
+    }
+    :all_removed => {
+      Fs.files.retain((path, _) => not path.contains("/application-{number}."))
+      "NOT OPENED: application {number}'s files have gone."
+    }
+    :folder_replaced => {
+      io.remove_tree("fence-records")
+      Fs.files["fence-records"] = []
+      "The applications can't be listed"
+    }
+  }
+}
+
+test "after a search, a refusal to open says why, and a second Enter opens nothing" {
+  var counter = counter_with_elm()
+  _ = counter.press("sn" + oak + "snolibrary")
+  mishap = each(Mishap.all)
+  refusal = mishap.befall(1)
+  screen = counter.press("\r")
+  expect screen.contains("\n{refusal}") and screen.contains("Find: library")
+  expect counter.press("\r") == screen
+  expect counter.press("x").contains(refusal) == (mishap is :folder_replaced)
+}
+
+test "with no search too, a second Enter opens nothing until the clerk moves" {
+  var counter = counter_with_elm()
+  _ = counter.press("sn" + oak + "sno{down}")
+  refusal = Mishap.all_removed.befall(1)
+  screen = counter.press("\r")
+  expect screen.contains(refusal) and listed_numbers(screen) == [2]
+  again = counter.press("\r")
+  expect counter.state.applicant.name == "" and again == screen
+  expect counter.press(each(up, down, page_up, page_down, "g") + "\r")
+    .contains("Application 2, revision 1")
 }
