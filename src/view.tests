@@ -1812,3 +1812,49 @@ test "with no search too, a second Enter opens nothing until the clerk moves" {
   expect counter.press(each(up, down, page_up, page_down, "g") + "\r")
     .contains("Application 2, revision 1")
 }
+
+// Answers yes if it asks about an unsaved form.
+fn Counter.press_enter(edit self) -> Text {
+  screen = @press("\r")
+  if screen.contains("This form isn't saved.") { @press("y") } else { screen }
+}
+
+test "Enter opens the application that the clerk chose, or says why, and never another" (
+  seed: u64,
+) {
+  set_time_limit(120s)
+  var rng = random.new(seed), counter = Counter.new()
+  for name in ["Hall 3", "Lodge 1", "Hall 1", "Lodge 2"] {
+    _ = office.write_text(office.save_application(samples.draft_for(name), none))
+  }
+
+  search = any_of(edit rng, ["", "", "hall", "L", "1", "2", "4"])
+  _ = counter.press(any_of(edit rng, ["", "rAnn{done}"]) + "o{search}{down.repeat(rng.below(4))}")
+  var spoiled = Map<Int, Text>()
+  for _ in 0..3 {
+    [chosen] = counter.highlighted() else panic("one row is chosen")
+    if not spoiled.has(chosen) and rng.below(4) > 0 {
+      spoiled[chosen] = Mishap.all[rng.below(Mishap.all.size)].befall(chosen)
+    }
+
+    refusal = spoiled.get(chosen) else {
+      expect counter.press_enter().contains("Application {chosen}, revision 1")
+      return
+    }
+
+    // None of these keys changes the search or moves in the list.
+    for key in ["", "", any_of(edit rng, [left, home, redraw, "\t"])] {
+      _ = counter.press(key)
+      screen = counter.press_enter()
+      expect counter.state.base is none and screen.contains("\n{refusal}")
+      expect screen.contains("Find: {search}") and counter.wait(1s) == screen
+      expect counter.highlighted().all(number => number == chosen)
+    }
+
+    screen = counter.press(any_of(edit rng, [up, down, page_up, page_down]))
+    if listed(screen).is_empty() {
+      expect counter.press_enter().contains("\n{refusal}")
+      return
+    }
+  }
+}
