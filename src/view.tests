@@ -1460,7 +1460,9 @@ test "among any changes, saves and edits of the limits, u goes back one change" 
       }
       1 | 2 if not now.runs.is_empty() => {
         now.chosen = rng.below(now.runs.size)
-        _ = counter.press(choose_run(now.chosen) + "s")
+        is_renamed = saved is some(((name, _, _), _)) and name != now.name
+        expect counter.press(choose_run(now.chosen) + "s").contains(whose_question) == is_renamed
+        if is_renamed { _ = counter.press("k") }
         saved = (now.figures(), village)
       }
       3..=5 if earlier.pop() is some((before, change)) => {
