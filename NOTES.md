@@ -20,6 +20,7 @@ None.
 14. `u` changes no file.
 15. An application's name and address never change unless the clerk was asked, and chose to keep its number.
 16. A height over 12' is only taken from a box if it has a unit.
+17. Enter in the list opens the application that the clerk chose, or says why it can't, and never opens another.
 
 ## Other rules
 - The program starts with sample limits, and says so on the screen and on the application until a clerk has saved the village's own.
@@ -52,6 +53,8 @@ None.
 - If a later revision has been saved than the one that a form came from, `s` saves nothing and names it, and the form counts as unsaved.
 - The list of applications is read when `o` is pressed, highest number first, and gives each one's result as it was saved. It fits 80 by 24, and 2,000 applications take under a second. Enter opens whichever revision is the latest by then.
 - A search that's exactly an application's number, with no space or leading zero, puts that one first and chooses it, even if it's damaged or text only. The other matches follow, highest number first.
+- If an application fails to open, the list is read again, the search stays as typed, and the reason stays until the clerk changes the search or chooses another row. If that application is no longer among the matches, the highlight is on a blank row at the top, where Enter does nothing. Up, Down, Page Up, Page Down or the mouse leaves that row. Home and End only move in the search.
+- "The applications can't be listed" stays until the clerk leaves the list.
 - A text with no record, from before records were kept, is listed as "text only", and holds its number while it's in the folder. An application whose latest revision can't be read is listed as "damaged", and keeps its number. Neither can be opened.
 - Deleting a run always asks first. `n`, `q` and opening an application ask if the form isn't saved, and No goes back to the form.
 - A change that `u` takes back is a deleted run, or a finished `r`, `l`, `a` or `e` dialog that altered something. Naming the street sides in another order counts here, since the screen shows it. The run that was chosen just before the change is chosen again.

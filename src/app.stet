@@ -16,7 +16,7 @@ import ./run_form
 pub type Subject = resident | lot | run(Size) | limits
 
 // A command that throws work away.
-pub type Discard = delete_run | new_form | open(Ordinal) | quit
+pub type Discard = delete_run | new_form | open(Ordinal, search: Text) | quit
 
 pub type Mode =
   | browsing
@@ -347,15 +347,36 @@ pub fn App.start_over(edit self) {
   }
 }
 
-// `problem` is why the last choice couldn't be opened.
-pub fn App.show_list(edit self, problem: Text?) {
+pub fn App.show_list(edit self) {
   claim self == App { ..old self, mode: @mode }
 
-  list = Finder { listings: office.list_applications(), problem } catch e {
-    Finder { listings: [], problem: "The applications can't be listed: {e}" }
+  @mode = :finding(read_list(""))
+}
+
+fn read_list(search: Str) -> Finder {
+  Finder { listings: office.list_applications(), search } catch e {
+    Finder { listings: [], search, failure: "{e}" }
+  }
+}
+
+// Opens the application that the clerk found by this search, or else goes back to the list.
+pub fn App.open_chosen(edit self, number: Ordinal, search: Str) {
+  // A refusal has its reason, keeps the search, and leaves no other application chosen.
+  claim if office.load_application returned _ {
+    @mode is :browsing and @base?.id.number == number
+  } else {
+    self == App { ..old self, mode: @mode }
+      and @mode is :finding(list)
+      and list.refusal is not none
+      and list.search == search
+      and (if list.chosen() is some(next) { next.id.number == number })
   }
 
-  @mode = :finding(list)
+  @reopen(number) catch e {
+    var list = read_list(search)
+    list.refuse(number, "{e}")
+    @mode = :finding(list)
+  }
 }
 
 // Puts an application's latest revision in place of the form.

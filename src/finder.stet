@@ -2,7 +2,7 @@
 import time { Date }
 import unicode
 import ./application { Applicant }
-import ./revision { Id }
+import ./revision { Id, Ordinal }
 
 // An application, as of its latest revision.
 pub data Listing { id: Id, state: State }
@@ -12,10 +12,22 @@ pub data Details { date: Date, applicant: Applicant, needs_variance: Bool }
 pub data Finder {
   listings: List<Listing>,
   search: Text = "",
-  // This is a position among the matches.
-  selected: Size = 0,
-  // Why the list couldn't be read, or the last choice couldn't be opened.
-  problem: Text? = none,
+  // This is a position among the matches. It's none if the clerk's choice is no longer one of them.
+  selected: Size? = 0,
+  // Why the list couldn't be read.
+  failure: Text? = none,
+  // Why the clerk's choice couldn't be opened.
+  refusal: Text? = none,
+}
+
+// The application that Enter would open.
+pub fn Finder.chosen(self) -> Listing? { @matches().get(try @selected) }
+
+pub fn Finder.choose(edit self, position: Size) { (@selected, @refusal) = (position, none) }
+
+pub fn Finder.refuse(edit self, number: Ordinal, reason: Str) {
+  @refusal = reason
+  @selected = @matches().find_where(listing => listing.id.number == number)
 }
 
 // The applications whose number, name or address contains what the clerk has typed.

@@ -2,20 +2,23 @@
 import extra/term_ui as ui
 import ./finder { Finder, Listing }
 
-// Returns the application that's chosen, at Enter.
-pub fn show(edit list: Finder) -> Listing? {
-  var chosen: Listing? = none
+// Returns true at Enter.
+pub fn show(edit list: Finder) -> Bool {
+  var is_entered = false
   ui.panel("Open an application", height: :fill, () => {
     is_entered = search_box(edit list)
-    shown = list.matches()
-    selected = listing_table(shown, list.selected)
-    if selected != list.selected { (list.selected, list.problem) = (selected, none) }
-    if is_entered { chosen = shown.get(selected) }
+    selected = listing_table(list.matches(), list.selected)
+    if selected != list.selected and selected is some(position) { list.choose(position) }
   })
 
-  ui.text(list.problem else " ", style: ui.theme().error)
+  ui.text(message(list), style: ui.theme().error)
   ui.label("type to narrow the list   ↑↓ choose   enter open   esc back")
-  chosen
+  is_entered
+}
+
+fn message(list: Finder) -> Text {
+  if list.failure is some(reason) { return "The applications can't be listed: {reason}" }
+  if list.refusal is some(reason) { "NOT OPENED: {reason}" } else { " " }
 }
 
 // Returns true at Enter.
@@ -26,11 +29,11 @@ fn search_box(edit list: Finder) -> Bool {
     is_entered = ui.text_input("search", edit list.search, placeholder: "number, name or address")
   })
 
-  if ui.has_changed("search text", list.search) { (list.selected, list.problem) = (0, none) }
+  if ui.has_changed("search text", list.search) { list.choose(0) }
   is_entered
 }
 
-fn listing_table(shown: [Listing], selected: Size) -> Size {
+fn listing_table(shown: [Listing], selected: Size?) -> Size? {
   columns = [
     ui.TableColumn { title: "No.", width: :fit, align: :right },
     ui.TableColumn { title: "Rev.", width: :fit, align: :right },
@@ -40,16 +43,24 @@ fn listing_table(shown: [Listing], selected: Size) -> Size {
     ui.TableColumn { title: "Result", width: :fixed(11) },
   ]
 
-  ui.table_list(
+  // A table always highlights a row, so while nothing is chosen it has a blank one at the top. Keys
+  // that go up leave that row too.
+  blanks = if selected is none { 1 } else { 0 }
+  is_leaving_blank =
+    selected is none and not shown.is_empty() and (ui.is_pressed(:up) or ui.is_pressed(:page_up))
+  highlighted = ui.table_list(
     "applications",
     columns,
-    shown.size,
-    selected,
+    blanks + shown.size,
+    selected else 0,
     takes_focus: false,
     (row, column) => {
-      ui.label(cells(shown[row])[column], align: columns[column].align)
+      if row < blanks { return ui.label("") }
+      ui.label(cells(shown[row - blanks])[column], align: columns[column].align)
     },
   )
+
+  if is_leaving_blank { 0 } else { Size.of(highlighted - blanks) }
 }
 
 fn cells(listing: Listing) -> [Text; 6] {

@@ -150,7 +150,7 @@ fn commands(edit state: App) {
   }
 
   if is_given(:limits) { state.open_form(:limits) }
-  if is_given(:open) { state.show_list(none) }
+  if is_given(:open) { state.show_list() }
   if is_given(:new_form) { request(edit state, :new_form) }
 }
 
@@ -187,18 +187,22 @@ fn draft_screen(edit state: App) {
 }
 
 fn list_screen(edit state: App) {
-  var chosen: Listing? = none
-  if edit state.mode is :finding(list) { chosen = finder_view.show(edit list) }
-  if ui.is_pressed(:escape) { state.mode = :browsing }
+  :finding(list) = edit state.mode else panic("the list isn't open")
+  is_entered = finder_view.show(edit list)
+  if ui.is_pressed(:escape) {
+    state.mode = :browsing
+    return
+  }
 
-  Listing { id, state: found } = chosen else return
+  if not is_entered { return }
+  Listing { id, state: found } = list.chosen() else return
   refusal: Unopenable = match found {
-    :whole(_) => return request(edit state, :open(id.number))
+    :whole(_) => return request(edit state, :open(id.number, list.search))
     :text_only => :text_only(id)
     :damaged => :damaged(id)
   }
 
-  if edit state.mode is :finding(list) { list.problem = "NOT OPENED: {refusal}" }
+  list.refuse(id.number, "{refusal}")
 }
 
 fn form_dialog(edit state: App) {
@@ -276,7 +280,7 @@ fn carry_out(edit state: App, discard: Discard) {
   match discard {
     :delete_run => state.delete_selected_run()
     :new_form => state.start_over()
-    :open(number) => state.reopen(number) catch e { state.show_list("NOT OPENED: {e}") }
+    :open(number, search) => state.open_chosen(number, search)
     :quit => ui.quit()
   }
 }
@@ -285,7 +289,7 @@ fn confirmation(edit state: App, discard: Discard) {
   question: Text = match discard {
     :delete_run => "Delete run {state.selected + 1}?"
     :new_form => "This form isn't saved. Start a new one anyway?"
-    :open(number) => "This form isn't saved. Open application {number} anyway?"
+    :open(number, _) => "This form isn't saved. Open application {number} anyway?"
     :quit => quit_question
   }
 

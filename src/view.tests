@@ -1811,7 +1811,8 @@ test "with no search too, a second Enter opens nothing until the clerk moves" {
   expect screen.contains(refusal) and listed_numbers(screen) == [2]
   again = counter.press("\r")
   expect counter.state.applicant.name == "" and again == screen
-  expect counter.press(each(up, down, page_up, page_down, "g") + "\r")
+  click_its_row = "\x1b[<0;30;6M\x1b[<0;30;6m"
+  expect counter.press(each(up, down, page_up, page_down, click_its_row, "g") + "\r")
     .contains("Application 2, revision 1")
 }
 
