@@ -1861,3 +1861,23 @@ test "Enter opens the application that the clerk chose, or says why, and never a
     }
   }
 }
+
+test "a result from the sample limits doesn't pass for the village's" {
+  var counter = Counter.start()
+  screen = counter.press(oak + "s" + lower_front_yard + "o")
+  expect listed(screen) == ["1 1 2027-03-01 Grange Hall 7 Oak Lane samples"]
+
+  _ = counter.press(escape)
+  expect listed(counter.press("so")) == ["1 2 2027-03-01 Grange Hall 7 Oak Lane variance"]
+  expect Fs.files[second_text].contains(`Stretch 1: 100' of run 1, 6" too high`)
+  expect Fs.files[second_text].contains("""
+    Replaces revision 1 of 2027-03-01, which used sample limits.
+    Changed: limits
+    Before: No variance is needed: the whole fence is within the limits.
+    """)
+
+  _ = counter.press(escape)
+  _ = counter.press(set_height("3") + "s")
+  third = Fs.files["fence-applications/application-1-rev-3.txt"]
+  expect third.contains(no_variance) and not third.contains("sample")
+}
