@@ -1881,3 +1881,32 @@ test "a result from the sample limits doesn't pass for the village's" {
   third = Fs.files["fence-applications/application-1-rev-3.txt"]
   expect third.contains(no_variance) and not third.contains("sample")
 }
+
+test "wherever a saved result is given, it's marked just if it came from the samples" (seed: u64) {
+  set_time_limit(120s)
+  var rng = random.new(seed), counter = Counter.start()
+  _ = counter.press(oak)
+  saves_under_samples = rng.below(5)
+  for at in 0..4 {
+    if at == saves_under_samples { _ = counter.press(type_the_samples) }
+    height = [30, 50][rng.below(2)] + at
+    _ = counter.press(set_height("{height}in") + "s")
+    text = Fs.files[office.text_path(revision.Id { number: 1, revision: at + 1 })].utf8_lossy()
+    expect text.contains("NOT FOR FILING") == (at < saves_under_samples)
+    mark = if at <= saves_under_samples { ", which used sample limits" } else { "" }
+    expect text.contains("\nReplaces revision {at} of 2027-03-01{mark}.\n") == (at > 0)
+
+    // The next revision is made from the record alone.
+    counter = Counter.start()
+    result = if at < saves_under_samples {
+      "samples"
+    } else if height > 42 {
+      "variance"
+    } else {
+      "no variance"
+    }
+
+    expect listed(counter.press("o")) == ["1 {at + 1} 2027-03-01 Grange Hall 7 Oak Lane {result}"]
+    _ = counter.press("\r")
+  }
+}
