@@ -47,11 +47,11 @@ None.
 - At that question, `a` is refused whenever a new form's save would be, and `k` whenever a revision would be. Both are refused if the limits have changed since `s` was pressed. A refusal leaves the form's number as it was.
 - A revision counts once its record is written. If its text then can't be, the screen says so, and `s` writes it later. If the disk reports a failure for a record that it did keep, the form is unsaved, and that revision can be opened from the list. Pressing `s` again on an unnumbered form then makes a second application.
 - No new revision is saved if the machine's time zone is unknown, or if the record that the form came from is damaged, removed or replaced.
-- Under its title, a saved text gives its number, its revision and the office's local date. From revision 2 on it also gives the revision that it replaces, which of the resident, lot, fence and limits differ, and the summary that was saved before. The draft of a form that has changed says "Not yet saved" there.
+- Under its title, a saved text gives its number, its revision and the office's local date. From revision 2 on it also gives the revision that it replaces, which of the resident, lot, fence and limits differ, and the summary that was saved before. If the one that it replaces used the samples, it says so, whatever limits it uses itself. The draft of a form that has changed says "Not yet saved" there.
 - Going from the samples to the village's limits is a change, even with equal figures. Naming the same street sides in another order isn't one.
 - A form whose limits differ from its revision's says so, and counts as unsaved. Opening changes no limits and no file. A counter that's using the samples can open an application that was last saved under the village's limits, but can't save it.
 - If a later revision has been saved than the one that a form came from, `s` saves nothing and names it, and the form counts as unsaved.
-- The list of applications is read when `o` is pressed, highest number first, and gives each one's result as it was saved. It fits 80 by 24, and 2,000 applications take under a second. Enter opens whichever revision is the latest by then.
+- The list of applications is read when `o` is pressed, highest number first, and gives each one's result as it was saved, or "samples" if its latest revision used them. It fits 80 by 24, and 2,000 applications take under a second. Enter opens whichever revision is the latest by then.
 - A search that's exactly an application's number, with no space or leading zero, puts that one first and chooses it, even if it's damaged or text only. The other matches follow, highest number first.
 - If an application fails to open, the list is read again, the search stays as typed, and the reason stays until the clerk changes the search or chooses another row. If that application is no longer among the matches, the highlight is on a blank row at the top, where Enter does nothing. Up, Down, Page Up, Page Down or the mouse leaves that row. Home and End only move in the search.
 - "The applications can't be listed" stays until the clerk leaves the list.

@@ -4,7 +4,7 @@ A full-screen form for a village clerk's counter. Enter a lot and a proposed fen
     stet build
     tmp/main
 
-It needs a terminal of 80 by 24. Always start it in the same folder, since it keeps the village's limits there in `fence-limits.json`, its applications in `fence-records/`, and their texts for printing in `fence-applications/`. **Press `v` and enter all twelve of the village's limits first.** Until then it uses sample ones, and marks each draft "not for filing". Counters that are started in the same folder share the limits and the applications, and take up each other's edits.
+It needs a terminal of 80 by 24. Always start it in the same folder, since it keeps the village's limits there in `fence-limits.json`, its applications in `fence-records/`, and their texts for printing in `fence-applications/`. **Press `v` and enter all twelve of the village's limits first.** Until then it uses sample ones, and marks each draft "not for filing". An application that was last saved under them is listed as "samples", and its next revision says that they were used. Counters that are started in the same folder share the limits and the applications, and take up each other's edits.
 
 ## Keys
 | Key | What it does |

@@ -7,7 +7,14 @@ import ./revision { Id, Ordinal }
 // An application, as of its latest revision.
 pub data Listing { id: Id, state: State }
 pub type State = whole(Details) | text_only | damaged
-pub data Details { date: Date, applicant: Applicant, needs_variance: Bool }
+pub data Details { date: Date, applicant: Applicant, outcome: Outcome }
+
+// The samples say nothing of whether the village's limits need a variance.
+pub table Outcome | title: Str {
+  variance        | "variance"
+  no_variance     | "no variance"
+  samples         | "samples"
+}
 
 pub data Finder {
   listings: List<Listing>,

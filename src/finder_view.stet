@@ -72,7 +72,7 @@ fn cells(listing: Listing) -> [Text; 6] {
       "{details.date}",
       details.applicant.name,
       details.applicant.address,
-      if details.needs_variance { "variance" } else { "no variance" },
+      details.outcome.title,
     ]
     :text_only => [number, "", "", "", "", "text only"]
     :damaged => [number, revision, "", "", "", "damaged"]

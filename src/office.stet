@@ -130,8 +130,13 @@ fn state_of(id: Id) -> finder.State {
   :whole(Details {
     date: saved.date,
     applicant: saved.contents.applicant,
-    needs_variance: saved.needs_variance,
+    outcome: outcome_of(saved),
   })
+}
+
+fn outcome_of(saved: Revision) -> finder.Outcome {
+  if saved.contents.has_sample_limits { return :samples }
+  if saved.needs_variance { :variance } else { :no_variance }
 }
 
 fn load_revision(id: Id) -> Revision {

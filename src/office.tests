@@ -123,6 +123,15 @@ fn save_two_revisions() -> Revision {
   second
 }
 
+test "a text from before the samples were mentioned is written again as it was" {
+  first = save_application(Draft { ..draft_for("Ann"), has_sample_limits: true }, none)
+  var second = draft_for("Ann").revision_after(first, today())
+  second.text = second.text.replace(", which used sample limits", "")
+  expect add_record(second) and not second.text.contains("sample")
+  expect write_text(save_application(draft_for("Ann"), load_application(1))) == :written
+  expect Fs.files[text_path(second.id)] == second.text
+}
+
 test "a record that's cut short or has any byte changed doesn't open" {
   set_time_limit(120s)
   second = save_two_revisions()

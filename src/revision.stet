@@ -119,8 +119,9 @@ pub fn Draft.revision_after(self, previous: Revision, date: Date) -> Revision {
   claim result.date == date
 
   changes = @contents().changes_since(previous.contents)
+  caveat = if previous.contents.has_sample_limits { ", which used sample limits" } else { "" }
   history: List<Text> = [
-    "Replaces revision {previous.id.revision} of {previous.date}.",
+    "Replaces revision {previous.id.revision} of {previous.date}{caveat}.",
     "Changed: {changes.map(part => part.name).join(", ")}",
     "Before: {previous.summary}",
   ]

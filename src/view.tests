@@ -1199,10 +1199,13 @@ test "long names and numbers leave each row whole at 80 by 24" {
   )
   screen = counter.press("o")
   [row, _] = listed(screen) else panic("there are two applications")
-  expect row.starts_with("100000 1 2027-03-01 Wide ") and row.ends_with("… no variance")
+  expect row.starts_with("100000 1 2027-03-01 Wide ") and row.ends_with("… samples")
   expect row.contains("Long Lane") and screen.lines()[23].ends_with("esc back")
   expect screen.contains("Application 100000, revision 1")
     and screen.contains("SAMPLE LIMITS: press v")
+
+  _ = counter.press(escape)
+  expect listed(counter.press(type_the_samples + "so"))[0].ends_with("… no variance")
 }
 
 const changed_since_first = "The limits have changed since revision 1"
