@@ -1865,6 +1865,22 @@ test "Enter opens the application that the clerk chose, or says why, and never a
   }
 }
 
+test "Enter doesn't open another resident's application that has taken the chosen one's number" {
+  var counter = counter_with_elm()
+  revisions: List<Text> = ["s", "s" + set_height("3") + "s"]
+  _ = counter.press(each(revisions) + "n" + each("", "rAnn{done}") + "o" + each("", "1", "library"))
+  refusal = Mishap.all_removed.befall(1)
+  Fs.files.retain((path, _) => not path.contains("-rev-"))
+  expect Counter.start().press(oak + each(revisions)).contains("Application 1,")
+  for _ in 0..2 {
+    screen = counter.press_enter()
+    expect counter.state.applicant.name != "Grange Hall" and screen.contains(refusal)
+  }
+
+  _ = counter.press("{backspace.repeat(7)}g")
+  expect counter.press_enter().contains("Application 1,")
+}
+
 test "a result from the sample limits doesn't pass for the village's" {
   var counter = Counter.start()
   screen = counter.press(oak + "s" + lower_front_yard + "o")
