@@ -51,9 +51,9 @@ None.
 - Going from the samples to the village's limits is a change, even with equal figures. Naming the same street sides in another order isn't one.
 - A form whose limits differ from its revision's says so, and counts as unsaved. Opening changes no limits and no file. A counter that's using the samples can open an application that was last saved under the village's limits, but can't save it.
 - If a later revision has been saved than the one that a form came from, `s` saves nothing and names it, and the form counts as unsaved.
-- The list of applications is read when `o` is pressed, highest number first, and gives each one's result as it was saved, or "samples" if its latest revision used them. It fits 80 by 24, and 2,000 applications take under a second. Enter opens whichever revision is the latest by then.
+- The list of applications is read when `o` is pressed, highest number first, and gives each one's result as it was saved, or "samples" if its latest revision used them. It fits 80 by 24, and 2,000 applications take under a second. Enter opens whichever revision is the latest by then, but if the number has been used again for another resident, it says that the chosen application's files have gone.
 - A search that's exactly an application's number, with no space or leading zero, puts that one first and chooses it, even if it's damaged or text only. The other matches follow, highest number first.
-- If an application fails to open, the list is read again, the search stays as typed, and the reason stays until the clerk changes the search or chooses another row. If that application is no longer among the matches, the highlight is on a blank row at the top, where Enter does nothing. Up, Down, Page Up, Page Down or the mouse leaves that row. Home and End only move in the search.
+- If an application fails to open, the list is read again, the search stays as typed, and the reason stays until the clerk changes the search or chooses another row. Unless it's still among the matches, as "damaged" or "text only", the highlight is on a blank row at the top, where Enter does nothing. Up, Down, Page Up, Page Down or the mouse leaves that row. Home and End only move in the search.
 - "The applications can't be listed" stays until the clerk leaves the list.
 - A text with no record, from before records were kept, is listed as "text only", and holds its number while it's in the folder. An application whose latest revision can't be read is listed as "damaged", and keeps its number. Neither can be opened.
 - Deleting a run always asks first. `n`, `q` and opening an application ask if the form isn't saved, and No goes back to the form.

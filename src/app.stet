@@ -2,7 +2,7 @@
 // the screen.
 import ./application { Applicant }
 import ./fence { Run }
-import ./finder { Finder }
+import ./finder { Finder, Listing }
 import ./form { Form }
 import ./limits { Limits }
 import ./limits_form
@@ -16,7 +16,7 @@ import ./run_form
 pub type Subject = resident | lot | run(Size) | limits
 
 // A command that throws work away.
-pub type Discard = delete_run | new_form | open(Ordinal, search: Text) | quit
+pub type Discard = delete_run | new_form | open(Listing, search: Text) | quit
 
 pub type Mode =
   | browsing
@@ -360,21 +360,26 @@ fn read_list(search: Str) -> Finder {
 }
 
 // Opens the application that the clerk found by this search, or else goes back to the list.
-pub fn App.open_chosen(edit self, number: Ordinal, search: Str) {
-  // A refusal has its reason, keeps the search, and leaves no other application chosen.
+pub fn App.open_chosen(edit self, chosen: Listing, search: Str) {
+  // A refusal has its reason, keeps the search, and leaves nothing chosen that could open.
   claim if office.load_application returned _ {
-    @mode is :browsing and @base?.id.number == number
+    @mode is :browsing and @base?.id.number == chosen.id.number
   } else {
     self == App { ..old self, mode: @mode }
       and @mode is :finding(list)
       and list.refusal is not none
       and list.search == search
-      and (if list.chosen() is some(next) { next.id.number == number })
+      and (if list.chosen() is some(next) {
+        next.id.number == chosen.id.number and next.state is not :whole(_)
+      })
   }
 
-  @reopen(number) catch e {
+  {
+    office.check_same_resident(chosen)
+    @reopen(chosen.id.number)
+  } catch e {
     var list = read_list(search)
-    list.refuse(number, "{e}")
+    list.refuse(chosen.id.number, "{e}")
     @mode = :finding(list)
   }
 }

@@ -19,7 +19,7 @@ pub table Outcome | title: Str {
 pub data Finder {
   listings: List<Listing>,
   search: Text = "",
-  // This is a position among the matches. It's none if the clerk's choice is no longer one of them.
+  // This is a position among the matches. A refusal can leave none chosen.
   selected: Size? = 0,
   // Why the list couldn't be read.
   failure: Text? = none,
@@ -32,9 +32,11 @@ pub fn Finder.chosen(self) -> Listing? { @matches().get(try @selected) }
 
 pub fn Finder.choose(edit self, position: Size) { (@selected, @refusal) = (position, none) }
 
+// A whole application with this number doesn't stay chosen, since it may be someone else's.
 pub fn Finder.refuse(edit self, number: Ordinal, reason: Str) {
   @refusal = reason
-  @selected = @matches().find_where(listing => listing.id.number == number)
+  @selected =
+    @matches().find_where(listing => listing.id.number == number and listing.state is not :whole(_))
 }
 
 // The applications whose number, name or address contains what the clerk has typed.

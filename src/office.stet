@@ -122,6 +122,20 @@ pub fn list_applications() -> List<Listing> {
   ids.sorted_by(id => -id.number).map(id => Listing { id, state: state_of(id) })
 }
 
+// If its files have been removed since it was listed, the number may be someone else's by now.
+// Later revisions aren't compared, since one of them may have corrected the name.
+pub fn check_same_resident(listed: Listing) {
+  claim never uses files except [files.read]
+
+  Id { number, revision } = listed.id
+  latest = latest_revisions().get(number) else fail Unopenable.gone(number)
+  on_file = state_of(Id { number, revision: min(revision, latest) })
+  if (listed.state, on_file) is (:whole(seen), :whole(found))
+      and seen.applicant != found.applicant {
+    fail Unopenable.gone(number)
+  }
+}
+
 fn state_of(id: Id) -> finder.State {
   saved = load_revision(id) catch e {
     return if e is :text_only(_) { :text_only } else { :damaged }

@@ -2,7 +2,6 @@
 import extra/term_ui as ui
 import extra/tui { Style }
 import ./app { App, Discard, Numbering, Subject, UndoOutcome }
-import ./finder { Listing }
 import ./finder_view
 import ./form_view
 import ./office { Unopenable }
@@ -195,14 +194,14 @@ fn list_screen(edit state: App) {
   }
 
   if not is_entered { return }
-  Listing { id, state: found } = list.chosen() else return
-  refusal: Unopenable = match found {
-    :whole(_) => return request(edit state, :open(id.number, list.search))
-    :text_only => :text_only(id)
-    :damaged => :damaged(id)
+  chosen = list.chosen() else return
+  refusal: Unopenable = match chosen.state {
+    :whole(_) => return request(edit state, :open(chosen, list.search))
+    :text_only => :text_only(chosen.id)
+    :damaged => :damaged(chosen.id)
   }
 
-  list.refuse(id.number, "{refusal}")
+  list.refuse(chosen.id.number, "{refusal}")
 }
 
 fn form_dialog(edit state: App) {
@@ -280,7 +279,7 @@ fn carry_out(edit state: App, discard: Discard) {
   match discard {
     :delete_run => state.delete_selected_run()
     :new_form => state.start_over()
-    :open(number, search) => state.open_chosen(number, search)
+    :open(chosen, search) => state.open_chosen(chosen, search)
     :quit => ui.quit()
   }
 }
@@ -289,7 +288,7 @@ fn confirmation(edit state: App, discard: Discard) {
   question: Text = match discard {
     :delete_run => "Delete run {state.selected + 1}?"
     :new_form => "This form isn't saved. Start a new one anyway?"
-    :open(number, _) => "This form isn't saved. Open application {number} anyway?"
+    :open(chosen, _) => "This form isn't saved. Open application {chosen.id.number} anyway?"
     :quit => quit_question
   }
 

@@ -1881,6 +1881,12 @@ test "Enter doesn't open another resident's application that has taken the chose
   expect counter.press_enter().contains("Application 1,")
 }
 
+test "Enter does open an application whose name was corrected after it was listed" {
+  var first = counter_with_elm(), second = Counter.start()
+  _ = (first.press("s"), second.press("olibrary"), first.press("rReading Room{done}sk"))
+  expect second.press("\r").contains("Application 1, revision 2  Reading Room")
+}
+
 test "a result from the sample limits doesn't pass for the village's" {
   var counter = Counter.start()
   screen = counter.press(oak + "s" + lower_front_yard + "o")
