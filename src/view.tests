@@ -1634,6 +1634,16 @@ test "so do damaged limits, a full disk and an unknown time zone, and the form k
   expect asks_about_elm(counter.press("s"))
 }
 
+test "under the samples, the village's application can't be revised by k, but a makes another" {
+  _ = counter_with_elm().press("s")
+  _ = Fs.files.swap_remove("fence-limits.json")
+  var counter = Counter.start()
+  expect counter.press("o\rrGrange Hall{done}sk").contains("NOT SAVED: this was last saved under")
+  path = "fence-applications/application-2.txt"
+  expect counter.press("sa").contains("Saved as {path}")
+  expect Fs.files[path].contains("NOT FOR FILING") and saved_applications().size == 2
+}
+
 test "if the application's files go during the question, a makes a new one" {
   var counter = counter_at_the_question()
   Fs.files.clear()

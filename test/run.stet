@@ -99,6 +99,14 @@ fn list_two_thousand(edit counter: Counter) {
   counter.press("ANN\r", "Application 1, revision 2  Ann Lee")
 }
 
+// Hundreds of the 2,000 have a 3 in their number.
+fn save_the_largest_lot_for_another_resident(edit counter: Counter) {
+  counter.press("o3\ry", "Application 3, revision 2")
+  counter.press("rGrange Hall\x13s", "Application 3 was saved for:")
+  counter.press("a", "Saved as fence-applications/application-2001.txt")
+  check_file("fence-applications/application-2001.txt", "133 stretches")
+}
+
 fn interrupt_a_dialog(edit counter: Counter) {
   counter.press("rAB\x03", "This form isn't saved. Quit anyway?")
   counter.press("nC", "ABC")
@@ -144,5 +152,6 @@ fn main() {
   var third = Counter.start()
   reopen_the_largest_lot(edit third)
   list_two_thousand(edit third)
-  third.quit("qy", 0)
+  save_the_largest_lot_for_another_resident(edit third)
+  third.quit("q", 0)
 }
