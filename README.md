@@ -66,7 +66,7 @@ The proofs are about what the program works out. They don't rule out a crash, an
 
 | Proved | Where else the proof stops |
 |-|-|
-| A length is exactly what its box says. One that's typed as shown under Keys is always understood, if it comes to whole inches and at most 99,999 feet. Each length and percentage goes to the right part of the lot, run or limits. | Reading the name, address, sides and heading, and accepting a dialog that has no mistake, are only tested. |
+| A length is exactly what its box says. One that's typed as shown under Keys is always understood, if it comes to whole inches and at most 99,999 feet, except that a height over 12' is only taken if it has a unit. Each length and percentage goes to the right part of the lot, run or limits. | Reading the name, address, sides and heading, and accepting a dialog that has no mistake, are only tested. |
 | A run that's parallel to a lot line is placed exactly. A run is accepted if all of it is on the lot, to the nearest inch, and otherwise refused. | Placing a slanted run is only tested. |
 | Front yards, street corners and driveway corners lie where NOTES.md says, edges included. | An inch of fence counts as being where its middle is. |
 | A fence is judged by a zone's open height if it's at least as open as the village's percentage, and otherwise by its solid height. Where zones overlap, the strictest limit applies. A stretch's excess is its height less that limit. | Which zone is named in a tie is only tested. |
@@ -75,11 +75,14 @@ The proofs are about what the program works out. They don't rule out a crash, an
 | The draft has one paragraph for each of those stretches. Its summary is made from their count and total length, and says that no variance is needed exactly when there are none. Under the sample limits, it has a paragraph that says "not for filing". | Joining the paragraphs into a text is only tested. |
 | Adding, editing or deleting a run leaves the lot and the other runs as they were. Changing the lot or the limits loses no run. A dialog that's refused changes nothing. | That the name and address are kept through those changes is only tested. |
 | Each change to the resident, lot or runs can be undone, and a dialog that alters none of them isn't a change. Undo gives back exactly the resident, lot and runs from before, in the same order, with the same run chosen. It keeps today's limits, and the form's number and revision. A form that's just been cleared or opened has nothing to undo. | That a form counts as saved again, once it's back at its last save, is only tested. |
-| The limits file is read just before each save. The save goes ahead if the file holds the form's limits or doesn't exist, and otherwise nothing is saved. | Another counter can still edit the limits between that reading and the save. |
+| The limits file is read just before each save. The save goes ahead if the file holds the form's limits or doesn't exist, and otherwise nothing is saved. Nor is anything saved if the limits differ from when `s` asked its question. | Another counter can still edit the limits between that reading and the save. |
 | A save is reported as "Saved" or "Already saved" exactly when neither its record nor its text failed. A new revision is only reported once this save has created its record. | That a good save isn't refused, and the warning that a text has been altered, are only tested. |
-| A saved revision has the form's resident, lot, runs and limits. It's revision 1 for a new form, the same revision if nothing has changed, and otherwise the next one. A revision under the village's limits is never followed by one under the samples. | Choosing the application's number and the date, and refusing a save after another counter's later revision, are only tested. |
+| A saved revision has the form's resident, lot, runs and limits. It's revision 1 for a new form or another application, the same revision if nothing has changed, and otherwise the next one. A revision under the village's limits is never followed by one under the samples. | Choosing the application's number and the date, and refusing a save after another counter's later revision, are only tested. |
+| If the name or address differs from the form's revision, a save waits for the clerk's answer. A revision only has another name or address than the one that it follows if the answer was to keep the number. | Showing the question, and which key gives which answer, are only tested. |
 | Comparing two revisions finds exactly which of the resident, lot, fence and limits differ. The order of the street sides doesn't count. | |
 | A reopened form has exactly the resident, lot and runs of the record that was read. An undamaged record never reads back as anything but what was saved. Opening keeps the counter's limits, and if it's refused, it changes nothing. | Finding which revision is the latest is only tested. |
+| A search that's exactly a listed application's number puts that one first. | Choosing it, and the other matches and their order, are only tested. |
+| Opening a listed application gives the one with that number, or else goes back to the list with a reason and the same search, and with no row chosen that could open. | Showing the reason, refusing a row that's already "damaged" or "text only", and noticing that the number has gone to another resident, are only tested. |
 | A counter's limits only change, or stop counting as samples, to agree with what it has read from the limits file or saved there. | |
 | The limits' dialog opens blank at a counter that's using the samples, and a blank box is never read as a figure. | That it otherwise holds the village's figures is only tested. |
 
@@ -100,6 +103,7 @@ The proofs are about what the program works out. They don't rule out a crash, an
 - Counters that save new applications at the same time each get a number of their own. When they revise one at the same time, its revisions have no gap, and each is made from the one before.
 - A full disk or a power cut during a save leaves the previous revision or the whole new one, and loses none that was called saved.
 - The list of applications: its rows, its search and its fit at 80 by 24. The built program lists 2,000 within a second.
+- A result from the samples is marked as such in the list, and in the next revision's text.
 - The limits survive a full disk, a power cut and a second counter's edit.
 - The other jobs that are called only tested above, mostly by examples.
 

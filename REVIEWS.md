@@ -1,4 +1,5 @@
 # Reviews
+Each describes the program as it was then. The second review's bug has since been fixed, and so have gaps 1, 10, 11 and 12, and the cleared warning in 13.
 
 ## 2027-01-08, at 27aa7ef
 **No bug found.**
