@@ -49,7 +49,7 @@ None.
 - No new revision is saved if the machine's time zone is unknown, or if the record that the form came from is damaged, removed or replaced.
 - Under its title, a saved text gives its number, its revision and the office's local date. From revision 2 on it also gives the revision that it replaces, which of the resident, lot, fence and limits differ, and the summary that was saved before. If the one that it replaces used the samples, it says so, whatever limits it uses itself. The draft of a form that has changed says "Not yet saved" there.
 - Going from the samples to the village's limits is a change, even with equal figures. Naming the same street sides in another order isn't one.
-- A form whose limits differ from its revision's says so, and counts as unsaved. Opening changes no limits and no file. A counter that's using the samples can open an application that was last saved under the village's limits, but can't save it.
+- A form whose limits differ from its revision's says so, and counts as unsaved. Opening changes no limits and no file. A counter that's using the samples can open an application that was last saved under the village's limits, but can't revise it.
 - If a later revision has been saved than the one that a form came from, `s` saves nothing and names it, and the form counts as unsaved.
 - The list of applications is read when `o` is pressed, highest number first, and gives each one's result as it was saved, or "samples" if its latest revision used them. It fits 80 by 24, and 2,000 applications take under a second. Enter opens whichever revision is the latest by then, but if the number has been used again for another resident, it says that the chosen application's files have gone.
 - A search that's exactly an application's number, with no space or leading zero, puts that one first and chooses it, even if it's damaged or text only. The other matches follow, highest number first.

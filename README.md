@@ -82,7 +82,7 @@ The proofs are about what the program works out. They don't rule out a crash, an
 | Comparing two revisions finds exactly which of the resident, lot, fence and limits differ. The order of the street sides doesn't count. | |
 | A reopened form has exactly the resident, lot and runs of the record that was read. An undamaged record never reads back as anything but what was saved. Opening keeps the counter's limits, and if it's refused, it changes nothing. | Finding which revision is the latest is only tested. |
 | A search that's exactly a listed application's number puts that one first. | Choosing it, and the other matches and their order, are only tested. |
-| Opening a listed application gives the one with that number, or else goes back to the list with a reason and the same search, and with no row chosen that could open. | Showing the reason, refusing a row that's already "damaged" or "text only", and noticing that the number has gone to another resident, are only tested. |
+| Opening a listed application gives the one with that number, or else goes back to the list with a reason and the same search, and with no row chosen that could open. | That a whole application isn't refused, showing the reason, refusing a row that's already "damaged" or "text only", and noticing that the number has gone to another resident, are only tested. |
 | A counter's limits only change, or stop counting as samples, to agree with what it has read from the limits file or saved there. | |
 | The limits' dialog opens blank at a counter that's using the samples, and a blank box is never read as a figure. | That it otherwise holds the village's figures is only tested. |
 

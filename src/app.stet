@@ -180,7 +180,9 @@ fn App.has_new_resident(self) -> Bool {
 // Saves the form, unless it may be someone else's by now. Then it asks first.
 pub fn App.request_save(edit self) {
   claim if old @base is some(saved) and saved.contents.applicant != old @applicant {
-    @pending_save is not none and App.save_draft never called
+    @pending_save?.village == @village
+      and @pending_save?.has_sample_limits == @has_sample_limits
+      and App.save_draft never called
   } else {
     App.save_draft called
   }
@@ -266,7 +268,7 @@ fn App.file(edit self, draft: Draft, previous: Revision?) -> SaveOutcome {
 
 // Keeps the screen up to date with the limits in the file.
 pub fn App.watch_limits(edit self) {
-  claim @has_fence_of(old self)
+  claim @has_fence_of(old self) and @pending_save == old @pending_save
   claim if old @mode is not :filling(:limits, _) { office.load_limits called }
   claim every office.load_limits() returned saved {
     saved is none or (saved == @village and not @has_sample_limits)
