@@ -34,14 +34,19 @@ const up_the_east_side = "a\r\rn\r150\r6\r\r"
 
 type Counter { state: App, session: ui.Session }
 
-fn Counter.new() -> Counter {
-  Counter { state: App.new(none), session: ui.Session.new((80, 24)) }
+// Starts a counter as main does, so it uses the samples unless the folder has a limits file.
+fn Counter.start() -> Counter {
+  Counter { state: App.new(office.load_limits()), session: ui.Session.new((80, 24)) }
 }
 
 // Returns the text on the screen after these keys are typed.
 fn Counter.press(edit self, keys: Str) -> Text {
   @session.send_keys(keys)
-  @session.render((edit provider) => with ui.View = edit provider { show(edit @state) }).text()
+  @render().text()
+}
+
+fn Counter.render(edit self) -> tui.Frame {
+  @session.render((edit provider) => with ui.View = edit provider { show(edit @state) })
 }
 
 fn Counter.wait(edit self, time: Duration) -> Text {
@@ -50,7 +55,7 @@ fn Counter.wait(edit self, time: Duration) -> Text {
 }
 
 fn screen_after(groups: [Str]) -> Text {
-  var counter = Counter.new(), screen = ""
+  var counter = Counter.start(), screen = ""
   for keys in groups { screen = counter.press(keys) }
   screen
 }
@@ -63,7 +68,7 @@ test "the lot is entered a box at a time" {
 }
 
 test "a mistake keeps the form open, at the box to correct" {
-  var counter = Counter.new()
+  var counter = Counter.start()
   expect counter.press("l100\r150.1\rs\rnone{done}").contains("isn't a whole number of inches")
   expect counter.session.focused_name() == "lot_depth" and counter.state.proposal is none
   expect not counter.press("150").contains("whole number")
@@ -81,10 +86,10 @@ test "typing replaces an answer, unless the clerk has begun to edit it" {
 }
 
 test "a height that's typed after a key that does nothing isn't added to the old one" {
-  var counter = Counter.new()
+  var counter = Counter.start()
   _ = counter.press(corner_lot + "a50\r100\re\r20\r6\r0\r")
-  screen = counter.press("e\r\r\r\r{each(delete, page_down, redraw)}4{done}")
-  expect counter.state.proposal.map(proposal => proposal.runs[0].run.height) == 48
+  screen = counter.press(set_height(each(delete, page_down, redraw) + "4"))
+  expect counter.height() == 48
   expect screen.contains(no_variance)
 }
 
@@ -93,7 +98,7 @@ test "Esc leaves the lot as it was" {
 }
 
 test "a letter that's typed in a form isn't a command" {
-  var counter = Counter.new()
+  var counter = Counter.start()
   _ = counter.press("lq")
   expect not counter.session.has_quit()
 }
@@ -123,8 +128,8 @@ test "the next run carries on from the last, and the arrows choose which is show
 }
 
 test "lowering a run to exactly the limit clears it" {
-  expect screen_after([corner_lot, along_the_street, "e\r\r\r\r31in{done}"]).contains("3 stretches")
-  expect screen_after([corner_lot, along_the_street, "e\r\r\r\r30in{done}"])
+  expect screen_after([corner_lot, along_the_street, set_height("31in")]).contains("3 stretches")
+  expect screen_after([corner_lot, along_the_street, set_height("30in")])
     .contains("No variance is needed")
 }
 
@@ -144,13 +149,14 @@ test "there are no runs to add, edit or apply for before there's a lot" {
   expect screen_after(["aedps"]) == screen_after([""])
 }
 
-const type_the_samples = "v50\r6\r6\r25\r3'6\r4\r30\r2'6\r3\r10\r2'6\r3\r"
+// Enters the village's limits, so that a counter stops using the samples. The figures equal theirs.
+const our_limits = "v50\r6\r6\r25\r3'6\r4\r30\r2'6\r3\r10\r2'6\r3\r"
 
-// These are the samples too, except that the front yard's solid height is 3 feet.
+// These are our limits, except that the front yard's solid height is 3 feet.
 const lower_front_yard = "v50\r6\r6\r25\r3\r4\r30\r2'6\r3\r10\r2'6\r3\r"
 
 test "edited limits are saved, and apply to the runs that are already entered" {
-  var counter = Counter.new()
+  var counter = Counter.start()
   expect counter.press(corner_lot + along_the_street).contains("SAMPLE LIMITS")
   screen = counter.press(lower_front_yard)
   expect screen.contains("6 stretches, 100' in all") and not screen.contains("SAMPLE LIMITS")
@@ -159,8 +165,8 @@ test "edited limits are saved, and apply to the runs that are already entered" {
 }
 
 test "a counter that still has sample limits can't replace the village's" {
-  var first = Counter.new(), second = Counter.new()
-  _ = second.press(type_the_samples.trim_suffix("\r"))
+  var first = Counter.start(), second = Counter.start()
+  _ = second.press(our_limits.trim_suffix("\r"))
   _ = first.press(lower_front_yard)
   expect not first.press("v65{done}").contains("can't be saved")
   _ = second.wait(2s)
@@ -175,13 +181,13 @@ test "a counter that still has sample limits can't replace the village's" {
 
 test "limits that can't be saved don't take effect" {
   Fs.free_bytes = 0
-  var counter = Counter.new()
+  var counter = Counter.start()
   expect counter.press(lower_front_yard).contains("can't be saved")
   expect counter.state.village == limits.sample and counter.state.has_sample_limits
 }
 
 test "the application can be previewed, with the resident's name" {
-  var counter = Counter.new()
+  var counter = Counter.start()
   expect counter.press("rAnn Lee\r12 Elm Street\r" + corner_lot + along_the_street)
     .contains("Ann Lee")
   expect counter.press("p").contains("Address:   12 Elm Street")
@@ -190,21 +196,20 @@ test "the application can be previewed, with the resident's name" {
 }
 
 test "a pasted name can't put control characters or extra lines in the application" {
-  var counter = Counter.new()
+  var counter = Counter.start()
   expect counter.press("r\x1b[200~Ann\x07\x1b[2J\nLee\x1b[201~{done}").contains("can't be printed")
   expect not counter.state.applicant.name.chars.any(char => char.is_unsafe_to_print())
 }
 
 test "s saves the draft, and says where until the form is changed" {
-  var counter = Counter.new()
-  path = "fence-applications/application-1.txt"
-  expect counter.press(corner_lot + along_the_street + "s").contains("Saved as {path}")
-  expect Fs.files[path].utf8() == counter.state.draft_text()
+  var counter = Counter.start()
+  expect counter.press(corner_lot + along_the_street + "s").contains("Saved as {first_text}")
+  expect Fs.files[first_text].utf8() == counter.state.draft_text()
   expect not counter.press(up_the_east_side).contains("Saved")
 }
 
 test "the draft isn't numbered or dated until it's saved" {
-  var counter = Counter.new()
+  var counter = Counter.start()
   expect counter.press(corner_lot + along_the_street + "p").contains("│Not yet saved ")
   expect counter.press("s").contains("│Application 1, revision 1, saved 2027-03-01 ")
   _ = counter.press(escape)
@@ -215,7 +220,7 @@ const first_text = "fence-applications/application-1.txt"
 const second_text = "fence-applications/application-1-rev-2.txt"
 
 test "a change is saved as the next revision, and no change isn't" {
-  var counter = Counter.new()
+  var counter = Counter.start()
   _ = counter.press(corner_lot + along_the_street + "s")
   files = copy Fs.files
   expect counter.press(each("", "e{done}", "l\r\rw s{done}", "rAnn{done}rx{backspace}{done}") + "s")
@@ -230,7 +235,7 @@ test "a change is saved as the next revision, and no change isn't" {
 }
 
 test "a text that has gone is written again as it was, and an altered one is left alone" {
-  var counter = Counter.new()
+  var counter = Counter.start()
   _ = counter.press(corner_lot + along_the_street + "s")
   moved = Fs.files.swap_remove(first_text)
   expect counter.press("s").contains("Already saved as {first_text} (written again)")
@@ -242,7 +247,7 @@ test "a text that has gone is written again as it was, and an altered one is lef
 }
 
 test "if there's room for the record and not the text, s writes the text later" {
-  var counter = Counter.new()
+  var counter = Counter.start()
   Fs.free_bytes = 4500
   screen = counter.press(corner_lot + along_the_street + "s")
   expect screen.contains("NO TEXT TO PRINT") and not screen.contains("aved as")
@@ -253,7 +258,7 @@ test "if there's room for the record and not the text, s writes the text later" 
 }
 
 test "a form that's behind another counter's revision isn't saved, changed or not" {
-  var first = Counter.new()
+  var first = Counter.start()
   _ = first.press(corner_lot + along_the_street + "s")
   var second = copy first
   _ = first.press("rAnn{done}skrBob{done}sk")
@@ -264,7 +269,7 @@ test "a form that's behind another counter's revision isn't saved, changed or no
 }
 
 test "a save that fails says so, and can be tried again" {
-  var counter = Counter.new()
+  var counter = Counter.start()
   Fs.free_bytes = 0
   expect counter.press(corner_lot + along_the_street + "ps").contains("NOT SAVED")
   Fs.free_bytes = 100_000
@@ -282,7 +287,7 @@ test "a run is deleted only after y" {
 
 test "quitting asks first only if there's work that isn't saved" {
   for (keys, has_quit) in [("q", true), ("rAnn\r\rq", false), ("rAnn\r\rqy", true)] {
-    var counter = Counter.new()
+    var counter = Counter.start()
     _ = counter.press(keys)
     expect counter.session.has_quit() == has_quit
   }
@@ -295,7 +300,7 @@ test "quitting asks first only if there's work that isn't saved" {
 }
 
 test "a new form keeps the limits, and nothing of the last resident's" {
-  var counter = Counter.new()
+  var counter = Counter.start()
   _ = counter.press(
     lower_front_yard + "rAnn\r\r" + corner_lot + along_the_street + each("sn", "ny")
   )
@@ -315,7 +320,7 @@ test "saving moves nothing" {
 }
 
 test "no keys or clicks leave a run selected that isn't there" (choices: List<u8>) {
-  var counter = Counter.new()
+  var counter = Counter.start()
   _ = counter.press(corner_lot + along_the_street + up_the_east_side)
   for choice in choices.first_items(60) {
     events = counter.session.active_events()
@@ -327,7 +332,7 @@ test "no keys or clicks leave a run selected that isn't there" (choices: List<u8
 
 test "a screen of any size can be drawn" (columns: u8, rows: u8) {
   set_time_limit(120s)
-  var counter = Counter.new()
+  var counter = Counter.start()
   _ = counter.press(corner_lot + along_the_street)
   counter.session.resize((columns, rows))
   for keys in ["", "v", escape, "so", escape, "rAnn{done}", "s", "n", "p", "q"] {
@@ -347,10 +352,10 @@ fn saved_applications() -> List<Text> {
 }
 
 test "a draft isn't saved against limits that another counter has changed" {
-  var first = Counter.new(), second = Counter.new()
+  var first = Counter.start(), second = Counter.start()
   if each(false, true) {
-    _ = first.press(type_the_samples)
-    second.state = App.new(office.load_limits())
+    _ = first.press(our_limits)
+    second = Counter.start()
   }
 
   expect second.press(fence_at_the_limit).contains(no_variance)
@@ -366,7 +371,7 @@ test "a draft isn't saved against limits that another counter has changed" {
 }
 
 test "a draft isn't saved while the limits can't be read" {
-  var counter = Counter.new()
+  var counter = Counter.start()
   _ = counter.press(lower_front_yard + fence_at_the_limit)
   intact = replace(edit Fs.files["fence-limits.json"], copy "six feet".bytes)
   expect counter.press("s").contains("NOT SAVED: the village's limits can't be read")
@@ -376,7 +381,7 @@ test "a draft isn't saved while the limits can't be read" {
 }
 
 test "a counter keeps the village's limits if their file is removed" {
-  var counter = Counter.new()
+  var counter = Counter.start()
   _ = counter.press(lower_front_yard + fence_at_the_limit)
   _ = Fs.files.swap_remove("fence-limits.json")
   screen = counter.press("s")
@@ -385,7 +390,7 @@ test "a counter keeps the village's limits if their file is removed" {
 }
 
 test "the screen follows another counter's edit within a second, and says so" {
-  var first = Counter.new(), second = Counter.new()
+  var first = Counter.start(), second = Counter.start()
   expect second.press(fence_at_the_limit + each("", "p", "r")).contains(no_variance)
   _ = first.press(lower_front_yard)
   expect second.wait(1s).contains("1 stretch, 100' in all")
@@ -397,7 +402,7 @@ test "the screen follows another counter's edit within a second, and says so" {
 }
 
 test "the screen warns for as long as the limits can't be read" {
-  var counter = Counter.new()
+  var counter = Counter.start()
   _ = counter.press(lower_front_yard + fence_at_the_limit)
   intact = replace(edit Fs.files["fence-limits.json"], [])
   screen = counter.wait(1s)
@@ -407,7 +412,7 @@ test "the screen warns for as long as the limits can't be read" {
 }
 
 test "the notice of new limits outlasts a moment when they can't be read" {
-  var first = Counter.new(), second = Counter.new()
+  var first = Counter.start(), second = Counter.start()
   _ = second.press(fence_at_the_limit)
   _ = first.press(lower_front_yard)
   expect second.wait(1s).contains("NEW LIMITS")
@@ -474,7 +479,7 @@ test "whatever happens to the limits file, the screen and each application give 
   seed: u64,
 ) {
   set_time_limit(120s)
-  var rng = random.new(seed), counter = Counter.new(), expected = Office {}
+  var rng = random.new(seed), counter = Counter.start(), expected = Office {}
   _ = counter.press(fence_at_the_limit)
   for _ in 0..20 {
     events: List<OfficeEvent> = [
@@ -564,7 +569,7 @@ fn boxes(screen: Str) -> List<Text> {
 }
 
 test "each figure is in the box whose label asks for it" {
-  var counter = Counter.new()
+  var counter = Counter.start()
   counter.enter(Job {
     site: Lot {
       width: 1200,
@@ -652,7 +657,7 @@ fn Counter.check_screens(edit self, job: Job) {
 
 test "the screen shows what a survey finds, as runs are added, edited and deleted" (seed: u64) {
   set_time_limit(120s)
-  var job = model.any_job(seed), rng = random.new(seed), counter = Counter.new()
+  var job = model.any_job(seed), rng = random.new(seed), counter = Counter.start()
   counter.enter(job)
   counter.check_screens(job)
 
@@ -675,15 +680,16 @@ test "a run that's cut at four triangles and two front yards fits, among many ot
   }
 
   expect job.survey(run).size == 9
-  var counter = Counter.new()
+  var counter = Counter.start()
   counter.enter(job)
   counter.check_screens(job)
 }
 
 // These differ from the samples in allowing only 3' in a front yard, and 2' in a corner.
-const our_limits: List<Text> = ["50", "6", "6", "25", "3", "3", "30", "2", "2", "10", "2", "2"]
+const strict_figures: List<Text> = ["50", "6", "6", "25", "3", "3", "30", "2", "2", "10", "2", "2"]
 
-const our_variance = `0' 100' 100' 3' 6" front yard`
+// The one piece of `fence_at_the_limit`, once a front yard allows only 3'.
+const six_inches_too_high = `0' 100' 100' 3' 6" front yard`
 
 // What's in each box of the open dialog.
 fn Counter.answers(self) -> List<Text> {
@@ -692,7 +698,7 @@ fn Counter.answers(self) -> List<Text> {
 }
 
 test "the samples can't be made the village's limits without typing them" {
-  var counter = Counter.new()
+  var counter = Counter.start()
   _ = counter.press(fence_at_the_limit + "v" + each(done, "\r".repeat(12)))
   expect office.load_limits() is none
   expect counter.answers() == List.filled(12, Text())
@@ -704,22 +710,22 @@ test "the samples can't be made the village's limits without typing them" {
 }
 
 test "limits with the last box blank are refused there, and the others are kept" {
-  var counter = Counter.new()
-  _ = counter.press(fence_at_the_limit + "v" + our_limits[..11].join("\r") + done)
+  var counter = Counter.start()
+  _ = counter.press(fence_at_the_limit + "v" + strict_figures[..11].join("\r") + done)
   expect office.load_limits() is none
   expect counter.session.focused_name() == "driveway_corner_open"
-  expect counter.answers()[..11] == our_limits[..11]
+  expect counter.answers()[..11] == strict_figures[..11]
 
   screen = counter.press("2\r")
-  expect screen.contains("1 stretch, 100' in all") and rows(screen).has(our_variance)
+  expect screen.contains("1 stretch, 100' in all") and rows(screen).has(six_inches_too_high)
 }
 
 test "once the limits file has gone, a new counter can't put the samples in their place" {
-  var first = Counter.new(), second = Counter.new()
-  _ = first.press(fence_at_the_limit + "v" + our_limits.join("\r") + done)
+  var first = Counter.start(), second = Counter.start()
+  _ = first.press(fence_at_the_limit + "v" + strict_figures.join("\r") + done)
   _ = Fs.files.swap_remove("fence-limits.json")
   screen = second.press("v{done}")
-  expect rows(first.wait(1s)).has(our_variance)
+  expect rows(first.wait(1s)).has(six_inches_too_high)
   expect screen.contains("Type a whole number") and office.load_limits() is none
 
   _ = first.press("v")
@@ -727,8 +733,8 @@ test "once the limits file has gone, a new counter can't put the samples in thei
 }
 
 test "figures that a clerk types count, even if they equal the samples" {
-  var counter = Counter.new()
-  screen = counter.press(fence_at_the_limit + type_the_samples + "s")
+  var counter = Counter.start()
+  screen = counter.press(fence_at_the_limit + our_limits + "s")
   expect office.load_limits() == limits.sample
   expect screen.contains(no_variance) and not screen.contains("SAMPLE LIMITS")
   expect not saved_applications()[0].contains("NOT FOR FILING")
@@ -746,7 +752,7 @@ fn figures(village: limits.Limits) -> List<Int> {
 
 test "each figure that's saved as a limit was typed, or was read from the file" (seed: u64) {
   set_time_limit(120s)
-  var rng = random.new(seed), counters = [Counter.new(), Counter.new()]
+  var rng = random.new(seed), counters = [Counter.start(), Counter.start()]
   var on_file: List<Int>? = none, known: List<List<Int>?> = [none, none]
   for _ in 0..5 {
     if rng.below(2) == 0 {
@@ -787,7 +793,7 @@ test "each figure that's saved as a limit was typed, or was read from the file" 
 }
 
 test "Ctrl-C asks about an unsaved form, and no goes back to a half-typed box" {
-  var counter = Counter.new()
+  var counter = Counter.start()
   screen = counter.press(fence_at_the_limit + "rAB" + ctrl_c)
   expect not counter.session.has_quit() and screen.contains("This form isn't saved. Quit anyway?")
   _ = counter.press("nC")
@@ -806,7 +812,7 @@ fn every_keystroke() -> List<Text> {
 
 test "no single key loses an unsaved form, wherever the clerk is" {
   set_time_limit(120s)
-  var before = Counter.new()
+  var before = Counter.start()
   place = each("", "p", "rAB", "v", "d", "n", "q", "o", "o\r")
   _ = screen_after([corner_lot, along_the_street, "s"])
   _ = before.press(fence_at_the_limit + place)
@@ -834,7 +840,7 @@ test "Ctrl-C asks just if there's something to lose" {
   ]
   ends: List<Text> = ["", "l", "v", "l1{backspace}", saved, saved + "p", saved + "e", saved + "d"]
   keys = each(asks + ends)
-  var counter = Counter.new()
+  var counter = Counter.start()
   screen = counter.press(keys + ctrl_c)
   expect counter.session.has_quit() == ends.has(keys)
   expect screen.contains(quit_question) == asks.has(keys)
@@ -842,7 +848,7 @@ test "Ctrl-C asks just if there's something to lose" {
 
 test "a Ctrl-C that's answered no makes no difference, whenever it comes" (seed: u64) {
   set_time_limit(120s)
-  var rng = random.new(seed), calm = Counter.new()
+  var rng = random.new(seed), calm = Counter.start()
   _ = calm.press("l9\r9\rs\rnone{done}a0\r0\re\r9\r6\r0\ra\r\rn\r9{done}")
   var interrupted = copy calm
   places: List<Str> = ["", "r", "l", "a", "e", "v", "p", "d", "n", "q", "o"]
@@ -860,7 +866,7 @@ test "a Ctrl-C that's answered no makes no difference, whenever it comes" (seed:
 }
 
 test "the form works with Caps Lock on" {
-  var counter = Counter.new()
+  var counter = Counter.start()
   expect counter.press(fence_at_the_limit.upper_ascii()).contains(no_variance)
   expect counter.press("D").contains("Delete run 1?")
   expect not counter.press("N").contains("Delete run 1?") and counter.state.run_count() == 1
@@ -873,7 +879,7 @@ test "the form works with Caps Lock on" {
 
 test "outside a box, every letter does the same in either case" {
   set_time_limit(120s)
-  var before = Counter.new()
+  var before = Counter.start()
   _ = before.press(each("", fence_at_the_limit + up_the_east_side + up))
   _ = before.press(each("", "p", "d", "n", "q", ctrl_c))
   for letter in "abcdefghijklmnopqrstuvwxyz".chars {
@@ -965,8 +971,8 @@ test "under 10,000 feet, columns line up, and every figure and word is whole" (s
   set_time_limit(120s)
   job = any_long_job(seed)
   run = job.runs[0]
-  var counter = Counter.new()
-  counter.state = App.new(job.village)
+  office.save_limits(job.village, none)
+  var counter = Counter.start()
   screen = counter.press(typed_lot(job.site) + "a" + typed_run(run))
   shown = lined_up_rows(screen)
   expect not screen.contains("…")
@@ -1005,23 +1011,20 @@ test "nine pieces fit, even if the run's ends are too long for the table's title
 const elm = "rVillage Library\r12 Elm Street\r" + corner_lot + along_the_street
 const oak = "rGrange Hall\r7 Oak Lane\r" + fence_at_the_limit
 
-// A counter that has just been started in the office's folder.
-fn Counter.start() -> Counter {
-  Counter { state: App.new(office.load_limits()), session: ui.Session.new((80, 24)) }
-}
-
 // The rows of the list of applications.
 fn listed(screen: Str) -> List<Text> {
   rows(screen.replace("┃", " ")).filter(row => row.cut(' ').0.to_int() is not none)
 }
 
+// Edits the chosen run.
 fn set_height(height: Str) -> Text { "e\r\r\r\r{height}{done}" }
 
+// The first run's, in inches.
 fn Counter.height(self) -> Int? { @state.proposal.map(proposal => proposal.runs[0].run.height) }
 
 test "an application is saved, and reopened and revised the next day" {
   var counter = Counter.start()
-  expect counter.press(type_the_samples + elm + "p").contains("Not yet saved")
+  expect counter.press(our_limits + elm + "p").contains("Not yet saved")
   _ = counter.press("s")
   first = copy Fs.files[first_text]
   expect first.contains("\nApplication 1, revision 1, saved 2027-03-01\n")
@@ -1047,7 +1050,7 @@ test "an application is saved, and reopened and revised the next day" {
 // Elm is application 1, at revision 2, and Oak is application 2, which is still on the screen.
 fn counter_after_elm_and_oak() -> Counter {
   var counter = Counter.start()
-  _ = counter.press(type_the_samples + elm + "s" + set_height("2'6") + "sn" + oak + "s")
+  _ = counter.press(our_limits + elm + "s" + set_height("2'6") + "sn" + oak + "s")
   counter
 }
 
@@ -1103,7 +1106,7 @@ test "an older text keeps its number, and a text that's moved away can be writte
   _ = counter.press(escape)
 
   path = "fence-applications/application-5.txt"
-  expect counter.press(type_the_samples + elm + "s").contains("Saved as {path}")
+  expect counter.press(our_limits + elm + "s").contains("Saved as {path}")
   moved = Fs.files.swap_remove(path)
   expect counter.press("n" + oak + "s").contains("application-6.txt")
   _ = tasks.sleep(24h)
@@ -1113,7 +1116,7 @@ test "an older text keeps its number, and a text that's moved away can be writte
 
 test "every figure comes back, and a damaged application stops no other" {
   var counter = Counter.start()
-  _ = counter.press(type_the_samples + oak + "sn")
+  _ = counter.press(our_limits + oak + "sn")
   _ = counter.press("l100'7\r150\rN E\rE\r20'3\r11'11\ra10'1\r5'5\r37\r138'3\r4'1\r49\rs")
   counter = Counter.start()
   var screen = counter.press("o\r")
@@ -1152,18 +1155,18 @@ test "typing narrows the list by number, name or address, in either case" {
   var counter = counter_after_elm_and_oak()
   Fs.files["fence-applications/application-35.txt"] = []
   _ = counter.press("rÉmile Grange{done}sk")
-  (typed, numbers) = each<(Str, Str)>(
-    ("ELM", "1"),
-    ("éMILE", "2"),
-    ("e", "2 1"),
-    ("2", "2 1"),
-    ("5", "35"),
-    ("y 12", ""),
-    ("2027", ""),
-    ("variance", ""),
-    ("elmx{backspace}", "1"),
+  (typed, numbers) = each<(Str, List<Int>)>(
+    ("ELM", [1]),
+    ("éMILE", [2]),
+    ("e", [2, 1]),
+    ("2", [2, 1]),
+    ("5", [35]),
+    ("y 12", []),
+    ("2027", []),
+    ("variance", []),
+    ("elmx{backspace}", [1]),
   )
-  expect listed(counter.press("o{typed}")).map(row => row.cut(' ').0).join(" ") == numbers
+  expect listed_numbers(counter.press("o{typed}")) == numbers
 }
 
 test "letters in the list aren't commands, and with no match Enter opens nothing" {
@@ -1182,11 +1185,7 @@ test "Enter opens the highlighted match, which is the first until the clerk move
   _ = counter.press(("n" + elm + "s").repeat(2))
   expect counter.press("o{down}elm\r").contains("Application 4, revision 1")
   _ = counter.press("oelm{down}{down}{down}")
-  frame = counter.session.render((edit provider) => with ui.View = edit provider {
-    show(edit counter.state)
-  })
-
-  expect listed(ui.highlighted_text(frame))
+  expect listed(counter.highlighted())
     == ["1 2 2027-03-01 Village Library 12 Elm Street no variance"]
   expect counter.press("\r").contains("Application 1, revision 2")
 }
@@ -1205,7 +1204,7 @@ test "long names and numbers leave each row whole at 80 by 24" {
     and screen.contains("SAMPLE LIMITS: press v")
 
   _ = counter.press(escape)
-  expect listed(counter.press(type_the_samples + "so"))[0].ends_with("… no variance")
+  expect listed(counter.press(our_limits + "so"))[0].ends_with("… no variance")
 }
 
 const changed_since_first = "The limits have changed since revision 1"
@@ -1218,7 +1217,7 @@ test "an application that's opened under new limits is judged by them, and is un
 
   files = copy Fs.files
   opened = counter.press("\r")
-  expect opened.contains("1 stretch, 100' in all") and rows(opened).has(our_variance)
+  expect opened.contains("1 stretch, 100' in all") and rows(opened).has(six_inches_too_high)
   expect opened.contains(changed_since_first) and Fs.files == files
   expect boxes(counter.press("v")).has("solid height 3'")
   _ = counter.press(escape)
@@ -1247,7 +1246,7 @@ test "going from the samples to the village's limits is a change, even with equa
   var counter = Counter.start()
   _ = counter.press(oak + "s")
   expect Counter.start().press("o\rs").contains("Already saved as")
-  expect counter.press(type_the_samples).contains(changed_since_first)
+  expect counter.press(our_limits).contains(changed_since_first)
   _ = counter.press("s")
   expect Fs.files[second_text].contains("Changed: limits\n")
   expect Fs.files[first_text].contains("NOT FOR FILING")
@@ -1257,7 +1256,7 @@ test "going from the samples to the village's limits is a change, even with equa
 // A counter with the village's limits, at which Elm has been entered and not saved.
 fn counter_with_elm() -> Counter {
   var counter = Counter.start()
-  expect counter.press(type_the_samples + elm).contains("3 stretches, 50' in all")
+  expect counter.press(our_limits + elm).contains("3 stretches, 50' in all")
   counter
 }
 
@@ -1319,14 +1318,14 @@ test "what alters nothing isn't a change, and u is a command only on the form's 
 }
 
 test "the key help shows u just when there's something to undo" {
-  var counter = Counter.new()
+  var counter = Counter.start()
   for keys in ["rAnn{done}", corner_lot, along_the_street, "uu"] {
     expect counter.press(keys).contains("u undo")
   }
 
   expect not counter.press("u").contains("u undo")
   expect counter.press("u") == screen_after(["u"]) and counter.press("").contains("Nothing to undo")
-  expect not screen_after([each("", type_the_samples, elm + "p", elm + "r")]).contains("u undo")
+  expect not screen_after([each("", our_limits, elm + "p", elm + "r")]).contains("u undo")
 }
 
 test "what was undone is said until the next change, and not with the draft" {
@@ -1451,7 +1450,7 @@ fn Entered.figures(self) -> (Text, Lot, List<Run>) { (@name, @site, @runs) }
 
 test "among any changes, saves and edits of the limits, u goes back one change" (seed: u64) {
   set_time_limit(120s)
-  var rng = random.new(seed), village = model.any_limits(edit rng), counter = Counter.new()
+  var rng = random.new(seed), village = model.any_limits(edit rng), counter = Counter.start()
   var now = Entered { site: model.any_lot(edit rng) }, earlier = List<(Entered, Text)>()
   var saved: ((Text, Lot, List<Run>), limits.Limits)? = none
   _ = counter.press(typed_limits(village) + typed_lot(now.site))
@@ -1557,7 +1556,7 @@ fn any_of(edit rng: random.Rng, choices: [Text]) -> Text { choices[rng.below(cho
 
 test "however a form came to differ, an application only changes hands at k" (seed: u64) {
   set_time_limit(120s)
-  var rng = random.new(seed), counter = Counter.new(), expected = Map<Int, Applicant>()
+  var rng = random.new(seed), counter = Counter.start(), expected = Map<Int, Applicant>()
   for _ in 0..8 {
     word = any_of(edit rng, ["Ann", "ann", "Bob", "x{backspace}"])
     changes: List<Text> = ["r{word}{done}", "r\r{word}\r", "u", "uuu", "dy", "ny"]
@@ -1662,7 +1661,7 @@ test "the question goes back to the draft that it covered, and Ctrl-C goes back 
 }
 
 test "the question's choices are whole at 80 by 24, however long the name and address" {
-  var counter = Counter.new()
+  var counter = Counter.start()
   long = each("Wide 名前 ", "x").repeat(each(20, 1000))
   pasted = "\x1b[200~{long}end\x1b[201~\r"
   screen = counter.press("r{pasted}{pasted}" + fence_at_the_limit + "srAnn{done}s")
@@ -1750,14 +1749,12 @@ test "typing an application's number opens that one" {
   expect listed_numbers(counter.press("o21")) == [3]
 }
 
-fn Counter.highlighted(edit self) -> List<Int> {
-  frame = @session.render((edit provider) => with ui.View = edit provider { show(edit @state) })
-  listed_numbers(ui.highlighted_text(frame))
-}
+// The text of the highlighted row.
+fn Counter.highlighted(edit self) -> Text { ui.highlighted_text(@render()) }
 
 test "any application's number chooses it, whole or not, and the other matches follow" (seed: u64) {
   set_time_limit(120s)
-  var rng = random.new(seed), counter = Counter.new(), others = List<Int>()
+  var rng = random.new(seed), counter = Counter.start(), others = List<Int>()
   wanted = 1 + rng.below(12)
   for number in 1..=12 {
     name: Text = "Lodge {rng.below(130)}"
@@ -1772,7 +1769,7 @@ test "any application's number chooses it, whole or not, and the other matches f
 
   shown = listed_numbers(counter.press("o{down.repeat(rng.below(3))}{wanted}"))
   expect shown[0] == wanted and shown[1..] == others
-  expect counter.highlighted() == [wanted]
+  expect listed_numbers(counter.highlighted()) == [wanted]
   screen = counter.press("\r")
   expect screen.contains("Application {wanted}, revision 1")
     or screen.contains("NOT OPENED: application {wanted} ")
@@ -1839,7 +1836,7 @@ test "Enter opens the application that the clerk chose, or says why, and never a
   seed: u64,
 ) {
   set_time_limit(120s)
-  var rng = random.new(seed), counter = Counter.new()
+  var rng = random.new(seed), counter = Counter.start()
   for name in ["Hall 3", "Lodge 1", "Hall 1", "Lodge 2"] {
     _ = office.write_text(office.save_application(samples.draft_for(name), none))
   }
@@ -1848,7 +1845,7 @@ test "Enter opens the application that the clerk chose, or says why, and never a
   _ = counter.press(any_of(edit rng, ["", "rAnn{done}"]) + "o{search}{down.repeat(rng.below(4))}")
   var spoiled = Map<Int, Text>()
   for _ in 0..3 {
-    [chosen] = counter.highlighted() else panic("one row is chosen")
+    [chosen] = listed_numbers(counter.highlighted()) else panic("one row is chosen")
     if not spoiled.has(chosen) and rng.below(4) > 0 {
       spoiled[chosen] = Mishap.all[rng.below(Mishap.all.size)].befall(chosen)
     }
@@ -1864,7 +1861,7 @@ test "Enter opens the application that the clerk chose, or says why, and never a
       screen = counter.press_enter()
       expect counter.state.base is none and screen.contains("\n{refusal}")
       expect screen.contains("Find: {search}") and counter.wait(1s) == screen
-      expect counter.highlighted().all(number => number == chosen)
+      expect listed_numbers(counter.highlighted()).all(number => number == chosen)
     }
 
     screen = counter.press(any_of(edit rng, [up, down, page_up, page_down]))
@@ -1923,7 +1920,7 @@ test "wherever a saved result is given, it's marked just if it came from the sam
   _ = counter.press(oak)
   saves_under_samples = rng.below(5)
   for at in 0..4 {
-    if at == saves_under_samples { _ = counter.press(type_the_samples) }
+    if at == saves_under_samples { _ = counter.press(our_limits) }
     height = [30, 50][rng.below(2)] + at
     _ = counter.press(set_height("{height}in") + "s")
     text = Fs.files[office.text_path(revision.Id { number: 1, revision: at + 1 })].utf8_lossy()
