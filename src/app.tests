@@ -90,10 +90,11 @@ test "a reopened form has what was saved, and is judged by today's limits" (seed
 }
 
 test "an application that can't be opened leaves the form as it was" {
-  Fs.files["fence-applications/application-1.txt"] = []
-  Fs.files["fence-records/application-2.record"] = []
+  (text_only, damaged, gone) = (1, 2, 3)
+  Fs.files["fence-applications/application-{text_only}.txt"] = []
+  Fs.files["fence-records/application-{damaged}.record"] = []
   var counter = counter_with_a_fence()
-  expect counter.reopen(each(1, 2, 3)) fails office.Unopenable(_)
+  expect counter.reopen(each(text_only, damaged, gone)) fails office.Unopenable(_)
   expect counter == counter_with_a_fence()
 }
 

@@ -84,15 +84,25 @@ test "counters that save at the same time each get a file of their own" {
 }
 
 // That has more faults than one test is given runs for, so these divide them by kind.
-test "they do so when the disk fails" { save_at_the_same_time([:error]) }
-test "they do so when the disk is slow" { save_at_the_same_time([:slow]) }
+test "simultaneous saves each get their own file when the disk fails" {
+  save_at_the_same_time([:error])
+}
 
-test "they do so when a call is lost or late" {
+test "simultaneous saves each get their own file when the disk is slow" {
+  save_at_the_same_time([:slow])
+}
+
+test "simultaneous saves each get their own file when a call is lost or late" {
   save_at_the_same_time([:lost_request, :late_request])
 }
 
-test "they do so when a reply is lost" { save_at_the_same_time([:lost_reply]) }
-test "they do so when the disk is out of reach" { save_at_the_same_time([:outage]) }
+test "simultaneous saves each get their own file when a reply is lost" {
+  save_at_the_same_time([:lost_reply])
+}
+
+test "simultaneous saves each get their own file when the disk is out of reach" {
+  save_at_the_same_time([:outage])
+}
 
 test "what's reported as saved is there after a power cut" {
   edited = Limits { ..sample, open_from: 65 }
@@ -145,12 +155,14 @@ test "a record that's cut short or has any byte changed doesn't open" {
   }
 }
 
+type RecordMishap = removed | overwritten_by_the_first | access_denied
+
 test "an earlier revision never stands in for the latest" {
   _ = save_two_revisions()
-  match each(1, 2, 3) {
-    1 => _ = Fs.files.swap_remove(second_record)
-    2 => Fs.files[second_record] = copy Fs.files[first_record]
-    else => Fs.denied = [second_record]
+  match each(RecordMishap.all) {
+    :removed => _ = Fs.files.swap_remove(second_record)
+    :overwritten_by_the_first => Fs.files[second_record] = copy Fs.files[first_record]
+    :access_denied => Fs.denied = [second_record]
   }
 
   expect load_application(1) fails Unopenable.damaged(Id { number: 1, revision: 2 })
@@ -163,12 +175,15 @@ test "damage to an earlier revision doesn't stop the latest" {
   expect load_application(1) == second
 }
 
+// What can happen to the revision that a form came from.
+type BaseMishap = record_emptied | all_removed | number_reused
+
 test "nothing follows a revision whose record is damaged, has gone or is someone else's" {
   second = save_two_revisions()
-  match each(1, 2, 3) {
-    1 => Fs.files[second_record] = []
-    2 => Fs.files.clear()
-    else => {
+  match each(BaseMishap.all) {
+    :record_emptied => Fs.files[second_record] = []
+    :all_removed => Fs.files.clear()
+    :number_reused => {
       Fs.files.clear()
       _ = save_application(draft_for("Di"), save_application(draft_for("Cy"), none))
     }
@@ -229,7 +244,7 @@ test "when counters revise at the same time, each revision is made from the one 
   expect acknowledged.size >= 1 and history().size == acknowledged.size + 1
 }
 
-test "that holds whatever fails" {
+test "whatever fails while counters revise at once, each revision is made from the one before" {
   set_time_limit(120s)
   _ = revise_at_the_same_time(["a", "b"], sim.FaultKind.all)
 }
@@ -286,7 +301,7 @@ test "a power cut during a save leaves the previous revision or the whole new on
   check_previous_or_whole(base, outcome)
 }
 
-test "so does a disk that fills up" {
+test "a disk that fills up during a save leaves the previous revision or the whole new one" {
   base = each_base()
   room = 250 * each(0..=most_changes)
   Fs.free_bytes = room

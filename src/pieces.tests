@@ -92,7 +92,7 @@ test "pieces agree with shapes drawn on a plan" (seed: u64) {
   expect compared > 0
 }
 
-test "so do those of every run toward a compass point on a tiny lot, on every line and edge" {
+test "on a tiny lot, the pieces of every run toward a compass point agree with the shapes" {
   set_time_limit(120s)
   streets = Side.all.filter(_ => each(false, true))
   village = Limits { ..sample, front_yard_depth: 2, street_corner_size: 3, driveway_corner_size: 2 }

@@ -1530,7 +1530,7 @@ test "the next resident doesn't take over the last one's application" {
   expect opened.contains("3 stretches, 50' in all")
 }
 
-test "s asks after an undo to blank too, and k corrects an address" {
+test "s asks about a new resident after an undo to blank, and k corrects an address" {
   var counter = counter_with_elm()
   before = counter.press("suuu" + oak)
   files = copy Fs.files
@@ -1620,12 +1620,14 @@ test "limits that change during the question stop the save, even once the screen
   expect counter.press("s{answer}").contains("Saved as")
 }
 
-test "so do damaged limits, a full disk and an unknown time zone, and the form keeps its number" {
+type SaveMishap = damaged_limits | full_disk | unknown_time_zone
+
+test "a mishap during the question stops the save, and the form keeps its number" {
   var counter = counter_at_the_question()
-  match each(1, 2, 3) {
-    1 => Fs.files["fence-limits.json"] = []
-    2 => Fs.free_bytes = 0
-    else => Env.vars["TZ"] = "Nowhere/Special"
+  match each(SaveMishap.all) {
+    :damaged_limits => Fs.files["fence-limits.json"] = []
+    :full_disk => Fs.free_bytes = 0
+    :unknown_time_zone => Env.vars["TZ"] = "Nowhere/Special"
   }
 
   files = copy Fs.files
@@ -1752,6 +1754,8 @@ test "typing an application's number opens that one" {
 // The text of the highlighted row.
 fn Counter.highlighted(edit self) -> Text { ui.highlighted_text(@render()) }
 
+type RecordFate = emptied | removed | kept
+
 test "any application's number chooses it, whole or not, and the other matches follow" (seed: u64) {
   set_time_limit(120s)
   var rng = random.new(seed), counter = Counter.start(), others = List<Int>()
@@ -1760,10 +1764,10 @@ test "any application's number chooses it, whole or not, and the other matches f
     name: Text = "Lodge {rng.below(130)}"
     _ = office.write_text(office.save_application(samples.draft_for(name), none))
     record: Text = "fence-records/application-{number}.record"
-    fate = rng.below(4)
-    if fate == 0 { Fs.files[record] = [] }
-    if fate == 1 { _ = Fs.files.swap_remove(record) }
-    is_match = "{number}".contains("{wanted}") or (fate > 1 and name.contains("{wanted}"))
+    fate = [RecordFate.emptied, :removed, :kept, :kept][rng.below(4)]
+    if fate is :emptied { Fs.files[record] = [] }
+    if fate is :removed { _ = Fs.files.swap_remove(record) }
+    is_match = "{number}".contains("{wanted}") or (fate is :kept and name.contains("{wanted}"))
     if is_match and number != wanted { others.insert(0, number) }
   }
 
@@ -1813,7 +1817,7 @@ test "after a search, a refusal to open says why, and a second Enter opens nothi
   expect counter.press("x").contains(refusal) == (mishap is :folder_replaced)
 }
 
-test "with no search too, a second Enter opens nothing until the clerk moves" {
+test "after a refusal to open with no search, Enter opens nothing until the clerk moves" {
   var counter = counter_with_elm()
   _ = counter.press("sn" + oak + "sno{down}")
   refusal = Mishap.all_removed.befall(1)
@@ -1888,7 +1892,7 @@ test "Enter doesn't open another resident's application that has taken the chose
   expect counter.press_enter().contains("Application 1,")
 }
 
-test "Enter does open an application whose name was corrected after it was listed" {
+test "Enter opens an application whose name was corrected after it was listed" {
   var first = counter_with_elm(), second = Counter.start()
   _ = (first.press("s"), second.press("olibrary"), first.press("rReading Room{done}sk"))
   expect second.press("\r").contains("Application 1, revision 2  Reading Room")
