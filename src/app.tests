@@ -54,8 +54,8 @@ test "no save that begins after the limits are lowered uses the old ones" {
 
 test "a lot that shrinks away from a run is blamed on a size that's too small" (seed: u64) {
   job = model.any_job(seed)
-  var proposal = Plan.new(job.site, job.village), rng = random.new(seed)
-  for index, run in job.runs { proposal.put_run(index, run) }
+  proposal = Plan.of(job.site, job.runs, job.village)
+  var rng = random.new(seed)
   ends = job.runs.flat_map(run => [run.place_at(0), run.place_at(run.length)])
   (width, depth) = (1 + rng.below(100), 1 + rng.below(100))
   var too_small = List<form.Field>()

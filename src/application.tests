@@ -1,27 +1,17 @@
+import ./fixtures { corner_lot }
 import ./limits { Heights, sample }
-import ./lot { Driveway, Lot }
 import ./model { Job, feet }
-
-const corner_lot = Lot {
-  width: 100 * 12,
-  depth: 150 * 12,
-  streets: [:south, :west],
-  driveway: Driveway { side: :south, offset: 60 * 12, width: 12 * 12 },
-}
 
 const stamp = "Not yet saved"
 const ann = Applicant { name: "Ann Lee", address: "12 Elm Street" }
 const picket = Run { east: 0, north: 0, bearing: 90, length: 480, height: 48, openness: 50 }
 const privacy = Run { east: 1200, north: 1800, bearing: 180, length: 1566, height: 72, openness: 0 }
 
-fn plan_with(runs: [Run]) -> Plan {
-  var proposal = Plan.new(corner_lot, sample)
-  for index, run in runs { proposal.put_run(index, run) }
-  proposal
-}
+// Ann's application for this fence on the corner lot.
+fn draft_of(runs: [Run]) -> Text { draft(stamp, ann, Plan.of(corner_lot, runs, sample), false) }
 
 test "the application lists each offending stretch and its excess height" {
-  expect draft(stamp, ann, plan_with([picket, privacy]), false) == """
+  expect draft_of([picket, privacy]) == """
     APPLICATION FOR A FENCE VARIANCE (DRAFT)
     Not yet saved
 
@@ -77,13 +67,13 @@ test "the application lists each offending stretch and its excess height" {
 }
 
 test "a fence that's within the limits has nothing to apply for" {
-  text = draft(stamp, ann, plan_with([Run { ..picket, height: 36 }]), false)
+  text = draft_of([Run { ..picket, height: 36 }])
   expect text.contains("No variance is needed")
   expect not text.contains("Stretch") and not text.contains("signature")
 }
 
 test "every stretch of a run that has several is listed" {
-  text = draft(stamp, ann, plan_with([Run { ..picket, length: 1200, height: 49 }]), false)
+  text = draft_of([Run { ..picket, length: 1200, height: 49 }])
   expect text.lines().filter(line => line.starts_with("Stretch")) == [
     `Stretch 1: 30' of run 1, 1'1" too high`,
     `Stretch 2: 20' of run 1, 1" too high`,
@@ -96,12 +86,12 @@ test "every stretch of a run that has several is listed" {
 }
 
 test "a slanted run is described by its bearing" {
-  text = draft(stamp, ann, plan_with([Run { ..picket, bearing: 30 }]), false)
+  text = draft_of([Run { ..picket, bearing: 30 }])
   expect text.contains(`From 0' E 0' N, heading 30°, to 20' E 34'8" N`)
 }
 
 test "sample limits are pointed out, and a missing name is left to fill in" {
-  text = draft(stamp, Applicant {}, plan_with([picket]), true)
+  text = draft(stamp, Applicant {}, Plan.of(corner_lot, [picket], sample), true)
   expect text.contains("NOT FOR FILING") and text.contains("Applicant: ____")
 }
 
@@ -126,8 +116,7 @@ fn surveyed_stretches(job: Job) -> List<Text> {
 
 test "the application says what a survey of the fence finds" (seed: u64) {
   job = model.any_job(seed)
-  var proposal = Plan.new(job.site, job.village)
-  for index, run in job.runs { proposal.put_run(index, run) }
+  proposal = Plan.of(job.site, job.runs, job.village)
   text = draft(stamp, ann, proposal, false)
   paragraphs = text.split_text("\n\n").map(paragraph => Text(paragraph))
 

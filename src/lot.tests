@@ -1,7 +1,5 @@
+import ./fixtures { corner_lot, driveway }
 import ./limits { sample }
-
-const driveway = Driveway { side: :south, offset: 60 * 12, width: 12 * 12 }
-const corner_lot = Lot { width: 100 * 12, depth: 150 * 12, streets: [:south, :west], driveway }
 
 fn Lot.zones_at_inches(self, east: Inches, north: Inches) -> Zones {
   @zones_at(Point { east: ticks(east), north: ticks(north) }, sample)

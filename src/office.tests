@@ -2,7 +2,7 @@ import sim
 import system { FakeDisk, FakeEnv }
 import tasks
 import ./limits { sample }
-import ./samples { draft_for }
+import ./fixtures { draft_for }
 
 with Env = FakeEnv.new(), Fs, Disk, FileInfo, FileControl = FakeDisk.new()
 

@@ -1,14 +1,8 @@
 import random
+import ./fixtures { corner_lot }
 import ./limits { sample }
 import ./lot { Driveway, Side }
 import ./model
-
-const corner_lot = Lot {
-  width: 100 * 12,
-  depth: 150 * 12,
-  streets: [:south, :west],
-  driveway: Driveway { side: :south, offset: 60 * 12, width: 12 * 12 },
-}
 
 const along_south_line = Run {
   east: 0,

@@ -3,11 +3,7 @@ import ./limits { Heights, sample }
 const mid_block = Lot { width: 60 * 12, depth: 100 * 12, streets: [:south] }
 const up_west_line = Run { east: 0, north: 0, bearing: 0, length: 1200, height: 72, openness: 0 }
 
-fn plan_with(runs: [Run]) -> Plan {
-  var plan = Plan.new(mid_block, sample)
-  for index, run in runs { plan.put_run(index, run) }
-  plan
-}
+fn plan_with(runs: [Run]) -> Plan { Plan.of(mid_block, runs, sample) }
 
 // The start, end and excess of each of a run's stretches.
 fn Plan.excesses(self, index: Size) -> List<(Int, Int, Int)> {

@@ -81,8 +81,7 @@ test "a gate that's too high isn't hidden by its number" {
 
 test "every stretch that's too high shows on the map" (seed: u64) {
   job = model.any_job(seed)
-  var proposal = Plan.new(job.site, job.village)
-  for index, run in job.runs { proposal.put_run(index, run) }
+  proposal = Plan.of(job.site, job.runs, job.village)
   (columns, rows) = each((23, 16), (9, 9), (4, 7))
   grid = Grid.fit(job.site, columns, rows - legend.size) else panic("there's room for a map")
   cells = drawn(proposal, columns, rows).lines().map(line => line.char_list())

@@ -11,7 +11,7 @@ import ./lot { Driveway, Lot }
 import ./model { Job, feet }
 import ./office
 import ./pieces
-import ./samples
+import ./fixtures
 
 with Env = FakeEnv.new(), Fs, Disk, FileInfo, FileControl = FakeDisk.new()
 
@@ -28,7 +28,7 @@ const redraw = "\x0c"
 const done = "\x13"
 const ctrl_c = "\x03"
 
-const corner_lot = "l100\r150\rs w\rs\r60\r12\r"
+const elm_lot = "l100\r150\rs w\rs\r60\r12\r"
 const along_the_street = "a0\r0\re\r100\r3'6\r0\r"
 const up_the_east_side = "a\r\rn\r150\r6\r\r"
 
@@ -62,7 +62,7 @@ fn screen_after(groups: [Str]) -> Text {
 
 test "the lot is entered a box at a time" {
   expect screen_after([""]).contains("press l")
-  screen = screen_after([corner_lot])
+  screen = screen_after([elm_lot])
   expect screen.contains("Lot: 100' by 150'   Streets: south, west")
   expect screen.contains("12' wide on the south side, 60' from the west lot line")
 }
@@ -76,25 +76,25 @@ test "a mistake keeps the form open, at the box to correct" {
 }
 
 test "an answer that's refused is typed over, even if its box had the focus already" {
-  expect screen_after([corner_lot, "l9x{done}", "90{done}"]).contains("Lot: 90' by")
+  expect screen_after([elm_lot, "l9x{done}", "90{done}"]).contains("Lot: 90' by")
 }
 
 test "typing replaces an answer, unless the clerk has begun to edit it" {
-  expect screen_after([corner_lot, "l90{done}"]).contains("Lot: 90' by")
-  expect screen_after([corner_lot, "l90\r{up}80{done}"]).contains("Lot: 80' by")
-  expect screen_after([corner_lot, "l{left}{backspace}5{done}"]).contains("Lot: 105' by")
+  expect screen_after([elm_lot, "l90{done}"]).contains("Lot: 90' by")
+  expect screen_after([elm_lot, "l90\r{up}80{done}"]).contains("Lot: 80' by")
+  expect screen_after([elm_lot, "l{left}{backspace}5{done}"]).contains("Lot: 105' by")
 }
 
 test "a height that's typed after a key that does nothing isn't added to the old one" {
   var counter = Counter.start()
-  _ = counter.press(corner_lot + "a50\r100\re\r20\r6\r0\r")
+  _ = counter.press(elm_lot + "a50\r100\re\r20\r6\r0\r")
   screen = counter.press(set_height(each(delete, page_down, redraw) + "4"))
   expect counter.height() == 48
   expect screen.contains(no_variance)
 }
 
 test "Esc leaves the lot as it was" {
-  expect screen_after([corner_lot, "l90\r", escape]).contains("Lot: 100' by")
+  expect screen_after([elm_lot, "l90\r", escape]).contains("Lot: 100' by")
 }
 
 test "a letter that's typed in a form isn't a command" {
@@ -109,7 +109,7 @@ fn rows(screen: Str) -> List<Text> {
 }
 
 test "a run is shown piece by piece, with the excess of each" {
-  screen = screen_after([corner_lot, along_the_street])
+  screen = screen_after([elm_lot, along_the_street])
   expect Set.of(rows(screen)).has_all(Set.of<Text>([
     `0' 30' 30' 2'6" 1' street corner`,
     `30' 50' 20' 3'6" ok front yard`,
@@ -122,26 +122,25 @@ test "a run is shown piece by piece, with the excess of each" {
 }
 
 test "the next run carries on from the last, and the arrows choose which is shown" {
-  keys: List<Str> = [corner_lot, along_the_street, up_the_east_side]
+  keys: List<Str> = [elm_lot, along_the_street, up_the_east_side]
   expect screen_after(keys).contains("Run 2: 100' E 0' N to 100' E 150' N")
   expect screen_after(keys + [up]).contains("Run 1: 0' E 0' N to 100' E 0' N")
 }
 
 test "lowering a run to exactly the limit clears it" {
-  expect screen_after([corner_lot, along_the_street, set_height("31in")]).contains("3 stretches")
-  expect screen_after([corner_lot, along_the_street, set_height("30in")])
+  expect screen_after([elm_lot, along_the_street, set_height("31in")]).contains("3 stretches")
+  expect screen_after([elm_lot, along_the_street, set_height("30in")])
     .contains("No variance is needed")
 }
 
 test "a run can't leave the lot, and the lot can't shrink away from a run" {
-  expect screen_after([corner_lot, "a0\r0\re\r101\r4\r0\r"]).contains("would leave the lot")
-  expect screen_after([corner_lot, along_the_street, "l99{done}"])
+  expect screen_after([elm_lot, "a0\r0\re\r101\r4\r0\r"]).contains("would leave the lot")
+  expect screen_after([elm_lot, along_the_street, "l99{done}"])
     .contains("Run 1 would be off the lot")
 }
 
 test "a depth that leaves a run off the lot can be typed over" {
-  screen =
-    screen_after([corner_lot, along_the_street, up_the_east_side, "l\r15{done}", "160{done}"])
+  screen = screen_after([elm_lot, along_the_street, up_the_east_side, "l\r15{done}", "160{done}"])
   expect screen.contains("Lot: 100' by 160'")
 }
 
@@ -157,7 +156,7 @@ const lower_front_yard = "v50\r6\r6\r25\r3\r4\r30\r2'6\r3\r10\r2'6\r3\r"
 
 test "edited limits are saved, and apply to the runs that are already entered" {
   var counter = Counter.start()
-  expect counter.press(corner_lot + along_the_street).contains("SAMPLE LIMITS")
+  expect counter.press(elm_lot + along_the_street).contains("SAMPLE LIMITS")
   screen = counter.press(lower_front_yard)
   expect screen.contains("6 stretches, 100' in all") and not screen.contains("SAMPLE LIMITS")
   expect office.load_limits()
@@ -188,8 +187,7 @@ test "limits that can't be saved don't take effect" {
 
 test "the application can be previewed, with the resident's name" {
   var counter = Counter.start()
-  expect counter.press("rAnn Lee\r12 Elm Street\r" + corner_lot + along_the_street)
-    .contains("Ann Lee")
+  expect counter.press("rAnn Lee\r12 Elm Street\r" + elm_lot + along_the_street).contains("Ann Lee")
   expect counter.press("p").contains("Address:   12 Elm Street")
   expect counter.press(page_down).contains("Stretch 3: 10' of run 1, 1' too high")
   expect counter.press(escape).contains("Strictest zone")
@@ -203,14 +201,14 @@ test "a pasted name can't put control characters or extra lines in the applicati
 
 test "s saves the draft, and says where until the form is changed" {
   var counter = Counter.start()
-  expect counter.press(corner_lot + along_the_street + "s").contains("Saved as {first_text}")
+  expect counter.press(elm_lot + along_the_street + "s").contains("Saved as {first_text}")
   expect Fs.files[first_text].utf8() == counter.state.draft_text()
   expect not counter.press(up_the_east_side).contains("Saved")
 }
 
 test "the draft isn't numbered or dated until it's saved" {
   var counter = Counter.start()
-  expect counter.press(corner_lot + along_the_street + "p").contains("│Not yet saved ")
+  expect counter.press(elm_lot + along_the_street + "p").contains("│Not yet saved ")
   expect counter.press("s").contains("│Application 1, revision 1, saved 2027-03-01 ")
   _ = counter.press(escape)
   expect counter.press(up_the_east_side + "p").contains("│Not yet saved ")
@@ -221,7 +219,7 @@ const second_text = "fence-applications/application-1-rev-2.txt"
 
 test "a change is saved as the next revision, and no change isn't" {
   var counter = Counter.start()
-  _ = counter.press(corner_lot + along_the_street + "s")
+  _ = counter.press(elm_lot + along_the_street + "s")
   files = copy Fs.files
   expect counter.press(each("", "e{done}", "l\r\rw s{done}", "rAnn{done}rx{backspace}{done}") + "s")
     .contains("Already saved as {first_text}\n")
@@ -236,7 +234,7 @@ test "a change is saved as the next revision, and no change isn't" {
 
 test "a text that has gone is written again as it was, and an altered one is left alone" {
   var counter = Counter.start()
-  _ = counter.press(corner_lot + along_the_street + "s")
+  _ = counter.press(elm_lot + along_the_street + "s")
   moved = Fs.files.swap_remove(first_text)
   expect counter.press("s").contains("Already saved as {first_text} (written again)")
   expect Fs.files[first_text] == moved and saved_applications().size == 1
@@ -249,7 +247,7 @@ test "a text that has gone is written again as it was, and an altered one is lef
 test "if there's room for the record and not the text, s writes the text later" {
   var counter = Counter.start()
   Fs.free_bytes = 4500
-  screen = counter.press(corner_lot + along_the_street + "s")
+  screen = counter.press(elm_lot + along_the_street + "s")
   expect screen.contains("NO TEXT TO PRINT") and not screen.contains("aved as")
   expect saved_applications().is_empty()
   Fs.free_bytes = 100_000
@@ -259,7 +257,7 @@ test "if there's room for the record and not the text, s writes the text later" 
 
 test "a form that's behind another counter's revision isn't saved, changed or not" {
   var first = Counter.start()
-  _ = first.press(corner_lot + along_the_street + "s")
+  _ = first.press(elm_lot + along_the_street + "s")
   var second = copy first
   _ = first.press("rAnn{done}skrBob{done}sk")
   files = copy Fs.files
@@ -271,13 +269,13 @@ test "a form that's behind another counter's revision isn't saved, changed or no
 test "a save that fails says so, and can be tried again" {
   var counter = Counter.start()
   Fs.free_bytes = 0
-  expect counter.press(corner_lot + along_the_street + "ps").contains("NOT SAVED")
+  expect counter.press(elm_lot + along_the_street + "ps").contains("NOT SAVED")
   Fs.free_bytes = 100_000
   expect counter.press("s").contains("Saved as")
 }
 
 test "a run is deleted only after y" {
-  two_runs = corner_lot + along_the_street + up_the_east_side
+  two_runs = elm_lot + along_the_street + up_the_east_side
   expect screen_after([two_runs, "d"]).contains("Delete run 2?")
   expect screen_after([two_runs, "d", each("n", escape)]).contains("4 stretches")
   expect screen_after([two_runs, "dy"]).contains("3 stretches")
@@ -292,36 +290,34 @@ test "quitting asks first only if there's work that isn't saved" {
     expect counter.session.has_quit() == has_quit
   }
 
-  expect not screen_after([corner_lot, along_the_street, "sq"]).contains("Quit anyway?")
-  expect screen_after([corner_lot, along_the_street, "s", up_the_east_side, "q"])
+  expect not screen_after([elm_lot, along_the_street, "sq"]).contains("Quit anyway?")
+  expect screen_after([elm_lot, along_the_street, "s", up_the_east_side, "q"])
     .contains("Quit anyway?")
   Fs.free_bytes = 0
-  expect screen_after([corner_lot, along_the_street, "sq"]).contains("Quit anyway?")
+  expect screen_after([elm_lot, along_the_street, "sq"]).contains("Quit anyway?")
 }
 
 test "a new form keeps the limits, and nothing of the last resident's" {
   var counter = Counter.start()
-  _ = counter.press(
-    lower_front_yard + "rAnn\r\r" + corner_lot + along_the_street + each("sn", "ny")
-  )
+  _ = counter.press(lower_front_yard + "rAnn\r\r" + elm_lot + along_the_street + each("sn", "ny"))
   expect counter.state == App.new(office.load_limits())
 }
 
 test "with nothing to undo, the commands fit on one row of 80 columns" {
-  expect screen_after([corner_lot, along_the_street, "so\r"]).lines()[22..]
+  expect screen_after([elm_lot, along_the_street, "so\r"]).lines()[22..]
     == ["", "r name l lot a add e edit d delete p draft v limits o open n new s save q quit"]
 }
 
 test "saving moves nothing" {
-  before = screen_after([corner_lot, along_the_street]).lines().map(line => Text(line))
-  after = screen_after([corner_lot, along_the_street, "s"]).lines().map(line => Text(line))
+  before = screen_after([elm_lot, along_the_street]).lines().map(line => Text(line))
+  after = screen_after([elm_lot, along_the_street, "s"]).lines().map(line => Text(line))
   expect after[0].starts_with("Fence Variance Application 1, revision 1 ")
   expect before[1..21] == after[1..21] and before[22..] == after[22..]
 }
 
 test "no keys or clicks leave a run selected that isn't there" (choices: List<u8>) {
   var counter = Counter.start()
-  _ = counter.press(corner_lot + along_the_street + up_the_east_side)
+  _ = counter.press(elm_lot + along_the_street + up_the_east_side)
   for choice in choices.first_items(60) {
     events = counter.session.active_events()
     counter.session.send_event(events[choice % events.size])
@@ -333,7 +329,7 @@ test "no keys or clicks leave a run selected that isn't there" (choices: List<u8
 test "a screen of any size can be drawn" (columns: u8, rows: u8) {
   set_time_limit(120s)
   var counter = Counter.start()
-  _ = counter.press(corner_lot + along_the_street)
+  _ = counter.press(elm_lot + along_the_street)
   counter.session.resize((columns, rows))
   for keys in ["", "v", escape, "so", escape, "rAnn{done}", "s", "n", "p", "q"] {
     expect counter.press(keys).lines().size <= rows
@@ -814,7 +810,7 @@ test "no single key loses an unsaved form, wherever the clerk is" {
   set_time_limit(120s)
   var before = Counter.start()
   place = each("", "p", "rAB", "v", "d", "n", "q", "o", "o\r")
-  _ = screen_after([corner_lot, along_the_street, "s"])
+  _ = screen_after([elm_lot, along_the_street, "s"])
   _ = before.press(fence_at_the_limit + place)
   for key in every_keystroke() {
     if place is "d" | "n" | "q" | "o\r" and key is "y" | "Y" { continue }
@@ -832,7 +828,7 @@ test "Ctrl-C asks just if there's something to lose" {
   saved = fence_at_the_limit + "s"
   asks: List<Text> = [
     "rAnn\r\r",
-    corner_lot,
+    elm_lot,
     saved + up_the_east_side,
     "l100\r15",
     "v50",
@@ -1008,7 +1004,7 @@ test "nine pieces fit, even if the run's ends are too long for the table's title
   expect rows(screen).any(row => row.starts_with(`10 E 9998'10" 99'10" 0% variance`))
 }
 
-const elm = "rVillage Library\r12 Elm Street\r" + corner_lot + along_the_street
+const elm = "rVillage Library\r12 Elm Street\r" + elm_lot + along_the_street
 const oak = "rGrange Hall\r7 Oak Lane\r" + fence_at_the_limit
 
 // The rows of the list of applications.
@@ -1319,7 +1315,7 @@ test "what alters nothing isn't a change, and u is a command only on the form's 
 
 test "the key help shows u just when there's something to undo" {
   var counter = Counter.start()
-  for keys in ["rAnn{done}", corner_lot, along_the_street, "uu"] {
+  for keys in ["rAnn{done}", elm_lot, along_the_street, "uu"] {
     expect counter.press(keys).contains("u undo")
   }
 
@@ -1762,7 +1758,7 @@ test "any application's number chooses it, whole or not, and the other matches f
   wanted = 1 + rng.below(12)
   for number in 1..=12 {
     name: Text = "Lodge {rng.below(130)}"
-    _ = office.write_text(office.save_application(samples.draft_for(name), none))
+    _ = office.write_text(office.save_application(fixtures.draft_for(name), none))
     record: Text = "fence-records/application-{number}.record"
     fate = [RecordFate.emptied, :removed, :kept, :kept][rng.below(4)]
     if fate is :emptied { Fs.files[record] = [] }
@@ -1842,7 +1838,7 @@ test "Enter opens the application that the clerk chose, or says why, and never a
   set_time_limit(120s)
   var rng = random.new(seed), counter = Counter.start()
   for name in ["Hall 3", "Lodge 1", "Hall 1", "Lodge 2"] {
-    _ = office.write_text(office.save_application(samples.draft_for(name), none))
+    _ = office.write_text(office.save_application(fixtures.draft_for(name), none))
   }
 
   search = any_of(edit rng, ["", "", "hall", "L", "1", "2", "4"])

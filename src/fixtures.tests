@@ -1,10 +1,15 @@
-// Forms for other tests to save.
+// A lot and a form that the tests of several modules share.
 import ./application { Applicant }
 import ./fence { Run }
 import ./limits
-import ./lot { Lot }
+import ./lot { Driveway, Lot }
 import ./plan { Plan }
 import ./revision { Draft }
+
+pub const driveway = Driveway { side: :south, offset: 60 * 12, width: 12 * 12 }
+
+// The lot in README.md's example.
+pub const corner_lot = Lot { width: 100 * 12, depth: 150 * 12, streets: [:south, :west], driveway }
 
 // The fence is 1' long and 4' high, in a street corner, under the village's own limits.
 pub fn draft_for(name: Str) -> Draft {
