@@ -5,60 +5,27 @@ import system { FakeDisk, FakeEnv }
 import tasks
 import ./application { Applicant }
 import ./fence { Run }
+import ./fixtures
 import ./length
 import ./limits
 import ./lot { Driveway, Lot }
 import ./model { Job, feet }
 import ./office
 import ./pieces
-import ./fixtures
+import ./screen_tests/helpers/clerk {
+  Counter, counter_after_elm_and_oak, counter_with_elm, screen_after,
+}
+import ./screen_tests/helpers/reading {
+  boxes, changed_since_first, first_text, listed, listed_numbers, no_variance, rows,
+  saved_applications, second_text, six_inches_too_high, whose_question,
+}
+import ./screen_tests/helpers/typing {
+  along_the_street, any_of, ash, backspace, choose_run, ctrl_c, delete, done, down, elm, elm_lot,
+  escape, fence_at_the_limit, home, left, lower_front_yard, oak, our_limits, page_down, page_up,
+  redraw, set_height, typed_limits, typed_lot, typed_run, up, up_the_east_side,
+}
 
 with Env = FakeEnv.new(), Fs, Disk, FileInfo, FileControl = FakeDisk.new()
-
-const up = "\x1b[A"
-const down = "\x1b[B"
-const home = "\x1b[H"
-const page_up = "\x1b[5~"
-const page_down = "\x1b[6~"
-const left = "\x1b[D"
-const escape = "\x1b"
-const backspace = "\x7f"
-const delete = "\x1b[3~"
-const redraw = "\x0c"
-const done = "\x13"
-const ctrl_c = "\x03"
-
-const elm_lot = "l100\r150\rs w\rs\r60\r12\r"
-const along_the_street = "a0\r0\re\r100\r3'6\r0\r"
-const up_the_east_side = "a\r\rn\r150\r6\r\r"
-
-type Counter { state: App, session: ui.Session }
-
-// Starts a counter as main does, so it uses the samples unless the folder has a limits file.
-fn Counter.start() -> Counter {
-  Counter { state: App.new(office.load_limits()), session: ui.Session.new((80, 24)) }
-}
-
-// Returns the text on the screen after these keys are typed.
-fn Counter.press(edit self, keys: Str) -> Text {
-  @session.send_keys(keys)
-  @render().text()
-}
-
-fn Counter.render(edit self) -> tui.Frame {
-  @session.render((edit provider) => with ui.View = edit provider { show(edit @state) })
-}
-
-fn Counter.wait(edit self, time: Duration) -> Text {
-  @session.advance(time)
-  @press("")
-}
-
-fn screen_after(groups: [Str]) -> Text {
-  var counter = Counter.start(), screen = ""
-  for keys in groups { screen = counter.press(keys) }
-  screen
-}
 
 test "the lot is entered a box at a time" {
   expect screen_after([""]).contains("press l")
@@ -103,11 +70,6 @@ test "a letter that's typed in a form isn't a command" {
   expect not counter.session.has_quit()
 }
 
-// The rows of a screen, without the sketch, borders or extra spaces.
-fn rows(screen: Str) -> List<Text> {
-  screen.lines().map(line => line.cut_text("││").0.replace("│", " ").words().list().join(" "))
-}
-
 test "a run is shown piece by piece, with the excess of each" {
   screen = screen_after([elm_lot, along_the_street])
   expect Set.of(rows(screen)).has_all(Set.of<Text>([
@@ -147,12 +109,6 @@ test "a depth that leaves a run off the lot can be typed over" {
 test "there are no runs to add, edit or apply for before there's a lot" {
   expect screen_after(["aedps"]) == screen_after([""])
 }
-
-// Enters the village's limits, so that a counter stops using the samples. The figures equal theirs.
-const our_limits = "v50\r6\r6\r25\r3'6\r4\r30\r2'6\r3\r10\r2'6\r3\r"
-
-// These are our limits, except that the front yard's solid height is 3 feet.
-const lower_front_yard = "v50\r6\r6\r25\r3\r4\r30\r2'6\r3\r10\r2'6\r3\r"
 
 test "edited limits are saved, and apply to the runs that are already entered" {
   var counter = Counter.start()
@@ -213,9 +169,6 @@ test "the draft isn't numbered or dated until it's saved" {
   _ = counter.press(escape)
   expect counter.press(up_the_east_side + "p").contains("│Not yet saved ")
 }
-
-const first_text = "fence-applications/application-1.txt"
-const second_text = "fence-applications/application-1-rev-2.txt"
 
 test "a change is saved as the next revision, and no change isn't" {
   var counter = Counter.start()
@@ -334,17 +287,6 @@ test "a screen of any size can be drawn" (columns: u8, rows: u8) {
   for keys in ["", "v", escape, "so", escape, "rAnn{done}", "s", "n", "p", "q"] {
     expect counter.press(keys).lines().size <= rows
   }
-}
-
-const no_variance = "No variance is needed"
-
-// This is solid and 3'6" high, which is just what the sample limits allow in a front yard.
-const fence_at_the_limit = "l100\r150\rs\rnone{done}" + along_the_street
-
-fn saved_applications() -> List<Text> {
-  Fs.files.filter_map((path, contents) => {
-    if path.starts_with("fence-applications/") { Text(contents.utf8_lossy()) } else { none }
-  })
 }
 
 test "a draft isn't saved against limits that another counter has changed" {
@@ -513,57 +455,6 @@ test "whatever happens to the limits file, the screen and each application give 
   }
 }
 
-fn typed_inches(lengths: [Int]) -> Text { lengths.map(inches => "{inches}in\r").join("") }
-
-fn typed_limits(village: limits.Limits) -> Text {
-  var keys =
-    "v{village.open_from}\r" + typed_inches([village.whole_lot.solid, village.whole_lot.open])
-  for (size, heights) in [
-    (village.front_yard_depth, village.front_yard),
-    (village.street_corner_size, village.street_corner),
-    (village.driveway_corner_size, village.driveway_corner),
-  ] {
-    keys.add(typed_inches([size, heights.solid, heights.open]))
-  }
-
-  keys
-}
-
-fn typed_lot(site: Lot) -> Text {
-  streets = if site.streets.is_empty() {
-    "none"
-  } else {
-    site.streets.map(side => side.name).join(" ")
-  }
-
-  keys = "l{typed_inches([site.width, site.depth])}{streets}\r"
-  drive = site.driveway else return "{keys}none{done}"
-  "{keys}{drive.side.name}\r{typed_inches([drive.offset, drive.width])}"
-}
-
-fn typed_run(run: Run) -> Text {
-  "{typed_inches([run.east, run.north])}{run.bearing}\r"
-    + "{typed_inches([run.length, run.height])}{run.openness}\r"
-}
-
-fn Counter.enter(edit self, job: Job) {
-  _ = @press(typed_lot(job.site))
-  for run in job.runs { _ = @press("a" + typed_run(run)) }
-  _ = @press(typed_limits(job.village))
-}
-
-// The rows of the open dialog, without extra spaces or the mark on the focused box.
-fn boxes(screen: Str) -> List<Text> {
-  screen.lines().map(line => {
-    var inside = ""
-    for column, char in line.char_list() {
-      if 8 <= column < 75 { inside.push_char(char) }
-    }
-
-    inside.words().list().join(" ")
-  })
-}
-
 test "each figure is in the box whose label asks for it" {
   var counter = Counter.start()
   counter.enter(Job {
@@ -614,8 +505,6 @@ test "each figure is in the box whose label asks for it" {
     open height 2'
     """)
 }
-
-fn choose_run(index: Int) -> Text { home + down.repeat(index) }
 
 // Chooses each run in turn, and compares what's shown with what a survey finds.
 fn Counter.check_screens(edit self, job: Job) {
@@ -683,15 +572,6 @@ test "a run that's cut at four triangles and two front yards fits, among many ot
 
 // These differ from the samples in allowing only 3' in a front yard, and 2' in a corner.
 const strict_figures: List<Text> = ["50", "6", "6", "25", "3", "3", "30", "2", "2", "10", "2", "2"]
-
-// The one piece of `fence_at_the_limit`, once a front yard allows only 3'.
-const six_inches_too_high = `0' 100' 100' 3' 6" front yard`
-
-// What's in each box of the open dialog.
-fn Counter.answers(self) -> List<Text> {
-  :filling(_, answers) = @state.mode else panic("no dialog is open")
-  answers.entries.map(entry => entry.text)
-}
 
 test "the samples can't be made the village's limits without typing them" {
   var counter = Counter.start()
@@ -1004,20 +884,6 @@ test "nine pieces fit, even if the run's ends are too long for the table's title
   expect rows(screen).any(row => row.starts_with(`10 E 9998'10" 99'10" 0% variance`))
 }
 
-const elm = "rVillage Library\r12 Elm Street\r" + elm_lot + along_the_street
-const oak = "rGrange Hall\r7 Oak Lane\r" + fence_at_the_limit
-
-// The rows of the list of applications.
-fn listed(screen: Str) -> List<Text> {
-  rows(screen.replace("┃", " ")).filter(row => row.cut(' ').0.to_int() is not none)
-}
-
-// Edits the chosen run.
-fn set_height(height: Str) -> Text { "e\r\r\r\r{height}{done}" }
-
-// The first run's, in inches.
-fn Counter.height(self) -> Int? { @state.proposal.map(proposal => proposal.runs[0].run.height) }
-
 test "an application is saved, and reopened and revised the next day" {
   var counter = Counter.start()
   expect counter.press(our_limits + elm + "p").contains("Not yet saved")
@@ -1041,13 +907,6 @@ test "an application is saved, and reopened and revised the next day" {
     Before: A variance is needed for 3 stretches, 50' in all.
     """)
   expect Fs.files[second_text].contains(no_variance) and Fs.files[first_text] == first
-}
-
-// Elm is application 1, at revision 2, and Oak is application 2, which is still on the screen.
-fn counter_after_elm_and_oak() -> Counter {
-  var counter = Counter.start()
-  _ = counter.press(our_limits + elm + "s" + set_height("2'6") + "sn" + oak + "s")
-  counter
 }
 
 test "the list has each application's latest revision, highest number first" {
@@ -1203,8 +1062,6 @@ test "long names and numbers leave each row whole at 80 by 24" {
   expect listed(counter.press(our_limits + "so"))[0].ends_with("… no variance")
 }
 
-const changed_since_first = "The limits have changed since revision 1"
-
 test "an application that's opened under new limits is judged by them, and is unsaved" {
   var counter = counter_after_elm_and_oak()
   expect not counter.press("no\r").contains("limits have changed")
@@ -1247,13 +1104,6 @@ test "going from the samples to the village's limits is a change, even with equa
   expect Fs.files[second_text].contains("Changed: limits\n")
   expect Fs.files[first_text].contains("NOT FOR FILING")
     and not Fs.files[second_text].contains("NOT FOR FILING")
-}
-
-// A counter with the village's limits, at which Elm has been entered and not saved.
-fn counter_with_elm() -> Counter {
-  var counter = Counter.start()
-  expect counter.press(our_limits + elm).contains("3 stretches, 50' in all")
-  counter
 }
 
 // The rows that have the lot, the tables, the map and the summary, while the help takes two.
@@ -1494,8 +1344,6 @@ test "among any changes, saves and edits of the limits, u goes back one change" 
   expect counter.press("u").contains("Nothing to undo")
 }
 
-const whose_question = "The name or address has changed."
-
 // Whether the screen asks about this application, and gives its saved name and address.
 fn asks_about(screen: Str, number: Int, name: Str, address: Str) -> Bool {
   screen.contains("{whose_question} Application {number} was saved for:")
@@ -1547,8 +1395,6 @@ fn residents_on_file() -> Map<Int, Applicant> {
     (Int(listing.id.number), office.load_application(listing.id.number).contents.applicant)
   })
 }
-
-fn any_of(edit rng: random.Rng, choices: [Text]) -> Text { choices[rng.below(choices.size)] }
 
 test "however a form came to differ, an application only changes hands at k" (seed: u64) {
   set_time_limit(120s)
@@ -1733,12 +1579,6 @@ test "heights over 12' that were saved keep their figures" {
   expect counter.height() == 30 * 12 and counter.state.village.whole_lot.solid == 42 * 12
 }
 
-const ash = "rFire Station\r21 Ash Road\r" + fence_at_the_limit
-
-fn listed_numbers(screen: Str) -> List<Int> {
-  listed(screen).filter_map(row => row.cut(' ').0.to_int())
-}
-
 test "typing an application's number opens that one" {
   var counter = counter_with_elm()
   expect listed_numbers(counter.press("sn" + oak + "sn" + ash + "sno")) == [3, 2, 1]
@@ -1746,9 +1586,6 @@ test "typing an application's number opens that one" {
   expect counter.press("\r").contains("Application 1, revision 1  Village Library")
   expect listed_numbers(counter.press("o21")) == [3]
 }
-
-// The text of the highlighted row.
-fn Counter.highlighted(edit self) -> Text { ui.highlighted_text(@render()) }
 
 type RecordFate = emptied | removed | kept
 
@@ -1827,9 +1664,9 @@ test "after a refusal to open with no search, Enter opens nothing until the cler
 }
 
 // Answers yes if it asks about an unsaved form.
-fn Counter.press_enter(edit self) -> Text {
-  screen = @press("\r")
-  if screen.contains("This form isn't saved.") { @press("y") } else { screen }
+fn press_enter(edit counter: Counter) -> Text {
+  screen = counter.press("\r")
+  if screen.contains("This form isn't saved.") { counter.press("y") } else { screen }
 }
 
 test "Enter opens the application that the clerk chose, or says why, and never another" (
@@ -1851,14 +1688,14 @@ test "Enter opens the application that the clerk chose, or says why, and never a
     }
 
     refusal = spoiled.get(chosen) else {
-      expect counter.press_enter().contains("Application {chosen}, revision 1")
+      expect press_enter(edit counter).contains("Application {chosen}, revision 1")
       return
     }
 
     // None of these keys changes the search or moves in the list.
     for key in ["", "", any_of(edit rng, [left, home, redraw, "\t"])] {
       _ = counter.press(key)
-      screen = counter.press_enter()
+      screen = press_enter(edit counter)
       expect counter.state.base is none and screen.contains("\n{refusal}")
       expect screen.contains("Find: {search}") and counter.wait(1s) == screen
       expect listed_numbers(counter.highlighted()).all(number => number == chosen)
@@ -1866,7 +1703,7 @@ test "Enter opens the application that the clerk chose, or says why, and never a
 
     screen = counter.press(any_of(edit rng, [up, down, page_up, page_down]))
     if listed(screen).is_empty() {
-      expect counter.press_enter().contains("\n{refusal}")
+      expect press_enter(edit counter).contains("\n{refusal}")
       return
     }
   }
@@ -1880,12 +1717,12 @@ test "Enter doesn't open another resident's application that has taken the chose
   Fs.files.retain((path, _) => not path.contains("-rev-"))
   expect Counter.start().press(oak + each(revisions)).contains("Application 1,")
   for _ in 0..2 {
-    screen = counter.press_enter()
+    screen = press_enter(edit counter)
     expect counter.state.applicant.name != "Grange Hall" and screen.contains(refusal)
   }
 
   _ = counter.press("{backspace.repeat(7)}g")
-  expect counter.press_enter().contains("Application 1,")
+  expect press_enter(edit counter).contains("Application 1,")
 }
 
 test "Enter opens an application whose name was corrected after it was listed" {
