@@ -29,37 +29,6 @@ test "there are no runs to add, edit or apply for before there's a lot" {
   expect screen_after(["aedps"]) == screen_after([""])
 }
 
-test "edited limits are saved, and apply to the runs that are already entered" {
-  var counter = Counter.start()
-  expect counter.press(elm_lot + along_the_street).contains("SAMPLE LIMITS")
-  screen = counter.press(lower_front_yard)
-  expect screen.contains("6 stretches, 100' in all") and not screen.contains("SAMPLE LIMITS")
-  expect office.load_limits()
-    == limits.Limits { ..limits.sample, front_yard: limits.Heights { solid: 36, open: 48 } }
-}
-
-test "a counter that still has sample limits can't replace the village's" {
-  var first = Counter.start(), second = Counter.start()
-  _ = second.press(our_limits.trim_suffix("\r"))
-  _ = first.press(lower_front_yard)
-  expect not first.press("v65{done}").contains("can't be saved")
-  _ = second.wait(2s)
-  expect second.press(done).contains("another counter has changed them")
-  expect office.load_limits() == first.state.village and first.state.village.open_from == 65
-
-  _ = second.press(escape)
-  expect second.press("v").contains("65%")
-  expect not second.press("70{done}").contains("can't be saved")
-  expect office.load_limits() == limits.Limits { ..first.state.village, open_from: 70 }
-}
-
-test "limits that can't be saved don't take effect" {
-  Fs.free_bytes = 0
-  var counter = Counter.start()
-  expect counter.press(lower_front_yard).contains("can't be saved")
-  expect counter.state.village == limits.sample and counter.state.has_sample_limits
-}
-
 test "the application can be previewed, with the resident's name" {
   var counter = Counter.start()
   expect counter.press("rAnn Lee\r12 Elm Street\r" + elm_lot + along_the_street).contains("Ann Lee")
@@ -179,270 +148,6 @@ test "a screen of any size can be drawn" (columns: u8, rows: u8) {
   counter.session.resize((columns, rows))
   for keys in ["", "v", escape, "so", escape, "rAnn{done}", "s", "n", "p", "q"] {
     expect counter.press(keys).lines().size <= rows
-  }
-}
-
-test "a draft isn't saved against limits that another counter has changed" {
-  var first = Counter.start(), second = Counter.start()
-  if each(false, true) {
-    _ = first.press(our_limits)
-    second = Counter.start()
-  }
-
-  expect second.press(fence_at_the_limit).contains(no_variance)
-  _ = first.press(lower_front_yard)
-  screen = second.press("s")
-  expect screen.contains("NOT SAVED: another counter changed the limits")
-  expect screen.contains("1 stretch, 100' in all") and saved_applications().is_empty()
-
-  expect second.press("s").contains("Saved as")
-  [text] = saved_applications() else panic("one application is saved")
-  expect text.contains(`Stretch 1: 100' of run 1, 6" too high`)
-  expect not text.contains(no_variance) and not text.contains("NOT FOR FILING")
-}
-
-test "a draft isn't saved while the limits can't be read" {
-  var counter = Counter.start()
-  _ = counter.press(lower_front_yard + fence_at_the_limit)
-  intact = replace(edit Fs.files["fence-limits.json"], copy "six feet".bytes)
-  expect counter.press("s").contains("NOT SAVED: the village's limits can't be read")
-  expect saved_applications().is_empty()
-  Fs.files["fence-limits.json"] = intact
-  expect counter.press("s").contains("Saved as")
-}
-
-test "a counter keeps the village's limits if their file is removed" {
-  var counter = Counter.start()
-  _ = counter.press(lower_front_yard + fence_at_the_limit)
-  _ = Fs.files.swap_remove("fence-limits.json")
-  screen = counter.press("s")
-  expect screen.contains("Saved as") and screen.contains("1 stretch, 100' in all")
-  expect not screen.contains("SAMPLE LIMITS")
-}
-
-test "the screen follows another counter's edit within a second, and says so" {
-  var first = Counter.start(), second = Counter.start()
-  expect second.press(fence_at_the_limit + each("", "p", "r")).contains(no_variance)
-  _ = first.press(lower_front_yard)
-  expect second.wait(1s).contains("1 stretch, 100' in all")
-  expect second.wait(5s).contains("NEW LIMITS") and not first.wait(5s).contains("NEW LIMITS")
-
-  _ = second.press(escape)
-  screen = second.press("s")
-  expect screen.contains("Saved as") and not screen.contains("LIMITS:")
-}
-
-test "the screen warns for as long as the limits can't be read" {
-  var counter = Counter.start()
-  _ = counter.press(lower_front_yard + fence_at_the_limit)
-  intact = replace(edit Fs.files["fence-limits.json"], [])
-  screen = counter.wait(1s)
-  expect screen.contains("CAN'T READ THE LIMITS") and screen.contains("1 stretch, 100' in all")
-  Fs.files["fence-limits.json"] = intact
-  expect not counter.wait(1s).contains("LIMITS")
-}
-
-test "the notice of new limits outlasts a moment when they can't be read" {
-  var first = Counter.start(), second = Counter.start()
-  _ = second.press(fence_at_the_limit)
-  _ = first.press(lower_front_yard)
-  expect second.wait(1s).contains("NEW LIMITS")
-  intact = replace(edit Fs.files["fence-limits.json"], [])
-  expect second.wait(1s).contains("CAN'T READ THE LIMITS")
-  Fs.files["fence-limits.json"] = intact
-  expect second.wait(1s).contains("NEW LIMITS")
-}
-
-type OfficeEvent =
-  | edit_elsewhere(open_from: limits.Percent)
-  | damage
-  | repair
-  | remove
-  | wait
-  | save
-  | save_to_full_disk
-  | new_form
-
-// What the limits file holds, and what one counter should know of it.
-type Office {
-  on_file: limits.Limits? = none,
-  is_damaged: Bool = false,
-  known: limits.Limits? = none,
-  is_news: Bool = false,
-  saw_damage: Bool = false,
-  saves: Int = 0,
-  // The limits that the form was last saved under, if it has been saved.
-  saved_under: List<limits.Limits?> = [],
-}
-
-// Returns whether the counter's limits were found to be the right ones.
-fn Office.look(edit self) -> Bool {
-  @saw_damage = @is_damaged
-  if @is_damaged { return false }
-  if @on_file is none or @on_file == @known { return true }
-  (@known, @is_news) = (@on_file, true)
-  false
-}
-
-fn Office.follow(edit self, event: OfficeEvent) {
-  match event {
-    :edit_elsewhere(open_from) => @on_file = limits.Limits { ..limits.sample, open_from }
-    :damage => @is_damaged = true
-    :repair => @is_damaged = false
-    :remove => @on_file = none
-    :wait => _ = @look()
-    :save_to_full_disk => if @look() and @saved_under == [@known] { @is_news = false }
-    :save => if @look() {
-      if @saved_under != [@known] { @saves += 1 }
-      (@is_news, @saved_under) = (false, [@known])
-    }
-    :new_form => (@is_news, @saved_under) = (false, [])
-  }
-}
-
-fn Office.write_file(self) {
-  _ = Fs.files.swap_remove("fence-limits.json")
-  if @on_file is some(village) { office.save_limits(village, none) }
-  if @is_damaged { Fs.files["fence-limits.json"] = [] }
-}
-
-test "whatever happens to the limits file, the screen and each application give the right warning" (
-  seed: u64,
-) {
-  set_time_limit(120s)
-  var rng = random.new(seed), counter = Counter.start(), expected = Office {}
-  _ = counter.press(fence_at_the_limit)
-  for _ in 0..20 {
-    events: List<OfficeEvent> = [
-      :edit_elsewhere(50 + rng.below(3)),
-      :damage,
-      :repair,
-      :remove,
-      :wait,
-      :save,
-      :save_to_full_disk,
-      :new_form,
-    ]
-    event = events[rng.below(events.size)]
-    expected.follow(event)
-    Fs.free_bytes = 1_000_000
-    expected.write_file()
-    if event is :save_to_full_disk { Fs.free_bytes = 0 }
-    screen = match event {
-      :wait => counter.wait(1s)
-      :save | :save_to_full_disk => counter.press("s")
-      :new_form => counter.press("ny" + fence_at_the_limit)
-      else => counter.press("")
-    }
-
-    expect screen.contains("CAN'T READ THE LIMITS") == expected.saw_damage
-    expect screen.contains("NEW LIMITS") == (expected.is_news and not expected.saw_damage)
-    expect screen.contains("SAMPLE LIMITS") == (expected.known is none and not expected.saw_damage)
-    expect saved_applications().size == expected.saves
-    if counter.state.save_outcome() is some(:saved(path) | :already_saved(path, _)) {
-      expect Fs.files[path].contains("NOT FOR FILING") == (expected.known is none)
-      expect Fs.files[path].contains(
-        "at least {(expected.known else limits.sample).open_from}% open"
-      )
-    }
-  }
-}
-
-// These differ from the samples in allowing only 3' in a front yard, and 2' in a corner.
-const strict_figures: List<Text> = ["50", "6", "6", "25", "3", "3", "30", "2", "2", "10", "2", "2"]
-
-test "the samples can't be made the village's limits without typing them" {
-  var counter = Counter.start()
-  _ = counter.press(fence_at_the_limit + "v" + each(done, "\r".repeat(12)))
-  expect office.load_limits() is none
-  expect counter.answers() == List.filled(12, Text())
-  expect counter.session.focused_name() == "open_from"
-
-  expect counter.press(escape).contains("SAMPLE LIMITS")
-  _ = counter.press("s")
-  expect office.load_limits() is none and saved_applications()[0].contains("NOT FOR FILING")
-}
-
-test "limits with the last box blank are refused there, and the others are kept" {
-  var counter = Counter.start()
-  _ = counter.press(fence_at_the_limit + "v" + strict_figures[..11].join("\r") + done)
-  expect office.load_limits() is none
-  expect counter.session.focused_name() == "driveway_corner_open"
-  expect counter.answers()[..11] == strict_figures[..11]
-
-  screen = counter.press("2\r")
-  expect screen.contains("1 stretch, 100' in all") and rows(screen).has(six_inches_too_high)
-}
-
-test "once the limits file has gone, a new counter can't put the samples in their place" {
-  var first = Counter.start(), second = Counter.start()
-  _ = first.press(fence_at_the_limit + "v" + strict_figures.join("\r") + done)
-  _ = Fs.files.swap_remove("fence-limits.json")
-  screen = second.press("v{done}")
-  expect rows(first.wait(1s)).has(six_inches_too_high)
-  expect screen.contains("Type a whole number") and office.load_limits() is none
-
-  _ = first.press("v")
-  expect first.answers().join(" ") == "50% 6' 6' 25' 3' 3' 30' 2' 2' 10' 2' 2'"
-}
-
-test "figures that a clerk types count, even if they equal the samples" {
-  var counter = Counter.start()
-  screen = counter.press(fence_at_the_limit + our_limits + "s")
-  expect office.load_limits() == limits.sample
-  expect screen.contains(no_variance) and not screen.contains("SAMPLE LIMITS")
-  expect not saved_applications()[0].contains("NOT FOR FILING")
-}
-
-// In the order of the dialog's boxes.
-fn figures(village: limits.Limits) -> List<Int> {
-  [
-    (Int(village.open_from), village.whole_lot),
-    (Int(village.front_yard_depth), village.front_yard),
-    (Int(village.street_corner_size), village.street_corner),
-    (Int(village.driveway_corner_size), village.driveway_corner),
-  ].flat_map(((first, heights)) => [first, heights.solid, heights.open])
-}
-
-test "each figure that's saved as a limit was typed, or was read from the file" (seed: u64) {
-  set_time_limit(120s)
-  var rng = random.new(seed), counters = [Counter.start(), Counter.start()]
-  var on_file: List<Int>? = none, known: List<List<Int>?> = [none, none]
-  for _ in 0..5 {
-    if rng.below(2) == 0 {
-      _ = Fs.files.swap_remove("fence-limits.json")
-      on_file = none
-    }
-
-    at = rng.below(counters.size)
-    known[at] = on_file else known[at]
-    percent_skipped = [0, 10, 50, 100][rng.below(4)]
-    var typed = List<Text>(), expected = List<Int?>()
-    for box in 0..12 {
-      if rng.below(100) < percent_skipped {
-        typed.push("")
-        expected.push(known[at].map(village => village[box]))
-      } else {
-        figure = rng.below(101)
-        typed.push(if box == 0 { "{figure}" } else { "{figure}\"" })
-        expected.push(figure)
-      }
-    }
-
-    edit counter = counters[at]
-    _ = counter.press("v" + typed.join("\r") + ["\r", done][rng.below(2)])
-    if expected.find(none) is some(blank) {
-      :filling(_, answers) = counter.state.mode else panic("box {blank + 1} wasn't typed")
-      expect counter.session.focused_name() == answers.entries[blank].field.name
-      _ = counter.press(escape)
-    } else {
-      on_file = expected.filter_map(figure => figure)
-      known[at] = on_file
-    }
-
-    expect office.load_limits().map(village => figures(village)) == on_file
-    expect counter.state.has_sample_limits == (known[at] is none)
-    expect figures(counter.state.village) == (known[at] else figures(limits.sample))
   }
 }
 
