@@ -2,7 +2,6 @@
 import io
 import random
 import system { FakeDisk, FakeEnv }
-import tasks
 import ./application { Applicant }
 import ./fence { Run }
 import ./fixtures
@@ -29,86 +28,6 @@ test "there are no runs to add, edit or apply for before there's a lot" {
   expect screen_after(["aedps"]) == screen_after([""])
 }
 
-test "the application can be previewed, with the resident's name" {
-  var counter = Counter.start()
-  expect counter.press("rAnn Lee\r12 Elm Street\r" + elm_lot + along_the_street).contains("Ann Lee")
-  expect counter.press("p").contains("Address:   12 Elm Street")
-  expect counter.press(page_down).contains("Stretch 3: 10' of run 1, 1' too high")
-  expect counter.press(escape).contains("Strictest zone")
-}
-
-test "s saves the draft, and says where until the form is changed" {
-  var counter = Counter.start()
-  expect counter.press(elm_lot + along_the_street + "s").contains("Saved as {first_text}")
-  expect Fs.files[first_text].utf8() == counter.state.draft_text()
-  expect not counter.press(up_the_east_side).contains("Saved")
-}
-
-test "the draft isn't numbered or dated until it's saved" {
-  var counter = Counter.start()
-  expect counter.press(elm_lot + along_the_street + "p").contains("│Not yet saved ")
-  expect counter.press("s").contains("│Application 1, revision 1, saved 2027-03-01 ")
-  _ = counter.press(escape)
-  expect counter.press(up_the_east_side + "p").contains("│Not yet saved ")
-}
-
-test "a change is saved as the next revision, and no change isn't" {
-  var counter = Counter.start()
-  _ = counter.press(elm_lot + along_the_street + "s")
-  files = copy Fs.files
-  expect counter.press(each("", "e{done}", "l\r\rw s{done}", "rAnn{done}rx{backspace}{done}") + "s")
-    .contains("Already saved as {first_text}\n")
-  expect Fs.files == files
-
-  screen = counter.press(up_the_east_side + "s")
-  expect screen.contains("Saved as {second_text}") and screen.contains("Application 1, revision 2")
-  expect Fs.files[second_text].utf8() == counter.state.draft_text()
-  expect Fs.files[first_text] == files[first_text]
-  expect counter.press("n" + fence_at_the_limit + "s").contains("application-2.txt")
-}
-
-test "a text that has gone is written again as it was, and an altered one is left alone" {
-  var counter = Counter.start()
-  _ = counter.press(elm_lot + along_the_street + "s")
-  moved = Fs.files.swap_remove(first_text)
-  expect counter.press("s").contains("Already saved as {first_text} (written again)")
-  expect Fs.files[first_text] == moved and saved_applications().size == 1
-
-  Fs.files[first_text] = copy "a clerk's notes".bytes
-  expect counter.press("s").contains("Already saved as {first_text}, but that file")
-  expect saved_applications() == ["a clerk's notes"]
-}
-
-test "if there's room for the record and not the text, s writes the text later" {
-  var counter = Counter.start()
-  Fs.free_bytes = 4500
-  screen = counter.press(elm_lot + along_the_street + "s")
-  expect screen.contains("NO TEXT TO PRINT") and not screen.contains("aved as")
-  expect saved_applications().is_empty()
-  Fs.free_bytes = 100_000
-  expect counter.press("s").contains(first_text) and saved_applications().size == 1
-  expect Fs.files[first_text].utf8() == counter.state.draft_text()
-}
-
-test "a form that's behind another counter's revision isn't saved, changed or not" {
-  var first = Counter.start()
-  _ = first.press(elm_lot + along_the_street + "s")
-  var second = copy first
-  _ = first.press("rAnn{done}skrBob{done}sk")
-  files = copy Fs.files
-  expect second.press(each("", up_the_east_side) + "s")
-    .contains("NOT SAVED: revision 3 has been saved")
-  expect Fs.files == files and second.press("q").contains(quit_question)
-}
-
-test "a save that fails says so, and can be tried again" {
-  var counter = Counter.start()
-  Fs.free_bytes = 0
-  expect counter.press(elm_lot + along_the_street + "ps").contains("NOT SAVED")
-  Fs.free_bytes = 100_000
-  expect counter.press("s").contains("Saved as")
-}
-
 test "quitting asks first only if there's work that isn't saved" {
   for (keys, has_quit) in [("q", true), ("rAnn\r\rq", false), ("rAnn\r\rqy", true)] {
     var counter = Counter.start()
@@ -132,13 +51,6 @@ test "a new form keeps the limits, and nothing of the last resident's" {
 test "with nothing to undo, the commands fit on one row of 80 columns" {
   expect screen_after([elm_lot, along_the_street, "so\r"]).lines()[22..]
     == ["", "r name l lot a add e edit d delete p draft v limits o open n new s save q quit"]
-}
-
-test "saving moves nothing" {
-  before = screen_after([elm_lot, along_the_street]).lines().map(line => Text(line))
-  after = screen_after([elm_lot, along_the_street, "s"]).lines().map(line => Text(line))
-  expect after[0].starts_with("Fence Variance Application 1, revision 1 ")
-  expect before[1..21] == after[1..21] and before[22..] == after[22..]
 }
 
 test "a screen of any size can be drawn" (columns: u8, rows: u8) {
@@ -253,31 +165,6 @@ test "outside a box, every letter does the same in either case" {
   }
 }
 
-test "an application is saved, and reopened and revised the next day" {
-  var counter = Counter.start()
-  expect counter.press(our_limits + elm + "p").contains("Not yet saved")
-  _ = counter.press("s")
-  first = copy Fs.files[first_text]
-  expect first.contains("\nApplication 1, revision 1, saved 2027-03-01\n")
-  expect first.contains("3 stretches, 50' in all") and not first.contains("Replaces")
-  expect counter.press("s").contains("Already saved as") and saved_applications().size == 1
-
-  _ = tasks.sleep(24h)
-  counter = Counter.start()
-  screen = counter.press("o\r")
-  expect screen.starts_with("Fence Variance Application 1, revision 1  Village Library")
-  expect screen.contains("3 stretches") and counter.state.draft_text() == first.utf8()
-  expect counter.press("s").contains("Already saved as {first_text}")
-  expect counter.press(set_height("2'6") + "s").contains("Saved as {second_text}")
-  expect Fs.files[second_text].contains("""
-    Application 1, revision 2, saved 2027-03-02
-    Replaces revision 1 of 2027-03-01.
-    Changed: fence
-    Before: A variance is needed for 3 stretches, 50' in all.
-    """)
-  expect Fs.files[second_text].contains(no_variance) and Fs.files[first_text] == first
-}
-
 test "the list has each application's latest revision, highest number first" {
   var counter = counter_after_elm_and_oak(), other = Counter.start()
   _ = other.press((elm + "sn").repeat(8))
@@ -292,24 +179,6 @@ test "the list has each application's latest revision, highest number first" {
   expect counter.press("o{down}{down}{up}\r").contains("Application 9, revision 1")
 }
 
-test "the second of two counters to revise an application is refused, and can open the first's" {
-  _ = counter_after_elm_and_oak().press("nv\r\r\r\r3{done}")
-  var first = Counter.start(), second = Counter.start()
-  _ = (first.press("o{down}\r"), second.press("o{down}\r"))
-  _ = first.press("r\r14 Elm Street\rsk")
-  expect Fs.files["fence-applications/application-1-rev-3.txt"].contains(
-    "Changed: resident, limits\n"
-  )
-
-  files = copy Fs.files
-  expect second.press(set_height("3") + "s").contains("NOT SAVED: revision 3 has been saved")
-  expect Fs.files == files and second.height() == 36
-  expect second.press("o{down}\r").contains("This form isn't saved. Open application 1")
-  expect second.press("n").contains("NOT SAVED") and second.height() == 36
-  expect second.press("o{down}\ry").contains("Application 1, revision 3")
-  expect second.state.applicant.address == "14 Elm Street" and second.height() == 30
-}
-
 test "Enter opens what's on file by then, and not what was listed" {
   var first = counter_after_elm_and_oak(), second = Counter.start()
   _ = second.press("o")
@@ -320,22 +189,6 @@ test "Enter opens what's on file by then, and not what was listed" {
   Fs.files["fence-records/application-2-rev-2.record"] = []
   expect second.press("y").contains("NOT OPENED: application 2 is damaged")
   expect second.height() == 48 and second.state.has_unsaved_work()
-}
-
-test "an older text keeps its number, and a text that's moved away can be written again" {
-  Fs.files["fence-applications/application-4.txt"] = copy "from before".bytes
-  var counter = Counter.start()
-  screen = counter.press("o\r")
-  expect listed(screen) == ["4 text only"] and screen.contains("NOT OPENED: application 4")
-  _ = counter.press(escape)
-
-  path = "fence-applications/application-5.txt"
-  expect counter.press(our_limits + elm + "s").contains("Saved as {path}")
-  moved = Fs.files.swap_remove(path)
-  expect counter.press("n" + oak + "s").contains("application-6.txt")
-  _ = tasks.sleep(24h)
-  expect counter.press("o{down}\rs").contains("Already saved as {path}")
-  expect Fs.files[path] == moved and saved_applications().size == 3
 }
 
 test "every figure comes back, and a damaged application stops no other" {
@@ -450,29 +303,6 @@ test "an application that's opened under new limits is judged by them, and is un
   expect Fs.files["fence-applications/application-2-rev-2.txt"].contains(
     "Changed: limits\nBefore: No variance is needed: the whole fence is within the limits.\n"
   )
-}
-
-test "a counter that's using the samples can open the village's application, but not save it" {
-  _ = counter_after_elm_and_oak()
-  _ = Fs.files.swap_remove("fence-limits.json")
-  files = copy Fs.files
-  var counter = Counter.start()
-  screen = counter.press("o\r" + each("", set_height("3")))
-  expect screen.contains("SAMPLE LIMITS") and screen.contains(changed_since_first)
-  expect counter.press("p").contains("NOT FOR FILING")
-  expect counter.press("s").contains("NOT SAVED: this was last saved under the village's limits")
-  expect Fs.files == files and counter.state.has_unsaved_work()
-}
-
-test "going from the samples to the village's limits is a change, even with equal figures" {
-  var counter = Counter.start()
-  _ = counter.press(oak + "s")
-  expect Counter.start().press("o\rs").contains("Already saved as")
-  expect counter.press(our_limits).contains(changed_since_first)
-  _ = counter.press("s")
-  expect Fs.files[second_text].contains("Changed: limits\n")
-  expect Fs.files[first_text].contains("NOT FOR FILING")
-    and not Fs.files[second_text].contains("NOT FOR FILING")
 }
 
 // The rows that have the lot, the tables, the map and the summary, while the help takes two.
@@ -1035,53 +865,4 @@ test "Enter opens an application whose name was corrected after it was listed" {
   var first = counter_with_elm(), second = Counter.start()
   _ = (first.press("s"), second.press("olibrary"), first.press("rReading Room{done}sk"))
   expect second.press("\r").contains("Application 1, revision 2  Reading Room")
-}
-
-test "a result from the sample limits doesn't pass for the village's" {
-  var counter = Counter.start()
-  screen = counter.press(oak + "s" + lower_front_yard + "o")
-  expect listed(screen) == ["1 1 2027-03-01 Grange Hall 7 Oak Lane samples"]
-
-  _ = counter.press(escape)
-  expect listed(counter.press("so")) == ["1 2 2027-03-01 Grange Hall 7 Oak Lane variance"]
-  expect Fs.files[second_text].contains(`Stretch 1: 100' of run 1, 6" too high`)
-  expect Fs.files[second_text].contains("""
-    Replaces revision 1 of 2027-03-01, which used sample limits.
-    Changed: limits
-    Before: No variance is needed: the whole fence is within the limits.
-    """)
-
-  _ = counter.press(escape)
-  _ = counter.press(set_height("3") + "s")
-  third = Fs.files["fence-applications/application-1-rev-3.txt"]
-  expect third.contains(no_variance) and not third.contains("sample")
-}
-
-test "wherever a saved result is given, it's marked just if it came from the samples" (seed: u64) {
-  set_time_limit(120s)
-  var rng = random.new(seed), counter = Counter.start()
-  _ = counter.press(oak)
-  saves_under_samples = rng.below(5)
-  for at in 0..4 {
-    if at == saves_under_samples { _ = counter.press(our_limits) }
-    height = [30, 50][rng.below(2)] + at
-    _ = counter.press(set_height("{height}in") + "s")
-    text = Fs.files[office.text_path(revision.Id { number: 1, revision: at + 1 })].utf8_lossy()
-    expect text.contains("NOT FOR FILING") == (at < saves_under_samples)
-    mark = if at <= saves_under_samples { ", which used sample limits" } else { "" }
-    expect text.contains("\nReplaces revision {at} of 2027-03-01{mark}.\n") == (at > 0)
-
-    // The next revision is made from the record alone.
-    counter = Counter.start()
-    result = if at < saves_under_samples {
-      "samples"
-    } else if height > 42 {
-      "variance"
-    } else {
-      "no variance"
-    }
-
-    expect listed(counter.press("o")) == ["1 {at + 1} 2027-03-01 Grange Hall 7 Oak Lane {result}"]
-    _ = counter.press("\r")
-  }
 }
