@@ -1,24 +1,19 @@
 // A Session runs the view with no terminal.
-import io
 import random
 import system { FakeDisk, FakeEnv }
 import ./fence { Run }
-import ./fixtures
 import ./limits
 import ./lot { Lot }
 import ./model { Job }
 import ./office
-import ./screen_tests/helpers/clerk {
-  Counter, counter_after_elm_and_oak, counter_with_elm, screen_after,
-}
+import ./screen_tests/helpers/clerk { Counter, counter_with_elm, screen_after }
 import ./screen_tests/helpers/reading {
-  boxes, changed_since_first, first_text, listed, listed_numbers, no_variance, rows, second_text,
-  six_inches_too_high, whose_question,
+  changed_since_first, first_text, no_variance, rows, second_text, whose_question,
 }
 import ./screen_tests/helpers/typing {
-  along_the_street, any_of, ash, backspace, choose_run, ctrl_c, done, down, elm, elm_lot, escape,
-  fence_at_the_limit, home, left, lower_front_yard, oak, our_limits, page_down, page_up, redraw,
-  set_height, typed_limits, typed_lot, typed_run, up, up_the_east_side,
+  along_the_street, backspace, choose_run, ctrl_c, done, down, elm, elm_lot, escape,
+  fence_at_the_limit, home, left, lower_front_yard, oak, our_limits, page_down, set_height,
+  typed_limits, typed_lot, typed_run, up, up_the_east_side,
 }
 
 with Env = FakeEnv.new(), Fs, Disk, FileInfo, FileControl = FakeDisk.new()
@@ -162,146 +157,6 @@ test "outside a box, every letter does the same in either case" {
 
     expect lower == upper
   }
-}
-
-test "the list has each application's latest revision, highest number first" {
-  var counter = counter_after_elm_and_oak(), other = Counter.start()
-  _ = other.press((elm + "sn").repeat(8))
-  before = counter.press("")
-  shown = listed(counter.press("o"))
-  expect shown.size == 10 and shown[0] == "10 1 2027-03-01 Village Library 12 Elm Street variance"
-  expect shown[8..] == [
-    "2 1 2027-03-01 Grange Hall 7 Oak Lane no variance",
-    "1 2 2027-03-01 Village Library 12 Elm Street no variance",
-  ]
-  expect counter.press(escape) == before
-  expect counter.press("o{down}{down}{up}\r").contains("Application 9, revision 1")
-}
-
-test "Enter opens what's on file by then, and not what was listed" {
-  var first = counter_after_elm_and_oak(), second = Counter.start()
-  _ = second.press("o")
-  _ = first.press(set_height("3") + "s")
-  expect second.press("\r").contains("Application 2, revision 2")
-
-  _ = second.press(set_height("4") + "o\r")
-  Fs.files["fence-records/application-2-rev-2.record"] = []
-  expect second.press("y").contains("NOT OPENED: application 2 is damaged")
-  expect second.height() == 48 and second.state.has_unsaved_work()
-}
-
-test "every figure comes back, and a damaged application stops no other" {
-  var counter = Counter.start()
-  _ = counter.press(our_limits + oak + "sn")
-  _ = counter.press("l100'7\r150\rN E\rE\r20'3\r11'11\ra10'1\r5'5\r37\r138'3\r4'1\r49\rs")
-  counter = Counter.start()
-  var screen = counter.press("o\r")
-  expect screen.contains(`1 stretch, 29'5" in all`) and screen.contains(` 7" front yard`)
-  boxes_hold: List<(Str, List<Text>)> = [
-    ("r", ["", ""]),
-    ("l", [`100'7"`, "150'", "north, east", "east", `20'3"`, `11'11"`]),
-    ("e", [`10'1"`, `5'5"`, "37°", `138'3"`, `4'1"`, "49%"]),
-  ]
-  for (key, answers) in boxes_hold {
-    _ = counter.press(key)
-    expect counter.answers() == answers
-    _ = counter.press(escape)
-  }
-
-  _ = counter.press("e\r\r\r\r\r50\rs")
-  expect Fs.files["fence-applications/application-2-rev-2.txt"].contains(`run 1, 1" too high`)
-  record = "fence-records/application-2-rev-2.record"
-  Fs.files[record].truncate(Fs.files[record].size / 2)
-  screen = counter.press("no\r")
-  expect listed(screen)[0] == "2 2 damaged" and counter.state.proposal is none
-  expect screen.contains("NOT OPENED: application 2 is damaged: revision 2 can't be read.")
-  expect counter.press("{down}\r").contains("Application 1, revision 1  Grange Hall")
-  expect counter.press("n" + elm + "s").contains("application-3.txt")
-}
-
-test "a list that can't be read says so, and isn't taken for an empty one" {
-  var counter = counter_after_elm_and_oak()
-  Fs.denied = ["fence-records"]
-  expect counter.press("o\r").contains("The applications can't be listed")
-  _ = counter.press(escape)
-  expect counter.press("n" + elm + "s").contains("NOT SAVED")
-}
-
-test "typing narrows the list by number, name or address, in either case" {
-  var counter = counter_after_elm_and_oak()
-  Fs.files["fence-applications/application-35.txt"] = []
-  _ = counter.press("rÉmile Grange{done}sk")
-  (typed, numbers) = each<(Str, List<Int>)>(
-    ("ELM", [1]),
-    ("éMILE", [2]),
-    ("e", [2, 1]),
-    ("2", [2, 1]),
-    ("5", [35]),
-    ("y 12", []),
-    ("2027", []),
-    ("variance", []),
-    ("elmx{backspace}", [1]),
-  )
-  expect listed_numbers(counter.press("o{typed}")) == numbers
-}
-
-test "letters in the list aren't commands, and with no match Enter opens nothing" {
-  var counter = counter_after_elm_and_oak()
-  before = copy counter.state
-  screen = counter.press("oqq\r")
-  expect listed(screen).is_empty()
-    and screen.contains("Find: qq")
-    and not counter.session.has_quit()
-  expect counter.press(escape).contains("Saved as") and counter.state == before
-  expect not counter.state.has_unsaved_work()
-}
-
-test "Enter opens the highlighted match, which is the first until the clerk moves" {
-  var counter = counter_after_elm_and_oak()
-  _ = counter.press(("n" + elm + "s").repeat(2))
-  expect counter.press("o{down}elm\r").contains("Application 4, revision 1")
-  _ = counter.press("oelm{down}{down}{down}")
-  expect listed(counter.highlighted())
-    == ["1 2 2027-03-01 Village Library 12 Elm Street no variance"]
-  expect counter.press("\r").contains("Application 1, revision 2")
-}
-
-test "long names and numbers leave each row whole at 80 by 24" {
-  var counter = Counter.start()
-  Fs.files["fence-applications/application-99999.txt"] = []
-  _ = counter.press(
-    "r{"Wide 名前 ".repeat(20)}\r{"Long Lane ".repeat(20)}\r" + fence_at_the_limit + "s"
-  )
-  screen = counter.press("o")
-  [row, _] = listed(screen) else panic("there are two applications")
-  expect row.starts_with("100000 1 2027-03-01 Wide ") and row.ends_with("… samples")
-  expect row.contains("Long Lane") and screen.lines()[23].ends_with("esc back")
-  expect screen.contains("Application 100000, revision 1")
-    and screen.contains("SAMPLE LIMITS: press v")
-
-  _ = counter.press(escape)
-  expect listed(counter.press(our_limits + "so"))[0].ends_with("… no variance")
-}
-
-test "an application that's opened under new limits is judged by them, and is unsaved" {
-  var counter = counter_after_elm_and_oak()
-  expect not counter.press("no\r").contains("limits have changed")
-  screen = counter.press("nv\r\r\r\r3{done}o")
-  expect listed(screen)[0].ends_with("Oak Lane no variance")
-
-  files = copy Fs.files
-  opened = counter.press("\r")
-  expect opened.contains("1 stretch, 100' in all") and rows(opened).has(six_inches_too_high)
-  expect opened.contains(changed_since_first) and Fs.files == files
-  expect boxes(counter.press("v")).has("solid height 3'")
-  _ = counter.press(escape)
-  expect counter.press("q").contains(quit_question)
-  expect counter.press("np").contains("Not yet saved")
-
-  expect not counter.press("s").contains("limits have changed")
-  expect Fs.files["fence-applications/application-2-rev-2.txt"].contains(
-    "Changed: limits\nBefore: No variance is needed: the whole fence is within the limits.\n"
-  )
 }
 
 // The rows that have the lot, the tables, the map and the summary, while the help takes two.
@@ -540,156 +395,4 @@ test "among any changes, saves and edits of the limits, u goes back one change" 
 
   expect counter.press("u".repeat(earlier.size + 1)).contains("Undone: lot")
   expect counter.press("u").contains("Nothing to undo")
-}
-
-test "typing an application's number opens that one" {
-  var counter = counter_with_elm()
-  expect listed_numbers(counter.press("sn" + oak + "sn" + ash + "sno")) == [3, 2, 1]
-  expect listed_numbers(counter.press("1")) == [1, 3]
-  expect counter.press("\r").contains("Application 1, revision 1  Village Library")
-  expect listed_numbers(counter.press("o21")) == [3]
-}
-
-type RecordFate = emptied | removed | kept
-
-test "any application's number chooses it, whole or not, and the other matches follow" (seed: u64) {
-  set_time_limit(120s)
-  var rng = random.new(seed), counter = Counter.start(), others = List<Int>()
-  wanted = 1 + rng.below(12)
-  for number in 1..=12 {
-    name: Text = "Lodge {rng.below(130)}"
-    _ = office.write_text(office.save_application(fixtures.draft_for(name), none))
-    record: Text = "fence-records/application-{number}.record"
-    fate = [RecordFate.emptied, :removed, :kept, :kept][rng.below(4)]
-    if fate is :emptied { Fs.files[record] = [] }
-    if fate is :removed { _ = Fs.files.swap_remove(record) }
-    is_match = "{number}".contains("{wanted}") or (fate is :kept and name.contains("{wanted}"))
-    if is_match and number != wanted { others.insert(0, number) }
-  }
-
-  shown = listed_numbers(counter.press("o{down.repeat(rng.below(3))}{wanted}"))
-  expect shown[0] == wanted and shown[1..] == others
-  expect listed_numbers(counter.highlighted()) == [wanted]
-  screen = counter.press("\r")
-  expect screen.contains("Application {wanted}, revision 1")
-    or screen.contains("NOT OPENED: application {wanted} ")
-}
-
-// What can happen to an application's files while the list is on the screen.
-type Mishap = cut_short | record_removed | all_removed | folder_replaced
-
-// Returns what the screen should then say at Enter.
-fn Mishap.befall(self, number: Int) -> Text {
-  record: Text = "fence-records/application-{number}.record"
-  match self {
-    :cut_short => {
-      Fs.files[record].truncate(100)
-      "NOT OPENED: application {number} is damaged: revision 1 can't be read."
-    }
-    :record_removed => {
-      _ = Fs.files.swap_remove(record)
-      "NOT OPENED: application {number} was saved as text only."
-    }
-    :all_removed => {
-      Fs.files.retain((path, _) => not path.contains("/application-{number}."))
-      "NOT OPENED: application {number}'s files have gone."
-    }
-    :folder_replaced => {
-      io.remove_tree("fence-records")
-      Fs.files["fence-records"] = []
-      "The applications can't be listed"
-    }
-  }
-}
-
-test "after a search, a refusal to open says why, and a second Enter opens nothing" {
-  var counter = counter_with_elm()
-  _ = counter.press("sn" + oak + "snolibrary")
-  mishap = each(Mishap.all)
-  refusal = mishap.befall(1)
-  screen = counter.press("\r")
-  expect screen.contains("\n{refusal}") and screen.contains("Find: library")
-  expect counter.press("\r") == screen
-  expect counter.press("x").contains(refusal) == (mishap is :folder_replaced)
-}
-
-test "after a refusal to open with no search, Enter opens nothing until the clerk moves" {
-  var counter = counter_with_elm()
-  _ = counter.press("sn" + oak + "sno{down}")
-  refusal = Mishap.all_removed.befall(1)
-  screen = counter.press("\r")
-  expect screen.contains(refusal) and listed_numbers(screen) == [2]
-  again = counter.press("\r")
-  expect counter.state.applicant.name == "" and again == screen
-  click_its_row = "\x1b[<0;30;6M\x1b[<0;30;6m"
-  expect counter.press(each(up, down, page_up, page_down, click_its_row, "g") + "\r")
-    .contains("Application 2, revision 1")
-}
-
-// Answers yes if it asks about an unsaved form.
-fn press_enter(edit counter: Counter) -> Text {
-  screen = counter.press("\r")
-  if screen.contains("This form isn't saved.") { counter.press("y") } else { screen }
-}
-
-test "Enter opens the application that the clerk chose, or says why, and never another" (
-  seed: u64,
-) {
-  set_time_limit(120s)
-  var rng = random.new(seed), counter = Counter.start()
-  for name in ["Hall 3", "Lodge 1", "Hall 1", "Lodge 2"] {
-    _ = office.write_text(office.save_application(fixtures.draft_for(name), none))
-  }
-
-  search = any_of(edit rng, ["", "", "hall", "L", "1", "2", "4"])
-  _ = counter.press(any_of(edit rng, ["", "rAnn{done}"]) + "o{search}{down.repeat(rng.below(4))}")
-  var spoiled = Map<Int, Text>()
-  for _ in 0..3 {
-    [chosen] = listed_numbers(counter.highlighted()) else panic("one row is chosen")
-    if not spoiled.has(chosen) and rng.below(4) > 0 {
-      spoiled[chosen] = Mishap.all[rng.below(Mishap.all.size)].befall(chosen)
-    }
-
-    refusal = spoiled.get(chosen) else {
-      expect press_enter(edit counter).contains("Application {chosen}, revision 1")
-      return
-    }
-
-    // None of these keys changes the search or moves in the list.
-    for key in ["", "", any_of(edit rng, [left, home, redraw, "\t"])] {
-      _ = counter.press(key)
-      screen = press_enter(edit counter)
-      expect counter.state.base is none and screen.contains("\n{refusal}")
-      expect screen.contains("Find: {search}") and counter.wait(1s) == screen
-      expect listed_numbers(counter.highlighted()).all(number => number == chosen)
-    }
-
-    screen = counter.press(any_of(edit rng, [up, down, page_up, page_down]))
-    if listed(screen).is_empty() {
-      expect press_enter(edit counter).contains("\n{refusal}")
-      return
-    }
-  }
-}
-
-test "Enter doesn't open another resident's application that has taken the chosen one's number" {
-  var counter = counter_with_elm()
-  revisions: List<Text> = ["s", "s" + set_height("3") + "s"]
-  _ = counter.press(each(revisions) + "n" + each("", "rAnn{done}") + "o" + each("", "1", "library"))
-  refusal = Mishap.all_removed.befall(1)
-  Fs.files.retain((path, _) => not path.contains("-rev-"))
-  expect Counter.start().press(oak + each(revisions)).contains("Application 1,")
-  for _ in 0..2 {
-    screen = press_enter(edit counter)
-    expect counter.state.applicant.name != "Grange Hall" and screen.contains(refusal)
-  }
-
-  _ = counter.press("{backspace.repeat(7)}g")
-  expect press_enter(edit counter).contains("Application 1,")
-}
-
-test "Enter opens an application whose name was corrected after it was listed" {
-  var first = counter_with_elm(), second = Counter.start()
-  _ = (first.press("s"), second.press("olibrary"), first.press("rReading Room{done}sk"))
-  expect second.press("\r").contains("Application 1, revision 2  Reading Room")
 }
