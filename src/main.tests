@@ -48,6 +48,12 @@ test "q is still a success after a Ctrl-C that was answered no" {
   expect main() == 0
 }
 
+test "q is a success after Ctrl-C has covered the question about opening" {
+  run_as_written()
+  Stdin.after(1s, fence_keys + "sn" + fence_keys + "o\r\x03nyuq")
+  expect main() == 0
+}
+
 test "the terminal is put back after SIGTERM" {
   run_as_written()  // If the signal were lost, the program would rightly keep running.
   Signals.after(1s, :term)

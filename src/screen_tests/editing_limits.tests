@@ -88,6 +88,15 @@ test "once the limits file has gone, a new counter can't put the samples in thei
   expect first.answers().join(" ") == "50% 6' 6' 25' 3' 3' 30' 2' 2' 10' 2' 2'"
 }
 
+test "a counter that's still running can write the limits again once their file has gone" {
+  var counter = Counter.start()
+  _ = counter.press(our_limits)
+  removed = Fs.files.swap_remove("fence-limits.json")
+  _ = counter.press("v{done}")
+  expect Fs.files["fence-limits.json"] == removed
+  expect not Counter.start().press("").contains("SAMPLE LIMITS")
+}
+
 // In the order of the dialog's boxes.
 fn figures(village: limits.Limits) -> List<Int> {
   [

@@ -68,6 +68,13 @@ test "typing narrows the list by number, name or address, in either case" {
   expect listed_numbers(counter.press("o{typed}")) == numbers
 }
 
+test "a search takes zeros and spaces literally" {
+  var counter = counter_with_elm()
+  _ = counter.press("sn" + oak + "sn" + ash + "sno")
+  (typed, numbers) = each<(Str, List<Int>)>(("01", []), ("1 ", [3]), ("hall", [2]), ("hall ", []))
+  expect listed_numbers(counter.press(typed)) == numbers
+}
+
 test "letters in the list aren't commands, and with no match Enter opens nothing" {
   var counter = counter_after_elm_and_oak()
   before = copy counter.state

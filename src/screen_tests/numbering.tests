@@ -8,8 +8,8 @@ import ./helpers/reading {
   first_text, listed, no_variance, quit_question, saved_applications, second_text, whose_question,
 }
 import ./helpers/typing {
-  any_of, backspace, ctrl_c, done, down, escape, fence_at_the_limit, lower_front_yard, oak,
-  set_height,
+  any_of, backspace, ctrl_c, done, down, elm, escape, fence_at_the_limit, lower_front_yard, oak,
+  our_limits, set_height,
 }
 
 with Env = FakeEnv.new(), Fs, Disk, FileInfo, FileControl = FakeDisk.new()
@@ -66,6 +66,20 @@ test "s asks about a new resident after an undo to blank, and k corrects an addr
     .contains("Saved as fence-applications/application-1-rev-3.txt")
 }
 
+test "a form that's saved as another application keeps that number through an undo" {
+  var counter = counter_at_the_question()
+  first = copy Fs.files[first_text]
+  screen = counter.press("au")
+  expect screen.contains("Undone: resident")
+  expect screen.contains("Application 2, revision 1  Village Library")
+  expect asks_about(counter.press("s"), 2, "Grange Hall", "12 Elm Street")
+
+  path = "fence-applications/application-2-rev-2.txt"
+  expect counter.press("k").contains("Saved as {path}")
+  expect Fs.files[path].contains("Changed: resident\n")
+  expect Fs.files[first_text] == first and office.load_application(1).id.revision == 1
+}
+
 test "the question goes back to the draft that it covered, and Ctrl-C goes back to the question" {
   var counter = counter_with_elm()
   question = counter.press("srGrange Hall{done}ps")
@@ -107,6 +121,20 @@ test "limits that change during the question stop the save, even once the screen
   expect screen.contains("NOT SAVED: another counter changed the limits") and Fs.files == files
   expect screen.contains("Application 1, revision 1") and screen.contains("6 stretches")
   expect counter.press("s{answer}").contains("Saved as")
+}
+
+test "leaving the samples during the question stops the save, even with equal figures" {
+  var counter = Counter.start()
+  expect asks_about_elm(counter.press(elm + "srGrange Hall{done}s"))
+  _ = Counter.start().press(our_limits)
+  expect counter.wait(1s).contains("NEW LIMITS")
+  files = copy Fs.files
+  expect counter.press("k").contains("NOT SAVED: another counter changed the limits")
+  expect Fs.files == files
+
+  expect counter.press("sk").contains("Saved as {second_text}")
+  expect Fs.files[second_text].contains("which used sample limits.\nChanged: resident, limits\n")
+  expect not Fs.files[second_text].contains("NOT FOR FILING")
 }
 
 test "if the application's files go during the question, a makes a new one" {

@@ -116,6 +116,17 @@ test "Enter opens an application whose name was corrected after it was listed" {
   expect second.press("\r").contains("Application 1, revision 2  Reading Room")
 }
 
+test "a row that's listed as unopenable is refused as it stands, with no question" {
+  var counter = counter_with_elm()
+  _ = counter.press("sn" + oak)
+  files = copy Fs.files
+  refusal = each(Mishap.cut_short, Mishap.record_removed).befall(1)
+  before = counter.press("o")
+  Fs.files = files
+  screen = counter.press("\r")
+  expect screen.contains(refusal) and listed(screen) == listed(before)
+}
+
 test "after a search, a refusal to open says why, and a second Enter opens nothing" {
   var counter = counter_with_elm()
   _ = counter.press("sn" + oak + "snolibrary")

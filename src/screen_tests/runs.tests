@@ -8,10 +8,10 @@ import /src/lot { Driveway, Lot }
 import /src/model { Job, feet }
 import /src/office
 import /src/pieces
-import ./helpers/clerk { Counter, screen_after }
-import ./helpers/reading { rows }
+import ./helpers/clerk { Counter, counter_with_elm, screen_after }
+import ./helpers/reading { no_variance, rows }
 import ./helpers/typing {
-  along_the_street, choose_run, elm_lot, escape, set_height, typed_lot, typed_run, up,
+  along_the_street, choose_run, done, elm_lot, escape, set_height, typed_lot, typed_run, up,
   up_the_east_side,
 }
 
@@ -40,6 +40,30 @@ test "lowering a run to exactly the limit clears it" {
   expect screen_after([elm_lot, along_the_street, set_height("31in")]).contains("3 stretches")
   expect screen_after([elm_lot, along_the_street, set_height("30in")])
     .contains("No variance is needed")
+}
+
+test "a height limit of 0 allows no fence, and a zone whose size is 0 makes no cut" {
+  var counter = counter_with_elm()
+  to_street_corner_size = "v" + "\r".repeat(6)
+  expect counter.press("{to_street_corner_size}\r0{done}").contains("3 stretches, 50' in all")
+  draft = counter.state.draft_text() else panic("Elm has a run")
+  expect draft.contains(`Stretch 1: 30' of run 1, 3'6" too high`)
+  expect draft.contains("where the street corner limit is 0'")
+
+  screen = counter.press("{to_street_corner_size}0{done}")
+  expect screen.contains("2 stretches, 20' in all")
+  expect rows(screen).has(`0' 50' 50' 3'6" ok front yard`)
+}
+
+test "a fence up the driveway's edge is in its corner, and a gate across it isn't" {
+  var counter = counter_with_elm()
+  edge = counter.press("e60\r0\rN\r10\r3'6\r0\r")
+  expect edge.contains("1 stretch, 10' in all")
+  expect rows(edge).has(`0' 10' 10' 2'6" 1' driveway corner`)
+
+  expect counter.press("e60\r0\rE\r12\r3'6\r0\r").contains(no_variance)
+  gate = counter.press(set_height("4"))
+  expect gate.contains("1 stretch, 12' in all") and rows(gate).has(`0' 12' 12' 3'6" 6" front yard`)
 }
 
 test "a run is deleted only after y" {

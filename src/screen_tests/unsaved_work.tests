@@ -3,11 +3,11 @@ import random
 import system { FakeDisk, FakeEnv }
 import /src/app { App }
 import /src/office
-import ./helpers/clerk { Counter, screen_after }
+import ./helpers/clerk { Counter, counter_with_elm, screen_after }
 import ./helpers/reading { quit_question }
 import ./helpers/typing {
   along_the_street, backspace, ctrl_c, done, down, elm_lot, escape, fence_at_the_limit, home, left,
-  lower_front_yard, page_down, up, up_the_east_side,
+  lower_front_yard, oak, page_down, up, up_the_east_side,
 }
 
 with Env = FakeEnv.new(), Fs, Disk, FileInfo, FileControl = FakeDisk.new()
@@ -56,6 +56,25 @@ test "Ctrl-C asks about an unsaved form, and no goes back to a half-typed box" {
   expect not counter.session.has_quit() and screen.contains("This form isn't saved. Quit anyway?")
   _ = counter.press("nC")
   expect counter.answers()[0] == "ABC"
+}
+
+test "Ctrl-C's question covers the one about opening, which can still be answered" {
+  var counter = counter_with_elm()
+  question = counter.press("sn" + oak + "olibrary\r")
+  expect question.contains("Open application 1")
+  expect counter.press(ctrl_c).contains(quit_question)
+  expect counter.press("n") == question
+  expect counter.press("y").contains("Application 1, revision 1  Village Library")
+  expect counter.press("u").contains("Nothing to undo")
+  _ = counter.press("q")
+  expect counter.session.has_quit()
+}
+
+test "no goes back to the form, even if the question came from the draft or the list" {
+  var counter = counter_with_elm()
+  before = counter.press("sn" + oak)
+  expect counter.press(each("pq", "o\r")).contains("This form isn't saved.")
+  expect counter.press("n") == before
 }
 
 test "a Ctrl-C that's answered no makes no difference, whenever it comes" (seed: u64) {
