@@ -1,18 +1,18 @@
 // The state of the counter form, and what the clerk can do to it. This module knows nothing about
 // the screen.
 import ./application { Applicant }
+import ./dialog { Dialog }
 import ./fence { Run }
 import ./finder { Finder, Listing }
-import ./form { Form }
 import ./limits { Limits }
-import ./limits_form
-import ./lot_form
+import ./limits_dialog
+import ./lot_dialog
 import ./office
 import ./plan { Plan }
 import ./revision { Contents, Draft, Ordinal, Revision }
-import ./run_form
+import ./run_dialog
 
-// What a form asks about. A run's index is just past the last if it's a new one.
+// What a dialog asks about. A run's index is just past the last if it's a new one.
 pub type Subject = resident | lot | run(Size) | limits
 
 // A command that throws work away.
@@ -20,7 +20,7 @@ pub type Discard = delete_run | new_form | open(Listing, search: Text) | quit
 
 pub type Mode =
   | browsing
-  | filling(Subject, Form)
+  | filling(Subject, Dialog)
   | reading_draft
   | finding(Finder)
   | confirming(Discard)
@@ -314,7 +314,7 @@ pub fn App.outdated_revision(self) -> Ordinal? {
 }
 
 pub fn App.has_unsaved_work(self) -> Bool {
-  if @mode is :filling(subject, answers) and answers.entries != @fill_form(subject).entries {
+  if @mode is :filling(subject, answers) and answers.entries != @fill_dialog(subject).entries {
     return true
   }
 
@@ -455,57 +455,57 @@ pub fn App.undo(edit self) {
   @undo_outcome = :undone(before.change)
 }
 
-pub fn App.open_form(edit self, subject: Subject) {
+pub fn App.open_dialog(edit self, subject: Subject) {
   claim @has_fence_of(old self)
 
-  // Until the clerk types, the limits' form holds no figures but the village's own.
+  // Until the clerk types, the limits' dialog holds no figures but the village's own.
   claim if subject is :limits {
     @mode is :filling(:limits, shown)
       and if @has_sample_limits {
         every box in shown.entries { box.text.is_empty() }
       } else {
-        shown == limits_form.fill(@village)
+        shown == limits_dialog.fill(@village)
       }
   }
 
   if subject is :limits { @watch_limits() }
-  @mode = :filling(subject, @fill_form(subject))
+  @mode = :filling(subject, @fill_dialog(subject))
 }
 
 // The boxes as they are before the clerk has typed in them.
-fn App.fill_form(self, subject: Subject) -> Form {
+fn App.fill_dialog(self, subject: Subject) -> Dialog {
   match subject {
-    :resident => Form.of([(:name, @applicant.name), (:address, @applicant.address)])
-    :lot => lot_form.fill(@proposal?.site)
-    :run(index) => @fill_run_form(index)
-    :limits => if @has_sample_limits { limits_form.blank() } else { limits_form.fill(@village) }
+    :resident => Dialog.of([(:name, @applicant.name), (:address, @applicant.address)])
+    :lot => lot_dialog.fill(@proposal?.site)
+    :run(index) => @fill_run_dialog(index)
+    :limits => if @has_sample_limits { limits_dialog.blank() } else { limits_dialog.fill(@village) }
   }
 }
 
-fn App.fill_run_form(self, index: Size) -> Form {
+fn App.fill_run_dialog(self, index: Size) -> Dialog {
   current = @proposal else panic("a run comes after its lot")
-  if current.runs.get(index) is some(entry) { return run_form.fill(entry.run) }
-  run_form.fill_next(current.runs.last()?.run)
+  if current.runs.get(index) is some(entry) { return run_dialog.fill(entry.run) }
+  run_dialog.fill_next(current.runs.last()?.run)
 }
 
-// If this fails with a Mistake, nothing has changed and the form is still open.
-pub fn App.accept_form(edit self) {
+// If this fails with a Mistake, nothing has changed and the dialog is still open.
+pub fn App.accept_dialog(edit self) {
   claim if fails { self == old self }
 
-  // The lot's form changes no run, a run's changes just that run, and the others change neither.
+  // The lot's dialog changes no run, a run's changes just that run, and the others change neither.
   claim if succeeds {
     match old @mode {
       :filling(:lot, typed) =>
-        @proposal?.site == lot_form.read(typed) and @entered() == (old self).entered()
+        @proposal?.site == lot_dialog.read(typed) and @entered() == (old self).entered()
       :filling(:run(index), typed) => @proposal?.site == (old @proposal)?.site
-        and @entered() == plan.with_run((old self).entered(), index, run_form.read(typed))
+        and @entered() == plan.with_run((old self).entered(), index, run_dialog.read(typed))
       else => @has_fence_of(old self)
     }
   }
 
-  // Only the limits' form changes the limits, and only to what was typed and has been saved.
+  // Only the limits' dialog changes the limits, and only to what was typed and has been saved.
   claim if succeeds and old @mode is :filling(:limits, typed) {
-    @village == limits_form.read(typed)
+    @village == limits_dialog.read(typed)
       and any office.save_limits(saved, _) returned _ { saved == @village }
   } else {
     @village == old @village and @has_sample_limits == old @has_sample_limits
@@ -520,7 +520,7 @@ pub fn App.accept_form(edit self) {
     @follows(old self)
   }
 
-  :filling(subject, answers) = @mode else panic("no form is open")
+  :filling(subject, answers) = @mode else panic("no dialog is open")
   before = @change_to(subject).map(change => @snapshot(change))
   match subject {
     :resident => @applicant = Applicant {
@@ -546,29 +546,29 @@ fn App.change_to(self, subject: Subject) -> Change? {
   }
 }
 
-fn App.accept_lot(edit self, answers: Form) {
-  site = lot_form.read(answers)
+fn App.accept_lot(edit self, answers: Dialog) {
+  site = lot_dialog.read(answers)
   if edit @proposal is some(current) {
     current.set_lot(site) catch e {
-      fail lot_form.too_small(site, current.runs[e.run_index].run, e.run_index)
+      fail lot_dialog.too_small(site, current.runs[e.run_index].run, e.run_index)
     }
   } else {
     @proposal = Plan.new(site, @village)
   }
 }
 
-fn App.accept_run(edit self, index: Size, answers: Form) {
+fn App.accept_run(edit self, index: Size, answers: Dialog) {
   edit current = @proposal else panic("a run comes after its lot")
-  run = run_form.read(answers)
-  current.put_run(index, run) catch _ { fail run_form.off_the_lot(run, current.site) }
+  run = run_dialog.read(answers)
+  current.put_run(index, run) catch _ { fail run_dialog.off_the_lot(run, current.site) }
   @selected = index
 }
 
 // Limits take effect only once they're saved, so the next resident gets the same ones.
-fn App.accept_limits(edit self, answers: Form) {
-  village = limits_form.read(answers)
+fn App.accept_limits(edit self, answers: Dialog) {
+  village = limits_dialog.read(answers)
   office.save_limits(village, if @has_sample_limits { none } else { @village }) catch e {
-    fail form.Mistake { field: :driveway_corner_open, message: "The limits can't be saved: {e}" }
+    fail dialog.Mistake { field: :driveway_corner_open, message: "The limits can't be saved: {e}" }
   }
 
   @apply_limits(village)

@@ -6,14 +6,14 @@ import ./model
 
 with Env = FakeEnv.new(), Fs, Disk, FileInfo, FileControl = FakeDisk.new()
 
-// Opens a form, types over its first boxes and accepts it.
+// Opens a dialog, types over its first boxes and accepts it.
 fn App.answer(edit self, subject: Subject, texts: [Str]) {
-  @open_form(subject)
+  @open_dialog(subject)
   if edit @mode is :filling(_, answers) {
     for at, text in texts { answers.entries[at].text = text }
   }
 
-  @accept_form()
+  @accept_dialog()
 }
 
 // Its fence is exactly as high as the sample limits allow in a front yard.
@@ -58,7 +58,7 @@ test "a lot that shrinks away from a run is blamed on a size that's too small" (
   var rng = random.new(seed)
   ends = job.runs.flat_map(run => [run.place_at(0), run.place_at(run.length)])
   (width, depth) = (1 + rng.below(100), 1 + rng.below(100))
-  var too_small = List<form.Field>()
+  var too_small = List<dialog.Field>()
   if ends.any(((east, _)) => east > width) { too_small.push(:lot_width) }
   if ends.any(((_, north)) => north > depth) { too_small.push(:lot_depth) }
 

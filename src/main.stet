@@ -17,8 +17,8 @@ data Options is cli.Cli {}
 claim never uses office.save_application except [App.save_draft]
 claim never uses office.write_text except [App.save_draft]
 
-// The village's limits are only saved by a clerk who has finished their form.
-claim never uses office.save_limits except [App.accept_form]
+// The village's limits are only saved by a clerk who has finished their dialog.
+claim never uses office.save_limits except [App.accept_dialog]
 
 // How long the program has to finish after a signal such as SIGTERM.
 const time_to_stop = 5s

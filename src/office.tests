@@ -1,8 +1,8 @@
 import sim
 import system { FakeDisk, FakeEnv }
 import tasks
-import ./limits { sample }
 import ./fixtures { draft_for }
+import ./limits { sample }
 
 with Env = FakeEnv.new(), Fs, Disk, FileInfo, FileControl = FakeDisk.new()
 

@@ -1,5 +1,5 @@
-import ./limits { sample }
 import ./fixtures { draft_for }
+import ./limits { sample }
 
 fn january(day: Int) -> Date { Date.of(2027, 1, day) else panic("January has that day") }
 

@@ -2,8 +2,8 @@
 import extra/term_ui as ui
 import extra/tui { Style }
 import ./app { App, Discard, Numbering, Subject, UndoOutcome }
+import ./dialog_view
 import ./finder_view
-import ./form_view
 import ./office { Unopenable }
 import ./plan_view
 import ./revision { Revision }
@@ -47,7 +47,7 @@ fn form_screen(edit state: App) {
   if is_given(:quit) { request(edit state, :quit) }
   news_line(state)
   key_help(state)
-  form_dialog(edit state)
+  show_dialog(edit state)
   save_question(edit state)
   if state.mode is :confirming(discard) { confirmation(edit state, discard) }
 }
@@ -133,12 +133,14 @@ fn welcome() {
 }
 
 fn commands(edit state: App) {
-  if is_given(:resident) { state.open_form(:resident) }
-  if is_given(:lot) { state.open_form(:lot) }
-  if state.proposal is not none and is_given(:add_run) { state.open_form(:run(state.run_count())) }
+  if is_given(:resident) { state.open_dialog(:resident) }
+  if is_given(:lot) { state.open_dialog(:lot) }
+  if state.proposal is not none and is_given(:add_run) {
+    state.open_dialog(:run(state.run_count()))
+  }
 
   if state.run_count() > 0 {
-    if is_given(:edit_run) { state.open_form(:run(state.selected)) }
+    if is_given(:edit_run) { state.open_dialog(:run(state.selected)) }
     if is_given(:delete_run) { request(edit state, :delete_run) }
     if is_given(:draft) { state.mode = :reading_draft }
   }
@@ -148,7 +150,7 @@ fn commands(edit state: App) {
     state.undo()
   }
 
-  if is_given(:limits) { state.open_form(:limits) }
+  if is_given(:limits) { state.open_dialog(:limits) }
   if is_given(:open) { state.show_list() }
   if is_given(:new_form) { request(edit state, :new_form) }
 }
@@ -204,23 +206,23 @@ fn list_screen(edit state: App) {
   list.refuse(chosen.id.number, "{refusal}")
 }
 
-fn form_dialog(edit state: App) {
-  var outcome = form_view.Outcome.still_open
+fn show_dialog(edit state: App) {
+  var outcome = dialog_view.Outcome.still_open
   if edit state.mode is :filling(subject, answers) {
-    outcome = form_view.show(form_title(subject), edit answers)
+    outcome = dialog_view.show(dialog_title(subject), edit answers)
   }
 
   match outcome {
     :still_open => {}
     :canceled => state.mode = :browsing
-    :accepted => state.accept_form() catch mistake {
+    :accepted => state.accept_dialog() catch mistake {
       ui.focus(mistake.field.name)
       if edit state.mode is :filling(_, answers) { answers.mistake = mistake }
     }
   }
 }
 
-fn form_title(subject: Subject) -> Text {
+fn dialog_title(subject: Subject) -> Text {
   match subject {
     :resident => "The resident"
     :lot => "The lot"

@@ -78,7 +78,7 @@ test "Esc leaves the lot as it was" {
   expect screen_after([elm_lot, "l90\r", escape]).contains("Lot: 100' by")
 }
 
-test "a letter that's typed in a form isn't a command" {
+test "a letter that's typed in a dialog isn't a command" {
   var counter = Counter.start()
   _ = counter.press("lq")
   expect not counter.session.has_quit()
@@ -104,7 +104,7 @@ test "a word that's typed as an answer means the same in either case" {
   expect screen_after([keys.upper_ascii()]) == screen_after([keys])
 }
 
-test "a mistake keeps the form open, at the box to correct" {
+test "a mistake keeps the dialog open, at the box to correct" {
   var counter = Counter.start()
   expect counter.press("l100\r150.1\rs\rnone{done}").contains("isn't a whole number of inches")
   expect counter.session.focused_name() == "lot_depth" and counter.state.proposal is none

@@ -1,10 +1,10 @@
-// The questions about the village's limits.
-import ./form { Entry, Field, Form }
+// The dialog for the village's limits.
+import ./dialog { Entry, Field, Dialog }
 import ./length
 import ./limits { Heights, Limits }
 
-pub fn fill(village: Limits) -> Form {
-  Form.of([
+pub fn fill(village: Limits) -> Dialog {
+  Dialog.of([
     (:open_from, "{village.open_from}%"),
     (:whole_lot_solid, length.text(village.whole_lot.solid)),
     (:whole_lot_open, length.text(village.whole_lot.open)),
@@ -21,11 +21,11 @@ pub fn fill(village: Limits) -> Form {
 }
 
 // The same boxes, with nothing in them.
-pub fn blank() -> Form {
-  Form { entries: fill(limits.sample).entries.map(entry => Entry { ..entry, text: "" }) }
+pub fn blank() -> Dialog {
+  Dialog { entries: fill(limits.sample).entries.map(entry => Entry { ..entry, text: "" }) }
 }
 
-pub fn read(answers: Form) -> Limits {
+pub fn read(answers: Dialog) -> Limits {
   claim if succeeds {
     answers.says_percent(:open_from, result.open_from)
       and answers.says(:whole_lot_solid, result.whole_lot.solid)
@@ -63,12 +63,12 @@ pub fn read(answers: Form) -> Limits {
 }
 
 // Whether each of these heights that's over 12' has a unit in its box.
-spec fn has_units(answers: Form, heights: Heights, solid: Field, open: Field) -> Bool {
+spec fn has_units(answers: Dialog, heights: Heights, solid: Field, open: Field) -> Bool {
   (heights.solid <= 12 * 12 or answers.has_unit(solid))
     and (heights.open <= 12 * 12 or answers.has_unit(open))
 }
 
-fn read_heights(answers: Form, solid: Field, open: Field) -> Heights {
+fn read_heights(answers: Dialog, solid: Field, open: Field) -> Heights {
   Heights { solid: answers.height(solid), open: answers.height(open) }
 }
 

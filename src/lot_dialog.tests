@@ -1,4 +1,4 @@
-fn typed(texts: [Str]) -> Form {
+fn typed(texts: [Str]) -> Dialog {
   var answers = fill(none)
   for at, text in texts { answers.entries[at].text = text }
   answers

@@ -1,4 +1,4 @@
-// The boxes that the clerk types into, and how to read each kind of answer.
+// A dialog's boxes, which the clerk types into, and how to read each kind of answer.
 import ./length { Inches, PositiveInches }
 import ./limits { Percent }
 import ./lot { Side }
@@ -38,7 +38,7 @@ pub table Field         | label: Str                   | hint: Str {
 pub data Entry { field: Field, text: Text }
 pub data Mistake { field: Field, message: Text }
 
-pub data Form {
+pub data Dialog {
   entries: List<Entry>,
   // Why the answers were last refused.
   mistake: Mistake? = none,
@@ -46,20 +46,21 @@ pub data Form {
   is_editing_box: Bool = false,
 }
 
-pub fn Form.of(answers: [(Field, Text)]) -> Form {
-  Form { entries: answers.map(((field, text)) => Entry { field, text }) }
+pub fn Dialog.of(answers: [(Field, Text)]) -> Dialog {
+  Dialog { entries: answers.map(((field, text)) => Entry { field, text }) }
 }
 
-pub fn Form.text(self, field: Field) -> Str {
+pub fn Dialog.text(self, field: Field) -> Str {
   // The claims about answers all read them through this, so it needs one of its own.
   claim any box in @entries { box.field == field and result == box.text.trim() }
 
-  entry = @entries.first_where(each => each.field == field) else panic("the form has no such field")
+  entry =
+    @entries.first_where(each => each.field == field) else panic("the dialog has no such field")
   entry.text.trim()
 }
 
 // A paste can bring control characters, which mustn't reach a printer.
-pub fn Form.printable(self, field: Field) -> Text {
+pub fn Dialog.printable(self, field: Field) -> Text {
   text = @text(field)
   if text.chars.any(char => char.is_unsafe_to_print()) {
     fail Mistake { field, message: "This has a character that can't be printed. Type it again." }
@@ -69,15 +70,15 @@ pub fn Form.printable(self, field: Field) -> Text {
 }
 
 // Whether what's typed in this box is exactly this many inches.
-pub spec fn Form.says(self, field: Field, inches: Int) -> Bool {
+pub spec fn Dialog.says(self, field: Field, inches: Int) -> Bool {
   length.spells(@text(field), inches)
 }
 
-pub spec fn Form.says_percent(self, field: Field, percent: Int) -> Bool {
+pub spec fn Dialog.says_percent(self, field: Field, percent: Int) -> Bool {
   parsed_int(@text(field).trim_suffix("%").trim()) == percent
 }
 
-pub fn Form.has_unit(self, field: Field) -> Bool {
+pub fn Dialog.has_unit(self, field: Field) -> Bool {
   // The claims about heights share this with the code, so it needs one of its own.
   claim if @text(field).bytes.all(byte => byte is '0'..='9' | '.') { not result }
 
@@ -85,7 +86,7 @@ pub fn Form.has_unit(self, field: Field) -> Bool {
   text.contains("'") or text.contains(`"`) or text.contains("ft") or text.contains("in")
 }
 
-pub fn Form.length(self, field: Field) -> Inches {
+pub fn Dialog.length(self, field: Field) -> Inches {
   claim if succeeds { @says(field, result) }
   claim if @text(field).is_empty() { fails }
   claim if fails {
@@ -95,12 +96,12 @@ pub fn Form.length(self, field: Field) -> Inches {
   length.parse(@text(field)) catch problem { fail Mistake { field, message: problem.message } }
 }
 
-pub fn Form.positive_length(self, field: Field) -> PositiveInches {
+pub fn Dialog.positive_length(self, field: Field) -> PositiveInches {
   more_than_zero(field, @length(field))
 }
 
 // Ordinances give heights in inches, so a large number with no unit may well not be feet.
-pub fn Form.height(self, field: Field) -> Inches {
+pub fn Dialog.height(self, field: Field) -> Inches {
   claim if fails {
     every inches: Inches {
       if @says(field, inches) { inches > 12 * 12 and not @has_unit(field) }
@@ -115,7 +116,7 @@ pub fn Form.height(self, field: Field) -> Inches {
   height
 }
 
-pub fn Form.positive_height(self, field: Field) -> PositiveInches {
+pub fn Dialog.positive_height(self, field: Field) -> PositiveInches {
   more_than_zero(field, @height(field))
 }
 
@@ -123,7 +124,7 @@ fn more_than_zero(field: Field, inches: Inches) -> PositiveInches {
   PositiveInches.of(inches) else fail Mistake { field, message: "This has to be more than 0." }
 }
 
-pub fn Form.percent(self, field: Field) -> Percent {
+pub fn Dialog.percent(self, field: Field) -> Percent {
   claim if succeeds { @says_percent(field, result) }
   claim if @text(field).is_empty() { fails }
 
@@ -133,7 +134,7 @@ pub fn Form.percent(self, field: Field) -> Percent {
 
 // Reads sides by name or by initial, such as "south, west", "S W" or "sw". A blank answer is
 // refused, since taking it for "none" would lift the limits of a front yard or a corner.
-pub fn Form.sides(self, field: Field) -> List<Side> {
+pub fn Dialog.sides(self, field: Field) -> List<Side> {
   mistake = Mistake { field, message: "Type N, E, S or W, or none." }
   text = @text(field).lower_ascii().replace(",", " ")
   if text.is_blank() { fail mistake }

@@ -1,12 +1,12 @@
-// The questions about a run of fence.
+// The dialog for a run of fence.
+import ./dialog { Dialog, Mistake }
 import ./fence { Bearing, Run }
-import ./form { Form, Mistake }
 import ./length
 import ./lot { Lot }
 import ./wording { Compass }
 
-pub fn fill(run: Run) -> Form {
-  Form.of([
+pub fn fill(run: Run) -> Dialog {
+  Dialog.of([
     (:start_east, length.text(run.east)),
     (:start_north, length.text(run.north)),
     (:heading, wording.heading(run.bearing)),
@@ -17,9 +17,9 @@ pub fn fill(run: Run) -> Form {
 }
 
 // A new run usually carries on from the last one, in the same style.
-pub fn fill_next(last: Run?) -> Form {
+pub fn fill_next(last: Run?) -> Dialog {
   end = last.map(run => run.place_at(run.length))
-  Form.of([
+  Dialog.of([
     (:start_east, end.map(((east, _)) => length.text(Size(east))) else ""),
     (:start_north, end.map(((_, north)) => length.text(Size(north))) else ""),
     (:heading, ""),
@@ -29,7 +29,7 @@ pub fn fill_next(last: Run?) -> Form {
   ])
 }
 
-pub fn read(answers: Form) -> Run {
+pub fn read(answers: Dialog) -> Run {
   claim if succeeds {
     answers.says(:start_east, result.east)
       and answers.says(:start_north, result.north)
@@ -51,7 +51,7 @@ pub fn read(answers: Form) -> Run {
   }
 }
 
-fn read_bearing(answers: Form) -> Bearing {
+fn read_bearing(answers: Dialog) -> Bearing {
   text = answers.text(:heading)
   named = Compass.all.first_where(point => {
     text.equals_no_case_ascii(point.initials) or text.equals_no_case_ascii(point.name)

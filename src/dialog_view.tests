@@ -1,16 +1,16 @@
 import extra/tui { Frame, Key, Mods, MouseEvent }
 
-// A dialog with two boxes, of which the first has the focus.
-type Dialog { answers: Form, session: ui.Session, was_finished: Bool = false }
+// It shows a dialog with two boxes, of which the first has the focus.
+type Screen { answers: Dialog, session: ui.Session, was_finished: Bool = false }
 
-fn Dialog.new() -> Dialog {
-  Dialog {
-    answers: Form.of([(:run_height, "6 ft"), (:openness, "0%")]),
+fn Screen.new() -> Screen {
+  Screen {
+    answers: Dialog.of([(:run_height, "6 ft"), (:openness, "0%")]),
     session: ui.Session.new((72, 8)),
   }
 }
 
-fn Dialog.press(edit self, keys: Str) -> Frame {
+fn Screen.press(edit self, keys: Str) -> Frame {
   @session.send_keys(keys)
   @session.render((edit provider) => with ui.View = edit provider {
     if show("Run 1", edit @answers) is not :still_open { @was_finished = true }
@@ -20,12 +20,12 @@ fn Dialog.press(edit self, keys: Str) -> Frame {
   })
 }
 
-fn Dialog.send(edit self, event: Event) -> Frame {
+fn Screen.send(edit self, event: Event) -> Frame {
   @session.send_event(event)
   @press("")
 }
 
-fn Dialog.height(self) -> Text { @answers.entries[0].text }
+fn Screen.height(self) -> Text { @answers.entries[0].text }
 
 fn every_key() -> List<Key> {
   moving: List<Key> = [:up, :down, :left, :right, :home, :end, :page_up, :page_down, :tab]
@@ -44,17 +44,17 @@ test "whatever key comes first, typing replaces a box just if it hasn't been edi
   set_time_limit(120s)
   typed = each("", "12")
   event = Event.key(each(every_key()), each(Mods.all))
-  var dialog = Dialog.new()
-  before = dialog.press(typed)
-  after = dialog.send(event)
-  if dialog.was_finished or dialog.session.has_quit() { return }
-  if dialog.session.focused_name() != "run_height" { return }
+  var screen = Screen.new()
+  before = screen.press(typed)
+  after = screen.send(event)
+  if screen.was_finished or screen.session.has_quit() { return }
+  if screen.session.focused_name() != "run_height" { return }
 
   did_something = after.cursor != before.cursor or after.text() != before.text()
   is_edited = did_something or goes_to_the_end(event) or not typed.is_empty()
-  kept = if is_edited { dialog.height() } else { "" }
-  _ = dialog.press("4")
-  expect dialog.height().count("4") == 1 and dialog.height().replace("4", "") == kept
+  kept = if is_edited { screen.height() } else { "" }
+  _ = screen.press("4")
+  expect screen.height().count("4") == 1 and screen.height().replace("4", "") == kept
 }
 
 fn click_on_box(at: Int) -> Event {
@@ -62,13 +62,13 @@ fn click_on_box(at: Int) -> Event {
 }
 
 test "however a box is left and entered again, typing replaces it" {
-  var dialog = Dialog.new()
-  _ = dialog.press("4")
-  _ = dialog.send(
+  var screen = Screen.new()
+  _ = screen.press("4")
+  _ = screen.send(
     each(click_on_box(1), :key(:enter, :plain), :key(:tab, :plain), :key(:down, :plain))
   )
-  expect dialog.session.focused_name() == "openness"
-  _ = dialog.send(each(click_on_box(0), :key(:tab, :shift), :key(:up, :plain)))
-  _ = dialog.press("42in")
-  expect dialog.height() == "42in"
+  expect screen.session.focused_name() == "openness"
+  _ = screen.send(each(click_on_box(0), :key(:tab, :shift), :key(:up, :plain)))
+  _ = screen.press("42in")
+  expect screen.height() == "42in"
 }

@@ -1,11 +1,11 @@
-// Shows any form as a dialog, with a box for each field.
+// Shows any dialog, with a box for each field.
 import extra/term_ui as ui
 import extra/tui { Event, Style }
-import ./form { Entry, Form }
+import ./dialog { Entry, Dialog }
 
 pub type Outcome = still_open | accepted | canceled
 
-pub fn show(title: Str, edit answers: Form) -> Outcome {
+pub fn show(title: Str, edit answers: Dialog) -> Outcome {
   var outcome = Outcome.still_open
   ui.dialog(title, title, width: :fixed(72), () => {
     focused = answers.entries.find_where(entry => ui.has_focus(entry.field.name))
@@ -56,7 +56,7 @@ fn show_box(edit entry: Entry, is_focused: Bool) -> Bool {
 }
 
 // Editing a box ends when the focus moves, and begins at the latest when its text changes.
-fn follow_box(edit answers: Form, at: Size) {
+fn follow_box(edit answers: Dialog, at: Size) {
   entry = answers.entries[at]
   is_another_box = ui.has_changed("focused box", entry.field.name)
   is_another_text = ui.has_changed("focused text", entry.text)
@@ -68,7 +68,7 @@ fn follow_box(edit answers: Form, at: Size) {
 }
 
 // Empties a box just before the first thing that's typed into it. The event always goes on to it.
-fn prepare_box(edit answers: Form, at: Size, event: Event) -> Bool {
+fn prepare_box(edit answers: Dialog, at: Size, event: Event) -> Bool {
   is_typing = event is :key(:char(_), :plain) | :paste(_)
   if is_typing and not answers.is_editing_box { answers.entries[at].text.clear() }
   if is_typing or places_cursor(event) { begin_editing(edit answers) }
@@ -84,7 +84,7 @@ fn places_cursor(event: Event) -> Bool {
   }
 }
 
-fn begin_editing(edit answers: Form) {
+fn begin_editing(edit answers: Dialog) {
   answers.is_editing_box = true
   answers.mistake = none
 }

@@ -1,13 +1,13 @@
-// The questions about a lot.
+// The dialog for a lot.
+import ./dialog { Dialog, Mistake }
 import ./fence { Run }
-import ./form { Form, Mistake }
 import ./length
 import ./lot { Driveway, Lot }
 import ./wording
 
-pub fn fill(site: Lot?) -> Form {
+pub fn fill(site: Lot?) -> Dialog {
   driveway = site?.driveway
-  Form.of([
+  Dialog.of([
     (:lot_width, site.map(known => length.text(known.width)) else ""),
     (:lot_depth, site.map(known => length.text(known.depth)) else ""),
     (:streets, site.map(known => wording.streets(known)) else ""),
@@ -20,7 +20,7 @@ pub fn fill(site: Lot?) -> Form {
   ])
 }
 
-pub fn read(answers: Form) -> Lot {
+pub fn read(answers: Dialog) -> Lot {
   claim if succeeds {
     answers.says(:lot_width, result.width) and answers.says(:lot_depth, result.depth)
   }
@@ -34,7 +34,7 @@ pub fn read(answers: Form) -> Lot {
   streets = answers.sides(:streets)
   driveway = read_driveway(answers)
   if lot.driveway_problem(width, depth, streets, driveway) is some(problem) {
-    field: form.Field = match problem {
+    field: dialog.Field = match problem {
       :not_on_a_street => :driveway_side
       :past_the_end => :driveway_offset
     }
@@ -45,7 +45,7 @@ pub fn read(answers: Form) -> Lot {
   Lot { width, depth, streets, driveway }
 }
 
-fn read_driveway(answers: Form) -> Driveway? {
+fn read_driveway(answers: Dialog) -> Driveway? {
   match answers.sides(:driveway_side) {
     [] => none
     [side] => Driveway {

@@ -1,6 +1,6 @@
 const picket = Run { east: 0, north: 30, bearing: 90, length: 480, height: 48, openness: 50 }
 
-fn picket_with(field: form.Field, text: Str) -> Form {
+fn picket_with(field: dialog.Field, text: Str) -> Dialog {
   var answers = fill(picket)
   for edit entry in answers.entries {
     if entry.field == field { entry.text = text }
