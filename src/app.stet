@@ -9,7 +9,7 @@ import ./limits_dialog
 import ./lot_dialog
 import ./office
 import ./plan { Plan }
-import ./revision { Contents, Draft, Ordinal, Revision }
+import ./revision { Contents, Form, Ordinal, Revision }
 import ./run_dialog
 
 // What a dialog asks about. A run's index is just past the last if it's a new one.
@@ -31,7 +31,7 @@ pub type Interruption = asking | confirmed
 // What the clerk chose for a form whose name or address differs from its revision's.
 pub type Numbering = another_application | keep_number
 
-// What became of the last attempt to save this draft.
+// What became of the last attempt to save this form.
 data Save { contents: Contents, outcome: SaveOutcome }
 
 pub type SaveOutcome =
@@ -146,20 +146,20 @@ spec fn App.follows(self, before: App) -> Bool {
     and @history.last()?.selected == before.selected
 }
 
-// There's nothing to draft until a run has been entered.
-fn App.draft(self) -> Draft? {
+// There's nothing to draft or save until a run has been entered.
+fn App.form(self) -> Form? {
   claim if @proposal is some(current) and not current.runs.is_empty() {
     result
-      == Draft { applicant: @applicant, proposal: current, has_sample_limits: @has_sample_limits }
+      == Form { applicant: @applicant, proposal: current, has_sample_limits: @has_sample_limits }
   }
 
   current = try @proposal
   if current.runs.is_empty() { return none }
-  Draft { applicant: @applicant, proposal: current, has_sample_limits: @has_sample_limits }
+  Form { applicant: @applicant, proposal: current, has_sample_limits: @has_sample_limits }
 }
 
 pub fn App.draft_text(self) -> Text? {
-  claim if @draft() is some(shown) {
+  claim if @form() is some(shown) {
     result
       == if @base is some(saved) and saved.holds(shown) {
         saved.text
@@ -168,9 +168,9 @@ pub fn App.draft_text(self) -> Text? {
       }
   }
 
-  draft = try @draft()
-  if @base is some(saved) and draft.is_unchanged_since(saved) { return saved.text }
-  draft.unsaved_text()
+  form = try @form()
+  if @base is some(saved) and form.is_unchanged_since(saved) { return saved.text }
+  form.unsaved_draft()
 }
 
 fn App.has_new_resident(self) -> Bool {
@@ -182,33 +182,33 @@ pub fn App.request_save(edit self) {
   claim if old @base is some(saved) and saved.contents.applicant != old @applicant {
     @pending_save?.village == @village
       and @pending_save?.has_sample_limits == @has_sample_limits
-      and App.save_draft never called
+      and App.save_form never called
   } else {
-    App.save_draft called
+    App.save_form called
   }
 
-  if not @has_new_resident() { return @save_draft(none) }
-  draft = @draft() else panic("there's a draft to save")
-  @pending_save = draft.contents()
+  if not @has_new_resident() { return @save_form(none) }
+  form = @form() else panic("there's a form to save")
+  @pending_save = form.contents()
 }
 
 pub fn App.cancel_save(edit self) { @pending_save = none }
 
 // `choice` is none if the clerk wasn't asked.
-pub fn App.save_draft(edit self, choice: Numbering?) {
+pub fn App.save_form(edit self, choice: Numbering?) {
   proved require if choice is none { not @has_new_resident() } else { @pending_save is not none }
 
   // An application's name and address only change if the clerk chose to keep its number.
-  claim before office.save_application(draft, base) {
-    if base is some(earlier) and earlier.contents.applicant != draft.applicant {
+  claim before office.save_application(form, base) {
+    if base is some(earlier) and earlier.contents.applicant != form.applicant {
       choice is some(:keep_number)
     }
   }
 
-  // What's saved is the draft that the clerk saw, and the limits in the file have just been found
+  // What's saved is the form that the clerk saw, and the limits in the file have just been found
   // to be the ones that it applies.
-  claim before office.save_application(draft, base) {
-    draft == (old self).draft()
+  claim before office.save_application(form, base) {
+    form == (old self).form()
       and (if choice is some(:another_application) { base is none } else { base == old @base })
       and last office.load_limits() returned saved
       and (saved is none or (saved == old @village and not old @has_sample_limits))
@@ -238,15 +238,15 @@ pub fn App.save_draft(edit self, choice: Numbering?) {
   claim every office.save_application(_, _) returned saved { @base == saved }
   claim @has_fence_of(old self)
 
-  refusal = @reload_limits() else @news_since_asking()
-  draft = @draft() else panic("there's a draft to save")
-  outcome: SaveOutcome = match refusal {
+  news = @reload_limits() else @news_since_asking()
+  form = @form() else panic("there's a form to save")
+  outcome: SaveOutcome = match news {
     some(:changed) => :failed("another counter changed the limits. Check the result, and press s.")
     some(:unreadable(reason)) => :failed("the village's limits can't be read: {reason}")
-    none => @file(draft, if choice is some(:another_application) { none } else { @base })
+    none => @file(form, if choice is some(:another_application) { none } else { @base })
   }
 
-  @last_save = Save { contents: draft.contents(), outcome }
+  @last_save = Save { contents: form.contents(), outcome }
   (@pending_save, @undo_outcome) = (none, none)
 }
 
@@ -255,9 +255,9 @@ fn App.news_since_asking(self) -> LimitsNews? {
   if seen.has_limits(@village, @has_sample_limits) { none } else { :changed }
 }
 
-// `previous` is the revision that the draft follows, or none for a new application.
-fn App.file(edit self, draft: Draft, previous: Revision?) -> SaveOutcome {
-  saved = office.save_application(draft, previous) catch e { return :failed("{e}") }
+// `previous` is the revision that the form follows, or none for a new application.
+fn App.file(edit self, form: Form, previous: Revision?) -> SaveOutcome {
+  saved = office.save_application(form, previous) catch e { return :failed("{e}") }
   is_new = previous?.id != saved.id
   (@base, @has_new_limits) = (saved, false)
 
@@ -304,7 +304,7 @@ fn App.apply_limits(edit self, village: Limits) {
 // This is none if the form has changed since it was last saved.
 pub fn App.save_outcome(self) -> SaveOutcome? {
   save = try @last_save
-  if (try @draft()).contents() == save.contents { save.outcome } else { none }
+  if (try @form()).contents() == save.contents { save.outcome } else { none }
 }
 
 // The form's revision, if that was judged by other limits than today's.
@@ -333,8 +333,8 @@ fn App.is_saved(self) -> Bool {
       and kept.contents.has_sample_limits == @has_sample_limits
   }
 
-  (some(draft), some(saved)) = (@draft(), @base) else return false
-  draft.is_unchanged_since(saved) and @save_outcome() is not some(:failed(_))
+  (some(form), some(saved)) = (@form(), @base) else return false
+  form.is_unchanged_since(saved) and @save_outcome() is not some(:failed(_))
 }
 
 // Clears the form for the next resident.
@@ -369,7 +369,7 @@ pub fn App.open_chosen(edit self, chosen: Listing, search: Str) {
   } else {
     self == App { ..old self, mode: @mode }
       and @mode is :finding(list)
-      and list.refusal is not none
+      and list.open_refusal is not none
       and list.search == search
       and (if list.chosen() is some(next) {
         next.id.number == chosen.id.number and next.state is not :whole(_)
@@ -381,7 +381,7 @@ pub fn App.open_chosen(edit self, chosen: Listing, search: Str) {
     @reopen(chosen.id.number)
   } catch e {
     var list = read_list(search)
-    list.refuse(chosen.id.number, "{e}")
+    list.refuse_to_open(chosen.id.number, "{e}")
     @mode = :finding(list)
   }
 }

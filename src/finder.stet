@@ -24,17 +24,17 @@ pub data Finder {
   // Why the list couldn't be read.
   failure: Text? = none,
   // Why the clerk's choice couldn't be opened.
-  refusal: Text? = none,
+  open_refusal: Text? = none,
 }
 
 // The application that Enter would open.
 pub fn Finder.chosen(self) -> Listing? { @matches().get(try @selected) }
 
-pub fn Finder.choose(edit self, position: Size) { (@selected, @refusal) = (position, none) }
+pub fn Finder.choose(edit self, position: Size) { (@selected, @open_refusal) = (position, none) }
 
 // A whole application with this number doesn't stay chosen, since it may be someone else's.
-pub fn Finder.refuse(edit self, number: Ordinal, reason: Str) {
-  @refusal = reason
+pub fn Finder.refuse_to_open(edit self, number: Ordinal, reason: Str) {
+  @open_refusal = reason
   @selected =
     @matches().find_where(listing => listing.id.number == number and listing.state is not :whole(_))
 }

@@ -18,7 +18,7 @@ pub fn show(edit list: Finder) -> Bool {
 
 fn message(list: Finder) -> Text {
   if list.failure is some(reason) { return "The applications can't be listed: {reason}" }
-  if list.refusal is some(reason) { "NOT OPENED: {reason}" } else { " " }
+  if list.open_refusal is some(reason) { "NOT OPENED: {reason}" } else { " " }
 }
 
 // Returns true at Enter.

@@ -13,9 +13,9 @@ import ./view
 // Checks a proposed fence against the lot's zones, and drafts the application for a variance.
 data Options is cli.Cli {}
 
-// No application is saved without the check of the limits that `save_draft` makes.
-claim never uses office.save_application except [App.save_draft]
-claim never uses office.write_text except [App.save_draft]
+// No application is saved without the check of the limits that `save_form` makes.
+claim never uses office.save_application except [App.save_form]
+claim never uses office.write_text except [App.save_form]
 
 // The village's limits are only saved by a clerk who has finished their dialog.
 claim never uses office.save_limits except [App.accept_dialog]
@@ -26,8 +26,8 @@ const time_to_stop = 5s
 // Takes over the terminal, runs the view until it ends, and then puts the terminal back.
 fn run_on_screen(edit app: App) -> ui.Ending {
   (ending, received) = terminal.full_screen(time_to_stop, screen => with ScreenIo = screen.io() {
-    ui.run(edit app, (edit draft, edit provider) => with ui.View = edit provider {
-      view.show(edit draft)
+    ui.run(edit app, (edit state, edit provider) => with ui.View = edit provider {
+      view.show(edit state)
     })
   })
 

@@ -8,7 +8,7 @@ import time { Date }
 import zone
 import ./finder { Details, Listing }
 import ./limits { Limits }
-import ./revision { Draft, Id, Ordinal, Revision }
+import ./revision { Form, Id, Ordinal, Revision }
 
 // Returns none only if they've never been saved. A file that can't be read is a failure, so that
 // sample limits never stand in for the village's.
@@ -169,9 +169,9 @@ fn load_revision(id: Id) -> Revision {
 }
 
 // Why a form can't follow the revision that it came from.
-pub type Refusal = superseded(latest: Ordinal) | replaced | back_to_samples
+pub type SaveRefusal = superseded(latest: Ordinal) | replaced | back_to_samples
 
-pub Refusal is Shown {
+pub SaveRefusal is Shown {
   fn text(self) -> LogLine {
     match self {
       :superseded(latest) =>
@@ -182,17 +182,17 @@ pub Refusal is Shown {
   }
 }
 
-// Returns the revision that holds the draft, which is `base` itself if nothing has changed. `base`
+// Returns the revision that holds the form, which is `base` itself if nothing has changed. `base`
 // is the one that the form came from. `write_text` then makes the copy for printing.
-pub fn save_application(draft: Draft, base: Revision?) -> Revision {
+pub fn save_application(form: Form, base: Revision?) -> Revision {
   // Nothing that's already there can be replaced or removed.
   claim never uses files except [files.read, io.make_folders, io.save_new, io.sync]
 
   // A revision follows the one that the form came from, and there's a new one just for a change.
   claim if succeeds {
-    result.holds(draft) and match base {
+    result.holds(form) and match base {
       none => result.id.revision == 1
-      some(earlier) => if earlier.holds(draft) {
+      some(earlier) => if earlier.holds(form) {
         result == earlier and io.save_new never called
       } else {
         result.id.number == earlier.id.number and result.id.revision == earlier.id.revision + 1
@@ -208,41 +208,41 @@ pub fn save_application(draft: Draft, base: Revision?) -> Revision {
   }
 
   // The village's application never goes back to the samples.
-  claim if draft.has_sample_limits and base?.contents.has_sample_limits == false {
+  claim if form.has_sample_limits and base?.contents.has_sample_limits == false {
     fails and io.save_new never called
   }
 
-  previous = base else return save_first_revision(draft)
-  latest = latest_revisions().get(previous.id.number) else fail Refusal.replaced
-  if latest > previous.id.revision { fail Refusal.superseded(latest) }
+  previous = base else return save_first_revision(form)
+  latest = latest_revisions().get(previous.id.number) else fail SaveRefusal.replaced
+  if latest > previous.id.revision { fail SaveRefusal.superseded(latest) }
 
   // If its records were removed, the number may be someone else's by now.
-  on_file = load_revision(previous.id) catch Unopenable.text_only(_) { fail Refusal.replaced }
-  if on_file != previous { fail Refusal.replaced }
-  if draft.has_sample_limits and not previous.contents.has_sample_limits {
-    fail Refusal.back_to_samples
+  on_file = load_revision(previous.id) catch Unopenable.text_only(_) { fail SaveRefusal.replaced }
+  if on_file != previous { fail SaveRefusal.replaced }
+  if form.has_sample_limits and not previous.contents.has_sample_limits {
+    fail SaveRefusal.back_to_samples
   }
 
-  if draft.is_unchanged_since(previous) {
+  if form.is_unchanged_since(previous) {
     // The counter that wrote its record may have stopped before the name was safe on the disk.
     io.sync(Kind.record.folder)
     return previous
   }
 
-  next = draft.revision_after(previous, today())
-  if not add_record(next) { fail Refusal.superseded(next.id.revision) }
+  next = form.revision_after(previous, today())
+  if not add_record(next) { fail SaveRefusal.superseded(next.id.revision) }
   next
 }
 
-fn save_first_revision(draft: Draft) -> Revision {
-  claim if succeeds { result.id.revision == 1 and result.holds(draft) }
+fn save_first_revision(form: Form) -> Revision {
+  claim if succeeds { result.id.revision == 1 and result.holds(form) }
 
   date = today()
   io.make_folders(Kind.record.folder)
   var number = latest_revisions().keys().max() else 0
   loop {
     number += 1
-    first = draft.first_revision(number, date)
+    first = form.first_revision(number, date)
     if add_record(first) { return first }
   }
 }

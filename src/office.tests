@@ -1,7 +1,7 @@
 import sim
 import system { FakeDisk, FakeEnv }
 import tasks
-import ./fixtures { draft_for }
+import ./fixtures { form_for }
 import ./limits { sample }
 
 with Env = FakeEnv.new(), Fs, Disk, FileInfo, FileControl = FakeDisk.new()
@@ -33,7 +33,7 @@ test "of counters that edit the limits at the same time, one succeeds and the re
 
 // Saves a new application for this resident, and returns where its text is.
 fn save_for(name: Str) -> Text {
-  saved = save_application(draft_for(name), none)
+  saved = save_application(form_for(name), none)
   _ = write_text(saved)
   text_path(saved.id)
 }
@@ -128,17 +128,17 @@ const second_record = "fence-records/application-1-rev-2.record"
 
 // Returns the second.
 fn save_two_revisions() -> Revision {
-  second = save_application(draft_for("Bob"), save_application(draft_for("Ann"), none))
+  second = save_application(form_for("Bob"), save_application(form_for("Ann"), none))
   _ = write_text(second)
   second
 }
 
 test "a text from before the samples were mentioned is written again as it was" {
-  first = save_application(Draft { ..draft_for("Ann"), has_sample_limits: true }, none)
-  var second = draft_for("Ann").revision_after(first, today())
+  first = save_application(Form { ..form_for("Ann"), has_sample_limits: true }, none)
+  var second = form_for("Ann").revision_after(first, today())
   second.text = second.text.replace(", which used sample limits", "")
   expect add_record(second) and not second.text.contains("sample")
-  expect write_text(save_application(draft_for("Ann"), load_application(1))) == :written
+  expect write_text(save_application(form_for("Ann"), load_application(1))) == :written
   expect Fs.files[text_path(second.id)] == second.text
 }
 
@@ -185,18 +185,18 @@ test "nothing follows a revision whose record is damaged, has gone or is someone
     :all_removed => Fs.files.clear()
     :number_reused => {
       Fs.files.clear()
-      _ = save_application(draft_for("Di"), save_application(draft_for("Cy"), none))
+      _ = save_application(form_for("Di"), save_application(form_for("Cy"), none))
     }
   }
 
   files = copy Fs.files
-  expect save_application(draft_for(each("Bob", "Eve")), second) fails _
+  expect save_application(form_for(each("Bob", "Eve")), second) fails _
   expect Fs.files == files
 }
 
 // Saves as a counter does, and returns the revision only if the clerk would be told so.
 fn try_to_save(name: Str, base: Revision?) -> Revision? {
-  saved = save_application(draft_for(name), base) catch _ { return none }
+  saved = save_application(form_for(name), base) catch _ { return none }
   _ = write_text(saved) catch _ { return none }
   saved
 }
@@ -217,7 +217,7 @@ fn history() -> List<Revision> {
 
 // Each counter opens application 1, adds its letter to the resident's name and saves.
 fn revise_at_the_same_time(counters: [Str], faults: [sim.FaultKind]) -> List<Revision> {
-  first = save_application(draft_for("X"), none)
+  first = save_application(form_for("X"), none)
   outcomes = simulate(only: faults, () => tasks.map(counters, letter => {
     base = load_application(1) catch e {
       // A record that the disk fails to read counts as damaged.
@@ -250,13 +250,13 @@ test "whatever fails while counters revise at once, each revision is made from t
 }
 
 test "of two counters that make the very same change at once, one is refused" {
-  first = save_application(draft_for("Ann"), none)
+  first = save_application(form_for("Ann"), none)
   outcomes = simulate(only: [], () => tasks.map_index(2, _ => try_to_save("Bob", first)))
   expect outcomes.count(outcome => outcome is not none) == 1 and history().size == 2
 }
 
 test "a list that's read during a save shows no damage" {
-  first = save_application(draft_for("Ann"), none)
+  first = save_application(form_for("Ann"), none)
   _ = simulate(only: [], () => tasks.map_index(3, counter => match counter {
     0 => expect try_to_save("Bob", first) is not none
     1 => expect try_to_save("Cy", none) is not none
@@ -275,8 +275,8 @@ fn check_previous_or_whole(base: Revision?, outcome: Revision?) {
 
   expect found == base
     or found == match base {
-      some(previous) => draft_for("Bob").revision_after(previous, today())
-      none => draft_for("Bob").first_revision(1, today())
+      some(previous) => form_for("Bob").revision_after(previous, today())
+      none => form_for("Bob").first_revision(1, today())
     }
 
   // What was left behind doesn't get in the way of the next save.
@@ -313,7 +313,7 @@ test "a disk that fills up during a save leaves the previous revision or the who
 }
 
 test "a revision that a failed save left is safe once it has been called saved" {
-  first = save_application(draft_for("Ann"), none)
+  first = save_application(form_for("Ann"), none)
   Fs.failing_changes = [each(0..most_changes)]
   _ = try_to_save("Bob", first)
   Fs.failing_changes = []

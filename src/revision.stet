@@ -75,9 +75,9 @@ pub data Revision {
 pub Revision is Json { is_saved = true }
 
 // A form as it stands at a counter.
-pub data Draft { applicant: Applicant, proposal: Plan, has_sample_limits: Bool }
+pub data Form { applicant: Applicant, proposal: Plan, has_sample_limits: Bool }
 
-pub fn Draft.contents(self) -> Contents {
+pub fn Form.contents(self) -> Contents {
   Contents {
     applicant: @applicant,
     site: @proposal.site,
@@ -88,33 +88,33 @@ pub fn Draft.contents(self) -> Contents {
 }
 
 // Whether the revision has this resident, lot, fence and limits.
-pub spec fn Revision.holds(self, draft: Draft) -> Bool {
-  @contents.applicant == draft.applicant
-    and is_one_lot(@contents.site, draft.proposal.site)
-    and @contents.runs == draft.proposal.entered()
-    and @contents.village == draft.proposal.village
-    and @contents.has_sample_limits == draft.has_sample_limits
+pub spec fn Revision.holds(self, form: Form) -> Bool {
+  @contents.applicant == form.applicant
+    and is_one_lot(@contents.site, form.proposal.site)
+    and @contents.runs == form.proposal.entered()
+    and @contents.village == form.proposal.village
+    and @contents.has_sample_limits == form.has_sample_limits
 }
 
-pub fn Draft.is_unchanged_since(self, saved: Revision) -> Bool {
+pub fn Form.is_unchanged_since(self, saved: Revision) -> Bool {
   claim result == saved.holds(self)
 
   @contents().changes_since(saved.contents).is_empty()
 }
 
-pub fn Draft.unsaved_text(self) -> Text { @text("Not yet saved") }
+pub fn Form.unsaved_draft(self) -> Text { @draft("Not yet saved") }
 
-fn Draft.text(self, stamp: Str) -> Text {
+fn Form.draft(self, stamp: Str) -> Text {
   application.draft(stamp, @applicant, @proposal, @has_sample_limits)
 }
 
-pub fn Draft.first_revision(self, number: Ordinal, date: Date) -> Revision {
+pub fn Form.first_revision(self, number: Ordinal, date: Date) -> Revision {
   claim result.id.number == number and result.id.revision == 1 and result.date == date
 
   @revision(Id { number, revision: 1 }, date, [])
 }
 
-pub fn Draft.revision_after(self, previous: Revision, date: Date) -> Revision {
+pub fn Form.revision_after(self, previous: Revision, date: Date) -> Revision {
   claim result.id.number == previous.id.number and result.id.revision == previous.id.revision + 1
   claim result.date == date
 
@@ -129,7 +129,7 @@ pub fn Draft.revision_after(self, previous: Revision, date: Date) -> Revision {
   @revision(Id { ..previous.id, revision: previous.id.revision + 1 }, date, history)
 }
 
-fn Draft.revision(self, id: Id, date: Date, history: [Text]) -> Revision {
+fn Form.revision(self, id: Id, date: Date, history: [Text]) -> Revision {
   claim result.holds(self) and result.contents.site == @proposal.site
   claim result.needs_variance == @proposal.needs_variance()
   claim result.summary == application.summary(@proposal)
@@ -144,6 +144,6 @@ fn Draft.revision(self, id: Id, date: Date, history: [Text]) -> Revision {
     contents: @contents(),
     needs_variance: @proposal.needs_variance(),
     summary: application.summary(@proposal),
-    text: @text(([heading] + history).join("\n")),
+    text: @draft(([heading] + history).join("\n")),
   }
 }

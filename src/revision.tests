@@ -1,14 +1,14 @@
-import ./fixtures { draft_for }
+import ./fixtures { form_for }
 import ./limits { sample }
 
 fn january(day: Int) -> Date { Date.of(2027, 1, day) else panic("January has that day") }
 
 test "a later revision says what it replaces, under its title" {
-  first = draft_for("Ann").first_revision(7, january(5))
-  var draft = draft_for("Ann")
-  draft.proposal.put_run(0, Run { ..first.contents.runs[0], height: 30 })
-  draft.proposal.set_limits(Limits { ..sample, open_from: 60 })
-  second = draft.revision_after(first, january(7))
+  first = form_for("Ann").first_revision(7, january(5))
+  var form = form_for("Ann")
+  form.proposal.put_run(0, Run { ..first.contents.runs[0], height: 30 })
+  form.proposal.set_limits(Limits { ..sample, open_from: 60 })
+  second = form.revision_after(first, january(7))
   expect second.text.starts_with("""
     APPLICATION FOR A FENCE VARIANCE (DRAFT)
     Application 7, revision 2, saved 2027-01-07
@@ -33,7 +33,7 @@ type Edit =
   | percent
   | samples
 
-fn Draft.apply(edit self, change: Edit) {
+fn Form.apply(edit self, change: Edit) {
   (site, run) = (copy @proposal.site, @proposal.runs[0].run)
   match change {
     :name => @applicant.name = "ann"
@@ -53,15 +53,15 @@ fn Draft.apply(edit self, change: Edit) {
 }
 
 test "just the parts that differ are named, in order" (edits: List<Edit>) {
-  var draft = draft_for("Ann")
-  first = draft.first_revision(1, january(5))
-  for change in edits { draft.apply(change) }
+  var form = form_for("Ann")
+  first = form.first_revision(1, january(5))
+  for change in edits { form.apply(change) }
 
   var named = List<Str>()
   if edits.any(change => change is :name | :address) { named.push("resident") }
   if edits.any(change => change is :width | :depth | :streets | :driveway) { named.push("lot") }
   if edits.any(change => change is :height | :new_run) { named.push("fence") }
   if edits.any(change => change is :percent | :samples) { named.push("limits") }
-  expect draft.is_unchanged_since(first) == edits.is_empty()
-  expect draft.revision_after(first, january(7)).text.contains("\nChanged: {named.join(", ")}\n")
+  expect form.is_unchanged_since(first) == edits.is_empty()
+  expect form.revision_after(first, january(7)).text.contains("\nChanged: {named.join(", ")}\n")
 }

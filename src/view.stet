@@ -203,7 +203,7 @@ fn list_screen(edit state: App) {
     :damaged => :damaged(chosen.id)
   }
 
-  list.refuse(chosen.id.number, "{refusal}")
+  list.refuse_to_open(chosen.id.number, "{refusal}")
 }
 
 fn show_dialog(edit state: App) {
@@ -248,7 +248,7 @@ fn save_question(edit state: App) {
     is_canceled = is_letter_pressed('n', "back") or ui.is_pressed(:escape)
   })
 
-  if choice is not none { state.save_draft(choice) } else if is_canceled { state.cancel_save() }
+  if choice is not none { state.save_form(choice) } else if is_canceled { state.cancel_save() }
 }
 
 fn saved_resident(saved: Revision) {

@@ -8,7 +8,7 @@ import tasks
 import extra/tui
 import /src/office
 import /src/plan { Plan }
-import /src/revision { Draft }
+import /src/revision { Form }
 
 // `screen` is a terminal emulator, on which the program's output is played.
 type Counter { child: exec.Child, terminal: net.ConnId, screen: tui.Pane }
@@ -81,15 +81,15 @@ fn reopen_the_largest_lot(edit counter: Counter) {
 // The rest of them are copies of application 1, for other residents.
 fn list_two_thousand(edit counter: Counter) {
   elm = office.load_application(1).contents
-  var draft = Draft {
+  var form = Form {
     applicant: elm.applicant,
     proposal: Plan.of(elm.site, elm.runs, elm.village),
     has_sample_limits: false,
   }
 
   for number in 4..=2000 {
-    draft.applicant.name = "Resident {number}"
-    _ = office.save_application(draft, none)
+    form.applicant.name = "Resident {number}"
+    _ = office.save_application(form, none)
   }
 
   start = Clock.monotonic()

@@ -112,7 +112,7 @@ test "any application's number chooses it, whole or not, and the other matches f
   wanted = 1 + rng.below(12)
   for number in 1..=12 {
     name: Text = "Lodge {rng.below(130)}"
-    _ = office.write_text(office.save_application(fixtures.draft_for(name), none))
+    _ = office.write_text(office.save_application(fixtures.form_for(name), none))
     record: Text = "fence-records/application-{number}.record"
     fate = [RecordFate.emptied, :removed, :kept, :kept][rng.below(4)]
     if fate is :emptied { Fs.files[record] = [] }

@@ -173,7 +173,7 @@ test "Enter opens the application that the clerk chose, or says why, and never a
   set_time_limit(120s)
   var rng = random.new(seed), counter = Counter.start()
   for name in ["Hall 3", "Lodge 1", "Hall 1", "Lodge 2"] {
-    _ = office.write_text(office.save_application(fixtures.draft_for(name), none))
+    _ = office.write_text(office.save_application(fixtures.form_for(name), none))
   }
 
   search = any_of(edit rng, ["", "", "hall", "L", "1", "2", "4"])

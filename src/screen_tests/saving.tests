@@ -28,7 +28,7 @@ test "the draft isn't numbered or dated until it's saved" {
   expect counter.press(up_the_east_side + "p").contains("│Not yet saved ")
 }
 
-test "s saves the draft, and says where until the form is changed" {
+test "s saves the form, and says where until it's changed" {
   var counter = Counter.start()
   expect counter.press(elm_lot + along_the_street + "s").contains("Saved as {first_text}")
   expect Fs.files[first_text].utf8() == counter.state.draft_text()

@@ -21,7 +21,7 @@ test "the screen follows another counter's edit within a second, and says so" {
   expect screen.contains("Saved as") and not screen.contains("LIMITS:")
 }
 
-test "a draft isn't saved against limits that another counter has changed" {
+test "a form isn't saved against limits that another counter has changed" {
   var first = Counter.start(), second = Counter.start()
   if each(false, true) {
     _ = first.press(our_limits)
@@ -50,7 +50,7 @@ test "the screen warns for as long as the limits can't be read" {
   expect not counter.wait(1s).contains("LIMITS")
 }
 
-test "a draft isn't saved while the limits can't be read" {
+test "a form isn't saved while the limits can't be read" {
   var counter = Counter.start()
   _ = counter.press(lower_front_yard + fence_at_the_limit)
   intact = replace(edit Fs.files["fence-limits.json"], copy "six feet".bytes)
