@@ -4,7 +4,7 @@ import ./application { Applicant }
 import ./dialog { Dialog }
 import ./fence { Run }
 import ./finder { Finder, Listing }
-import ./limits { Limits }
+import ./limits { Limits, LimitsInUse }
 import ./limits_dialog
 import ./lot_dialog
 import ./office
@@ -53,8 +53,7 @@ data Snapshot { change: Change, applicant: Applicant, proposal: Plan?, selected:
 pub type UndoOutcome = undone(Change) | nothing_to_undo
 
 pub type App {
-  pub readonly village: Limits,
-  pub readonly has_sample_limits: Bool,
+  pub readonly limits: LimitsInUse,
   pub readonly applicant: Applicant = Applicant {},
   // This is none until the lot has been entered.
   pub readonly proposal: Plan? = none,
@@ -63,9 +62,9 @@ pub type App {
   // Another counter's edit is news until the clerk next saves something or starts a new form.
   pub readonly has_new_limits: Bool = false,
   pub readonly can_read_limits: Bool = true,
-  // The form as it was at `s`, while the clerk is asked about its number. Like an Interruption,
-  // this question isn't a Mode, since it covers either the form or the draft.
-  pub readonly pending_save: Contents? = none,
+  // The limits as they were at `s`, while the clerk is asked about the number. Like an
+  // Interruption, this question isn't a Mode, since it covers either the form or the draft.
+  pub readonly pending_save: LimitsInUse? = none,
   last_save: Save? = none,
   // Oldest first. The whole App is copied at every key, so its copies share these.
   history: List<Frozen<Snapshot>> = [],
@@ -76,18 +75,18 @@ pub type App {
   pub interruption: Interruption? = none,
 }
   // The fence is always checked against the limits that the clerk sees.
-  claim if @proposal is some(current) { current.village == @village }
+  claim if @proposal is some(current) { current.limits == @limits }
 
   // Once the village has limits of its own, this counter never goes back to the samples.
   claim every method {
-    if not old @has_sample_limits { not @has_sample_limits }
+    if not old @limits.are_samples { not @limits.are_samples }
   }
 
   // Its limits only change, or stop being marked as samples, to agree with the limits file.
   claim every pub method {
-    (@village == old @village and @has_sample_limits == old @has_sample_limits)
-      or (any office.load_limits() returned saved { saved == @village })
-      or (any office.save_limits(saved, _) returned _ { saved == @village })
+    @limits == old @limits
+      or (any office.load_limits() returned saved { saved == @limits.figures })
+      or (any office.save_limits(saved, _) returned _ { saved == @limits.figures })
   }
 
   // The history misses no change. Each method leaves both it and the form alone, or adds the old
@@ -101,11 +100,10 @@ pub type App {
       or (@history.is_empty() and (@proposal is none or office.load_application returned _))
   }
 
-pub fn App.new(saved: Limits?) -> App {
-  claim result.has_sample_limits == (saved is none)
-  claim if saved is some(village) { result.village == village }
+pub fn App.new(in_use: LimitsInUse) -> App {
+  claim result.limits == in_use
 
-  App { village: saved else limits.sample, has_sample_limits: saved is none }
+  App { limits: in_use }
 }
 
 pub fn App.run_count(self) -> Size {
@@ -149,13 +147,12 @@ spec fn App.follows(self, before: App) -> Bool {
 // There's nothing to draft or save until a run has been entered.
 fn App.form(self) -> Form? {
   claim if @proposal is some(current) and not current.runs.is_empty() {
-    result
-      == Form { applicant: @applicant, proposal: current, has_sample_limits: @has_sample_limits }
+    result == Form { applicant: @applicant, proposal: current }
   }
 
   current = try @proposal
   if current.runs.is_empty() { return none }
-  Form { applicant: @applicant, proposal: current, has_sample_limits: @has_sample_limits }
+  Form { applicant: @applicant, proposal: current }
 }
 
 pub fn App.draft_text(self) -> Text? {
@@ -164,7 +161,7 @@ pub fn App.draft_text(self) -> Text? {
       == if @base is some(saved) and saved.holds(shown) {
         saved.text
       } else {
-        application.draft("Not yet saved", shown.applicant, shown.proposal, shown.has_sample_limits)
+        application.draft("Not yet saved", shown.applicant, shown.proposal)
       }
   }
 
@@ -180,16 +177,12 @@ fn App.has_new_resident(self) -> Bool {
 // Saves the form, unless it may be someone else's by now. Then it asks first.
 pub fn App.request_save(edit self) {
   claim if old @base is some(saved) and saved.contents.applicant != old @applicant {
-    @pending_save?.village == @village
-      and @pending_save?.has_sample_limits == @has_sample_limits
-      and App.save_form never called
+    @pending_save == @limits and App.save_form never called
   } else {
     App.save_form called
   }
 
-  if not @has_new_resident() { return @save_form(none) }
-  form = @form() else panic("there's a form to save")
-  @pending_save = form.contents()
+  if @has_new_resident() { @pending_save = @limits } else { @save_form(none) }
 }
 
 pub fn App.cancel_save(edit self) { @pending_save = none }
@@ -211,20 +204,17 @@ pub fn App.save_form(edit self, choice: Numbering?) {
     form == (old self).form()
       and (if choice is some(:another_application) { base is none } else { base == old @base })
       and last office.load_limits() returned saved
-      and (saved is none or (saved == old @village and not old @has_sample_limits))
+      and agrees_with_file(old @limits, saved)
   }
 
   // New limits stop the save even if the screen took them up while the question covered it.
-  spec is_outdated = old @pending_save is some(seen)
-    and (seen.village != old @village or seen.has_sample_limits != old @has_sample_limits)
+  spec is_outdated = old @pending_save is some(seen) and seen != old @limits
   claim if is_outdated { office.save_application never called }
 
   // Otherwise it's written whenever the file agrees. The clerk is told so just if it was.
   claim office.load_limits called
   claim after office.load_limits() returned saved {
-    if saved is none or (saved == old @village and not old @has_sample_limits) {
-      is_outdated or office.save_application called
-    }
+    if agrees_with_file(old @limits, saved) { is_outdated or office.save_application called }
   }
 
   claim (@last_save?.outcome is not some(:failed(_))) == (office.save_application returned _)
@@ -252,7 +242,7 @@ pub fn App.save_form(edit self, choice: Numbering?) {
 
 fn App.news_since_asking(self) -> LimitsNews? {
   seen = try @pending_save
-  if seen.has_limits(@village, @has_sample_limits) { none } else { :changed }
+  if seen == @limits { none } else { :changed }
 }
 
 // `previous` is the revision that the form follows, or none for a new application.
@@ -266,13 +256,16 @@ fn App.file(edit self, form: Form, previous: Revision?) -> SaveOutcome {
   if is_new and file is not :altered { :saved(path) } else { :already_saved(path, file) }
 }
 
+// Whether the limits file has no news for a counter. `on_file` is none if there's no such file.
+spec fn agrees_with_file(in_use: LimitsInUse, on_file: Limits?) -> Bool {
+  on_file is none or (on_file == in_use.figures and not in_use.are_samples)
+}
+
 // Keeps the screen up to date with the limits in the file.
 pub fn App.watch_limits(edit self) {
   claim @has_fence_of(old self) and @pending_save == old @pending_save
   claim if old @mode is not :filling(:limits, _) { office.load_limits called }
-  claim every office.load_limits() returned saved {
-    saved is none or (saved == @village and not @has_sample_limits)
-  }
+  claim every office.load_limits() returned saved { agrees_with_file(@limits, saved) }
 
   // An edit has to be saved against the limits that it began from, or it could undo another's.
   if @mode is :filling(:limits, _) { return }
@@ -289,16 +282,15 @@ fn App.reload_limits(edit self) -> LimitsNews? {
 
   @can_read_limits = true
   village = try saved
-  if village == @village and not @has_sample_limits { return none }
+  if LimitsInUse.village(village) == @limits { return none }
   @apply_limits(village)
   @has_new_limits = true
   :changed
 }
 
 fn App.apply_limits(edit self, village: Limits) {
-  if edit @proposal is some(current) { current.set_limits(village) }
-  @village = village
-  @has_sample_limits = false
+  @limits = LimitsInUse.village(village)
+  if edit @proposal is some(current) { current.set_limits(@limits) }
 }
 
 // This is none if the form has changed since it was last saved.
@@ -310,7 +302,7 @@ pub fn App.save_outcome(self) -> SaveOutcome? {
 // The form's revision, if that was judged by other limits than today's.
 pub fn App.outdated_revision(self) -> Ordinal? {
   saved = try @base
-  if saved.contents.has_limits(@village, @has_sample_limits) { none } else { saved.id.revision }
+  if saved.contents.limits() == @limits { none } else { saved.id.revision }
 }
 
 pub fn App.has_unsaved_work(self) -> Bool {
@@ -329,8 +321,7 @@ fn App.is_saved(self) -> Bool {
     @base is some(kept)
       and kept.contents.applicant == @applicant
       and kept.contents.runs == @entered()
-      and kept.contents.village == @village
-      and kept.contents.has_sample_limits == @has_sample_limits
+      and kept.contents.limits() == @limits
   }
 
   (some(form), some(saved)) = (@form(), @base) else return false
@@ -339,14 +330,10 @@ fn App.is_saved(self) -> Bool {
 
 // Clears the form for the next resident.
 pub fn App.start_over(edit self) {
-  claim @village == old @village and @proposal is none and @applicant == Applicant {}
+  claim @limits == old @limits and @proposal is none and @applicant == Applicant {}
   claim @history.is_empty()
 
-  self = App {
-    village: @village,
-    has_sample_limits: @has_sample_limits,
-    can_read_limits: @can_read_limits,
-  }
+  self = App { limits: @limits, can_read_limits: @can_read_limits }
 }
 
 pub fn App.show_list(edit self) {
@@ -391,7 +378,7 @@ pub fn App.reopen(edit self, number: Ordinal) {
   claim never uses files except [files.read]
   claim succeeds == (office.load_application returned _)
   claim if fails { self == old self } else { @history.is_empty() }
-  claim @village == old @village and @has_sample_limits == old @has_sample_limits
+  claim @limits == old @limits
   claim every office.load_application(asked) returned saved {
     asked == number
       and @base == saved
@@ -403,7 +390,7 @@ pub fn App.reopen(edit self, number: Ordinal) {
   saved = office.load_application(number)
   Contents { applicant, site, runs, .. } = saved.contents
   @start_over()
-  (@applicant, @proposal, @base) = (applicant, Plan.of(site, runs, @village), saved)
+  (@applicant, @proposal, @base) = (applicant, Plan.of(site, runs, @limits), saved)
 }
 
 pub fn App.delete_selected_run(edit self) {
@@ -442,7 +429,7 @@ pub fn App.undo(edit self) {
 
   // Going back costs the clerk neither the application's number nor the village's limits.
   claim @base == old @base and @last_save == old @last_save
-  claim @village == old @village and @has_sample_limits == old @has_sample_limits
+  claim @limits == old @limits
 
   before = @history.pop() else {
     @undo_outcome = :nothing_to_undo
@@ -450,7 +437,7 @@ pub fn App.undo(edit self) {
   }
 
   var proposal = before.proposal
-  if edit proposal is some(earlier) and earlier.village != @village { earlier.set_limits(@village) }
+  if edit proposal is some(earlier) { earlier.set_limits(@limits) }
   (@applicant, @proposal, @selected) = (before.applicant, proposal, before.selected)
   @undo_outcome = :undone(before.change)
 }
@@ -461,10 +448,10 @@ pub fn App.open_dialog(edit self, subject: Subject) {
   // Until the clerk types, the limits' dialog holds no figures but the village's own.
   claim if subject is :limits {
     @mode is :filling(:limits, shown)
-      and if @has_sample_limits {
+      and if @limits.are_samples {
         every box in shown.entries { box.text.is_empty() }
       } else {
-        shown == limits_dialog.fill(@village)
+        shown == limits_dialog.fill(@limits.figures)
       }
   }
 
@@ -478,7 +465,11 @@ fn App.fill_dialog(self, subject: Subject) -> Dialog {
     :resident => Dialog.of([(:name, @applicant.name), (:address, @applicant.address)])
     :lot => lot_dialog.fill(@proposal?.site)
     :run(index) => @fill_run_dialog(index)
-    :limits => if @has_sample_limits { limits_dialog.blank() } else { limits_dialog.fill(@village) }
+    :limits => if @limits.are_samples {
+      limits_dialog.blank()
+    } else {
+      limits_dialog.fill(@limits.figures)
+    }
   }
 }
 
@@ -505,10 +496,10 @@ pub fn App.accept_dialog(edit self) {
 
   // Only the limits' dialog changes the limits, and only to what was typed and has been saved.
   claim if succeeds and old @mode is :filling(:limits, typed) {
-    @village == limits_dialog.read(typed)
-      and any office.save_limits(saved, _) returned _ { saved == @village }
+    @limits.figures == limits_dialog.read(typed)
+      and any office.save_limits(saved, _) returned _ { saved == @limits.figures }
   } else {
-    @village == old @village and @has_sample_limits == old @has_sample_limits
+    @limits == old @limits
   }
 
   claim if old @mode is not :filling(:limits, _) { office.save_limits never called }
@@ -553,7 +544,7 @@ fn App.accept_lot(edit self, answers: Dialog) {
       fail lot_dialog.too_small(site, current.runs[e.run_index].run, e.run_index)
     }
   } else {
-    @proposal = Plan.new(site, @village)
+    @proposal = Plan.new(site, @limits)
   }
 }
 
@@ -567,7 +558,7 @@ fn App.accept_run(edit self, index: Size, answers: Dialog) {
 // Limits take effect only once they're saved, so the next resident gets the same ones.
 fn App.accept_limits(edit self, answers: Dialog) {
   village = limits_dialog.read(answers)
-  office.save_limits(village, if @has_sample_limits { none } else { @village }) catch e {
+  office.save_limits(village, @limits) catch e {
     fail dialog.Mistake { field: :driveway_corner_open, message: "The limits can't be saved: {e}" }
   }
 

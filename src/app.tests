@@ -1,6 +1,7 @@
 import random
 import system { FakeDisk, FakeEnv }
 import tasks
+import ./fixtures { plan_for }
 import ./limits { Heights, sample }
 import ./model
 
@@ -18,14 +19,14 @@ fn App.answer(edit self, subject: Subject, texts: [Str]) {
 
 // Its fence is exactly as high as the sample limits allow in a front yard.
 fn counter_with_a_fence() -> App {
-  var counter = App.new(office.load_limits())
+  var counter = App.new(office.starting_limits())
   counter.answer(:lot, ["100", "150", "s", "none"])
   counter.answer(:run(0), ["0", "0", "e", "100", "3'6", "0"])
   counter
 }
 
 test "no save that begins after the limits are lowered uses the old ones" {
-  office.save_limits(sample, none)
+  office.save_limits(sample, LimitsInUse.samples())
   counters = List.filled_by(3, _ => counter_with_a_fence())
   simulate(only: [], () => {
     _ = tasks.map([0, 1, 2], at => {
@@ -54,7 +55,7 @@ test "no save that begins after the limits are lowered uses the old ones" {
 
 test "a lot that shrinks away from a run is blamed on a size that's too small" (seed: u64) {
   job = model.any_job(seed)
-  proposal = Plan.of(job.site, job.runs, job.village)
+  proposal = plan_for(job)
   var rng = random.new(seed)
   ends = job.runs.flat_map(run => [run.place_at(0), run.place_at(run.length)])
   (width, depth) = (1 + rng.below(100), 1 + rng.below(100))
@@ -62,7 +63,7 @@ test "a lot that shrinks away from a run is blamed on a size that's too small" (
   if ends.any(((east, _)) => east > width) { too_small.push(:lot_width) }
   if ends.any(((_, north)) => north > depth) { too_small.push(:lot_depth) }
 
-  var counter = App { village: job.village, has_sample_limits: false, proposal }
+  var counter = App { limits: proposal.limits, proposal }
   counter.answer(:lot, ["{width}in", "{depth}in", "none", "none"]) catch mistake {
     expect too_small.has(mistake.field)
     return
@@ -74,19 +75,19 @@ test "a lot that shrinks away from a run is blamed on a size that's too small" (
 test "a reopened form has what was saved, and is judged by today's limits" (seed: u64) {
   var job = model.any_job(seed), rng = random.new(seed)
   applicant = Applicant { name: `Zoë "Z" O'Neil \ Co.`, address: "{seed} Elm Street" }
-  proposal = Plan.of(job.site, job.runs, job.village)
-  var first = App { village: job.village, has_sample_limits: false, applicant, proposal }
+  proposal = plan_for(job)
+  var first = App { limits: proposal.limits, applicant, proposal }
   first.request_save()
 
   job.village = model.any_limits(edit rng)
-  var second = App.new(job.village)
+  var second = App.new(LimitsInUse.village(job.village))
   files = copy Fs.files
   second.reopen(1)
   reopened = second.proposal else panic("it has a lot")
   expect second.applicant == applicant and reopened.site == job.site
   expect reopened.runs.map(entry => entry.run) == job.runs
   expect application.summary(reopened) == job.summary()
-  expect second.village == job.village and Fs.files == files
+  expect second.limits.figures == job.village and Fs.files == files
 }
 
 test "an application that can't be opened leaves the form as it was" {
@@ -99,7 +100,7 @@ test "an application that can't be opened leaves the form as it was" {
 }
 
 test "changes are taken back one at a time, as far as the blank form" {
-  var counter = App.new(none), earlier = List<App>()
+  var counter = App.new(LimitsInUse.samples()), earlier = List<App>()
   dialogs: List<(Subject, List<Str>)> = [
     (:resident, ["Ann Lee"]),
     (:lot, ["100", "150", "s w", "none"]),
@@ -121,11 +122,11 @@ test "changes are taken back one at a time, as far as the blank form" {
   }
 
   counter.undo()
-  expect counter == App { ..App.new(none), undo_outcome: :nothing_to_undo }
+  expect counter == App { ..App.new(LimitsInUse.samples()), undo_outcome: :nothing_to_undo }
 }
 
 test "an edit of the limits isn't taken back, and what comes back is judged by it" {
-  office.save_limits(sample, none)
+  office.save_limits(sample, LimitsInUse.samples())
   var counter = counter_with_a_fence()
   counter.delete_selected_run()
   counter.answer(:limits, ["50", "6", "6", "10", "3"])
@@ -133,5 +134,5 @@ test "an edit of the limits isn't taken back, and what comes back is judged by i
   counter.undo()
   expect counter.proposal.map(proposal => application.summary(proposal))
     == "A variance is needed for 1 stretch, 100' in all."
-  expect counter.proposal?.village == office.load_limits() and Fs.files == files
+  expect counter.proposal?.limits.figures == office.load_limits() and Fs.files == files
 }

@@ -34,18 +34,13 @@ fn request(count: Size, total: Size) -> Text {
 }
 
 // `stamp` goes under the title, and says which revision this is.
-pub fn draft(stamp: Str, applicant: Applicant, proposal: Plan, has_sample_limits: Bool) -> Text {
-  sections_of(stamp, applicant, proposal, has_sample_limits).join("\n\n") + "\n"
+pub fn draft(stamp: Str, applicant: Applicant, proposal: Plan) -> Text {
+  sections_of(stamp, applicant, proposal).join("\n\n") + "\n"
 }
 
-fn sections_of(
-  stamp: Str,
-  applicant: Applicant,
-  proposal: Plan,
-  has_sample_limits: Bool,
-) -> List<Text> {
-  claim result[1].starts_with("NOT FOR FILING") == has_sample_limits
-  spec summary_at = if has_sample_limits { 3 } else { 2 }
+fn sections_of(stamp: Str, applicant: Applicant, proposal: Plan) -> List<Text> {
+  claim result[1].starts_with("NOT FOR FILING") == proposal.limits.are_samples
+  spec summary_at = if proposal.limits.are_samples { 3 } else { 2 }
   claim result[summary_at] == summary(proposal)
 
   // Between these headings there's a numbered paragraph for each stretch, and nothing else.
@@ -63,7 +58,7 @@ fn sections_of(
   }
 
   var sections: List<Text> = ["APPLICATION FOR A FENCE VARIANCE (DRAFT)\n{stamp}"]
-  if has_sample_limits {
+  if proposal.limits.are_samples {
     sections.push("NOT FOR FILING: this was checked against sample limits, not the village's.")
   }
 
@@ -76,11 +71,11 @@ fn sections_of(
 
   sections.push("THE PROPOSED FENCE")
   for index, entry in proposal.runs {
-    sections.push(run_paragraph(index + 1, entry.run, proposal.village))
+    sections.push(run_paragraph(index + 1, entry.run, proposal.limits.figures))
   }
 
   sections.push("THE LIMITS THAT WERE APPLIED")
-  sections.push(limits_paragraph(proposal.village))
+  sections.push(limits_paragraph(proposal.limits.figures))
   if not findings.is_empty() {
     sections.push("Reason for the request: {blank}")
     sections.push("Applicant's signature:  {blank}")

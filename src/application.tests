@@ -1,5 +1,5 @@
-import ./fixtures { corner_lot }
-import ./limits { Heights, sample }
+import ./fixtures { corner_lot, plan_for, village_limits }
+import ./limits { Heights, LimitsInUse }
 import ./model { Job, feet }
 
 const stamp = "Not yet saved"
@@ -8,7 +8,7 @@ const picket = Run { east: 0, north: 0, bearing: 90, length: 480, height: 48, op
 const privacy = Run { east: 1200, north: 1800, bearing: 180, length: 1566, height: 72, openness: 0 }
 
 // Ann's application for this fence on the corner lot.
-fn draft_of(runs: [Run]) -> Text { draft(stamp, ann, Plan.of(corner_lot, runs, sample), false) }
+fn draft_of(runs: [Run]) -> Text { draft(stamp, ann, Plan.of(corner_lot, runs, village_limits)) }
 
 test "the application lists each offending stretch and its excess height" {
   expect draft_of([picket, privacy]) == """
@@ -91,7 +91,7 @@ test "a slanted run is described by its bearing" {
 }
 
 test "sample limits are pointed out, and a missing name is left to fill in" {
-  text = draft(stamp, Applicant {}, Plan.of(corner_lot, [picket], sample), true)
+  text = draft(stamp, Applicant {}, Plan.of(corner_lot, [picket], LimitsInUse.samples()))
   expect text.contains("NOT FOR FILING") and text.contains("Applicant: ____")
 }
 
@@ -116,8 +116,8 @@ fn surveyed_stretches(job: Job) -> List<Text> {
 
 test "the application says what a survey of the fence finds" (seed: u64) {
   job = model.any_job(seed)
-  proposal = Plan.of(job.site, job.runs, job.village)
-  text = draft(stamp, ann, proposal, false)
+  proposal = plan_for(job)
+  text = draft(stamp, ann, proposal)
   paragraphs = text.split_text("\n\n").map(paragraph => Text(paragraph))
 
   stretches = surveyed_stretches(job)
@@ -149,7 +149,7 @@ test "the application gives each of the limits that were applied" {
     driveway_corner: Heights { solid: 11, open: 12 },
   }
 
-  expect draft(stamp, ann, Plan.new(corner_lot, village), false).contains("""
+  expect draft(stamp, ann, Plan.new(corner_lot, LimitsInUse.village(village))).contains("""
     whole lot        5"      6"      everywhere
     front yard       7"      8"      1" in from each street side
     street corner    9"      10"     2" triangle where two streets meet

@@ -62,6 +62,16 @@ pub const sample = Limits {
   driveway_corner: Heights { solid: 30, open: 36 },
 }
 
+// The limits that a fence is judged by, and whose they are. The samples differ from the village's
+// limits even if their figures are equal.
+pub data LimitsInUse { figures: Limits, are_samples: Bool }
+
+pub fn LimitsInUse.samples() -> LimitsInUse { LimitsInUse { figures: sample, are_samples: true } }
+
+pub fn LimitsInUse.village(figures: Limits) -> LimitsInUse {
+  LimitsInUse { figures, are_samples: false }
+}
+
 pub fn Limits.heights(self, zone: Zone) -> Heights {
   match zone {
     :whole_lot => @whole_lot

@@ -38,11 +38,11 @@ fn run_on_screen(edit app: App) -> ui.Ending {
 
 fn main() -> u8 {
   _ = cli.read<Options>("fence") catch e { return cli.report(e) }
-  saved = office.load_limits() catch e {
+  in_use = office.starting_limits() catch e {
     return io.report(1, "fence: can't read the village's limits from fence-limits.json: {e}")
   }
 
-  var app = App.new(saved)
+  var app = App.new(in_use)
   ending = run_on_screen(edit app) catch e {
     return io.report(1, "fence: can't use the terminal: {e}")
   }

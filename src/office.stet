@@ -7,7 +7,7 @@ import system
 import time { Date }
 import zone
 import ./finder { Details, Listing }
-import ./limits { Limits }
+import ./limits { Limits, LimitsInUse }
 import ./revision { Form, Id, Ordinal, Revision }
 
 // Returns none only if they've never been saved. A file that can't be read is a failure, so that
@@ -19,6 +19,17 @@ pub fn load_limits() -> Limits? {
   json.decode_saved<Limits>(saved)
 }
 
+// What a counter uses when it starts.
+pub fn starting_limits() -> LimitsInUse {
+  claim if succeeds {
+    last load_limits() returned saved
+      and result.are_samples == (saved is none)
+      and (saved is none or saved == result.figures)
+  }
+
+  if load_limits() is some(saved) { LimitsInUse.village(saved) } else { LimitsInUse.samples() }
+}
+
 pub data ChangedElsewhere {}
 
 ChangedElsewhere is Shown {
@@ -27,11 +38,11 @@ ChangedElsewhere is Shown {
   }
 }
 
-// `loaded` is what this counter believes the file holds. Replacing anything else would lose
-// another counter's edit.
-pub fn save_limits(village: Limits, loaded: Limits?) {
+// This only replaces the limits that the counter is using, since any others are another counter's
+// edit. So a counter that's using the samples replaces none.
+pub fn save_limits(village: Limits, in_use: LimitsInUse) {
   io.update("fence-limits.json", contents => {
-    if contents is some(saved) and json.decode_saved<Limits>(saved) != loaded {
+    if contents is some(saved) and LimitsInUse.village(json.decode_saved<Limits>(saved)) != in_use {
       fail ChangedElsewhere {}
     }
 
@@ -149,7 +160,7 @@ fn state_of(id: Id) -> finder.State {
 }
 
 fn outcome_of(saved: Revision) -> finder.Outcome {
-  if saved.contents.has_sample_limits { return :samples }
+  if saved.contents.limits().are_samples { return :samples }
   if saved.needs_variance { :variance } else { :no_variance }
 }
 
@@ -208,7 +219,9 @@ pub fn save_application(form: Form, base: Revision?) -> Revision {
   }
 
   // The village's application never goes back to the samples.
-  claim if form.has_sample_limits and base?.contents.has_sample_limits == false {
+  claim if form.proposal.limits.are_samples
+      and base is some(earlier)
+      and not earlier.contents.limits().are_samples {
     fails and io.save_new never called
   }
 
@@ -219,7 +232,7 @@ pub fn save_application(form: Form, base: Revision?) -> Revision {
   // If its records were removed, the number may be someone else's by now.
   on_file = load_revision(previous.id) catch Unopenable.text_only(_) { fail SaveRefusal.replaced }
   if on_file != previous { fail SaveRefusal.replaced }
-  if form.has_sample_limits and not previous.contents.has_sample_limits {
+  if form.proposal.limits.are_samples and not previous.contents.limits().are_samples {
     fail SaveRefusal.back_to_samples
   }
 

@@ -1,29 +1,29 @@
 import sim
 import system { FakeDisk, FakeEnv }
 import tasks
-import ./fixtures { form_for }
+import ./fixtures { form_for, village_limits }
 import ./limits { sample }
 
 with Env = FakeEnv.new(), Fs, Disk, FileInfo, FileControl = FakeDisk.new()
 
 test "limits read back as they were saved" (village: Limits) {
-  save_limits(village, none)
+  save_limits(village, LimitsInUse.samples())
   expect load_limits() == village
 }
 
 test "a power cut while limits are saved leaves the old ones or the new" {
   edited = Limits { ..sample, open_from: 65 }
-  save_limits(sample, none)
-  simulate(() => sim.with_crashes(() => save_limits(edited, sample) catch _ {}))
+  save_limits(sample, LimitsInUse.samples())
+  simulate(() => sim.with_crashes(() => save_limits(edited, village_limits) catch _ {}))
   Disk.restart(Sim.below(9))
   expect load_limits() == sample or load_limits() == edited
 }
 
 test "of counters that edit the limits at the same time, one succeeds and the rest are told" {
-  save_limits(sample, none)
+  save_limits(sample, LimitsInUse.samples())
   edits = [60, 70, 80].map(open_from => Limits { ..sample, open_from })
   were_saved = tasks.map(edits, edited => {
-    save_limits(edited, sample) catch ChangedElsewhere(_) { return false }
+    save_limits(edited, village_limits) catch ChangedElsewhere(_) { return false }
     true
   })
 
@@ -106,8 +106,8 @@ test "simultaneous saves each get their own file when the disk is out of reach" 
 
 test "what's reported as saved is there after a power cut" {
   edited = Limits { ..sample, open_from: 65 }
-  save_limits(sample, none)
-  save_limits(edited, sample)
+  save_limits(sample, LimitsInUse.samples())
+  save_limits(edited, village_limits)
   path = save_for("Ann")
   Disk.restart(each(0..9))
   expect load_limits() == edited and is_text_for(path, "Ann")
@@ -115,7 +115,7 @@ test "what's reported as saved is there after a power cut" {
 
 test "a limits file that's damaged while the program runs isn't overwritten" {
   Fs.files["fence-limits.json"] = copy "six feet".bytes
-  expect save_limits(sample, each(none, some(sample))) fails _
+  expect save_limits(sample, each(LimitsInUse.samples(), village_limits)) fails _
   expect Fs.files["fence-limits.json"] == "six feet"
 }
 
@@ -134,7 +134,9 @@ fn save_two_revisions() -> Revision {
 }
 
 test "a text from before the samples were mentioned is written again as it was" {
-  first = save_application(Form { ..form_for("Ann"), has_sample_limits: true }, none)
+  var under_samples = form_for("Ann")
+  under_samples.proposal.set_limits(LimitsInUse.samples())
+  first = save_application(under_samples, none)
   var second = form_for("Ann").revision_after(first, today())
   second.text = second.text.replace(", which used sample limits", "")
   expect add_record(second) and not second.text.contains("sample")

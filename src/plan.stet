@@ -1,7 +1,7 @@
 // A lot, its proposed fence and the limits that it's checked against.
 import ./fence { Run }
 import ./length { Inches }
-import ./limits { Limits, Zone }
+import ./limits { Limits, LimitsInUse, Zone }
 import ./lot { Lot }
 import ./pieces { Piece, Verdict, cut, judge, zones_of_inch }
 
@@ -10,12 +10,12 @@ pub data CutRun { run: Run, pieces: List<Piece> }
 
 pub type Plan {
   pub readonly site: Lot,
-  pub readonly village: Limits,
+  pub readonly limits: LimitsInUse,
   pub readonly runs: List<CutRun>,
 }
   // Every run is on the lot, and its pieces are never out of date.
   claim every entry in @runs { entry.run.is_on(@site) }
-  claim every entry in @runs { entry.pieces == cut(entry.run, @site, @village) }
+  claim every entry in @runs { entry.pieces == cut(entry.run, @site, @limits.figures) }
 
 // Runs are numbered from 1 for the clerk, but this index is from 0.
 pub data OffTheLot { run_index: Size }
@@ -26,17 +26,18 @@ pub data Stretch { piece: Piece, verdict: Verdict }
 // A stretch, and the run that it's part of.
 pub data Finding { run_index: Size, run: Run, stretch: Stretch }
 
-pub fn Plan.new(site: Lot, village: Limits) -> Plan {
-  claim result.site == site and result.village == village and result.runs.is_empty()
+pub fn Plan.new(site: Lot, in_use: LimitsInUse) -> Plan {
+  claim result.site == site and result.limits == in_use and result.runs.is_empty()
 
-  Plan { site, village, runs: [] }
+  Plan { site, limits: in_use, runs: [] }
 }
 
-pub fn Plan.of(site: Lot, runs: [Run], village: Limits) -> Plan {
+pub fn Plan.of(site: Lot, runs: [Run], in_use: LimitsInUse) -> Plan {
   require runs.all(run => run.is_on(site))
-  claim result.site == site and result.village == village and result.entered() == runs
+  claim result.site == site and result.limits == in_use and result.entered() == runs
 
-  Plan { site, village, runs: runs.map(run => CutRun { run, pieces: cut(run, site, village) }) }
+  cut_runs = runs.map(run => CutRun { run, pieces: cut(run, site, in_use.figures) })
+  Plan { site, limits: in_use, runs: cut_runs }
 }
 
 // The runs as the clerk entered them.
@@ -49,11 +50,11 @@ pub fn Plan.put_run(edit self, index: Size, run: Run) {
   claim if fails { self == old self } else { @runs[index].run == run }
 
   // Nothing else changes.
-  claim @site == old @site and @village == old @village
+  claim @site == old @site and @limits == old @limits
   claim if succeeds { @entered() == with_run((old self).entered(), index, run) }
 
   if not run.is_on(@site) { fail OffTheLot { run_index: index } }
-  entry = CutRun { run, pieces: cut(run, @site, @village) }
+  entry = CutRun { run, pieces: cut(run, @site, @limits.figures) }
   if index == @runs.size { @runs.push(entry) } else { @runs[index] = entry }
 }
 
@@ -64,7 +65,7 @@ pub spec fn with_run(runs: [Run], index: Size, run: Run) -> [Run] {
 pub fn Plan.remove_run(edit self, index: Size) {
   require index < @runs.size
   claim @entered() == (old self).entered().without(index)
-  claim @site == old @site and @village == old @village
+  claim @site == old @site and @limits == old @limits
 
   _ = @runs.remove(index)
 }
@@ -72,20 +73,21 @@ pub fn Plan.remove_run(edit self, index: Size) {
 pub fn Plan.set_lot(edit self, site: Lot) {
   claim fails == (old @runs).any(entry => not entry.run.is_on(site))
   claim if fails { self == old self } else { @site == site }
-  claim @entered() == (old self).entered() and @village == old @village
+  claim @entered() == (old self).entered() and @limits == old @limits
 
   if @runs.find_where(entry => not entry.run.is_on(site)) is some(run_index) {
     fail OffTheLot { run_index }
   }
 
-  self = Plan { site, village: @village, runs: recut(@runs, site, @village) }
+  self = Plan { site, limits: @limits, runs: recut(@runs, site, @limits.figures) }
 }
 
-pub fn Plan.set_limits(edit self, village: Limits) {
-  claim @village == village
+pub fn Plan.set_limits(edit self, in_use: LimitsInUse) {
+  claim @limits == in_use
   claim @entered() == (old self).entered() and @site == old @site
 
-  self = Plan { site: @site, village, runs: recut(@runs, @site, village) }
+  if in_use.figures != @limits.figures { @runs = recut(@runs, @site, in_use.figures) }
+  @limits = in_use
 }
 
 fn recut(runs: [CutRun], site: Lot, village: Limits) -> List<CutRun> {
@@ -100,13 +102,14 @@ pub fn Plan.stretches(self, index: Size) -> List<Stretch> {
   // Each inch that's too high is listed once, and no other is listed at all.
   claim every inch in 0..run.length {
     result.count(stretch => stretch.piece.from <= inch < stretch.piece.to)
-      == if is_too_high(run, inch, @site, @village) { 1 } else { 0 }
+      == if is_too_high(run, inch, @site, @limits.figures) { 1 } else { 0 }
   }
 
   // A stretch is part of the run, and its verdict is right for every inch of it.
   claim every stretch in result {
     stretch.piece.to <= run.length and every inch in stretch.piece.from..stretch.piece.to {
-      stretch.verdict == judge(run, zones_of_inch(run, inch, @site, @village), @village)
+      stretch.verdict
+        == judge(run, zones_of_inch(run, inch, @site, @limits.figures), @limits.figures)
     }
   }
 
@@ -117,14 +120,14 @@ pub fn Plan.stretches(self, index: Size) -> List<Stretch> {
   for at, piece in entry.pieces {
     invariant every inch in 0..run.length {
       stretches.count(stretch => stretch.piece.from <= inch < stretch.piece.to)
-        == if is_too_high(run, inch, @site, @village) {
+        == if is_too_high(run, inch, @site, @limits.figures) {
           entry.pieces[..at].count(done => done.from <= inch < done.to)
         } else {
           0
         }
     }
 
-    verdict = judge(entry.run, piece.zones, @village)
+    verdict = judge(entry.run, piece.zones, @limits.figures)
     if verdict.needs_variance() { stretches.push(Stretch { piece, verdict }) }
   }
 
@@ -139,7 +142,7 @@ pub fn Plan.findings(self) -> List<Finding> {
   claim every index, entry in @runs {
     every inch in 0..entry.run.length {
       times_listed(result, index, inch)
-        == if is_too_high(entry.run, inch, @site, @village) { 1 } else { 0 }
+        == if is_too_high(entry.run, inch, @site, @limits.figures) { 1 } else { 0 }
     }
   }
 
@@ -160,7 +163,7 @@ pub fn Plan.findings(self) -> List<Finding> {
     invariant every index in 0..run_index {
       every inch in 0..@runs[index].run.length {
         times_listed(findings, index, inch)
-          == if is_too_high(@runs[index].run, inch, @site, @village) { 1 } else { 0 }
+          == if is_too_high(@runs[index].run, inch, @site, @limits.figures) { 1 } else { 0 }
       }
     }
 
@@ -176,7 +179,7 @@ pub fn Plan.findings(self) -> List<Finding> {
   }
 
   prove if findings.first() is some(found) {
-    is_too_high(found.run, found.stretch.piece.from, @site, @village)
+    is_too_high(found.run, found.stretch.piece.from, @site, @limits.figures)
   }
 
   findings
@@ -192,16 +195,16 @@ spec fn times_listed(findings: [Finding], run_index: Int, inch: Int) -> Int {
 spec fn Plan.is_stretch_of(self, run: Run, stretch: Stretch) -> Bool {
   Stretch { piece, verdict } = stretch
   piece.to <= run.length
-    and verdict == judge(run, piece.zones, @village)
+    and verdict == judge(run, piece.zones, @limits.figures)
     and verdict.needs_variance()
     and every inch in piece.from..piece.to {
-      piece.zones == zones_of_inch(run, inch, @site, @village)
+      piece.zones == zones_of_inch(run, inch, @site, @limits.figures)
     }
 }
 
 pub fn Plan.needs_variance(self) -> Bool {
   claim result == any entry in @runs {
-    any inch in 0..entry.run.length { is_too_high(entry.run, inch, @site, @village) }
+    any inch in 0..entry.run.length { is_too_high(entry.run, inch, @site, @limits.figures) }
   }
 
   for index in 0..@runs.size {
@@ -223,7 +226,7 @@ spec fn is_too_high(run: Run, inch: Inches, site: Lot, village: Limits) -> Bool 
 
 // A resident whose fence is as low as every limit for its kind is never told to apply.
 pub proof fn a_low_fence_is_allowed(proposal: Plan) {
-  village = proposal.village
+  village = proposal.limits.figures
 
   require every entry in proposal.runs {
     [village.whole_lot, village.front_yard, village.street_corner, village.driveway_corner].all(
@@ -238,7 +241,7 @@ pub proof fn a_low_fence_is_allowed(proposal: Plan) {
 pub proof fn a_towering_fence_is_caught(proposal: Plan, index: Size) {
   require index < proposal.runs.size
 
-  (run, village) = (proposal.runs[index].run, proposal.village)
+  (run, village) = (proposal.runs[index].run, proposal.limits.figures)
 
   require run.height > for_its_kind(run, village, village.whole_lot)
 
@@ -249,7 +252,7 @@ pub proof fn a_towering_fence_is_caught(proposal: Plan, index: Size) {
 pub proof fn a_fence_on_the_street_is_caught(proposal: Plan, index: Size) {
   require index < proposal.runs.size
 
-  (run, site, village) = (proposal.runs[index].run, proposal.site, proposal.village)
+  (run, site, village) = (proposal.runs[index].run, proposal.site, proposal.limits.figures)
 
   require village.front_yard_depth > 0
     and run.height > for_its_kind(run, village, village.front_yard)

@@ -1,9 +1,10 @@
+import ./fixtures { village_limits }
 import ./limits { Heights, sample }
 
 const mid_block = Lot { width: 60 * 12, depth: 100 * 12, streets: [:south] }
 const up_west_line = Run { east: 0, north: 0, bearing: 0, length: 1200, height: 72, openness: 0 }
 
-fn plan_with(runs: [Run]) -> Plan { Plan.of(mid_block, runs, sample) }
+fn plan_with(runs: [Run]) -> Plan { Plan.of(mid_block, runs, village_limits) }
 
 // The start, end and excess of each of a run's stretches.
 fn Plan.excesses(self, index: Size) -> List<(Int, Int, Int)> {
@@ -20,11 +21,11 @@ test "only the part of a tall fence that's in the front yard needs a variance" {
 
 test "runs are checked again when the limits change" {
   var plan = plan_with([up_west_line])
-  plan.set_limits(Limits {
+  plan.set_limits(LimitsInUse.village(Limits {
     ..sample,
     front_yard_depth: 120,
     front_yard: Heights { solid: 60, open: 60 },
-  })
+  }))
 
   expect plan.excesses(0) == [(0, 120, 12)]
 }

@@ -89,7 +89,7 @@ const least_figure_widths = [7, 7, 7, 5, 6]
 fn piece_table(proposal: Plan, index: Size) {
   entry = proposal.runs[index]
   run = entry.run
-  rows = [heading_row()] + entry.pieces.map(piece => piece_row(run, piece, proposal.village))
+  rows = [heading_row()] + entry.pieces.map(piece => piece_row(run, piece, proposal.limits.figures))
   var widths = least_figure_widths
   for row in rows {
     for column, figure in row.figures { widths[column] = max(widths[column], figure.size) }

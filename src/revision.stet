@@ -3,7 +3,7 @@ import json { Json }
 import time { Date }
 import ./application { Applicant }
 import ./fence { Run }
-import ./limits { Limits }
+import ./limits { Limits, LimitsInUse }
 import ./lot { Lot, Side }
 import ./plan { Plan }
 
@@ -17,8 +17,16 @@ pub data Contents {
   applicant: Applicant,
   site: Lot,
   runs: List<Run>,
+  // Records are saved with the limits in these two fields. Read them through `limits()`.
   village: Limits,
   has_sample_limits: Bool,
+}
+
+pub fn Contents.limits(self) -> LimitsInUse {
+  // The claims about saved limits all read them through this, so it needs one of its own.
+  claim result.figures == @village and result.are_samples == @has_sample_limits
+
+  LimitsInUse { figures: @village, are_samples: @has_sample_limits }
 }
 
 // Whether a form could have held this.
@@ -33,20 +41,14 @@ pub fn Contents.changes_since(self, before: Contents) -> List<Part> {
   claim result.has(:resident) == (@applicant != before.applicant)
   claim result.has(:lot) == not is_one_lot(@site, before.site)
   claim result.has(:fence) == (@runs != before.runs)
-  claim result.has(:limits)
-    == (@village != before.village or @has_sample_limits != before.has_sample_limits)
+  claim result.has(:limits) == (@limits() != before.limits())
 
   Part.all.filter(part => match part {
     :resident => @applicant != before.applicant
     :lot => not is_same_lot(@site, before.site)
     :fence => @runs != before.runs
-    :limits => not before.has_limits(@village, @has_sample_limits)
+    :limits => @limits() != before.limits()
   })
-}
-
-// The samples differ from the village's limits, even if their figures are equal.
-pub fn Contents.has_limits(self, village: Limits, are_samples: Bool) -> Bool {
-  @village == village and @has_sample_limits == are_samples
 }
 
 // The order in which the street sides were typed doesn't matter.
@@ -75,15 +77,15 @@ pub data Revision {
 pub Revision is Json { is_saved = true }
 
 // A form as it stands at a counter.
-pub data Form { applicant: Applicant, proposal: Plan, has_sample_limits: Bool }
+pub data Form { applicant: Applicant, proposal: Plan }
 
 pub fn Form.contents(self) -> Contents {
   Contents {
     applicant: @applicant,
     site: @proposal.site,
     runs: @proposal.runs.map(entry => entry.run),
-    village: @proposal.village,
-    has_sample_limits: @has_sample_limits,
+    village: @proposal.limits.figures,
+    has_sample_limits: @proposal.limits.are_samples,
   }
 }
 
@@ -92,8 +94,7 @@ pub spec fn Revision.holds(self, form: Form) -> Bool {
   @contents.applicant == form.applicant
     and is_one_lot(@contents.site, form.proposal.site)
     and @contents.runs == form.proposal.entered()
-    and @contents.village == form.proposal.village
-    and @contents.has_sample_limits == form.has_sample_limits
+    and @contents.limits() == form.proposal.limits
 }
 
 pub fn Form.is_unchanged_since(self, saved: Revision) -> Bool {
@@ -104,9 +105,7 @@ pub fn Form.is_unchanged_since(self, saved: Revision) -> Bool {
 
 pub fn Form.unsaved_draft(self) -> Text { @draft("Not yet saved") }
 
-fn Form.draft(self, stamp: Str) -> Text {
-  application.draft(stamp, @applicant, @proposal, @has_sample_limits)
-}
+fn Form.draft(self, stamp: Str) -> Text { application.draft(stamp, @applicant, @proposal) }
 
 pub fn Form.first_revision(self, number: Ordinal, date: Date) -> Revision {
   claim result.id.number == number and result.id.revision == 1 and result.date == date
@@ -119,7 +118,7 @@ pub fn Form.revision_after(self, previous: Revision, date: Date) -> Revision {
   claim result.date == date
 
   changes = @contents().changes_since(previous.contents)
-  caveat = if previous.contents.has_sample_limits { ", which used sample limits" } else { "" }
+  caveat = if previous.contents.limits().are_samples { ", which used sample limits" } else { "" }
   history: List<Text> = [
     "Replaces revision {previous.id.revision} of {previous.date}{caveat}.",
     "Changed: {changes.map(part => part.name).join(", ")}",
@@ -134,7 +133,7 @@ fn Form.revision(self, id: Id, date: Date, history: [Text]) -> Revision {
   claim result.needs_variance == @proposal.needs_variance()
   claim result.summary == application.summary(@proposal)
   claim any stamp: Text {
-    result.text == application.draft(stamp, @applicant, @proposal, @has_sample_limits)
+    result.text == application.draft(stamp, @applicant, @proposal)
   }
 
   heading: Text = "Application {id.number}, revision {id.revision}, saved {date}"

@@ -7,7 +7,7 @@ test "a later revision says what it replaces, under its title" {
   first = form_for("Ann").first_revision(7, january(5))
   var form = form_for("Ann")
   form.proposal.put_run(0, Run { ..first.contents.runs[0], height: 30 })
-  form.proposal.set_limits(Limits { ..sample, open_from: 60 })
+  form.proposal.set_limits(LimitsInUse.village(Limits { ..sample, open_from: 60 }))
   second = form.revision_after(first, january(7))
   expect second.text.starts_with("""
     APPLICATION FOR A FENCE VARIANCE (DRAFT)
@@ -34,7 +34,7 @@ type Edit =
   | samples
 
 fn Form.apply(edit self, change: Edit) {
-  (site, run) = (copy @proposal.site, @proposal.runs[0].run)
+  (site, run, in_use) = (copy @proposal.site, @proposal.runs[0].run, @proposal.limits)
   match change {
     :name => @applicant.name = "ann"
     :address => @applicant.address = "12 Elm Street"
@@ -47,8 +47,9 @@ fn Form.apply(edit self, change: Edit) {
     })
     :height => @proposal.put_run(0, Run { ..run, height: 49 })
     :new_run => @proposal.put_run(1, run)
-    :percent => @proposal.set_limits(Limits { ..sample, open_from: 51 })
-    :samples => @has_sample_limits = true
+    :percent =>
+      @proposal.set_limits(LimitsInUse { ..in_use, figures: Limits { ..sample, open_from: 51 } })
+    :samples => @proposal.set_limits(LimitsInUse { ..in_use, are_samples: true })
   }
 }
 

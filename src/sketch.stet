@@ -88,7 +88,7 @@ pub fn draw(edit frame: Frame, proposal: Plan, selected: Size) {
 fn draw_zones(edit frame: Frame, grid: Grid, proposal: Plan) {
   for row in 0..=grid.last_row {
     for column in 0..=grid.last_column {
-      zones = proposal.site.zones_at(grid.point_of(column, row), proposal.village)
+      zones = proposal.site.zones_at(grid.point_of(column, row), proposal.limits.figures)
       if zone_mark(zones) is some(mark) {
         put(edit frame, (column, row), mark.glyph, mark.style)
       } else {

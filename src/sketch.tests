@@ -1,4 +1,4 @@
-import ./limits { sample }
+import ./fixtures { plan_for, village_limits }
 import ./lot { Driveway }
 import ./model
 
@@ -11,7 +11,7 @@ fn drawn(proposal: Plan, columns: Int, rows: Int) -> Text {
 test "the sketch shows the zones, the streets and what's too high" {
   driveway = Driveway { side: :south, offset: 720, width: 144 }
   var proposal =
-    Plan.new(Lot { width: 1200, depth: 1200, streets: [:south, :west], driveway }, sample)
+    Plan.new(Lot { width: 1200, depth: 1200, streets: [:south, :west], driveway }, village_limits)
   proposal.put_run(0, Run {
     east: 1200,
     north: 0,
@@ -51,7 +51,7 @@ test "the sketch shows the zones, the streets and what's too high" {
 }
 
 test "any lot can be drawn in any space" (site: Lot, columns: u8, rows: u8) {
-  var proposal = Plan.new(site, sample)
+  var proposal = Plan.new(site, village_limits)
   proposal.put_run(0, Run {
     east: site.width,
     north: site.depth,
@@ -65,7 +65,7 @@ test "any lot can be drawn in any space" (site: Lot, columns: u8, rows: u8) {
 }
 
 test "a gate that's too high isn't hidden by its number" {
-  var proposal = Plan.new(Lot { width: 1200, depth: 1800, streets: [:south] }, sample)
+  var proposal = Plan.new(Lot { width: 1200, depth: 1800, streets: [:south] }, village_limits)
   proposal.put_run(0, Run {
     east: 528,
     north: 120,
@@ -81,7 +81,7 @@ test "a gate that's too high isn't hidden by its number" {
 
 test "every stretch that's too high shows on the map" (seed: u64) {
   job = model.any_job(seed)
-  proposal = Plan.of(job.site, job.runs, job.village)
+  proposal = plan_for(job)
   (columns, rows) = each((23, 16), (9, 9), (4, 7))
   grid = Grid.fit(job.site, columns, rows - legend.size) else panic("there's room for a map")
   cells = drawn(proposal, columns, rows).lines().map(line => line.char_list())

@@ -64,7 +64,7 @@ fn title_bar(state: App) {
 fn limits_warning(state: App) -> Text? {
   if not state.can_read_limits { return "CAN'T READ THE LIMITS" }
   if state.has_new_limits { return "NEW LIMITS: v shows them" }
-  if state.has_sample_limits { "SAMPLE LIMITS: press v" } else { none }
+  if state.limits.are_samples { "SAMPLE LIMITS: press v" } else { none }
 }
 
 // An undo's outcome shares this row, so that it hides no warning and takes no room from the tables.

@@ -81,12 +81,7 @@ fn reopen_the_largest_lot(edit counter: Counter) {
 // The rest of them are copies of application 1, for other residents.
 fn list_two_thousand(edit counter: Counter) {
   elm = office.load_application(1).contents
-  var form = Form {
-    applicant: elm.applicant,
-    proposal: Plan.of(elm.site, elm.runs, elm.village),
-    has_sample_limits: false,
-  }
-
+  var form = Form { applicant: elm.applicant, proposal: Plan.of(elm.site, elm.runs, elm.limits()) }
   for number in 4..=2000 {
     form.applicant.name = "Resident {number}"
     _ = office.save_application(form, none)

@@ -195,5 +195,5 @@ test "heights over 12' that were saved keep their figures" {
   _ = counter.press("v\r42'{done}" + set_height("30'") + "s")
   counter = Counter.start()
   expect counter.press("o\rv{done}e{done}s").contains("Already saved as")
-  expect counter.height() == 30 * 12 and counter.state.village.whole_lot.solid == 42 * 12
+  expect counter.height() == 30 * 12 and counter.state.limits.figures.whole_lot.solid == 42 * 12
 }

@@ -27,7 +27,7 @@ test "limits that can't be saved don't take effect" {
   Fs.free_bytes = 0
   var counter = Counter.start()
   expect counter.press(lower_front_yard).contains("can't be saved")
-  expect counter.state.village == limits.sample and counter.state.has_sample_limits
+  expect counter.state.limits.figures == limits.sample and counter.state.limits.are_samples
 }
 
 test "limits with the last box blank are refused there, and the others are kept" {
@@ -68,12 +68,13 @@ test "a counter that still has sample limits can't replace the village's" {
   expect not first.press("v65{done}").contains("can't be saved")
   _ = second.wait(2s)
   expect second.press(done).contains("another counter has changed them")
-  expect office.load_limits() == first.state.village and first.state.village.open_from == 65
+  expect office.load_limits() == first.state.limits.figures
+    and first.state.limits.figures.open_from == 65
 
   _ = second.press(escape)
   expect second.press("v").contains("65%")
   expect not second.press("70{done}").contains("can't be saved")
-  expect office.load_limits() == limits.Limits { ..first.state.village, open_from: 70 }
+  expect office.load_limits() == limits.Limits { ..first.state.limits.figures, open_from: 70 }
 }
 
 test "once the limits file has gone, a new counter can't put the samples in their place" {
@@ -144,7 +145,7 @@ test "each figure that's saved as a limit was typed, or was read from the file" 
     }
 
     expect office.load_limits().map(village => figures(village)) == on_file
-    expect counter.state.has_sample_limits == (known[at] is none)
-    expect figures(counter.state.village) == (known[at] else figures(limits.sample))
+    expect counter.state.limits.are_samples == (known[at] is none)
+    expect figures(counter.state.limits.figures) == (known[at] else figures(limits.sample))
   }
 }

@@ -3,7 +3,7 @@ import random
 import system { FakeDisk, FakeEnv }
 import /src/fence { Run }
 import /src/length
-import /src/limits
+import /src/limits { LimitsInUse }
 import /src/lot { Driveway, Lot }
 import /src/model { Job, feet }
 import /src/office
@@ -233,7 +233,7 @@ test "under 10,000 feet, columns line up, and every figure and word is whole" (s
   set_time_limit(120s)
   job = any_long_job(seed)
   run = job.runs[0]
-  office.save_limits(job.village, none)
+  office.save_limits(job.village, LimitsInUse.samples())
   var counter = Counter.start()
   screen = counter.press(typed_lot(job.site) + "a" + typed_run(run))
   shown = lined_up_rows(screen)

@@ -1,7 +1,7 @@
 // Following the limits file, which another counter may edit at any time.
 import random
 import system { FakeDisk, FakeEnv }
-import /src/limits
+import /src/limits { LimitsInUse }
 import /src/office
 import ./helpers/clerk { Counter }
 import ./helpers/reading { no_variance, saved_applications }
@@ -129,7 +129,7 @@ fn Office.follow(edit self, event: OfficeEvent) {
 
 fn Office.write_file(self) {
   _ = Fs.files.swap_remove("fence-limits.json")
-  if @on_file is some(village) { office.save_limits(village, none) }
+  if @on_file is some(village) { office.save_limits(village, LimitsInUse.samples()) }
   if @is_damaged { Fs.files["fence-limits.json"] = [] }
 }
 

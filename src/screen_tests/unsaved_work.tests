@@ -29,7 +29,7 @@ test "quitting asks first only if there's work that isn't saved" {
 test "a new form keeps the limits, and nothing of the last resident's" {
   var counter = Counter.start()
   _ = counter.press(lower_front_yard + "rAnn\r\r" + elm_lot + along_the_street + each("sn", "ny"))
-  expect counter.state == App.new(office.load_limits())
+  expect counter.state == App.new(office.starting_limits())
 }
 
 test "Ctrl-C asks just if there's something to lose" {

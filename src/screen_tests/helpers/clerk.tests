@@ -11,7 +11,7 @@ pub data Counter { state: App, session: ui.Session }
 
 // Starts a counter as main does, so it uses the samples unless the folder has a limits file.
 pub fn Counter.start() -> Counter {
-  Counter { state: App.new(office.load_limits()), session: ui.Session.new((80, 24)) }
+  Counter { state: App.new(office.starting_limits()), session: ui.Session.new((80, 24)) }
 }
 
 // Returns the text on the screen after these keys are typed.
