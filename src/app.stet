@@ -18,15 +18,18 @@ pub type Subject = resident | lot | run(Size) | limits
 // A command that throws work away.
 pub type Discard = delete_run | new_form | open(Listing, search: Text) | quit
 
-pub type Mode =
-  | browsing
-  | filling(Subject, Dialog)
-  | reading_draft
-  | finding(Finder)
-  | confirming(Discard)
+pub type Mode = browsing | filling(Subject, Dialog) | reading_draft | finding(Finder)
 
-// How far a Ctrl-C has got. It isn't a Mode, since its question covers any of those and keeps it.
-pub type Interruption = asking | confirmed
+// A question covers whatever is on the screen until the clerk answers it.
+pub type Question =
+  | discard(Discard)
+  // Whether a form with a new name or address is another application.
+  | numbering(limits_when_asked: LimitsInUse)
+  // Whether Ctrl-C should end the program. Only this one can cover another question.
+  | interruption
+
+// How the clerk has chosen to end the program.
+pub type Ending = quit | interrupted
 
 // What the clerk chose for a form whose name or address differs from its revision's.
 pub type Numbering = another_application | keep_number
@@ -62,9 +65,8 @@ pub type App {
   // Another counter's edit is news until the clerk next saves something or starts a new form.
   pub readonly has_new_limits: Bool = false,
   pub readonly can_read_limits: Bool = true,
-  // The limits as they were at `s`, while the clerk is asked about the number. Like an
-  // Interruption, this question isn't a Mode, since it covers either the form or the draft.
-  pub readonly pending_save: LimitsInUse? = none,
+  // The last is on top, and is the one that the clerk can answer.
+  pub readonly questions: List<Question> = [],
   last_save: Save? = none,
   // Oldest first. The whole App is copied at every key, so its copies share these.
   history: List<Frozen<Snapshot>> = [],
@@ -72,7 +74,7 @@ pub type App {
   pub readonly undo_outcome: UndoOutcome? = none,
   pub selected: Size = 0,
   pub mode: Mode = :browsing,
-  pub interruption: Interruption? = none,
+  pub readonly ending: Ending? = none,
 }
   // The fence is always checked against the limits that the clerk sees.
   claim if @proposal is some(current) { current.limits == @limits }
@@ -177,19 +179,21 @@ fn App.has_new_resident(self) -> Bool {
 // Saves the form, unless it may be someone else's by now. Then it asks first.
 pub fn App.request_save(edit self) {
   claim if old @base is some(saved) and saved.contents.applicant != old @applicant {
-    @pending_save == @limits and App.save_form never called
+    @questions == old @questions + [Question.numbering(@limits)] and App.save_form never called
   } else {
     App.save_form called
   }
 
-  if @has_new_resident() { @pending_save = @limits } else { @save_form(none) }
+  if @has_new_resident() { @questions.push(:numbering(@limits)) } else { @save_form(none) }
 }
 
-pub fn App.cancel_save(edit self) { @pending_save = none }
+pub spec fn App.is_asking_about_number(self) -> Bool {
+  any question in @questions { question is :numbering(_) }
+}
 
 // `choice` is none if the clerk wasn't asked.
 pub fn App.save_form(edit self, choice: Numbering?) {
-  proved require if choice is none { not @has_new_resident() } else { @pending_save is not none }
+  proved require if choice is none { not @has_new_resident() } else { @is_asking_about_number() }
 
   // An application's name and address only change if the clerk chose to keep its number.
   claim before office.save_application(form, base) {
@@ -208,7 +212,10 @@ pub fn App.save_form(edit self, choice: Numbering?) {
   }
 
   // New limits stop the save even if the screen took them up while the question covered it.
-  spec is_outdated = old @pending_save is some(seen) and seen != old @limits
+  spec is_outdated = any question in old @questions {
+    question is :numbering(seen) and seen != old @limits
+  }
+
   claim if is_outdated { office.save_application never called }
 
   // Otherwise it's written whenever the file agrees. The clerk is told so just if it was.
@@ -237,12 +244,12 @@ pub fn App.save_form(edit self, choice: Numbering?) {
   }
 
   @last_save = Save { contents: form.contents(), outcome }
-  (@pending_save, @undo_outcome) = (none, none)
+  (@questions, @undo_outcome) = ([], none)
 }
 
 fn App.news_since_asking(self) -> LimitsNews? {
-  seen = try @pending_save
-  if seen == @limits { none } else { :changed }
+  has_changed = @questions.any(question => question is :numbering(seen) and seen != @limits)
+  if has_changed { :changed } else { none }
 }
 
 // `previous` is the revision that the form follows, or none for a new application.
@@ -263,7 +270,7 @@ spec fn agrees_with_file(in_use: LimitsInUse, on_file: Limits?) -> Bool {
 
 // Keeps the screen up to date with the limits in the file.
 pub fn App.watch_limits(edit self) {
-  claim @has_fence_of(old self) and @pending_save == old @pending_save
+  claim @has_fence_of(old self) and @questions == old @questions
   claim if old @mode is not :filling(:limits, _) { office.load_limits called }
   claim every office.load_limits() returned saved { agrees_with_file(@limits, saved) }
 
@@ -326,6 +333,40 @@ fn App.is_saved(self) -> Bool {
 
   (some(form), some(saved)) = (@form(), @base) else return false
   form.is_unchanged_since(saved) and @save_outcome() is not some(:failed(_))
+}
+
+// Asks first, unless nothing would be lost. Either way, the clerk leaves the list or the draft.
+pub fn App.request(edit self, discard: Discard) {
+  has_to_ask = discard is :delete_run or @has_unsaved_work()
+  @mode = :browsing
+  if has_to_ask { @questions.push(:discard(discard)) } else { @carry_out(discard) }
+}
+
+pub fn App.carry_out(edit self, discard: Discard) {
+  match discard {
+    :delete_run => @delete_selected_run()
+    :new_form => @start_over()
+    :open(chosen, search) => @open_chosen(chosen, search)
+    :quit => @ending = :quit
+  }
+}
+
+// Returns whether it asks. It doesn't if there's nothing to lose, or at a second Ctrl-C.
+pub fn App.ask_before_interrupting(edit self) -> Bool {
+  claim @questions == if result { old @questions + [Question.interruption] } else { old @questions }
+
+  has_to_ask = not @questions.has(:interruption) and @has_unsaved_work()
+  if has_to_ask { @questions.push(:interruption) }
+  has_to_ask
+}
+
+pub fn App.interrupt(edit self) { @ending = :interrupted }
+
+// Uncovers whatever was under the top question.
+pub fn App.dismiss_question(edit self) {
+  claim @questions == (old @questions)[..old @questions.size - 1]
+
+  _ = @questions.pop() else panic("a question is up")
 }
 
 // Clears the form for the next resident.

@@ -38,7 +38,7 @@ test "no save that begins after the limits are lowered uses the old ones" {
         counter.answer(:resident, ["Resident {attempt}"])
         is_after_the_edit = office.load_limits() != sample
         counter.request_save()
-        if counter.pending_save is not none { counter.save_form(:keep_number) }
+        if not counter.questions.is_empty() { counter.save_form(:keep_number) }
         some(:saved(path)) = counter.save_outcome() else continue
         saves += 1
         expect Fs.files[path].utf8() == counter.draft_text()

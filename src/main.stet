@@ -48,7 +48,7 @@ fn main() -> u8 {
   }
 
   match ending {
-    :quit if app.interruption != :confirmed => 0
+    :quit if app.ending != :interrupted => 0
     :quit | :interrupted => 130  // as a shell reports Ctrl-C
   }
 }

@@ -38,18 +38,20 @@ pub fn show(edit state: App) {
   if ui.every("limits", time_between_checks) { state.watch_limits() }
   title_bar(state)
   if state.mode is :finding(_) { list_screen(edit state) } else { form_screen(edit state) }
-  interruption(edit state)
+  questions(edit state)
+
+  // A Ctrl-C that isn't taken here ends the program.
+  ui.intercept_keys(event => event is :key(:char('c'), :ctrl) and state.ask_before_interrupting())
+  if state.ending is not none { ui.quit() }
 }
 
 fn form_screen(edit state: App) {
   if state.mode is :reading_draft { draft_screen(edit state) } else { main_screen(edit state) }
   if state.run_count() > 0 and is_given(:save) { state.request_save() }
-  if is_given(:quit) { request(edit state, :quit) }
+  if is_given(:quit) { state.request(:quit) }
   news_line(state)
   key_help(state)
   show_dialog(edit state)
-  save_question(edit state)
-  if state.mode is :confirming(discard) { confirmation(edit state, discard) }
 }
 
 fn title_bar(state: App) {
@@ -141,7 +143,7 @@ fn commands(edit state: App) {
 
   if state.run_count() > 0 {
     if is_given(:edit_run) { state.open_dialog(:run(state.selected)) }
-    if is_given(:delete_run) { request(edit state, :delete_run) }
+    if is_given(:delete_run) { state.request(:delete_run) }
     if is_given(:draft) { state.mode = :reading_draft }
   }
 
@@ -152,15 +154,14 @@ fn commands(edit state: App) {
 
   if is_given(:limits) { state.open_dialog(:limits) }
   if is_given(:open) { state.show_list() }
-  if is_given(:new_form) { request(edit state, :new_form) }
+  if is_given(:new_form) { state.request(:new_form) }
 }
 
 fn is_given(command: Command) -> Bool { is_letter_pressed(command.letter, command.help) }
 
 // With every command but undo on offer, the usual spacing would take a second row of 80 columns.
 fn key_help(state: App) {
-  is_asking = state.interruption is not none or state.pending_save is not none
-  offers_all = state.mode is :browsing and not is_asking and state.run_count() > 0
+  offers_all = state.mode is :browsing and state.questions.is_empty() and state.run_count() > 0
   if not offers_all or state.can_undo() { return ui.key_help() }
   ui.styled_text(Command.all.filter(command => command is not :undo).flat_map(command => [
     tui.Run { text: "{command.letter}", style: Style { bold: true } },
@@ -198,7 +199,7 @@ fn list_screen(edit state: App) {
   if not is_entered { return }
   chosen = list.chosen() else return
   refusal: Unopenable = match chosen.state {
-    :whole(_) => return request(edit state, :open(chosen, list.search))
+    :whole(_) => return state.request(:open(chosen, list.search))
     :text_only => :text_only(chosen.id)
     :damaged => :damaged(chosen.id)
   }
@@ -231,8 +232,20 @@ fn dialog_title(subject: Subject) -> Text {
   }
 }
 
-fn save_question(edit state: App) {
-  if state.pending_save is none { return }
+// Each is drawn over the one before, and only the last takes keys.
+fn questions(edit state: App) {
+  for at in 0..state.questions.size {
+    match state.questions[at] {
+      :discard(discard) => discard_question(edit state, discard)
+      :numbering(_) => numbering_question(edit state)
+      :interruption => interruption_question(edit state)
+    }
+  }
+}
+
+fn numbering_question(edit state: App) {
+  proved require state.is_asking_about_number()
+
   saved = state.base else panic("only a numbered form is asked about")
   var choice: Numbering? = none, is_canceled = false
   ui.dialog("numbering", "Is this another application?", width: :fixed(72), gap: 1, () => {
@@ -248,7 +261,7 @@ fn save_question(edit state: App) {
     is_canceled = is_letter_pressed('n', "back") or ui.is_pressed(:escape)
   })
 
-  if choice is not none { state.save_form(choice) } else if is_canceled { state.cancel_save() }
+  if choice is not none { state.save_form(choice) } else if is_canceled { state.dismiss_question() }
 }
 
 fn saved_resident(saved: Revision) {
@@ -267,26 +280,7 @@ fn resident_row(title: Str, answer: Str) {
   })
 }
 
-// Asks first, unless nothing would be lost.
-fn request(edit state: App, discard: Discard) {
-  if discard is :delete_run or state.has_unsaved_work() {
-    state.mode = :confirming(discard)
-  } else {
-    carry_out(edit state, discard)
-  }
-}
-
-fn carry_out(edit state: App, discard: Discard) {
-  state.mode = :browsing
-  match discard {
-    :delete_run => state.delete_selected_run()
-    :new_form => state.start_over()
-    :open(chosen, search) => state.open_chosen(chosen, search)
-    :quit => ui.quit()
-  }
-}
-
-fn confirmation(edit state: App, discard: Discard) {
+fn discard_question(edit state: App, discard: Discard) {
   question: Text = match discard {
     :delete_run => "Delete run {state.selected + 1}?"
     :new_form => "This form isn't saved. Start a new one anyway?"
@@ -295,26 +289,13 @@ fn confirmation(edit state: App, discard: Discard) {
   }
 
   is_sure = ask("confirmation", question) else return
-  if is_sure { carry_out(edit state, discard) } else { state.mode = :browsing }
+  state.dismiss_question()
+  if is_sure { state.carry_out(discard) }
 }
 
-// A Ctrl-C that isn't taken here ends the program, as a second one does.
-fn interruption(edit state: App) {
-  ui.intercept_keys(event => {
-    has_to_ask =
-      event is :key(:char('c'), :ctrl) and state.interruption is none and state.has_unsaved_work()
-    if has_to_ask { state.interruption = :asking }
-    has_to_ask
-  })
-
-  if state.interruption is none { return }
+fn interruption_question(edit state: App) {
   is_sure = ask("interruption", quit_question) else return
-  if is_sure {
-    state.interruption = :confirmed
-    ui.quit()
-  } else {
-    state.interruption = none
-  }
+  if is_sure { state.interrupt() } else { state.dismiss_question() }
 }
 
 // Returns none until the clerk has answered.
