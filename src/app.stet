@@ -39,7 +39,11 @@ data Save { contents: Contents, outcome: SaveOutcome }
 
 pub type SaveOutcome =
   | saved(path: Text)
-  | already_saved(path: Text, file: office.TextFile)
+  | already_saved(path: Text)
+  // The revision was on record already, but its text had gone.
+  | written_again(path: Text)
+  // The revision is on record, but a file with its text's name says something else.
+  | text_altered(path: Text)
   // The revision is on record, but there's nothing to print.
   | without_text(reason: Text)
   | failed(reason: Text)
@@ -225,7 +229,8 @@ pub fn App.save_form(edit self, choice: Numbering?) {
   }
 
   claim (@last_save?.outcome is not some(:failed(_))) == (office.save_application returned _)
-  claim (@last_save?.outcome is some(:saved(_) | :already_saved(_, _)))
+  claim (@last_save?.outcome
+      is some(:saved(_) | :already_saved(_) | :written_again(_) | :text_altered(_)))
     == (office.write_text returned _)
   claim before office.write_text(printed) {
     last office.save_application returned saved and printed == saved
@@ -240,7 +245,7 @@ pub fn App.save_form(edit self, choice: Numbering?) {
   outcome: SaveOutcome = match news {
     some(:changed) => :failed("another counter changed the limits. Check the result, and press s.")
     some(:unreadable(reason)) => :failed("the village's limits can't be read: {reason}")
-    none => @file(form, if choice is some(:another_application) { none } else { @base })
+    none => @write_revision(form, if choice is some(:another_application) { none } else { @base })
   }
 
   @last_save = Save { contents: form.contents(), outcome }
@@ -253,14 +258,20 @@ fn App.news_since_asking(self) -> LimitsNews? {
 }
 
 // `previous` is the revision that the form follows, or none for a new application.
-fn App.file(edit self, form: Form, previous: Revision?) -> SaveOutcome {
+fn App.write_revision(edit self, form: Form, previous: Revision?) -> SaveOutcome {
   saved = office.save_application(form, previous) catch e { return :failed("{e}") }
   is_new = previous?.id != saved.id
   (@base, @has_new_limits) = (saved, false)
 
   path = office.text_path(saved.id)
-  file = office.write_text(saved) catch e { return :without_text("{e}") }
-  if is_new and file is not :altered { :saved(path) } else { :already_saved(path, file) }
+  text_file = office.write_text(saved) catch e { return :without_text("{e}") }
+  match text_file {
+    // Even a new revision's text can find its name just taken, and that file mustn't be printed.
+    :altered => :text_altered(path)
+    :written | :intact if is_new => :saved(path)
+    :written => :written_again(path)
+    :intact => :already_saved(path)
+  }
 }
 
 // Whether the limits file has no news for a counter. `on_file` is none if there's no such file.

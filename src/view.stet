@@ -94,10 +94,9 @@ fn save_line(state: App) {
   outcome = state.save_outcome() else return outdated_line(state)
   match outcome {
     :saved(path) => ui.label("Saved as {path}", style: success)
-    :already_saved(path, :intact) => ui.label("Already saved as {path}", style: success)
-    :already_saved(path, :written) =>
-      ui.text("Already saved as {path} (written again)", style: success)
-    :already_saved(path, :altered) => ui.text(
+    :already_saved(path) => ui.label("Already saved as {path}", style: success)
+    :written_again(path) => ui.text("Already saved as {path} (written again)", style: success)
+    :text_altered(path) => ui.text(
       "Already saved as {path}, but that file now says something else. Move it away, and press s.",
       style: ui.theme().error,
     )

@@ -166,7 +166,8 @@ test "whatever happens to the limits file, the screen and each application give 
     expect screen.contains("NEW LIMITS") == (expected.is_news and not expected.saw_damage)
     expect screen.contains("SAMPLE LIMITS") == (expected.known is none and not expected.saw_damage)
     expect saved_applications().size == expected.saves
-    if counter.state.save_outcome() is some(:saved(path) | :already_saved(path, _)) {
+    if counter.state.save_outcome()
+        is some(:saved(path) | :already_saved(path) | :written_again(path) | :text_altered(path)) {
       expect Fs.files[path].contains("NOT FOR FILING") == (expected.known is none)
       expect Fs.files[path].contains(
         "at least {(expected.known else limits.sample).open_from}% open"
