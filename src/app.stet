@@ -338,6 +338,8 @@ fn App.is_saved(self) -> Bool {
   claim if result {
     @base is some(kept)
       and kept.contents.applicant == @applicant
+      and @proposal is some(current)
+      and revision.is_one_lot(kept.contents.site, current.site)
       and kept.contents.runs == @entered()
       and kept.contents.limits() == @limits
   }

@@ -57,7 +57,7 @@ fn is_same_lot(site: Lot, other: Lot) -> Bool {
     and Side.all.all(side => site.streets.has(side) == other.streets.has(side))
 }
 
-spec fn is_one_lot(site: Lot, other: Lot) -> Bool {
+pub spec fn is_one_lot(site: Lot, other: Lot) -> Bool {
   site.width == other.width
     and site.depth == other.depth
     and site.driveway == other.driveway
