@@ -393,12 +393,17 @@ pub fn App.start_over(edit self) {
 pub fn App.show_list(edit self) {
   claim self == App { ..old self, mode: @mode }
 
-  @mode = :finding(read_list(""))
+  @mode = :finding(Finder.read(""))
 }
 
-fn read_list(search: Str) -> Finder {
-  Finder { listings: office.list_applications(), search } catch e {
-    Finder { listings: [], search, failure: "{e}" }
+// Enter in the list. A row that's known not to open is refused as it stands, without asking about
+// the form or reading the list again.
+pub fn App.request_open(edit self) {
+  :finding(list) = edit @mode else panic("the list isn't open")
+  chosen = list.chosen() else return
+  match chosen.state {
+    :whole(_) => @request(:open(chosen, list.search))
+    :unopenable(reason) => list.refuse_to_open(chosen.id.number, "{reason}")
   }
 }
 
@@ -418,10 +423,10 @@ pub fn App.open_chosen(edit self, chosen: Listing, search: Str) {
   }
 
   {
-    office.check_same_resident(chosen)
+    finder.check_same_resident(chosen)
     @reopen(chosen.id.number)
   } catch e {
-    var list = read_list(search)
+    var list = Finder.read(search)
     list.refuse_to_open(chosen.id.number, "{e}")
     @mode = :finding(list)
   }

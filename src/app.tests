@@ -95,7 +95,9 @@ test "an application that can't be opened leaves the form as it was" {
   Fs.files["fence-applications/application-{text_only}.txt"] = []
   Fs.files["fence-records/application-{damaged}.record"] = []
   var counter = counter_with_a_fence()
-  expect counter.reopen(each(text_only, damaged, gone)) fails office.Unopenable(_)
+  expect counter.reopen(text_only) fails office.Unopenable.text_only(_)
+  expect counter.reopen(damaged) fails office.Unopenable.damaged(_)
+  expect counter.reopen(gone) fails office.FilesGone(_)
   expect counter == counter_with_a_fence()
 }
 

@@ -2,11 +2,12 @@
 import time { Date }
 import unicode
 import ./application { Applicant }
-import ./revision { Id, Ordinal }
+import ./office { FilesGone, Unopenable }
+import ./revision { Id, Ordinal, Revision }
 
 // An application, as of its latest revision.
 pub data Listing { id: Id, state: State }
-pub type State = whole(Details) | text_only | damaged
+pub type State = whole(Details) | unopenable(Unopenable)
 pub data Details { date: Date, applicant: Applicant, outcome: Outcome }
 
 // The samples say nothing of whether the village's limits need a variance.
@@ -14,6 +15,42 @@ pub table Outcome | title: Str {
   variance        | "variance"
   no_variance     | "no variance"
   samples         | "samples"
+}
+
+// Highest number first.
+pub fn list_applications() -> List<Listing> {
+  claim never uses files except [files.read]
+
+  ids = office.latest_revisions().map((number, revision) => Id { number, revision })
+  ids.sorted_by(id => -id.number).map(id => Listing { id, state: state_of(id) })
+}
+
+// If its files have been removed since it was listed, the number may be someone else's by now.
+// Later revisions aren't compared, since one of them may have corrected the name.
+pub fn check_same_resident(listed: Listing) {
+  claim never uses files except [files.read]
+
+  Id { number, revision } = listed.id
+  latest = office.latest_revisions().get(number) else fail FilesGone { number }
+  on_file = state_of(Id { number, revision: min(revision, latest) })
+  if (listed.state, on_file) is (:whole(seen), :whole(found))
+      and seen.applicant != found.applicant {
+    fail FilesGone { number }
+  }
+}
+
+fn state_of(id: Id) -> State {
+  saved = office.load_revision(id) catch reason { return :unopenable(reason) }
+  :whole(Details {
+    date: saved.date,
+    applicant: saved.contents.applicant,
+    outcome: outcome_of(saved),
+  })
+}
+
+fn outcome_of(saved: Revision) -> Outcome {
+  if saved.contents.limits().are_samples { return :samples }
+  if saved.needs_variance { :variance } else { :no_variance }
 }
 
 pub data Finder {
@@ -25,6 +62,12 @@ pub data Finder {
   failure: Text? = none,
   // Why the clerk's choice couldn't be opened.
   open_refusal: Text? = none,
+}
+
+pub fn Finder.read(search: Str) -> Finder {
+  Finder { listings: list_applications(), search } catch e {
+    Finder { listings: [], search, failure: "{e}" }
+  }
 }
 
 // The application that Enter would open.

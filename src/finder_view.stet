@@ -33,6 +33,7 @@ fn search_box(edit list: Finder) -> Bool {
   is_entered
 }
 
+// Returns the position in `shown` that's now chosen, or none if the blank row is highlighted.
 fn listing_table(shown: [Listing], selected: Size?) -> Size? {
   columns = [
     ui.TableColumn { title: "No.", width: :fit, align: :right },
@@ -60,7 +61,8 @@ fn listing_table(shown: [Listing], selected: Size?) -> Size? {
     },
   )
 
-  if is_leaving_blank { 0 } else { Size.of(highlighted - blanks) }
+  if is_leaving_blank { return 0 }
+  if highlighted < blanks { none } else { highlighted - blanks }
 }
 
 fn cells(listing: Listing) -> [Text; 6] {
@@ -74,7 +76,7 @@ fn cells(listing: Listing) -> [Text; 6] {
       details.applicant.address,
       details.outcome.title,
     ]
-    :text_only => [number, "", "", "", "", "text only"]
-    :damaged => [number, revision, "", "", "", "damaged"]
+    :unopenable(:text_only(_)) => [number, "", "", "", "", "text only"]
+    :unopenable(:damaged(_)) => [number, revision, "", "", "", "damaged"]
   }
 }

@@ -6,7 +6,6 @@ import sha256
 import system
 import time { Date }
 import zone
-import ./finder { Details, Listing }
 import ./limits { Limits, LimitsInUse }
 import ./revision { Form, Id, Ordinal, Revision }
 
@@ -80,7 +79,7 @@ pub fn text_path(id: Id) -> Text { Kind.text.path(id).display() }
 
 // The latest revision of each application, going by the names of its records and its texts. Texts
 // are listed first, so that one that's being saved isn't seen without its record.
-fn latest_revisions() -> Map<Ordinal, Ordinal> {
+pub fn latest_revisions() -> Map<Ordinal, Ordinal> {
   var latest = Map<Ordinal, Ordinal>()
   for kind in [Kind.text, Kind.record] {
     names = io.list_names(kind.folder) catch io.Error { reason: :missing, .. } { continue }
@@ -93,17 +92,22 @@ fn latest_revisions() -> Map<Ordinal, Ordinal> {
   latest
 }
 
-// Why an application can't be opened.
-pub type Unopenable = text_only(Id) | damaged(Id) | gone(Ordinal)
+// Why an application that's in the folder can't be opened.
+pub type Unopenable = text_only(Id) | damaged(Id)
 
 pub Unopenable is Shown {
   fn text(self) -> LogLine {
     match self {
       :text_only(id) => "application {id.number} was saved as text only."
       :damaged(id) => "application {id.number} is damaged: revision {id.revision} can't be read."
-      :gone(number) => "application {number}'s files have gone."
     }
   }
+}
+
+pub data FilesGone { number: Ordinal }
+
+pub FilesGone is Shown {
+  fn text(self) -> LogLine { "application {@number}'s files have gone." }
 }
 
 // Returns its latest revision. If that can't be read, no earlier one stands in for it.
@@ -121,50 +125,11 @@ pub fn load_application(number: Ordinal) -> Revision {
     }
   }
 
-  revision = latest_revisions().get(number) else fail Unopenable.gone(number)
+  revision = latest_revisions().get(number) else fail FilesGone { number }
   load_revision(Id { number, revision })
 }
 
-// Highest number first.
-pub fn list_applications() -> List<Listing> {
-  claim never uses files except [files.read]
-
-  ids = latest_revisions().map((number, revision) => Id { number, revision })
-  ids.sorted_by(id => -id.number).map(id => Listing { id, state: state_of(id) })
-}
-
-// If its files have been removed since it was listed, the number may be someone else's by now.
-// Later revisions aren't compared, since one of them may have corrected the name.
-pub fn check_same_resident(listed: Listing) {
-  claim never uses files except [files.read]
-
-  Id { number, revision } = listed.id
-  latest = latest_revisions().get(number) else fail Unopenable.gone(number)
-  on_file = state_of(Id { number, revision: min(revision, latest) })
-  if (listed.state, on_file) is (:whole(seen), :whole(found))
-      and seen.applicant != found.applicant {
-    fail Unopenable.gone(number)
-  }
-}
-
-fn state_of(id: Id) -> finder.State {
-  saved = load_revision(id) catch e {
-    return if e is :text_only(_) { :text_only } else { :damaged }
-  }
-
-  :whole(Details {
-    date: saved.date,
-    applicant: saved.contents.applicant,
-    outcome: outcome_of(saved),
-  })
-}
-
-fn outcome_of(saved: Revision) -> finder.Outcome {
-  if saved.contents.limits().are_samples { return :samples }
-  if saved.needs_variance { :variance } else { :no_variance }
-}
-
-fn load_revision(id: Id) -> Revision {
+pub fn load_revision(id: Id) -> Revision {
   record = io.read(Kind.record.path(id)) catch e {
     // Before there were records, there were no later revisions either.
     fail if e.reason is :missing and id.revision == 1 {

@@ -1,6 +1,7 @@
 import sim
 import system { FakeDisk, FakeEnv }
 import tasks
+import ./finder
 import ./fixtures { form_for, village_limits }
 import ./limits { sample }
 
@@ -263,14 +264,14 @@ test "a list that's read during a save shows no damage" {
     0 => expect try_to_save("Bob", first) is not none
     1 => expect try_to_save("Cy", none) is not none
     else => for _ in 0..8 {
-      expect list_applications().all(listing => listing.state is :whole(_))
+      expect finder.list_applications().all(listing => listing.state is :whole(_))
     }
   }))
 }
 
 // `outcome` is that of saving Bob after `base`, which is Ann's or else none.
 fn check_previous_or_whole(base: Revision?, outcome: Revision?) {
-  found = if list_applications().is_empty() { none } else { history().last() }
+  found = if finder.list_applications().is_empty() { none } else { history().last() }
   if outcome is some(saved) {
     expect found == saved and Fs.files[text_path(saved.id)] == saved.text
   }

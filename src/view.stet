@@ -190,20 +190,7 @@ fn draft_screen(edit state: App) {
 fn list_screen(edit state: App) {
   :finding(list) = edit state.mode else panic("the list isn't open")
   is_entered = finder_view.show(edit list)
-  if ui.is_pressed(:escape) {
-    state.mode = :browsing
-    return
-  }
-
-  if not is_entered { return }
-  chosen = list.chosen() else return
-  refusal: Unopenable = match chosen.state {
-    :whole(_) => return state.request(:open(chosen, list.search))
-    :text_only => :text_only(chosen.id)
-    :damaged => :damaged(chosen.id)
-  }
-
-  list.refuse_to_open(chosen.id.number, "{refusal}")
+  if ui.is_pressed(:escape) { state.mode = :browsing } else if is_entered { state.request_open() }
 }
 
 fn show_dialog(edit state: App) {

@@ -2,6 +2,7 @@
 import random
 import system { FakeDisk, FakeEnv }
 import /src/application { Applicant }
+import /src/finder
 import /src/office
 import ./helpers/clerk { Counter, counter_with_elm }
 import ./helpers/reading {
@@ -171,7 +172,7 @@ test "under the samples, the village's application can't be revised by k, but a 
 
 // Whose each application is, by its number.
 fn residents_on_file() -> Map<Int, Applicant> {
-  Map.of(office.list_applications(), listing => {
+  Map.of(finder.list_applications(), listing => {
     (Int(listing.id.number), office.load_application(listing.id.number).contents.applicant)
   })
 }
