@@ -12,26 +12,12 @@ import ./plan { Plan }
 import ./revision { Contents, Form, Ordinal, Revision }
 import ./run_dialog
 
-part app/saving, app/shared_limits
+part app/opening, app/questions, app/saving, app/shared_limits
 
 // What a dialog asks about. A run's index is just past the last if it's a new one.
 pub type Subject = resident | lot | run(Size) | limits
 
-// A command that throws work away.
-pub type Discard = delete_run | new_form | open(Listing, search: Text) | quit
-
 pub type Mode = browsing | filling(Subject, Dialog) | reading_draft | finding(Finder)
-
-// A question covers whatever is on the screen until the clerk answers it.
-pub type Question =
-  | discard(Discard)
-  // Whether a form with a new name or address is another application.
-  | numbering(limits_when_asked: LimitsInUse)
-  // Whether Ctrl-C should end the program. Only this one can cover another question.
-  | interruption
-
-// How the clerk has chosen to end the program.
-pub type Ending = quit | interrupted
 
 // What the clerk can take back.
 pub type Change = resident | lot | added_run(Size) | edited_run(Size) | deleted_run(Size)
@@ -158,121 +144,12 @@ pub fn App.draft_text(self) -> Text? {
   form.unsaved_draft()
 }
 
-pub spec fn App.is_asking_about_number(self) -> Bool {
-  any question in @questions { question is :numbering(_) }
-}
-
-pub fn App.has_unsaved_work(self) -> Bool {
-  if @mode is :filling(subject, answers) and answers.entries != @fill_dialog(subject).entries {
-    return true
-  }
-
-  // A form that's been taken back to blank may still have a revision, which it no longer matches.
-  (@proposal is not none or @applicant != Applicant {} or @base is not none) and not @is_saved()
-}
-
-// Asks first, unless nothing would be lost. Either way, the clerk leaves the list or the draft.
-pub fn App.request(edit self, discard: Discard) {
-  has_to_ask = discard is :delete_run or @has_unsaved_work()
-  @mode = :browsing
-  if has_to_ask { @questions.push(:discard(discard)) } else { @carry_out(discard) }
-}
-
-pub fn App.carry_out(edit self, discard: Discard) {
-  match discard {
-    :delete_run => @delete_selected_run()
-    :new_form => @start_over()
-    :open(chosen, search) => @open_chosen(chosen, search)
-    :quit => @ending = :quit
-  }
-}
-
-// Returns whether it asks. It doesn't if there's nothing to lose, or at a second Ctrl-C.
-pub fn App.ask_before_interrupting(edit self) -> Bool {
-  claim @questions == if result { old @questions + [Question.interruption] } else { old @questions }
-
-  has_to_ask = not @questions.has(:interruption) and @has_unsaved_work()
-  if has_to_ask { @questions.push(:interruption) }
-  has_to_ask
-}
-
-pub fn App.interrupt(edit self) { @ending = :interrupted }
-
-// Uncovers whatever was under the top question.
-pub fn App.dismiss_question(edit self) {
-  claim @questions == (old @questions)[..old @questions.size - 1]
-
-  _ = @questions.pop() else panic("a question is up")
-}
-
 // Clears the form for the next resident.
 pub fn App.start_over(edit self) {
   claim @limits == old @limits and @proposal is none and @applicant == Applicant {}
   claim @history.is_empty()
 
   self = App { limits: @limits, can_read_limits: @can_read_limits }
-}
-
-pub fn App.show_list(edit self) {
-  claim self == App { ..old self, mode: @mode }
-
-  @mode = :finding(Finder.read(""))
-}
-
-// Enter in the list. A row that's known not to open is refused as it stands, without asking about
-// the form or reading the list again.
-pub fn App.request_open(edit self) {
-  :finding(list) = edit @mode else panic("the list isn't open")
-  chosen = list.chosen() else return
-  match chosen.state {
-    :whole(_) => @request(:open(chosen, list.search))
-    :unopenable(reason) => list.refuse_to_open(chosen.id.number, "{reason}")
-  }
-}
-
-// Opens the application that the clerk found by this search, or else goes back to the list.
-pub fn App.open_chosen(edit self, chosen: Listing, search: Str) {
-  // A refusal has its reason, keeps the search, and leaves nothing chosen that could open.
-  claim if office.load_application returned _ {
-    @mode is :browsing and @base?.id.number == chosen.id.number
-  } else {
-    self == App { ..old self, mode: @mode }
-      and @mode is :finding(list)
-      and list.open_refusal is not none
-      and list.search == search
-      and (if list.chosen() is some(next) {
-        next.id.number == chosen.id.number and next.state is not :whole(_)
-      })
-  }
-
-  {
-    finder.check_same_resident(chosen)
-    @reopen(chosen.id.number)
-  } catch e {
-    var list = Finder.read(search)
-    list.refuse_to_open(chosen.id.number, "{e}")
-    @mode = :finding(list)
-  }
-}
-
-// Puts an application's latest revision in place of the form.
-pub fn App.reopen(edit self, number: Ordinal) {
-  claim never uses files except [files.read]
-  claim succeeds == (office.load_application returned _)
-  claim if fails { self == old self } else { @history.is_empty() }
-  claim @limits == old @limits
-  claim every office.load_application(asked) returned saved {
-    asked == number
-      and @base == saved
-      and @applicant == saved.contents.applicant
-      and @proposal?.site == saved.contents.site
-      and @entered() == saved.contents.runs
-  }
-
-  saved = office.load_application(number)
-  Contents { applicant, site, runs, .. } = saved.contents
-  @start_over()
-  (@applicant, @proposal, @base) = (applicant, Plan.of(site, runs, @limits), saved)
 }
 
 pub fn App.delete_selected_run(edit self) {
