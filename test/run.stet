@@ -26,7 +26,7 @@ fn check_file(path: Path, expected: Str) {
   if not text.contains(expected) { panic("the file doesn't have {expected}, but {text}") }
 }
 
-// This is the example in README.md.
+// Nobody has entered the village's limits yet, so this is saved under the samples.
 fn serve_a_corner_lot(edit counter: Counter) {
   counter.press("rAnn Lee\r12 Elm Street\rl100\r150\rS W\rS\r60\r12\r", "Lot: 100' by 150'")
   counter.press("a0\r0\rE\r100\r3'6\r0\r", "3 stretches, 50' in all")

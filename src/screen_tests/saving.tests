@@ -12,6 +12,19 @@ import ./helpers/typing {
 
 with Env = FakeEnv.new(), Fs, Disk, FileInfo, FileControl = FakeDisk.new()
 
+test "the example in README.md runs as shown" {
+  var counter = Counter.start()
+  _ = counter.press("v50\r6\r6\r25\r3'6\r4\r30\r2'6\r3\r10\r2'6\r3\r")
+  _ = counter.press("rVillage Library\r12 Elm Street\r")
+  _ = counter.press("l100\r150\rS W\rS\r60\r12\r")
+  expect counter.press("a0\r0\rE\r100\r3'6\r0\r").contains("3 stretches, 50' in all.")
+  expect counter.press("ps").contains("Saved as fence-applications/application-1.txt")
+  expect not Fs.files[first_text].contains("NOT FOR FILING")
+  _ = counter.press(escape)
+  _ = counter.press("q")
+  expect counter.session.has_quit()
+}
+
 test "the application can be previewed, with the resident's name" {
   var counter = Counter.start()
   expect counter.press("rAnn Lee\r12 Elm Street\r" + elm_lot + along_the_street).contains("Ann Lee")
