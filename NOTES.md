@@ -23,45 +23,44 @@ None.
 17. Enter in the list opens the application that the clerk chose, or says why it can't, and never opens another.
 
 ## Other rules
-- The program starts with sample limits, and says so on the screen and on the application until a clerk has saved the village's own.
-- While a counter is using the samples, the limits' dialog opens blank. Otherwise it opens with the village's limits, even if their file has gone. A blank box is refused: the cursor goes to the first box that's refused, and nothing is saved. Typed figures count even if they equal the samples.
-- A lot is a rectangle, with one driveway at most.
-- Every street side has a front yard, so a corner lot has two. All are equally deep.
-- A triangle is kept clear wherever two street sides meet, and on each side of the driveway where it meets the street. They're measured from the lot lines, not the curb. A gate across the driveway is between its triangles, so their limit doesn't apply to it.
-- Each zone has one height for a solid fence and one for an open fence. A fence is open if it's at least as open as the village's percentage.
-- A fence is inside a zone on a lot line or the driveway's edge. It's outside on the back line of a front yard or the long side of a triangle.
+These are the ones that neither SPEC.md nor README.md gives.
+
+### Zones
+- A lot is a rectangle, with one driveway at most. Every street side has a front yard, and all are equally deep.
+- A triangle is kept clear wherever two street sides meet, and on each side of the driveway where it meets the street. They're measured from the lot lines, not the curb.
+- A fence is inside a zone on a lot line. It's outside on the back line of a front yard or the long side of a triangle.
+- A fence is open if it's at least as open as the village's percentage. The whole lot's limit applies everywhere, so it also caps a front yard or a corner. If two limits tie, the more specific zone is named.
+- A zone whose size is 0 doesn't exist. A height limit of 0 allows no fence.
+- A run is cut, at the nearest inch, where the kinds of zone that it's in change. Going from one front yard straight into another makes no cut.
+
+### Dialogs and the screen
 - Measurements are whole inches, and bearings are whole degrees. Anything finer is refused. So is anything over 99,999 feet, which keeps the arithmetic exact.
 - A height over 12' that's already in the limits file or a record keeps its figure, and its box shows it with a unit.
-- Each inch of a run is in the zones that its middle is in. That's exact for a run parallel to a lot line, and puts a slanted run's cuts at the nearest inch.
-- A run is on the lot if its end is, to the nearest inch. A run that isn't is refused, and so is a change to the lot that would leave one off it.
-- The whole lot's limit applies everywhere, so it also caps a front yard or a corner. If two limits tie, the more specific zone is named.
-- A run is cut where the kinds of zone that it's in change. Going from one front yard straight into another makes no cut.
-- A zone whose size is 0 doesn't exist. A height limit of 0 allows no fence.
-- Each run is judged by itself, so a fence that's entered twice is listed twice.
-- Street sides and the driveway's side can't be left blank. The clerk types "none".
+- Street sides and the driveway's side can't be left blank, so the clerk types "none". A change to the lot that would leave a run off it is refused.
 - A new run starts where the last one ended, with its height and openness, unless the clerk types over those.
-- At 80 by 24, for runs under 10,000' and heights under 100', the columns line up and every figure is whole. Where room is short, a corner is just "street" or "driveway", the zones' heading is "Zone", and a run's ends go below the table's title.
-- A fence that needs no variance can be saved too, as a record with nothing to sign.
-- A form's first save is revision 1 of the next application number, which is one past the highest of any record or text. A save after a change is the next revision. If nothing has changed, `s` makes no revision, and writes the text again only if it has gone. A text that has been altered is left alone, and `s` says so.
-- `s` asks first if the name or the address differs at all from the form's revision, even in case, or if one of the two is blank. The question gives the saved ones, up to five rows of each, and every answer goes back to the form or the draft that it covered.
-- At that question, `a` is refused whenever a new form's save would be, and `k` whenever a revision would be. Both are refused if the limits have changed since `s` was pressed. A refusal leaves the form's number as it was.
-- A revision counts once its record is written. If its text then can't be, the screen says so, and `s` writes it later. If the disk reports a failure for a record that it did keep, the form is unsaved, and that revision can be opened from the list. Pressing `s` again on an unnumbered form then makes a second application.
-- No new revision is saved if the machine's time zone is unknown, or if the record that the form came from is damaged, removed or replaced.
-- Under its title, a saved text gives its number, its revision and the office's local date. From revision 2 on it also gives the revision that it replaces, which of the resident, lot, fence and limits differ, and the summary that was saved before. If the one that it replaces used the samples, it says so, whatever limits it uses itself. The draft of a form that has changed says "Not yet saved" there.
-- Going from the samples to the village's limits is a change, even with equal figures. Naming the same street sides in another order isn't one.
-- A form whose limits differ from its revision's says so, and counts as unsaved. Opening changes no limits and no file. A counter that's using the samples can open an application that was last saved under the village's limits, but can't revise it.
-- If a later revision has been saved than the one that a form came from, `s` saves nothing and names it, and the form counts as unsaved.
-- The list of applications is read when `o` is pressed, highest number first, and gives each one's result as it was saved, or "samples" if its latest revision used them. It fits 80 by 24, and 2,000 applications take under a second. Enter opens whichever revision is the latest by then, but if the number has been used again for another resident, it says that the chosen application's files have gone.
-- A search that's exactly an application's number, with no space or leading zero, puts that one first and chooses it, even if it's damaged or text only. The other matches follow, highest number first.
-- If an application fails to open, the list is read again, the search stays as typed, and the reason stays until the clerk changes the search or chooses another row. Unless it's still among the matches, as "damaged" or "text only", the highlight is on a blank row at the top, where Enter does nothing. Up, Down, Page Up, Page Down or the mouse leaves that row. Home and End only move in the search.
-- "The applications can't be listed" stays until the clerk leaves the list.
-- A text with no record, from before records were kept, is listed as "text only", and holds its number while it's in the folder. An application whose latest revision can't be read is listed as "damaged", and keeps its number. Neither can be opened.
-- Deleting a run always asks first. `n`, `q` and opening an application ask if the form isn't saved, and No goes back to the form.
-- A change that `u` takes back is a deleted run, or a finished `r`, `l`, `a` or `e` dialog that altered something. Naming the street sides in another order counts here, since the screen shows it. The run that was chosen just before the change is chosen again.
-- An edit of the limits is never taken back, and what comes back is judged by today's limits.
-- A form that's taken back past a save keeps its number and revision, and is unsaved while it differs from that revision, even if it's blank.
-- "Undone: …" or "Nothing to undo" stays until the next change or save. It goes beside what the screen says of saving or of changed limits, and isn't shown with the draft.
-- The key help shows `u` just when it would take something back, and takes two rows of 80 columns if all twelve commands are on offer.
-- Ctrl-C asks `q`'s question if the form isn't saved, also over a dialog, the draft or another question. A dialog whose boxes have been changed counts as unsaved, even on a blank or a saved form. Yes, or a second Ctrl-C, ends the program with status 130, as the first does if there's nothing to lose. No, or Esc, goes back to just where the clerk was.
-- The limits are read again every second, except while this counter is editing them, and the title bar says if they can't be read, or else if they've changed since the last save, new form or opening. They're also read before each save. If that finds a change, nothing is saved until the clerk presses `s` once more. Nothing is saved while they can't be read. If their file is removed, a running counter keeps the limits that it has.
-- A damaged limits file stops the program from starting. An edit takes effect once it's saved, and is refused if another counter has saved different limits since its dialog was opened.
+- At 80 by 24, the list fits, and for runs under 10,000' and heights under 100', the tables' columns line up and every figure is whole. Where room is short, a corner is just "street" or "driveway", the zones' heading is "Zone", and a run's ends go below the table's title.
+
+### The limits
+- All twelve of the limits' boxes need a figure. The cursor goes to the first box that's refused, and nothing is saved. An edit takes effect once it's saved, and is refused if another counter has saved different limits since its dialog was opened.
+- Typed figures are the village's even if they equal the samples, and going from the samples to them is a change of limits.
+- The title bar says if the limits can't be read, or else if another counter has changed them since the last save, new form or opening. If the reading before a save finds a change, the clerk has to press `s` once more. A damaged limits file stops the program from starting.
+
+### Saving
+- The next application number is one past the highest of any record or text. A fence that needs no variance can be saved too, with nothing to sign.
+- Under its title, a saved text gives its number, its revision and the office's local date. From revision 2 on it also gives the summary that was saved before. The draft of a form that has changed says "Not yet saved" there.
+- A form is unsaved while it differs from its revision, even if it's blank, or once its save has been refused. If its limits differ, the screen says so. Naming the same street sides in another order is no difference.
+- `s` asks about the number if the name or the address differs at all, even in case or by being blank. The question gives the saved ones, up to five rows of each. `a` is refused whenever a new form's save would be, and `k` whenever a revision would be. A refusal leaves the form's number as it was.
+- No new revision is saved if the machine's time zone is unknown, or if the record that the form came from has been removed or replaced. A counter that's using the samples can open an application that was last saved under the village's limits, though it can't revise it.
+- A revision counts once its record is written. A text that has been altered is left alone, and `s` says so. If the disk reports a failure for a record that it did keep, the form is unsaved, and that revision can be opened from the list. Pressing `s` again on an unnumbered form then makes a second application.
+
+### The list
+- The list is read when `o` is pressed, highest number first, and gives each result as it was saved. A search that's exactly an application's number, with no space or leading zero, chooses that one, even if it can't be opened.
+- Enter opens whichever revision is the latest by then. If the number has been used again for another resident, it says that the chosen application's files have gone.
+- If a row that looked whole fails to open, the list is read again. After any refusal, the search stays as typed, and the reason stays until the clerk changes the search or chooses another row. "The applications can't be listed" stays until the clerk leaves the list.
+- Unless a refused application is still among the matches, as "damaged" or "text only", the highlight is on a blank row at the top, where Enter does nothing. Up, Down, Page Up, Page Down or the mouse leaves that row. Home and End only move in the search.
+
+### Undo and questions
+- `u` can go back past a save, and `s` then writes the next revision. It also takes back a new order of the street sides, since the screen shows that.
+- "Undone: …" or "Nothing to undo" stays until the next change or save. It goes beside what the screen says of saving or of changed limits, and isn't shown with the draft. The key help shows `u` just when it would take something back, and takes two rows of 80 columns if all twelve commands are on offer.
+- No, or Esc, goes back to the form from a question about deleting, opening, a new form or `q`. From Ctrl-C's question it goes back to just where the clerk was, even in another question. Every answer to the question at `s` goes back to the form or the draft that it covered.
+- Ctrl-C asks in `q`'s words, and ends the program with status 130, whether or not it had to ask.
