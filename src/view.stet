@@ -4,7 +4,6 @@ import extra/tui { Style }
 import ./app { App, Discard, Numbering, Subject, UndoOutcome }
 import ./dialog_view
 import ./finder_view
-import ./office { Unopenable }
 import ./plan_view
 import ./revision { Revision }
 
